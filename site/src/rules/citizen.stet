@@ -1,0 +1,86 @@
+// One citizen's feet and record. Only this file can move a citizen or add to a record, and it
+// always does the two together. Times are milliseconds since the bowl was thrown.
+import ./census { Person }
+import ./deeds { Deed, Errand, Record, Step }
+import ./ground { Ground }
+import ./rim { Spot, degree }
+
+pub type Stride = Int where 1 <= it <= 10 * degree
+
+// Where a citizen means to go, and when they'll next look up to see whether that's still wise.
+pub data Plan { errand: Errand, goal: Spot, stride: Stride, review_at: Int }
+
+pub type Citizen {
+  pub readonly person: Person,
+  pub readonly spot: Spot,
+  pub readonly home: Spot,
+  pub readonly last_stride: Int = 0,
+  pub readonly stepped_at: Int = 0,
+  pub readonly is_held: Bool = false,
+  pub readonly record: Record,
+  pub plan: Plan,
+}
+
+// Someone who has been set down stays put for this long, whatever the bowl does.
+pub const daze = 15_000
+
+fn stand_at(spot: Spot, until: Int) -> Plan {
+  Plan { errand: :strolling, goal: spot, stride: 1, review_at: until }
+}
+
+// Everyone's first step, at time 0, is the one up onto the rim.
+pub fn Citizen.climb_on(person: Person, spot: Spot) -> Citizen {
+  claim result.person == person and result.spot == spot and not result.is_held
+  claim every deed: Deed {
+    result.record.times(deed) == (if deed == :climbed_on { 1 } else { 0 })
+  }
+
+  var record = Record()
+  record.note(:climbed_on)
+  Citizen { person, spot, home: spot, record, plan: stand_at(spot, 0) }
+}
+
+// Takes one step toward the plan's goal, unless the citizen is there already or is in the air.
+pub fn Citizen.step(edit self, now: Int, ground: Ground) {
+  claim (@spot != old @spot) == (not @is_held and old @spot != @plan.goal)
+  claim if @spot != old @spot { @stepped_at == now } else { identical(self, old self) }
+  claim @person == old @person and @is_held == old @is_held
+  claim every deed: Deed {
+    taken = (old self).step_to(@spot)
+    was_done = @spot != old @spot and taken.amounts_to(deed, ground)
+    @record.times(deed) == old @record.times(deed) + (if was_done { 1 } else { 0 })
+  }
+
+  if @is_held or @spot == @plan.goal { return }
+  stride = rim.way(@spot, @plan.goal).clamp(-@plan.stride, @plan.stride)
+  step = @step_to(rim.wrap(@spot + stride))
+  @record.note_step(step, ground)
+  @spot = step.to
+  @last_stride = stride
+  @stepped_at = now
+}
+
+fn Citizen.step_to(self, to: Spot) -> Step {
+  Step { from: @spot, to, goal: @plan.goal, errand: @plan.errand, stride_before: @last_stride }
+}
+
+pub fn Citizen.lift(edit self) {
+  claim @is_held and @person == old @person and @stepped_at == old @stepped_at
+  claim every deed: Deed {
+    deed == :dangled or @record.times(deed) == old @record.times(deed)
+  }
+
+  @is_held = true
+  @record.note(:dangled)
+}
+
+// Being carried isn't a step, so it can't make anyone the last to have moved.
+pub fn Citizen.set_down(edit self, spot: Spot, now: Int) {
+  claim not @is_held and @spot == spot and @person == old @person
+  claim @stepped_at == old @stepped_at and identical(@record, old @record)
+
+  @is_held = false
+  @spot = spot
+  @home = spot
+  @plan = stand_at(spot, now + daze)
+}
