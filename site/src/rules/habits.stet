@@ -1,0 +1,80 @@
+// How each kind of citizen decides where to go. A goal is a spot on the clay, so the wheel carries
+// it off while they run, and that's the whole of the town's problem.
+import random { Rng }
+import ./census { Person }
+import ./citizen { Citizen, Plan, Stride }
+import ./deeds { Errand }
+import ./ground { Ground }
+import ./rim { Spot, degree, wrap }
+
+// All that anyone has to go on.
+pub data Outlook { now: Int, ground: Ground, band: Spot, old_trouble: Spot? }
+
+// The milliseconds between someone's steps. Those in a formation keep the same beat.
+pub fn beat(person: Person) -> Int {
+  if person.is_in_formation() { 140 } else { 90 + person.id * 7 % 53 }
+}
+
+// The tilt that someone can bear without running. Each one who bolts makes the next more likely to.
+pub fn nerve(person: Person) -> Int {
+  if person.is_in_formation() { 4 * degree } else { 5 * degree / 2 + person.id * 37 % 101 * 6 }
+}
+
+pub fn decide(citizen: Citizen, outlook: Outlook, edit rng: Rng) -> Plan {
+  (person, now, ground) = (citizen.person, outlook.now, outlook.ground)
+  is_alarmed = ground.tilt > nerve(person)
+  match person.trade.habit {
+    :panics if is_alarmed => {
+      goal = wrap(ground.high_side + elbow_room(person, 60))
+      hurry(person, :running_for_high_side, goal, now + rng.between(1800, 3600))
+    }
+    :marches => hurry(person, :marching, wrap(citizen.spot + 90 * degree), now + 1000)
+    :lags if is_alarmed => {
+      goal = wrap(rim.opposite(ground.high_side) + place_in_formation(person))
+      hurry(person, :hauling_piano, goal, now + 3000)
+    }
+    :inspects if outlook.old_trouble is some(trouble) => {
+      hurry(person, :chasing_old_trouble, wrap(trouble + elbow_room(person, 16)), now + 500)
+    }
+    :tags_along => {
+      goal = wrap(outlook.band - 66 * degree + elbow_room(person, 12))
+      hurry(person, :following_band, goal, now + rng.between(600, 1800))
+    }
+    :sleepwalks => hurry(person, :sleepwalking, wrap(citizen.spot - 90 * degree), now + 1000)
+    :stands_firm | :lags => hurry(person, :strolling, citizen.spot, now + 1000)
+    :panics | :inspects => potter_about(citizen, now, edit rng)
+  }
+}
+
+// How far ahead of their formation's leader someone walks, which is never more than 0.
+pub fn place_in_formation(person: Person) -> Int {
+  match person.trade.habit {
+    :marches => (band_leader - person.id) * 9 * degree / 2
+    :lags => (piano_leader - person.id) * 10 * degree
+    else => 0
+  }
+}
+
+pub const band_leader = census.first_of(:drum_major)
+pub const piano_leader = census.first_of(:piano_mover)
+
+// People who share a goal each keep their own distance from it, of up to this many degrees.
+fn elbow_room(person: Person, degrees: Int) -> Int { (person.id * 76 % 201 - 100) * degrees }
+
+fn hurry(person: Person, errand: Errand, goal: Spot, review_at: Int) -> Plan {
+  Plan { errand, goal, stride: stride_for(person, person.trade.pace), review_at }
+}
+
+// With nothing to fear, people drift home, which spreads the crowd's weight out again.
+fn potter_about(citizen: Citizen, now: Int, edit rng: Rng) -> Plan {
+  is_home = rim.distance(citizen.spot, citizen.home) <= 8 * degree
+  nearby = wrap(citizen.home + rng.between(-8 * degree, 8 * degree))
+  Plan {
+    errand: :strolling,
+    goal: if is_home and rng.chance(0.7) { citizen.spot } else { nearby },
+    stride: stride_for(citizen.person, if is_home { 5 } else { 22 }),
+    review_at: now + rng.between(500, 1500),
+  }
+}
+
+fn stride_for(person: Person, pace: Int) -> Stride { pace * degree * beat(person) / 1000 }
