@@ -1,0 +1,127 @@
+// The whole crowd, and the clock that it runs by.
+import random { Rng }
+import ./census { Id, Person, people, population }
+import ./citizen { Citizen }
+import ./deeds { Deed }
+import ./ground { Ground }
+import ./habits { Outlook }
+import ./rim { Spot, degree }
+import ./vector { Vector }
+
+// A tick is shorter than anyone's beat, so nobody takes two steps in one.
+pub const longest_tick = 20
+pub type Tick = Int where 1 <= it <= longest_tick
+
+// A report of trouble spends this long in the in-tray, and is then acted on for as long again.
+const paperwork_time = 4000
+const reportable_tilt = 2 * degree
+
+pub type Town {
+  pub readonly citizens: List<Citizen>,
+  pub readonly now: Int = 0,
+  in_tray: Spot? = none,
+  old_trouble: Spot? = none,
+  rng: Rng,
+}
+  // Nobody is ever lost, doubled or changed.
+  claim @citizens.size == population
+  claim every id, citizen in @citizens { citizen.person == people[id] }
+
+// Everyone climbs onto a new bowl, with nothing held against them.
+pub fn Town.new(seed: Int) -> Town {
+  claim every citizen in result.citizens { not citizen.is_held }
+  claim every citizen in result.citizens {
+    every deed: Deed { deed == :climbed_on or citizen.record.times(deed) == 0 }
+  }
+
+  citizens = List.filled_by(population, id => Citizen.climb_on(people[id], address(people[id])))
+  Town { citizens, rng: random.new(seed) }
+}
+
+// The heavy ones start out roughly balancing each other, and the rest are spread evenly.
+fn address(person: Person) -> Spot {
+  golden_angle = 13_751
+  place = match person.trade {
+    :cow => 235 * degree
+    :strongwoman => 150 * degree
+    :piano_mover => 340 * degree
+    _ if person.is_in_formation() => 100 * degree
+    else => person.id * golden_angle
+  }
+
+  rim.wrap(place + habits.place_in_formation(person))
+}
+
+pub fn Town.advance(edit self, tick: Tick, ground: Ground) {
+  // Nothing is ever held against someone for a moment in which they stood still.
+  claim every id, citizen in @citizens {
+    before = (old @citizens)[id]
+    is_unmarked =
+      identical(citizen.record, before.record) and citizen.stepped_at == before.stepped_at
+    citizen.spot != before.spot or is_unmarked
+  }
+
+  @now += tick
+  if @now % paperwork_time < tick {
+    @old_trouble = @in_tray
+    @in_tray = if ground.tilt >= reportable_tilt { ground.low_side() } else { none }
+  }
+
+  band = @citizens[habits.band_leader].spot
+  outlook = Outlook { now: @now, ground, band, old_trouble: @old_trouble }
+  for edit citizen in @citizens {
+    if citizen.plan.review_at <= @now { citizen.plan = habits.decide(citizen, outlook, edit @rng) }
+    since_beat = @now % habits.beat(citizen.person)
+    if since_beat < tick { citizen.step(@now - since_beat, ground) }
+  }
+}
+
+// Lifts someone by the collar, along with anyone who won't be parted from them.
+pub fn Town.lift(edit self, id: Id) {
+  for edit citizen in @citizens {
+    if people[id].goes_with(citizen.person) { citizen.lift() }
+  }
+}
+
+// Sets someone down at a spot, with the rest of their formation in its usual order.
+pub fn Town.set_down(edit self, id: Id, spot: Spot) {
+  shift = spot - @citizens[id].spot
+  for edit citizen in @citizens {
+    if people[id].goes_with(citizen.person) {
+      citizen.set_down(rim.wrap(citizen.spot + shift), @now)
+    }
+  }
+}
+
+// Which way the crowd's weight pulls the bowl, in grains at the rim.
+pub fn Town.pull(self) -> Vector {
+  var pull = Vector {}
+  for citizen in @citizens { pull += rim.outward(citizen.spot) * weight_on_rim(citizen) }
+  pull
+}
+
+// The grains that stand on each panel of clay.
+pub fn Town.loads(self) -> List<F64> {
+  var loads = List.filled(ground.panel_count, 0.0)
+  for citizen in @citizens {
+    loads[ground.panel_under(citizen.spot)] += weight_on_rim(citizen)
+  }
+
+  loads
+}
+
+fn weight_on_rim(citizen: Citizen) -> F64 {
+  if citizen.is_held { 0.0 } else { F64(citizen.person.trade.weight) }
+}
+
+pub fn Town.panic_count(self) -> Int {
+  @citizens.count(citizen => citizen.plan.errand == :running_for_high_side)
+}
+
+// Whoever's foot came down last. If several came down in the same millisecond, it's one of those.
+pub fn Town.last_to_step(self) -> Citizen {
+  claim @citizens.has(result)
+  claim every citizen in @citizens { citizen.stepped_at <= result.stepped_at }
+
+  @citizens.max_by(citizen => citizen.stepped_at) else panic("the town is never empty")
+}

@@ -1,0 +1,64 @@
+import ./census { first_of }
+
+const leaning = Ground { high_side: 90 * degree, tilt: 10 * degree }
+
+fn Town.run(edit self, seconds: Int, ground: Ground) {
+  for _ in 0..seconds * 50 { @advance(20, ground) }
+}
+
+// How far each of the band is behind the one in front.
+fn Town.band_gaps(self) -> List<Int> {
+  List.filled_by(11, id => rim.way(@citizens[id + 1].spot, @citizens[id].spot))
+}
+
+test "the crowd's weight gathers on the high side, and the runners go home when the bowl is level" {
+  var town = Town(1)
+  expect town.pull().length() < 100.0
+  town.run(6, leaning)
+  expect town.pull().y > 1000.0 and town.panic_count() == 164
+  town.run(13, Ground {})
+  expect town.panic_count() == 0
+  runners = town.citizens.filter(citizen => citizen.person.trade.habit == :panics)
+  expect runners.all(citizen => rim.distance(citizen.spot, citizen.home) <= 8 * degree)
+}
+
+test "the mayor gets to the low side after it has stopped being low" {
+  var town = Town(1)
+  mayor = first_of(:mayor)
+  town.run(5, leaning)
+  expect rim.distance(town.citizens[mayor].spot, 270 * degree) > 120 * degree
+  town.run(7, Ground {})
+  expect rim.distance(town.citizens[mayor].spot, 270 * degree) < 45 * degree
+}
+
+test "a lifted cow weighs nothing, and then weighs on the spot where she's put" {
+  var town = Town(1)
+  (cow, before) = (first_of(:cow), town.pull())
+  town.lift(cow)
+  without = town.pull()
+  expect (before - without - rim.outward(235 * degree) * 200.0).length() < 0.001
+  town.set_down(cow, 0)
+  expect (town.pull() - without - Vector { x: 200.0 }).length() < 0.001
+}
+
+test "the band keeps formation through a panic, a lift and a landing" {
+  var town = Town(1)
+  town.run(2, leaning)
+  town.lift(5)
+  expect town.citizens.count(citizen => citizen.is_held) == 12
+  town.run(1, leaning)
+  town.set_down(5, 0)
+  town.run(17, leaning)
+  expect town.citizens[5].spot > 0 and town.band_gaps() == List.filled(11, 450)
+}
+
+test "someone who is set down stays for fifteen seconds, and then panics like anyone else" {
+  var town = Town(1)
+  nun = first_of(:nun)
+  town.lift(nun)
+  town.set_down(nun, 270 * degree)
+  town.run(14, leaning)
+  expect town.citizens[nun].spot == 270 * degree
+  town.run(2, leaning)
+  expect town.citizens[nun].spot != 270 * degree
+}
