@@ -20,6 +20,8 @@ pub type Citizen {
   pub readonly record: Record,
   pub plan: Plan,
 }
+  // So the editor always has something true to print.
+  claim @record.times(:climbed_on) == 1
 
 // Someone who has been set down stays put for this long, whatever the bowl does.
 pub const daze = 15_000

@@ -65,7 +65,7 @@ pub data Burden { lean: Vector, loads: List<F64>, spin: F64, softness: F64 }
 
 pub fn Clay.bear(edit self, burden: Burden, seconds: F64) {
   for index, edit panel in @panels {
-    overhang = max(0.0, burden.lean.dot(outward(index))) * 3.6
+    overhang = max(0.0, burden.lean.dot(outward(index))) * 4.8
     trampling = load_near(burden.loads, index) / 600.0
     thinning = panel.dent.abs() * 1.2 + panel.sag * 0.15
     flinging = burden.spin * burden.spin * 0.02

@@ -29,7 +29,7 @@ test "no amount of pressing goes through the wall" {
 
 test "the low side sags under a steep lean, and recovers when the bowl is level" {
   var clay = Clay.round()
-  clay.bear_for(3, Vector { y: 0.3 })
+  clay.bear_for(3, Vector { y: 0.25 })
   expect rim.distance(clay.weakest_spot(), north) < 4 * degree and clay.worst_sag() > 0.3
   expect clay.panels[ground.panel_under(south)].strain == 0.0
   clay.bear_for(20, Vector {})

@@ -17,7 +17,7 @@ pub fn beat(person: Person) -> Int {
 
 // The tilt that someone can bear without running. Each one who bolts makes the next more likely to.
 pub fn nerve(person: Person) -> Int {
-  if person.is_in_formation() { 4 * degree } else { 5 * degree / 2 + person.id * 37 % 101 * 6 }
+  if person.is_in_formation() { 4 * degree } else { 2 * degree + person.id * 37 % 101 * 5 }
 }
 
 pub fn decide(citizen: Citizen, outlook: Outlook, edit rng: Rng) -> Plan {
@@ -26,7 +26,7 @@ pub fn decide(citizen: Citizen, outlook: Outlook, edit rng: Rng) -> Plan {
   match person.trade.habit {
     :panics if is_alarmed => {
       goal = wrap(ground.high_side + elbow_room(person, 60))
-      hurry(person, :running_for_high_side, goal, now + rng.between(1800, 3600))
+      hurry(person, :running_for_high_side, goal, now + rng.between(2400, 4200))
     }
     :marches => hurry(person, :marching, wrap(citizen.spot + 90 * degree), now + 1000)
     :lags if is_alarmed => {
@@ -46,11 +46,11 @@ pub fn decide(citizen: Citizen, outlook: Outlook, edit rng: Rng) -> Plan {
   }
 }
 
-// How far ahead of their formation's leader someone walks, which is never more than 0.
+// How far ahead of the middle of their formation someone walks.
 pub fn place_in_formation(person: Person) -> Int {
   match person.trade.habit {
-    :marches => (band_leader - person.id) * 9 * degree / 2
-    :lags => (piano_leader - person.id) * 10 * degree
+    :marches => 25 * degree - (person.id - band_leader) * 9 * degree / 2
+    :lags => 5 * degree - (person.id - piano_leader) * 10 * degree
     else => 0
   }
 }

@@ -19,7 +19,7 @@ test "ordinary people stroll on a level bowl, and run for the high side of a lea
 }
 
 test "the piano is bound for a spot half a lap behind the crowd's" {
-  expect plan_of(:piano_mover, 9).goal == 280 * degree
+  expect plan_of(:piano_mover, 9).goal == 285 * degree  // This one has the front end.
 }
 
 test "officials ignore the trouble that there is, and go to the trouble that there was" {

@@ -38,14 +38,14 @@ pub fn Town.new(seed: Int) -> Town {
   Town { citizens, rng: random.new(seed) }
 }
 
-// The heavy ones start out roughly balancing each other, and the rest are spread evenly.
+// The heavy ones start out a little out of balance, and the rest are spread evenly.
 fn address(person: Person) -> Spot {
   golden_angle = 13_751
   place = match person.trade {
-    :cow => 235 * degree
-    :strongwoman => 150 * degree
-    :piano_mover => 340 * degree
-    _ if person.is_in_formation() => 100 * degree
+    :cow => 200 * degree
+    :strongwoman => 140 * degree
+    :piano_mover => 315 * degree
+    _ if person.is_in_formation() => 130 * degree
     else => person.id * golden_angle
   }
 
@@ -83,9 +83,9 @@ pub fn Town.lift(edit self, id: Id) {
   }
 }
 
-// Sets someone down at a spot, with the rest of their formation in its usual order.
+// Sets someone down at a spot. A formation lands in its usual order, with its middle there.
 pub fn Town.set_down(edit self, id: Id, spot: Spot) {
-  shift = spot - @citizens[id].spot
+  shift = spot + habits.place_in_formation(people[id]) - @citizens[id].spot
   for edit citizen in @citizens {
     if people[id].goes_with(citizen.person) {
       citizen.set_down(rim.wrap(citizen.spot + shift), @now)
@@ -94,11 +94,29 @@ pub fn Town.set_down(edit self, id: Id, spot: Spot) {
 }
 
 // Which way the crowd's weight pulls the bowl, in grains at the rim.
-pub fn Town.pull(self) -> Vector {
-  var pull = Vector {}
-  for citizen in @citizens { pull += rim.outward(citizen.spot) * weight_on_rim(citizen) }
-  pull
+pub fn Town.pull(self) -> Vector { @total(citizen => pull_from(citizen, citizen.spot)) }
+
+// What the pull will be when the ordinary people have got where they're going.
+pub fn Town.coming_pull(self) -> Vector {
+  @total(citizen => {
+    is_ordinary = citizen.person.trade.habit == :panics
+    pull_from(citizen, if is_ordinary { citizen.plan.goal } else { citizen.spot })
+  })
 }
+
+pub fn Town.pull_of_party(self, id: Id) -> Vector {
+  @total(citizen => {
+    if people[id].goes_with(citizen.person) { pull_from(citizen, citizen.spot) } else { Vector {} }
+  })
+}
+
+fn Town.total(self, share: fn(Citizen) -> Vector) -> Vector {
+  var total = Vector {}
+  for citizen in @citizens { total += share(citizen) }
+  total
+}
+
+fn pull_from(citizen: Citizen, spot: Spot) -> Vector { rim.outward(spot) * weight_on_rim(citizen) }
 
 // The grains that stand on each panel of clay.
 pub fn Town.loads(self) -> List<F64> {

@@ -13,7 +13,7 @@ fn Town.band_gaps(self) -> List<Int> {
 
 test "the crowd's weight gathers on the high side, and the runners go home when the bowl is level" {
   var town = Town(1)
-  expect town.pull().length() < 100.0
+  expect town.pull().length().is_near(300.0, 1.0)
   town.run(6, leaning)
   expect town.pull().y > 1000.0 and town.panic_count() == 164
   town.run(13, Ground {})
@@ -36,7 +36,7 @@ test "a lifted cow weighs nothing, and then weighs on the spot where she's put" 
   (cow, before) = (first_of(:cow), town.pull())
   town.lift(cow)
   without = town.pull()
-  expect (before - without - rim.outward(235 * degree) * 200.0).length() < 0.001
+  expect (before - without - rim.outward(200 * degree) * 200.0).length() < 0.001
   town.set_down(cow, 0)
   expect (town.pull() - without - Vector { x: 200.0 }).length() < 0.001
 }

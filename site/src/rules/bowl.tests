@@ -1,0 +1,92 @@
+import ./census { Trade, first_of, people }
+
+const minute = 60_000
+const heavies = [Trade.cow, Trade.tuba_player, Trade.piano_mover, Trade.strongwoman]
+
+// Every four seconds, lifts the heavy party that's doing the most harm, and sets it down this many
+// degrees from the light side.
+fn Bowl.tend(edit self, seconds: Int, miss: Int = 0) {
+  for _ in 0..seconds / 4 {
+    id = heavies.map(first_of).max_by(id => @gain_from_moving(id).to_int_clamped())
+      else panic("there are four")
+    @town.lift(id)
+    @run(400)
+    @town.set_down(id, rim.wrap(@light_side() + miss * degree))
+    @run(3600)
+  }
+}
+
+fn deserted(take clay: Clay) -> Bowl {
+  var bowl = Bowl { clay, town: Town(1) }
+  for person in people { bowl.town.lift(person.id) }
+  bowl
+}
+
+test "a round bowl with nobody on it doesn't wobble at any speed" {
+  var bowl = deserted(Clay.round())
+  bowl.speed = each(slowest, usual_speed, fastest)
+  bowl.run(20_000)
+  expect bowl.tilt_in_degrees() < 0.000001
+}
+
+test "a dent alone makes it lean, and a dent twice as deep leans it twice as far" {
+  tilts = [0.05, 0.1].map(depth => {
+    var bowl = deserted(Clay.round())
+    bowl.clay.dent(0, depth)
+    bowl.run(10_000)
+    bowl.tilt_in_degrees()
+  })
+
+  expect tilts[0] > 0.4 and tilts[1].is_near(2.0 * tilts[0], 0.001)
+}
+
+test "a lone cow makes her side the low one, but a faster wheel has carried her past it" {
+  (speed, least, most) = each((2, 10, 25), (7, 70, 90), (16, 135, 170))
+  var bowl = deserted(Clay.round())
+  bowl.speed = speed
+  bowl.town.set_down(first_of(:cow), 0)
+  bowl.run(20_000)
+  expect least * degree < rim.way(bowl.ground().low_side(), 0) < most * degree
+}
+
+test "the wheel makes as many turns in a minute as its speed says" {
+  var bowl = deserted(Clay.round())
+  bowl.run(minute)
+  expect bowl.turns.is_near(7.0, 0.001)
+}
+
+test "left alone, the crowd can balance a slow bowl, but wrecks a quicker one" {
+  (speed, flops) = each((slowest, false), (usual_speed, true), (fastest, true))
+  var bowl = Bowl(each(1..=3), speed: speed)
+  bowl.run(80_000)
+  expect bowl.has_flopped() == flops
+}
+
+test "moving the right people to the right place calms a panic" {
+  var bowl = Bowl(each(1..=4))
+  while bowl.town.panic_count() < 60 { bowl.run(100) }
+  bowl.tend(80)
+  expect not bowl.has_flopped() and bowl.town.panic_count() == 0 and bowl.tilt_in_degrees() < 2.0
+}
+
+test "even when nearly everyone is running, it can be done on the slowest wheel" {
+  var bowl = Bowl(each(1..=4))
+  while bowl.town.panic_count() < 150 { bowl.run(100) }
+  bowl.speed = slowest
+  bowl.tend(40)
+  expect not bowl.has_flopped() and bowl.town.panic_count() == 0
+}
+
+test "moving them to the wrong place doesn't" {
+  var bowl = Bowl(each(1..=4))
+  bowl.tend(80, miss: 180)
+  expect bowl.has_flopped()
+}
+
+test "nothing moves once the bowl has flopped" {
+  var bowl = Bowl(1, speed: fastest)
+  bowl.run(minute)
+  before = bowl
+  bowl.run(1000)
+  expect bowl.turns == before.turns and bowl.town.now == before.town.now
+}

@@ -1,0 +1,82 @@
+import ./bowl { Bowl, Speed }
+import ./census { Id, Trade, first_of, people }
+import ./ground { Ground }
+import ./rim { Spot, degree }
+
+// A town in which just one person has their feet on the rim for two seconds.
+fn town_of_one(trade: Trade) -> Town {
+  var town = Town(1)
+  for person in people {
+    if not person.goes_with(people[first_of(trade)]) { town.lift(person.id) }
+  }
+
+  for _ in 0..100 { town.advance(20, Ground { high_side: 0, tilt: 10 * degree }) }
+  town
+}
+
+test "the only people who moved get the blame, for the worst that they did" {
+  charge = accuse(town_of_one(:piano_mover), [])
+  expect charge.accused.person.trade == :piano_mover
+  expect charge.deed == :stepped(:hauling_piano) and charge.times() == 2000 / 140
+}
+
+test "old news gives way to a fresh charge, but is better than none" {
+  town = town_of_one(:piano_mover)
+  hauled = Deed.stepped(:hauling_piano)
+  expect accuse(town, [hauled]).deed == :went_downhill
+  expect accuse(town, all_deeds).deed != :climbed_on
+}
+
+expect accuse(Town(1), []).deed == :climbed_on
+
+type Meddling = wait | lift(Id) | set_down(Spot) | dent(Spot) | spin(Speed)
+
+// What a bystander would count, who sees only where each citizen is from one moment to the next.
+data Seen { steps: Int = 0, backward: Int = 0, turns: Int = 0, stride: Int = 0, moved_at: Int = 0 }
+
+fn watch(edit bowl: Bowl, edit seen: [Seen], ticks: Int) {
+  for _ in 0..ticks {
+    before = bowl.town.citizens.map(citizen => citizen.spot)
+    bowl.run(20)
+    for id, edit notes in seen {
+      stride = rim.way(before[id], bowl.town.citizens[id].spot)
+      if stride == 0 { continue }
+      notes.steps += 1
+      if stride < 0 { notes.backward += 1 }
+      if stride * notes.stride < 0 { notes.turns += 1 }
+      notes.stride = stride
+      notes.moved_at = bowl.town.now
+    }
+  }
+}
+
+test "a bystander agrees with every record, and saw the accused move last" (
+  seed: u8,
+  meddling: [Meddling; 6],
+) {
+  var bowl = Bowl(seed), seen = List.filled(200, Seen {}), held: Id = 0
+  for act in meddling {
+    match act {
+      :wait => watch(edit bowl, edit seen, 100)
+      :lift(id) => {
+        bowl.town.lift(id)
+        held = id
+      }
+      :set_down(spot) => bowl.town.set_down(held, spot)
+      :dent(spot) => bowl.clay.dent(spot, 0.2)
+      :spin(speed) => bowl.speed = speed
+    }
+
+    watch(edit bowl, edit seen, 40)
+  }
+
+  for id, notes in seen {
+    record = bowl.town.citizens[id].record
+    expect deeds.Errand.all.sum(errand => record.times(:stepped(errand))) == notes.steps
+    expect record.times(:went_against_wheel) == notes.backward
+    expect record.times(:turned_round) == notes.turns
+  }
+
+  accused = accuse(bowl.town, []).accused.person.id
+  expect seen.all(notes => notes.moved_at <= seen[accused].moved_at)
+}

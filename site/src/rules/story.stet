@@ -1,0 +1,94 @@
+// The words on the front page.
+import ./bowl { Bowl }
+import ./deeds { Deed, all_deeds }
+import ./editor { Charge }
+import ./prejudices
+
+pub data Story {
+  kicker: Text,
+  headline: Text,
+  deck: Text,
+  caption: Text,
+  paragraphs: List<Text>,
+  other_charges: List<Text>,
+  editorial: Text,
+}
+
+pub fn write(bowl: Bowl, charge: Charge) -> Story {
+  (name, trade) = (charge.accused.person.name, charge.accused.person.trade)
+  Story {
+    kicker: "Bowl flops after {bowl.turns.to_fixed(1)} turns",
+    headline: headline(charge),
+    deck: "{name}, {prejudices.epithet(trade)} {trade.title}, took the last step",
+    caption: "{name} (circled) told this paper: “{prejudices.excuse(trade)}”",
+    paragraphs: [what_happened(bowl), what_science_says(bowl), what_we_deny(bowl)],
+    other_charges: other_charges(charge),
+    editorial: prejudices.editorial(trade),
+  }
+}
+
+fn headline(charge: Charge) -> Text {
+  capitalized("{charge.accused.person.trade.title} {report(charge.deed, charge.times())}")
+}
+
+fn other_charges(charge: Charge) -> List<Text> {
+  record = charge.accused.record
+  others = all_deeds.filter(deed => deed != charge.deed and record.times(deed) > 0)
+  others.map(deed => capitalized(report(deed, record.times(deed))))
+}
+
+fn report(deed: Deed, times: Int) -> Text {
+  steps = times.with_noun("step", "steps")
+  match deed {
+    :climbed_on => "climbed onto bowl"
+    :dangled => "left post by air {how_often(times)}"
+    :went_downhill => "took {steps} downhill"
+    :went_against_wheel => "defied the wheel for {steps}"
+    :turned_round => "changed direction {how_often(times)}"
+    :trod_on_dent => "trod on a dent {how_often(times)}"
+    :trod_on_strain => "trod on groaning clay {how_often(times)}"
+    :arrived_too_late => "ran for high side, reached low side"
+    :stepped(:strolling) => "went for a stroll"
+    :stepped(:running_for_high_side) => "ran {steps} trying to help"
+    :stepped(:marching) => "marched {steps} regardless"
+    :stepped(:hauling_piano) => "moved a piano"
+    :stepped(:chasing_old_trouble) => "made for where trouble used to be"
+    :stepped(:following_band) => "ran off after brass band"
+    :stepped(:sleepwalking) => "took {steps} without waking"
+  }
+}
+
+fn how_often(times: Int) -> Text {
+  match times {
+    1 => "once"
+    2 => "twice"
+    else => "{times.with_commas()} times"
+  }
+}
+
+fn capitalized(words: Str) -> Text { "{words[..1].upper_ascii()}{words[1..]}" }
+
+fn what_happened(bowl: Bowl) -> Text {
+  seconds = (bowl.town.now / 1000).with_noun("second", "seconds")
+  "The bowl gave way today after {seconds}, with the wheel at {bowl.speed} turns a minute. "
+    + "All {bowl.town.citizens.size} citizens are unhurt, and none has learned anything."
+}
+
+fn what_science_says(bowl: Bowl) -> Text {
+  (crowd, clay) = (bowl.town.pull().length(), bowl.clay.pull().length())
+  "A professor claims that the crowd was {crowd.to_fixed(0)} grains out of balance, and the clay "
+    + "{clay.to_fixed(0)}. He is not from round here."
+}
+
+fn what_we_deny(bowl: Bowl) -> Text {
+  has_lifted = bowl.town.citizens.any(citizen => citizen.record.times(:dangled) > 0)
+  has_dented = bowl.clay.panels.any(panel => panel.is_dented())
+  rumor = match (has_lifted, has_dented) {
+    (true, true) => "dented the clay and carried people about"
+    (true, false) => "carried people about"
+    (false, true) => "dented the clay"
+    (false, false) => "could have done more to help"
+  }
+
+  "Talk of an enormous hand that {rumor} is in poor taste. The hand is a valued reader."
+}

@@ -1,0 +1,38 @@
+import ./census { first_of, people }
+
+// Only the band is left on the rim, where it takes a step every 140 ms for a minute.
+fn band_practice() -> Bowl {
+  var bowl = Bowl(1, speed: 3)
+  for person in people {
+    if person.trade.habit != :marches { bowl.town.lift(person.id) }
+  }
+
+  bowl.run(60_000)
+  bowl
+}
+
+test "the story gives the accused's own figures" {
+  bowl = band_practice()
+  story = write(bowl, editor.accuse(bowl.town, []))
+  expect story.kicker == "Bowl flops after 3.0 turns"
+  expect story.headline == "Drum major marched 428 steps regardless"
+  expect story.deck == "Albert Applejohn, strutting drum major, took the last step"
+  expect story.paragraphs[0].contains("after 60 seconds, with the wheel at 3 turns")
+  expect story.paragraphs[1].contains("crowd was 174 grains out of balance, and the clay 108.")
+  expect story.other_charges[0] == "Climbed onto bowl"
+  expect not story.other_charges.any(line => line.contains("direction") or line.contains("Marched"))
+}
+
+test "the hand is rumored to have done only what it did" {
+  var bowl = Bowl(1)
+  expect what_we_deny(bowl).contains("hand that could have done more")
+  bowl.clay.dent(0, 0.1)
+  expect what_we_deny(bowl).contains("hand that dented the clay is")
+  bowl.town.lift(first_of(:cow))
+  expect what_we_deny(bowl).contains("hand that dented the clay and carried people about is")
+}
+
+expect Set.of(all_deeds.map(deed => report(deed, 3))).size == all_deeds.size
+expect report(:turned_round, 1) == "changed direction once"
+expect report(:dangled, 2) == "left post by air twice"
+expect report(:went_downhill, 1) == "took 1 step downhill"
