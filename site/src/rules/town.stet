@@ -85,12 +85,16 @@ pub fn Town.lift(edit self, id: Id) {
 
 // Sets someone down at a spot. A formation lands in its usual order, with its middle there.
 pub fn Town.set_down(edit self, id: Id, spot: Spot) {
-  shift = spot + habits.place_in_formation(people[id]) - @citizens[id].spot
+  shift = spot - @middle_of_party(id)
   for edit citizen in @citizens {
     if people[id].goes_with(citizen.person) {
       citizen.set_down(rim.wrap(citizen.spot + shift), @now)
     }
   }
+}
+
+pub fn Town.middle_of_party(self, id: Id) -> Spot {
+  rim.wrap(@citizens[id].spot - habits.place_in_formation(people[id]))
 }
 
 // Which way the crowd's weight pulls the bowl, in grains at the rim.

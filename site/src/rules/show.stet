@@ -1,0 +1,149 @@
+// One bowl after another, and what the visitor's hand may do to them.
+import ./bowl { Bowl, Speed }
+import ./census { Id }
+import ./deeds { Deed }
+import ./editor { Charge }
+
+pub type Phase = spinning | flopping | front_page(Charge) | landing | climbing_out | rising
+
+// A thumb stays at its bearing while the clay goes by. It pushes outward from inside the bowl.
+pub data Press { bearing: F64, is_inside: Bool }
+
+pub type Hand = empty | holding(Id) | pressing(Press)
+
+// Time passes this many times slower while someone dangles, so that there's time to aim.
+const slow_motion = 4
+
+const first_dent = 0.07
+const dent_per_second = 0.12
+
+// The editor won't repeat a charge from this many editions, if he can help it.
+const memory = 4
+
+pub type Show {
+  pub readonly bowl: Bowl,
+  pub readonly phase: Phase = :spinning,
+  pub readonly hand: Hand = :empty,
+  pub readonly elapsed: Int = 0,  // The milliseconds since this phase began.
+  seed: Int,
+  old_news: List<Deed> = [],
+}
+  // The front page blames the last to step on this very bowl, whatever the visitor does meanwhile.
+  claim if @phase is :front_page(charge) {
+    @bowl.town.citizens.has(charge.accused)
+      and every other in @bowl.town.citizens { other.stepped_at <= charge.accused.stepped_at }
+  }
+
+pub fn Show.new(seed: Int) -> Show { Show { bowl: Bowl(seed), seed } }
+
+// The milliseconds that a phase lasts, if it's one that ends by the clock.
+table length_of(phase: Phase) -> Int? {
+  :flopping     => 900
+  :landing      => 800
+  :climbing_out => 3000
+  :rising       => 1300
+  else          => none
+}
+
+// How much of a timed phase has gone, from 0 to 1.
+pub fn Show.progress(self) -> F64 {
+  length = length_of(@phase) else return 0.0
+  F64(@elapsed) / F64(length)
+}
+
+pub fn Show.is_spinning(self) -> Bool { @phase is :spinning }
+
+pub fn Show.advance(edit self, duration: Int) {
+  @elapsed += duration
+  if @is_spinning() {
+    @spin(duration)
+  } else if length_of(@phase) is some(length) and @elapsed >= length {
+    @move_on()
+  }
+}
+
+fn Show.spin(edit self, duration: Int) {
+  require @is_spinning()
+
+  if @hand is :pressing(press) {
+    dent(edit @bowl, press, dent_per_second * F64(duration) / 1000.0)
+  }
+
+  @bowl.run(if @hand is :holding(_) { duration.ceil_div(slow_motion) } else { duration })
+  if @bowl.has_flopped() { @move_on() }
+}
+
+fn Show.move_on(edit self) {
+  @elapsed = 0
+  @hand = :empty
+  match @phase {
+    :spinning => @phase = :flopping
+    :flopping => @go_to_press()
+    :front_page(_) => @phase = :landing
+    :landing => @phase = :climbing_out
+    :climbing_out => @throw_next_bowl()
+    :rising => @phase = :spinning
+  }
+}
+
+fn Show.go_to_press(edit self) {
+  charge = editor.accuse(@bowl.town, @old_news)
+  @old_news.insert(0, charge.deed)
+  @old_news.truncate(memory)
+  @phase = :front_page(charge)
+}
+
+fn Show.throw_next_bowl(edit self) {
+  // Everyone climbs out unhurt: the same people, on their own feet, with their names cleared.
+  claim every id, citizen in @bowl.town.citizens {
+    citizen.person == (old @bowl).town.citizens[id].person
+      and not citizen.is_held
+      and every deed: Deed { deed == :climbed_on or citizen.record.times(deed) == 0 }
+  }
+
+  @phase = :rising
+  @seed += 1
+  @bowl = Bowl(@seed, speed: @bowl.speed)
+}
+
+pub fn Show.put_down_paper(edit self) {
+  if @phase is :front_page(_) { @move_on() }
+}
+
+pub fn Show.set_speed(edit self, speed: Speed) {
+  // The paper reports the speed that the bowl fell at.
+  if @phase is :flopping | :front_page(_) { return }
+  @bowl.speed = speed
+}
+
+pub fn Show.lift(edit self, id: Id) {
+  if not @is_spinning() { return }
+  @let_go()
+  @bowl.town.lift(id)
+  @hand = :holding(id)
+}
+
+// Sets whoever is held on the piece of rim that's passing this bearing.
+pub fn Show.set_down(edit self, bearing: F64) {
+  if not @is_spinning() { return }
+  :holding(id) = @hand else return
+  @bowl.town.set_down(id, @bowl.spot_at(bearing))
+  @hand = :empty
+}
+
+// Puts a thumb to the clay, or moves the one that's there.
+pub fn Show.press(edit self, press: Press) {
+  if not @is_spinning() or @hand is :holding(_) { return }
+  if @hand is :empty { dent(edit @bowl, press, first_dent) }
+  @hand = :pressing(press)
+}
+
+// Takes the thumb away, or puts whoever is held back where they were.
+pub fn Show.let_go(edit self) {
+  if @hand is :holding(id) { @set_down(@bowl.bearing_of(@bowl.town.middle_of_party(id))) }
+  @hand = :empty
+}
+
+fn dent(edit bowl: Bowl, press: Press, depth: F64) {
+  bowl.clay.dent(bowl.spot_at(press.bearing), if press.is_inside { depth } else { -depth })
+}

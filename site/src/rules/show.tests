@@ -1,0 +1,78 @@
+import ./census { first_of, people }
+
+fn Show.run_until(edit self, is_done: fn(Phase) -> Bool) {
+  while not is_done(@phase) { @advance(100) }
+}
+
+fn at_front_page(seed: Int) -> Show {
+  var show = Show(seed)
+  show.set_speed(bowl.fastest)
+  show.run_until(phase => phase is :front_page(_))
+  show
+}
+
+fn Show.spots(self) -> List<Int> { @bowl.town.citizens.map(citizen => Int(citizen.spot)) }
+fn Show.held_count(self) -> Int { @bowl.town.citizens.count(citizen => citizen.is_held) }
+
+test "the front page stays frozen, whatever the hand tries" {
+  var show = at_front_page(1)
+  before = show
+  show.lift(7)
+  show.press(Press { bearing: 0.0, is_inside: true })
+  show.set_speed(2)
+  show.advance(60_000)
+  expect show.phase == before.phase and show.spots() == before.spots()
+  expect show.bowl.clay == before.bowl.clay and show.bowl.speed == 16 and show.held_count() == 0
+}
+
+test "everyone is on the next bowl, even a cow who was in the air when the last one fell" {
+  var show = Show(1)
+  show.set_speed(bowl.fastest)
+  show.lift(first_of(:cow))
+  show.run_until(phase => phase is :front_page(_))
+  show.put_down_paper()
+  show.put_down_paper()
+  expect show.phase == :landing
+  show.run_until(phase => phase is :spinning)
+  expect show.bowl.town.citizens.map(citizen => citizen.person) == people
+  expect show.held_count() == 0 and show.hand == :empty and show.bowl.clay.worst_sag() == 0.0
+}
+
+test "lifting a second party puts the first back exactly where it was" {
+  var show = Show(1)
+  before = show.spots()
+  show.lift(first_of(:drummer))
+  show.lift(first_of(:cow))
+  expect show.held_count() == 1 and show.spots() == before
+}
+
+test "time crawls while someone dangles" {
+  var show = Show(1)
+  show.lift(50)
+  show.advance(1000)
+  expect show.bowl.town.now == 250
+}
+
+test "a thumb that's held still smears the clay that passes under it" {
+  var show = Show(1)
+  show.press(Press { bearing: 0.0, is_inside: false })
+  for _ in 0..100 { show.advance(20) }
+  show.let_go()
+  for _ in 0..100 { show.advance(20) }
+
+  // Two seconds bring 84 degrees of rim past the thumb, which is the last eleven panels.
+  panels = show.bowl.clay.panels
+  expect panels[37..].all(panel => panel.dent < -0.02)
+  expect not panels[6..32].any(panel => panel.is_dented())
+}
+
+test "the editor varies his charges" {
+  var show = at_front_page(1), deeds = Set<Deed>()
+  for _ in 0..5 {
+    if show.phase is :front_page(charge) { _ = deeds.add(charge.deed) }
+    show.put_down_paper()
+    show.run_until(phase => phase is :front_page(_))
+  }
+
+  expect deeds.size >= 4
+}
