@@ -1,20 +1,20 @@
 import browser
-import ./press/dots
-import ./rules/bowl { Bowl }
-import ./scene/pose { Pose }
-import ./scene/studio
+import ./press/picture { Printer }
+import ./rules/show { Show }
+import ./rules/vector { Vector }
+import ./scene/cast
 
-var current = Bowl(Random.below(1_000_000))
+var current = Show(Random.below(1_000_000))
 
 fn animate(canvas: HTMLCanvasElement) {
   pen = canvas.get_context("2d") else return
-  plate = dots.Plate()
+  printer = Printer()
   var last_frame = (await Window.next_frame()).to_int_clamped()
   loop {
     now = (await Window.next_frame()).to_int_clamped()
-    @current.run(min(now - last_frame, 250))
+    @current.advance(min(now - last_frame, 250))
     last_frame = now
-    plate.print(pen, studio.photograph(Pose(@current)))
+    printer.print(pen, @current, cast.figures(@current, Vector {}))
   }
 }
 

@@ -39,7 +39,7 @@ pub fn Town.new(seed: Int) -> Town {
 }
 
 // The heavy ones start out a little out of balance, and the rest are spread evenly.
-fn address(person: Person) -> Spot {
+pub fn address(person: Person) -> Spot {
   golden_angle = 13_751
   place = match person.trade {
     :cow => 200 * degree

@@ -52,12 +52,12 @@ fn tone_of(pose: Pose, spot: Spot, level: F64, facing: Point) -> Tone {
 
   // The potter's fingers leave a spiral, which shows that even a calm bowl is turning.
   spiral = (3.0 * rim.radians(spot) + 11.0 * level).sin()
-  shine = 1.0 - 0.9 * ease(facing.dot(glint), 0.95, 1.0) * (1.0 - swell)
+  shine = 1.0 - 0.9 * ease(facing.dot(glint), 0.975, 1.0) * (1.0 - swell)
 
   // The road along the rim is kept pale, so that feet show against it.
   paleness = if level == 1.0 { 0.45 } else { 1.0 }
   Tone {
-    black: max(0.0, 0.02 + 0.56 * shadow + 0.025 * spiral + 0.12 * swell) * shine * paleness,
+    black: max(0.0, 0.035 + 0.56 * shadow + 0.025 * spiral + 0.12 * swell) * shine * paleness,
     red: ((0.15 + 0.04 * spiral) * paleness + 0.72 * swell) * shine,
   }
 }

@@ -1,0 +1,197 @@
+// Where everyone is in the picture: on the rim, in the hand, in the air or in the mud.
+import math { pi, tau }
+import ../rules/census { Id, Person, Trade }
+import ../rules/citizen { Citizen }
+import ../rules/habits { piano_leader }
+import ../rules/rim { Spot, degree, half_lap }
+import ../rules/show { Show }
+import ../rules/town
+import ../rules/vector { Vector }
+import ./camera { Point, ease }
+import ./pose { Pose, lip }
+
+pub type Stance = standing | striding | passing | leaping | scrambling | dangling
+
+pub data Figure {
+  id: Id,
+  trade: Trade?,  // The piano has none.
+  feet: Vector,
+  depth: F64,  // Figures with more are drawn in front.
+  scale: F64,
+  stance: Stance = :standing,
+  faces_left: Bool = false,
+  angle: F64 = 0.0,  // It turns about its middle.
+  sunk: F64 = 0.0,   // How much of it is under the mud, before scaling.
+}
+
+// Half of an ordinary figure's height, before scaling.
+pub const waist = 16.0
+
+pub fn Figure.middle(self) -> Vector { @feet - Vector { y: waist * @scale } }
+
+// Someone who's held has their feet this far below the fingers.
+pub const drop = Vector { y: 36.0 }
+
+// The flashbulb goes off when the collapse has got this far.
+const flash_point = 0.6
+
+pub fn pose_of(show: Show) -> Pose {
+  collapse = match show.phase {
+    :spinning => 0.0
+    :flopping => flash_point * show.progress()
+    :front_page(_) => flash_point
+    :landing => flash_point + (1.0 - flash_point) * show.progress()
+    :climbing_out => 1.0
+    :rising => 1.0 - show.progress()
+  }
+
+  Pose(show.bowl, collapse: collapse)
+}
+
+// Every citizen and the piano, from back to front.
+pub fn figures(show: Show, fingers: Vector) -> List<Figure> {
+  pose = pose_of(show)
+  var figures = show.bowl.town.citizens.map(citizen => {
+    start = if citizen.is_held {
+      dangling(citizen.person, fingers, show.elapsed)
+    } else {
+      on_rim(citizen, pose, show.bowl.town.now)
+    }
+
+    match show.phase {
+      :spinning | :rising => start
+      :flopping | :front_page(_) | :landing => flung(citizen, start, pose)
+      :climbing_out => wading(citizen, pose, show.progress())
+    }
+  })
+
+  // A wild lurch can swing the rim out of the frame, but whoever is blamed has to be seen.
+  for edit figure in figures {
+    figure.feet.x = figure.feet.x.clamp(12.0, camera.width - 12.0)
+    figure.feet.y = figure.feet.y.clamp(40.0, camera.height)
+  }
+
+  figures.push(piano_between(figures[piano_leader], figures[piano_leader + 1]))
+  figures.sort_with((a, b) => a.depth < b.depth)
+  figures
+}
+
+// A number from 0 to 1 that's always the same for one person and one purpose.
+fn quirk(person: Person, purpose: Int) -> F64 {
+  F64((person.id + 3) * (person.id + purpose * 31) * 97 % 251) / 251.0
+}
+
+table stature(trade: Trade) -> F64 {
+  :cow or :strongwoman or :mayor or :piano_mover => 1.45
+  :drum_major or :trumpeter or :tuba_player or :drummer => 1.25
+  :truant => 0.72
+  else    => 1.0
+}
+
+fn standing(person: Person, point: Point) -> Figure {
+  scale = stature(person.trade) * (0.98 + 0.1 * point.y)
+  depth = point.y + (if stature(person.trade) > 1.0 { 0.15 } else { 0.0 })
+  Figure { id: person.id, trade: person.trade, feet: point.in_picture(), depth, scale }
+}
+
+// The notable keep to the side of the road that's nearest the camera, where they can be seen.
+fn place_on_rim(person: Person, pose: Pose, spot: Spot) -> Point {
+  nearest = (2.5 * (rim.radians(spot) + pose.wheel_angle).sin()).clamp(-1.0, 1.0)
+  lane = if stature(person.trade) > 1.0 { 0.9 * nearest } else { 1.5 * (quirk(person, 0) - 0.5) }
+  pose.point(spot, 1.0 + lip * lane, 1.0)
+}
+
+fn on_rim(citizen: Citizen, pose: Pose, now: Int) -> Figure {
+  // A step takes no time in the rules, so it's drawn as a glide that lasts until the next.
+  (person, beat) = (citizen.person, habits.beat(citizen.person))
+  left_to_glide = max(0, citizen.stepped_at + beat - now)
+  spot = rim.wrap(citizen.spot - citizen.last_stride * left_to_glide / beat)
+  point = place_on_rim(person, pose, spot)
+  is_moving = left_to_glide > 0 and citizen.last_stride != 0
+  is_panicking = citizen.plan.errand == :running_for_high_side
+  faces_left = (citizen.last_stride >= 0) == (point.y > 0.0)
+  stoop = if is_moving and is_panicking { 0.25 } else { 0.0 }
+  Figure {
+    ..standing(person, point),
+    stance: stance_for(is_panicking, is_moving, now / beat % 2 == 0),
+    faces_left,
+    angle: pose.lean.x * 0.6 + (if faces_left { -stoop } else { stoop }),
+  }
+}
+
+table stance_for(is_panicking: Bool, is_moving: Bool, is_on_beat: Bool) -> Stance {
+  true  | true  | true  => :leaping
+  true  | _     | _     => :scrambling
+  false | true  | true  => :striding
+  false | true  | false => :passing
+  false | false | _     => :standing
+}
+
+fn dangling(person: Person, fingers: Vector, elapsed: Int) -> Figure {
+  along = -5.5 * F64(habits.place_in_formation(person)) / F64(degree)
+  Figure {
+    id: person.id,
+    trade: person.trade,
+    feet: fingers + drop + Vector { x: along, y: along * along * 0.001 },
+    depth: 9.0,
+    scale: 1.6,
+    stance: if elapsed / 160 % 2 == 0 { :dangling } else { :leaping },
+    faces_left: true,
+    angle: 0.14 * (F64(elapsed) / 170.0).sin(),
+  }
+}
+
+fn landing_place(citizen: Citizen, pose: Pose) -> Point {
+  stray = (quirk(citizen.person, 1) - 0.5) * 4.4
+  flat = Vector.toward(rim.radians(citizen.spot) + pose.wheel_angle + stray)
+  reach = 0.1 + quirk(citizen.person, 2).sqrt()
+  Point { x: flat.x * reach, y: flat.y * reach, z: 0.08 }
+}
+
+// Those nearest to where the wall gave way are thrown first.
+fn flung(citizen: Citizen, start: Figure, pose: Pose) -> Figure {
+  person = citizen.person
+  delay = 0.3 * F64(rim.distance(citizen.spot, pose.weakest)) / F64(half_lap)
+  flown = (pose.collapse - delay) / (1.0 - delay)
+  if flown <= 0.0 { return start }
+  end = standing(person, landing_place(citizen, pose))
+  headroom = min(330.0, min(start.feet.y, end.feet.y) - 30.0)
+  loft = headroom * (0.1 + 0.9 * quirk(person, 3)) * 4.0 * flown * (1.0 - flown)
+  somersaults = (quirk(person, 4) * 3.6 - 1.8).round()
+  Figure {
+    ..start,
+    feet: start.feet + (end.feet - start.feet) * flown - Vector { y: loft },
+    depth: end.depth,
+    stance: if person.id % 2 == 0 { :leaping } else { :dangling },
+    angle: tau * somersaults * flown + (quirk(person, 5) - 0.5) * 2.0 * (pi * flown).sin(),
+  }
+}
+
+// Each pops out of the mud in their own time, and trots home to where the next rim will be.
+fn wading(citizen: Citizen, pose: Pose, progress: F64) -> Figure {
+  person = citizen.person
+  freed = 0.08 + 0.35 * quirk(person, 6)
+  (popped, walked) =
+    (ease(progress, freed, freed + 0.12), ease(progress, freed + 0.1, freed + 0.55))
+  start = landing_place(citizen, pose)
+  home =
+    place_on_rim(person, pose, rim.spot_at(rim.radians(town.address(person)) - pose.wheel_angle))
+  hop = Point { z: 0.07 * (pi * popped).sin() }
+  is_on_beat = (progress * 25.0 + F64(person.id)).to_int_clamped() % 2 == 0
+  Figure {
+    ..standing(person, start + (home - start) * walked + hop),
+    stance: stance_for(popped < 1.0, walked < 1.0, is_on_beat),
+    faces_left: home.x < start.x,
+    sunk: 15.0 * max(0.0, 1.0 - 3.0 * popped),
+  }
+}
+
+fn piano_between(front: Figure, back: Figure) -> Figure {
+  Figure {
+    ..front,
+    trade: none,
+    feet: (front.feet + back.feet) * 0.5,
+    depth: (front.depth + back.depth) / 2.0,
+    stance: :standing,
+  }
+}

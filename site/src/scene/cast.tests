@@ -1,0 +1,38 @@
+import ../rules/bowl
+import ../rules/census { first_of }
+
+fn figure_of(show: Show, trade: Trade, fingers: Vector = Vector {}) -> Figure {
+  figures(show, fingers).first_where(figure => figure.trade == trade) else panic("they're missing")
+}
+
+test "all two hundred stay in the picture, through a collapse and onto the next bowl" {
+  var show = Show(each(1..=4))
+  show.set_speed(each(bowl.usual_speed, 11, bowl.fastest))
+  while show.phase is not :rising {
+    show.put_down_paper()
+    show.advance(200)
+    citizens = figures(show, Vector {}).filter(figure => figure.trade is not none)
+    expect Set.of(citizens.map(figure => figure.id)).size == 200
+    expect citizens.all(
+      figure => 0.0 < figure.middle().x < 960.0 and 0.0 < figure.middle().y < 720.0
+    )
+  }
+}
+
+test "the cow is drawn where she stands, and the wheel carries her round" {
+  var show = Show(1)
+
+  // She lives at 200 degrees, which is on the left. She keeps to the camera's side of the road,
+  // and the clay is up to a twentieth out of round.
+  expect figure_of(show, :cow).feet.x.is_near(480.0 - 345.0 * 0.94 * 0.93, 20.0)
+  show.set_speed(2)
+  show.advance(15_000)
+  expect figure_of(show, :cow).feet.x.is_near(480.0 + 345.0 * 0.94 * 1.07, 20.0)
+}
+
+test "whoever is lifted hangs from the fingers" {
+  var show = Show(1)
+  show.lift(first_of(:cow))
+  fingers = Vector { x: 300.0, y: 100.0 }
+  expect figure_of(show, :cow, fingers: fingers).feet == Vector { x: 300.0, y: 136.0 }
+}
