@@ -1,31 +1,22 @@
-import browser
-import ./press/picture { Printer }
-import ./rules/show { Show }
-import ./rules/vector { Vector }
-import ./scene/cast
+import site
+import ./views/stage { Stage }
+import ./views/wheel { Readings, Wheel }
 
-var current = Show(Random.below(1_000_000))
-
-fn animate(canvas: HTMLCanvasElement) {
-  pen = canvas.get_context("2d") else return
-  printer = Printer()
-  var last_frame = (await Window.next_frame()).to_int_clamped()
-  loop {
-    now = (await Window.next_frame()).to_int_clamped()
-    @current.advance(min(now - last_frame, 250))
-    last_frame = now
-    printer.print(pen, @current, cast.figures(@current, Vector {}))
-  }
-}
+const config = site.Config { base: "./" }
 
 view Page() {
-  <main>
-    <canvas
-      width="960"
-      height="720"
-      role="img"
-      aria-label="The bowl"
-      on.mount={await animate(element)}
-    ></canvas>
+  <main class="paper light">
+    <header class="banner">
+      <p class="ear"><b>"The Daily Revolution"</b>"“Somebody must have done it”"</p>
+      <h1>"Panic on the Rim"</h1>
+      <p class="ear"><b>"Weather"</b>"Wet underfoot, turning later"</p>
+    </header>
+    <div class="spread">
+      <Stage/>
+      <aside class="desk">
+        <Wheel/>
+        <Readings/>
+      </aside>
+    </div>
   </main>
 }

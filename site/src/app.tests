@@ -1,7 +1,38 @@
-import test_tabs { TestColor, css, open_tab, wait }
+import test_tabs { css, open_blank_tab, wait }
+import ./helpers { open_page, readings }
 
-test "the bowl is printed on newsprint" with test_tabs {
-  tab = open_tab("/")
+with test_tabs
+
+test "the wheel turns at the speed that the slider says" {
+  tab = open_page()
+  tab.type("Speed", "3")
+  expect tab.texts(css(".speed")) == ["3 turns a minute"]
+  wait(10s)
+  expect readings(tab)[0] == "0.5"
+}
+
+test "Pause stops everything until Resume" {
+  tab = open_page()
+  wait(3s)
+  tab.click("Pause")
+  before = readings(tab)
+  wait(3s)
+  expect readings(tab) == before
+  tab.click("Resume")
   wait(1s)
-  expect tab.color_at(css("canvas"), 480.0, 60.0) == TestColor { r: 241, g: 232, b: 210, a: 255 }
+  expect readings(tab) != before
+}
+
+test "someone who has asked for less motion gets a still picture at first" {
+  tab = open_blank_tab()
+  tab.set_reduced_motion(true)
+  tab.visit("/")
+  wait(1s)
+  expect readings(tab) == ["0.0", "0°", "0", "0%"] and tab.is_visible("Resume")
+}
+
+test "the page fits a phone" {
+  tab = open_page()
+  tab.resize(340, 700)
+  expect not tab.overflows_horizontally(css("html"))
 }
