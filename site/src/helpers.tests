@@ -10,3 +10,26 @@ pub fn open_page() -> BrowserTab {
 
 // The turns, the lean, the number in a panic, and the sag.
 pub fn readings(tab: BrowserTab) -> List<Text> { tab.texts(css(".readings dd")) }
+
+// The page as it is before the wheel has moved, when everyone is at their own address.
+pub fn open_still_page() -> BrowserTab {
+  tab = open_blank_tab()
+  tab.set_frame_rate(4)
+  tab.set_reduced_motion(true)
+  tab.add_touch_screen()
+  tab.visit("/")
+  tab
+}
+
+pub fn bulletin(tab: BrowserTab) -> Text { tab.texts(css(".bulletin b")).join("") }
+
+pub fn stage() -> Text { css(".stage canvas") }
+
+// Converts a length in the picture, which is 960 wide, to pixels on the screen.
+pub fn on_screen(tab: BrowserTab, length: F64) -> F64 {
+  length * tab.bounding_box(stage()).width / 960.0
+}
+
+pub fn point(tab: BrowserTab, x: F64, y: F64) {
+  tab.point_at(stage(), on_screen(tab, x), on_screen(tab, y))
+}

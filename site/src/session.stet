@@ -1,6 +1,12 @@
 // The page's state, and everything that the visitor can do to it.
 import ./rules/bowl { Speed }
+import ./rules/rim { Spot }
 import ./rules/show { Show }
+import ./rules/vector { Vector }
+import ./scene/cast
+import ./scene/pose { Pose }
+import ./scene/reach
+import ./scene/surface { Surface }
 
 // A hidden tab gets no frames, so a longer gap than this isn't caught up on.
 const longest_frame = 250
@@ -16,4 +22,76 @@ pub fn toggle_pause() { @is_paused = not @is_paused }
 
 pub fn set_speed(speed: Int) {
   if Speed.of(speed) is some(allowed) { @current.set_speed(allowed) }
+}
+
+// Where the hand is aimed in the picture, and whether the pointer is over the picture now.
+pub var aim = Vector {}
+pub var is_pointing = false
+
+// The pointer that's down. Any other is ignored until this one is up.
+var pressed_pointer: Int? = none
+
+// Where someone was caught, until the pointer strays from there. A click that doesn't stray leaves
+// them dangling, to be set down by another click.
+var caught_at: Vector? = none
+const stray = 14.0
+
+pub fn pointer_down(pointer: Int, at: Vector) {
+  if @pressed_pointer is some(other) and other != pointer { return }
+  @pressed_pointer = pointer
+  @aim = at
+  @caught_at = none
+  if @current.hand is :holding(_) { return }
+  if reach.figure_at(cast.figures(@current, at), at) is some(figure) {
+    @current.lift(figure.id)
+    @caught_at = at
+  } else {
+    press_clay()
+  }
+}
+
+pub fn pointer_move(pointer: Int, at: Vector) {
+  if @pressed_pointer is some(other) and other != pointer { return }
+  @aim = at
+  @is_pointing = true
+  if @caught_at is some(start) and (at - start).length() > stray { @caught_at = none }
+  if @current.hand is :pressing(_) { press_clay() }
+}
+
+pub fn pointer_up(pointer: Int) {
+  if @pressed_pointer != pointer { return }
+  @pressed_pointer = none
+  if @current.hand is :pressing(_) { @current.let_go() }
+  if @caught_at is none { set_down() }
+}
+
+pub fn pointer_cancel(pointer: Int) {
+  if @pressed_pointer == pointer { let_go() }
+}
+
+pub fn pointer_leave() { @is_pointing = false }
+
+// A thumb that slides off the clay stops pressing.
+fn press_clay() {
+  match Surface(Pose(@current.bowl)).press_at(@aim) {
+    some(press) => @current.press(press)
+    none => @current.let_go()
+  }
+}
+
+fn spot_aimed_at() -> Spot { reach.nearest_spot(Pose(@current.bowl), @aim) }
+
+pub fn set_down() { @current.set_down(@current.bowl.bearing_of(spot_aimed_at())) }
+
+pub fn let_go() {
+  @pressed_pointer = none
+  @current.let_go()
+}
+
+// A button that's released in another window is never reported.
+task let_go_on_leaving {
+  loop {
+    await Window.wait_for(["blur"])
+    let_go()
+  }
 }

@@ -29,8 +29,8 @@ pub const waist = 16.0
 
 pub fn Figure.middle(self) -> Vector { @feet - Vector { y: waist * @scale } }
 
-// Someone who's held has their feet this far below the fingers.
-pub const drop = Vector { y: 36.0 }
+// Someone who's held has their feet this far above the pointer, where a finger won't hide them.
+pub const hoist = Vector { y: 34.0 }
 
 // The flashbulb goes off when the collapse has got this far.
 const flash_point = 0.6
@@ -49,11 +49,11 @@ pub fn pose_of(show: Show) -> Pose {
 }
 
 // Every citizen and the piano, from back to front.
-pub fn figures(show: Show, fingers: Vector) -> List<Figure> {
+pub fn figures(show: Show, aim: Vector) -> List<Figure> {
   pose = pose_of(show)
   var figures = show.bowl.town.citizens.map(citizen => {
     start = if citizen.is_held {
-      dangling(citizen.person, fingers, show.elapsed)
+      dangling(citizen.person, aim, show.elapsed)
     } else {
       on_rim(citizen, pose, show.bowl.town.now)
     }
@@ -127,12 +127,12 @@ table stance_for(is_panicking: Bool, is_moving: Bool, is_on_beat: Bool) -> Stanc
   false | false | _     => :standing
 }
 
-fn dangling(person: Person, fingers: Vector, elapsed: Int) -> Figure {
+fn dangling(person: Person, aim: Vector, elapsed: Int) -> Figure {
   along = -5.5 * F64(habits.place_in_formation(person)) / F64(degree)
   Figure {
     id: person.id,
     trade: person.trade,
-    feet: fingers + drop + Vector { x: along, y: along * along * 0.001 },
+    feet: aim - hoist + Vector { x: along, y: along * along * 0.001 },
     depth: 9.0,
     scale: 1.6,
     stance: if elapsed / 160 % 2 == 0 { :dangling } else { :leaping },

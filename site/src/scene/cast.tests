@@ -1,8 +1,8 @@
 import ../rules/bowl
 import ../rules/census { first_of }
 
-fn figure_of(show: Show, trade: Trade, fingers: Vector = Vector {}) -> Figure {
-  figures(show, fingers).first_where(figure => figure.trade == trade) else panic("they're missing")
+fn figure_of(show: Show, trade: Trade, aim: Vector = Vector {}) -> Figure {
+  figures(show, aim).first_where(figure => figure.trade == trade) else panic("they're missing")
 }
 
 test "all two hundred stay in the picture, through a collapse and onto the next bowl" {
@@ -30,9 +30,9 @@ test "the cow is drawn where she stands, and the wheel carries her round" {
   expect figure_of(show, :cow).feet.x.is_near(480.0 + 345.0 * 0.94 * 1.07, 20.0)
 }
 
-test "whoever is lifted hangs from the fingers" {
+test "whoever is lifted hangs above the pointer" {
   var show = Show(1)
   show.lift(first_of(:cow))
-  fingers = Vector { x: 300.0, y: 100.0 }
-  expect figure_of(show, :cow, fingers: fingers).feet == Vector { x: 300.0, y: 136.0 }
+  aim = Vector { x: 300.0, y: 100.0 }
+  expect figure_of(show, :cow, aim: aim).feet == Vector { x: 300.0, y: 66.0 }
 }

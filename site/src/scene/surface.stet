@@ -1,6 +1,8 @@
 // The clay's skin, as a net of shaded corners. Light sets the black dots, and strain swells both
 // inks.
 import ../rules/rim { Spot, lap }
+import ../rules/show { Press }
+import ../rules/vector { Vector }
 import ./camera { Point, ease }
 import ./halftone { Corner, Screen, Tone }
 import ./pose { Pose, lip }
@@ -16,12 +18,14 @@ const profile: List<(F64, F64)> = [
   (0.47, 0.0),
 ]
 
+const crest = profile.find((1.0, 1.0)) else panic("the profile crosses the rim")
+
 const lamp = Point { x: -0.62, y: 0.5, z: 0.6 }
 
 // Wet clay glints where it faces halfway between the lamp and the camera.
 const glint = Point { x: -0.42, y: 0.76, z: 0.5 }
 
-pub type Surface { corners: List<Corner> }
+pub type Surface { corners: List<Corner>, wheel_angle: F64 }
 
 fn spot_of(stave: Int) -> Spot { rim.wrap(stave * lap / staves) }
 
@@ -42,7 +46,7 @@ pub fn Surface.new(pose: Pose) -> Surface {
     Corner { at: point.in_picture(), nearness: point.nearness(), tone }
   })
 
-  Surface { corners }
+  Surface { corners, wheel_angle: pose.wheel_angle }
 }
 
 fn tone_of(pose: Pose, spot: Spot, level: F64, facing: Point) -> Tone {
@@ -70,6 +74,27 @@ pub fn Surface.print_on(self, edit screen: Screen) {
       }
     }
   }
+}
+
+// Where a thumb at this place in the picture would meet the clay.
+pub fn Surface.press_at(self, aim: Vector) -> Press? {
+  var press: Press? = none, nearest = F64.min_value()
+  for ring in 0..profile.size - 1 {
+    for stave in 0..staves {
+      nearness = @corners[index_of(ring, stave)].nearness
+      if nearness < nearest or not @covers(ring, stave, aim) { continue }
+      nearest = nearness
+      press = Press { bearing: rim.radians(spot_of(stave)) + @wheel_angle, is_inside: ring < crest }
+    }
+  }
+
+  press
+}
+
+fn Surface.covers(self, ring: Int, stave: Int, aim: Vector) -> Bool {
+  triangles(ring, stave).any(((a, b, c)) => {
+    halftone.shares(aim, @corners[a].at, @corners[b].at, @corners[c].at) is not none
+  })
 }
 
 fn triangles(ring: Int, stave: Int) -> [(Int, Int, Int); 2] {

@@ -159,3 +159,23 @@ fn cow(stance: Stance) -> List<Shape> {
     black("M12-27l-4 0l4 3Z"),
   ]
 }
+
+// The visitor's hand comes down from above, and touches the origin.
+pub const pinch: List<Shape> = [
+  paper("M12-34q9 4 9 13q-2 5-6 1l-6-9M17-41q10 3 11 12q-2 5-6 1l-7-7"),
+  paper(
+    "M-9-56q-10 16-9 29q3 14 13 26q5 3 5-3l-8-21q3-9 12-7q7 3 4 14l-7 14q0 6 5 4q13-14 13-27q4-14-4-29Z"
+  ),
+  line("M-7-9l3 5M-13-24l2-1M12-18l3 1"),
+] + sleeve
+
+pub const thumb: List<Shape> = [
+  paper("M-9-56q-5 14 0 28l3 22q1 7 7 6q6-1 6-8l0-13h13q6-2 3-7q6-3 1-8q5-4-1-8q3-6-8-12Z"),
+  line("M10-28h13M11-36h13M12-44h11M-3-10q3-2 6 0v5q-3 3-6 0Z"),
+] + sleeve
+
+const sleeve: List<Shape> = [
+  paper("M-12-55h30v-12h-30Z"),
+  red(oval(11, -61, 2.2, 2.2)),
+  black("M-15-67h36l14-340h-64Z"),
+]

@@ -1,7 +1,9 @@
 // The moving picture.
 import browser
+import ../press/marks
 import ../press/picture { Printer }
 import ../rules/bulletin
+import ../rules/census { people }
 import ../rules/vector { Vector }
 import ../scene/camera
 import ../scene/cast
@@ -11,15 +13,37 @@ pub view Stage() {
   live news = bulletin.latest(session.current)
 
   <figure class="stage">
-    <h2 class="bulletin"><span>"Latest"</span>{@news}</h2>
+    <h2 class="bulletin"><span>"Latest"</span><b>{@news}</b></h2>
     <div class="frame">
       <canvas
         role="img"
         aria-label="Two hundred citizens on the rim of a spinning bowl"
+        on.pointerdown={if event.button == 0 { session.pointer_down(event.id, place_of(event)) }}
+        on.pointermove={session.pointer_move(event.id, place_of(event))}
+        on.pointerup={session.pointer_up(event.id)}
+        on.pointercancel={session.pointer_cancel(event.id)}
+        on.pointerleave={session.pointer_leave()}
         on.mount={await animate(element)}
       ></canvas>
     </div>
+    <figcaption>
+      if session.current.hand is :holding(id) {
+        <b>"You have {people[id].name} by the collar. "</b>
+        "The blue pencil shows where weight is wanted. Whoever you set down stays put for a while."
+      } else {
+        <b>"Drag anyone by the collar, or press the clay to dent it. "</b>
+        "They all run for the high side, but the wheel has turned by the time they get there."
+      }
+    </figcaption>
   </figure>
+}
+
+fn place_of(event: PointerEvent) -> Vector {
+  scale = camera.width / max(1.0, event.width)
+  Vector {
+    x: (event.x * scale).clamp(0.0, camera.width),
+    y: (event.y * scale).clamp(0.0, camera.height),
+  }
 }
 
 fn animate(canvas: HTMLCanvasElement) {
@@ -31,7 +55,10 @@ fn animate(canvas: HTMLCanvasElement) {
     session.advance(now - last_frame)
     last_frame = now
     fit_to_screen(pen)
-    printer.print(pen, session.current, cast.figures(session.current, Vector {}))
+    figures = cast.figures(session.current, session.aim)
+    printer.print(pen, session.current, figures)
+    is_aiming = session.is_pointing or session.current.hand != :empty
+    marks.annotate(pen, session.current, figures, if is_aiming { session.aim } else { none })
   }
 }
 

@@ -1,0 +1,101 @@
+// What's drawn over the photograph: the visitor's hand, labels, and the editor's pencil.
+import browser
+import math { tau }
+import ../rules/census { people }
+import ../rules/rim { Spot, degree }
+import ../rules/show { Show }
+import ../rules/vector { Vector }
+import ../scene/camera
+import ../scene/cast { Figure }
+import ../scene/pose { Pose, lip }
+import ../scene/reach
+import ../scene/wardrobe { Shape }
+import ./inks
+import ./sprites
+
+// `aim` is none while the pointer is off the picture and the hand is empty.
+pub fn annotate(pen: CanvasRenderingContext2D, show: Show, figures: [Figure], aim: Vector?) {
+  if not show.is_spinning() { return }
+  pose = cast.pose_of(show)
+  at = aim else return
+  match show.hand {
+    :empty => name_tag(pen, reach.figure_at(figures, at) else return)
+    :pressing(_) => draw_hand(pen, wardrobe.thumb, at)
+    :holding(_) => {
+      plumb_line(pen, at, pose.rim_at(reach.nearest_spot(pose, at)))
+      draw_hand(pen, wardrobe.pinch, at - cast.hoist - Vector { x: -5.0, y: 32.0 })
+      mark_light_side(pen, pose, show.bowl.light_side())
+    }
+  }
+}
+
+fn draw_hand(pen: CanvasRenderingContext2D, shapes: [Shape], at: Vector) {
+  pen.save()
+  pen.translate(at.x, at.y)
+  pen.scale(2.2, 2.2)
+  pen.rotate(0.45)
+  sprites.engrave(pen, shapes)
+  pen.restore()
+}
+
+fn name_tag(pen: CanvasRenderingContext2D, figure: Figure) {
+  person = people[figure.id]
+  ring(pen, figure.middle(), 24.0 * figure.scale, 3.0)
+  words = "{person.name}, {person.trade.title}, {person.trade.weight} grains"
+  label(pen, words, figure.middle() - Vector { y: 24.0 * figure.scale + 22.0 }, inks.pencil)
+}
+
+fn plumb_line(pen: CanvasRenderingContext2D, aim: Vector, landing: Vector) {
+  take_pencil(pen, 3.0)
+  pen.save()
+  pen.set_line_dash([1, 8])
+  pen.move_to(aim.x, aim.y - cast.hoist.y)
+  pen.line_to(landing.x, landing.y)
+  pen.stroke()
+  pen.restore()
+  pen.begin_path()
+  pen.ellipse(landing.x, landing.y, 22, 10, 0, 0, tau)
+  pen.stroke()
+}
+
+fn mark_light_side(pen: CanvasRenderingContext2D, pose: Pose, spot: Spot) {
+  take_pencil(pen, 9.0)
+  for degrees in -18..=18 by 3 {
+    at = pose.point(rim.wrap(spot + degrees * degree), 1.0 + lip, 1.0).in_picture()
+    pen.line_to(at.x, at.y)
+  }
+
+  pen.stroke()
+  label(pen, "Weight wanted here", pose.rim_at(spot) + Vector { y: 42.0 }, inks.pencil)
+}
+
+fn take_pencil(pen: CanvasRenderingContext2D, width: F64) {
+  pen.stroke_style = inks.pencil
+  pen.line_width = width
+  pen.line_cap = :round
+  pen.begin_path()
+}
+
+// A ring that's drawn by hand overshoots, and doesn't meet itself.
+pub fn ring(pen: CanvasRenderingContext2D, middle: Vector, radius: F64, width: F64) {
+  take_pencil(pen, width)
+  for step in 0..=46 {
+    share = F64(step) / 40.0
+    at = middle + Vector.toward(share * tau - 2.2) * (radius * (0.92 + 0.18 * share))
+    pen.line_to(at.x, at.y)
+  }
+
+  pen.stroke()
+}
+
+// Prints words on a slip of color, which is moved if it would stick out of the picture.
+fn label(pen: CanvasRenderingContext2D, words: Str, at: Vector, color: Str) {
+  pen.font = "bold 22px {inks.headline_face}"
+  half = pen.measure_text(words).width / 2.0 + 9.0
+  (x, y) = (at.x.clamp(half, camera.width - half), at.y.clamp(15.0, camera.height - 15.0))
+  pen.fill_style = color
+  pen.fill_rect(x - half, y - 15.0, 2.0 * half, 30)
+  pen.fill_style = inks.paper
+  pen.text_align = :center
+  pen.fill_text(words, x, y + 7.5)
+}

@@ -1,0 +1,25 @@
+import ../rules/bowl { Bowl }
+import ../rules/census { first_of }
+import ../rules/show { Show }
+import ./surface { Surface }
+
+test "pointing near the cow catches the cow and not her neighbors, and the sky catches nobody" {
+  figures = cast.figures(Show(1), Vector {})
+  cow = figures.first_where(figure => figure.trade == :cow) else panic("there's a cow")
+  expect figure_at(figures, cow.middle() + Vector { x: each(-10.0, 10.0) })?.id == first_of(:cow)
+  expect figure_at(figures, Vector { x: 480.0, y: 40.0 }) is none
+}
+
+test "pointing at a spot on the rim finds that spot" {
+  (pose, spot) = (Pose(Bowl { ..Bowl(1), turns: 0.3 }), each(0, 95, 181, 359) * degree)
+  expect nearest_spot(pose, pose.rim_at(spot)) == spot
+}
+
+test "a thumb finds the outside of the near wall, the inside of the far wall, and no clay in the sky" {
+  surface = Surface(Pose(Bowl { ..Bowl(1), turns: each(0.0, 0.3) }))
+  near = surface.press_at(Vector { x: 480.0, y: 520.0 }) else panic("that's on the bowl")
+  far = surface.press_at(Vector { x: 480.0, y: 250.0 }) else panic("that's on the bowl")
+  expect not near.is_inside and near.bearing.sin() > 0.99
+  expect far.is_inside and far.bearing.sin() < -0.99
+  expect surface.press_at(Vector { x: 480.0, y: 40.0 }) is none
+}
