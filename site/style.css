@@ -2,7 +2,7 @@
 
 @palette { color: #b92f14; gray: warm; buttons: ink }
 
-/* The colors are the press's, from src/press/inks.stet. */
+/* The colors are the press's, from src/press/inks.stet, with a darker red for text. */
 :root {
   --paper: #f1e8d2;
   --ink: #1f1b18;
@@ -16,7 +16,7 @@
 
 html, body { background: var(--paper); color: var(--ink) }
 h1, h2, h3, p, figure, dl, dd, ul { margin: 0 }
-h1, h2, h3 { font-weight: 700; text-transform: uppercase }
+h1, h2, h3 { font-family: var(--font-heading); font-weight: 700; text-transform: uppercase }
 
 button {
   border: 1.5px solid var(--ink);
@@ -80,6 +80,58 @@ figcaption { padding-top: 0.35rem; font-size: 1rem; line-height: 1.3 }
 .readings dt { color: inherit; font-size: 0.9rem; font-style: italic }
 .readings dd { font: 700 2rem/1 var(--font-heading) }
 .alarming { color: var(--red) }
+
+/* The front page. Its backdrop is the flashbulb. */
+
+.front-page {
+  width: min(62rem, 100vw - 1rem);
+  max-width: none;
+  max-height: calc(100dvh - 1rem);
+  padding: 0.6rem 1.4rem 0;
+  border: 0;
+  background: var(--paper);
+  color: var(--ink);
+  box-shadow: 0 1rem 3rem #000a;
+}
+
+.front-page::backdrop { background: #1f1b18cc; backdrop-filter: none }
+
+@media (prefers-reduced-motion: no-preference) {
+  .front-page { animation: hot-off-the-press 0.7s 0.75s ease-out backwards }
+  .front-page::backdrop { animation: flashbulb 1.3s }
+}
+
+@keyframes flashbulb { 0%, 8% { background: #fff } 50% { background: #fff0 } }
+@keyframes hot-off-the-press { from { transform: rotate(-1.5turn) scale(0) } }
+
+.front-page article { display: block }
+.masthead { font-size: clamp(1.6rem, 5vw, 2.7rem); font-weight: 700; line-height: 1.15; text-align: center }
+.dateline { display: flex; justify-content: space-between; gap: 1rem; border-top: var(--rule); border-bottom: 4px double var(--ink); font-size: 0.85rem; text-transform: uppercase; letter-spacing: 0.05em }
+.kicker { color: var(--red) }
+.headline { margin-top: 0.4rem; font-size: clamp(2rem, 6vw, 3.7rem); line-height: 0.95; text-align: center; text-wrap: balance }
+.deck { margin: 0.2rem 0 0.6rem; font-size: 1.25rem; font-style: italic; line-height: 1.25; text-align: center }
+.report { display: grid; grid-template-columns: minmax(0, 8fr) minmax(0, 5fr); gap: 1rem }
+.report canvas { display: block; width: 100%; outline: 2px solid var(--ink); outline-offset: -2px }
+.copy { font-size: 0.9rem; line-height: 1.25 }
+.copy > p + p { text-indent: 1em }
+.copy h3 { margin-top: 0.5rem; padding-top: 0.3rem; border-top: var(--rule); font-size: 1.05rem }
+.copy ul { padding-left: 1.1rem; list-style: square }
+.copy li { margin: 0 }
+.copy .portrait { float: right; width: 5.2rem; margin: 0 0 0.4rem 0.4rem; border: var(--rule) }
+.copy .leader { clear: both }
+.front-page footer { position: sticky; bottom: 0; display: flex; flex-wrap: wrap; justify-content: center; gap: 0.5rem; margin: 0; padding: 0.6rem 0 0.8rem; border: 0; background: var(--paper) }
+
+.portrait { stroke: var(--ink); stroke-width: 1.1; stroke-linecap: round; stroke-linejoin: round }
+.fill-black { fill: var(--ink) }
+.fill-paper { fill: var(--paper) }
+.fill-red { fill: #d63d1f }
+.fill-hollow { fill: none }
+
+@media (max-width: 46rem) {
+  .front-page { padding-inline: 0.7rem }
+  .report { grid-template-columns: minmax(0, 1fr) }
+  .dateline :last-child { display: none }
+}
 
 @media (max-width: 66rem) {
   .banner { display: block }

@@ -1,4 +1,6 @@
 import site
+import ./session
+import ./views/front_page { FrontPage }
 import ./views/stage { Stage }
 import ./views/wheel { Readings, Wheel }
 
@@ -18,5 +20,6 @@ view Page() {
         <Readings/>
       </aside>
     </div>
+    if session.current.phase is :front_page(charge) { <FrontPage charge={charge}/> }
   </main>
 }

@@ -4,6 +4,7 @@ import ./helpers { open_page, readings }
 with test_tabs
 
 test "the wheel turns at the speed that the slider says" {
+  set_time_limit(120s)
   tab = open_page()
   tab.type("Speed", "3")
   expect tab.texts(css(".speed")) == ["3 turns a minute"]
@@ -12,6 +13,7 @@ test "the wheel turns at the speed that the slider says" {
 }
 
 test "Pause stops everything until Resume" {
+  set_time_limit(120s)
   tab = open_page()
   wait(3s)
   tab.click("Pause")

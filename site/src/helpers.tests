@@ -1,4 +1,4 @@
-import test_tabs { BrowserTab, css, open_blank_tab }
+import test_tabs { BrowserTab, becomes_true, css, open_blank_tab }
 
 // Four frames a second is the fewest at which the bowl keeps time.
 pub fn open_page() -> BrowserTab {
@@ -32,4 +32,18 @@ pub fn on_screen(tab: BrowserTab, length: F64) -> F64 {
 
 pub fn point(tab: BrowserTab, x: F64, y: F64) {
   tab.point_at(stage(), on_screen(tab, x), on_screen(tab, y))
+}
+
+pub fn wreck_bowl(tab: BrowserTab) {
+  tab.type("Speed", "16")
+  expect becomes_true(40s, () => tab.count(css(".front-page")) == 1)
+}
+
+// With less motion, the front page comes without spinning, and can be read at once.
+pub fn open_front_page() -> BrowserTab {
+  tab = open_still_page()
+  tab.type("Speed", "16")
+  tab.click("Resume")
+  wreck_bowl(tab)
+  tab
 }

@@ -15,8 +15,12 @@ pub var current = Show(Random.below(1_000_000))
 pub var is_paused = Window.matches_media("(prefers-reduced-motion: reduce)")
 
 pub fn advance(duration: Int) {
-  if not @is_paused { @current.advance(duration.clamp(0, longest_frame)) }
+  if @is_paused or @current.phase is :front_page(_) { return }
+  @current.advance(duration.clamp(0, longest_frame))
+  if not @current.is_spinning() { @pressed_pointer = none }
 }
+
+pub fn put_down_paper() { @current.put_down_paper() }
 
 pub fn toggle_pause() { @is_paused = not @is_paused }
 
@@ -36,8 +40,13 @@ var pressed_pointer: Int? = none
 var caught_at: Vector? = none
 const stray = 14.0
 
+// The aim stays as it was during a collapse, since anyone who was held falls from there.
+fn is_heard(pointer: Int) -> Bool {
+  @current.is_spinning() and (@pressed_pointer is none or @pressed_pointer == pointer)
+}
+
 pub fn pointer_down(pointer: Int, at: Vector) {
-  if @pressed_pointer is some(other) and other != pointer { return }
+  if not is_heard(pointer) { return }
   @pressed_pointer = pointer
   @aim = at
   @caught_at = none
@@ -51,7 +60,7 @@ pub fn pointer_down(pointer: Int, at: Vector) {
 }
 
 pub fn pointer_move(pointer: Int, at: Vector) {
-  if @pressed_pointer is some(other) and other != pointer { return }
+  if not is_heard(pointer) { return }
   @aim = at
   @is_pointing = true
   if @caught_at is some(start) and (at - start).length() > stray { @caught_at = none }

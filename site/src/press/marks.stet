@@ -13,17 +13,14 @@ import ../scene/wardrobe { Shape }
 import ./inks
 import ./sprites
 
-// `aim` is none while the pointer is off the picture and the hand is empty.
-pub fn annotate(pen: CanvasRenderingContext2D, show: Show, figures: [Figure], aim: Vector?) {
-  if not show.is_spinning() { return }
+pub fn draw_visitor(pen: CanvasRenderingContext2D, show: Show, figures: [Figure], at: Vector) {
   pose = cast.pose_of(show)
-  at = aim else return
   match show.hand {
     :empty => name_tag(pen, reach.figure_at(figures, at) else return)
     :pressing(_) => draw_hand(pen, wardrobe.thumb, at)
     :holding(_) => {
       plumb_line(pen, at, pose.rim_at(reach.nearest_spot(pose, at)))
-      draw_hand(pen, wardrobe.pinch, at - cast.hoist - Vector { x: -5.0, y: 32.0 })
+      draw_hand(pen, wardrobe.pinch, at - cast.hoist - Vector { x: -9.0, y: 30.0 })
       mark_light_side(pen, pose, show.bowl.light_side())
     }
   }
@@ -42,7 +39,7 @@ fn name_tag(pen: CanvasRenderingContext2D, figure: Figure) {
   person = people[figure.id]
   ring(pen, figure.middle(), 24.0 * figure.scale, 3.0)
   words = "{person.name}, {person.trade.title}, {person.trade.weight} grains"
-  label(pen, words, figure.middle() - Vector { y: 24.0 * figure.scale + 22.0 }, inks.pencil)
+  label(pen, words, figure.middle() - Vector { y: 24.0 * figure.scale + 22.0 })
 }
 
 fn plumb_line(pen: CanvasRenderingContext2D, aim: Vector, landing: Vector) {
@@ -66,7 +63,31 @@ fn mark_light_side(pen: CanvasRenderingContext2D, pose: Pose, spot: Spot) {
   }
 
   pen.stroke()
-  label(pen, "Weight wanted here", pose.rim_at(spot) + Vector { y: 42.0 }, inks.pencil)
+  label(pen, "Weight wanted here", pose.rim_at(spot) + Vector { y: 42.0 })
+}
+
+// Clears a space round someone in the photograph, rings it, and points at it from the roomier side.
+pub fn single_out(pen: CanvasRenderingContext2D, middle: Vector) {
+  pen.fill_style = inks.paper
+  pen.begin_path()
+  pen.arc(middle.x, middle.y, 64, 0, tau)
+  pen.fill()
+  ring(pen, middle, 66.0, 9.0)
+
+  way = Vector {
+    x: if middle.x < camera.width / 2.0 { 0.9 } else { -0.9 },
+    y: if middle.y < 170.0 { 0.44 } else { -0.44 },
+  }
+
+  tip = middle + way * 88.0
+  take_pencil(pen, 8.0)
+  for stroke in [way * 150.0, way.turned(0.5) * 36.0, way.turned(-0.5) * 36.0] {
+    pen.move_to(tip.x, tip.y)
+    pen.line_to(tip.x + stroke.x, tip.y + stroke.y)
+  }
+
+  pen.stroke()
+  label(pen, "THIS ONE", tip + way * 160.0, size: 38.0)
 }
 
 fn take_pencil(pen: CanvasRenderingContext2D, width: F64) {
@@ -77,7 +98,7 @@ fn take_pencil(pen: CanvasRenderingContext2D, width: F64) {
 }
 
 // A ring that's drawn by hand overshoots, and doesn't meet itself.
-pub fn ring(pen: CanvasRenderingContext2D, middle: Vector, radius: F64, width: F64) {
+fn ring(pen: CanvasRenderingContext2D, middle: Vector, radius: F64, width: F64) {
   take_pencil(pen, width)
   for step in 0..=46 {
     share = F64(step) / 40.0
@@ -88,14 +109,14 @@ pub fn ring(pen: CanvasRenderingContext2D, middle: Vector, radius: F64, width: F
   pen.stroke()
 }
 
-// Prints words on a slip of color, which is moved if it would stick out of the picture.
-fn label(pen: CanvasRenderingContext2D, words: Str, at: Vector, color: Str) {
-  pen.font = "bold 22px {inks.headline_face}"
+// Prints words on a blue slip, which is moved if it would stick out of the picture.
+fn label(pen: CanvasRenderingContext2D, words: Str, at: Vector, size: F64 = 22.0) {
+  pen.font = "bold {size}px {inks.headline_face}"
   half = pen.measure_text(words).width / 2.0 + 9.0
-  (x, y) = (at.x.clamp(half, camera.width - half), at.y.clamp(15.0, camera.height - 15.0))
-  pen.fill_style = color
-  pen.fill_rect(x - half, y - 15.0, 2.0 * half, 30)
+  (x, y) = (at.x.clamp(half, camera.width - half), at.y.clamp(size, camera.height - size))
+  pen.fill_style = inks.pencil
+  pen.fill_rect(x - half, y - 0.7 * size, 2.0 * half, 1.4 * size)
   pen.fill_style = inks.paper
   pen.text_align = :center
-  pen.fill_text(words, x, y + 7.5)
+  pen.fill_text(words, x, y + 0.35 * size)
 }

@@ -1,20 +1,55 @@
 // Prints the whole scene: dots first, and then line drawings over them.
 import browser
+import ../rules/census { Id }
 import ../rules/rim { degree }
 import ../rules/show { Show }
+import ../rules/vector { Vector }
 import ../scene/camera { ease }
 import ../scene/cast { Figure }
 import ../scene/pose { Pose, lip }
 import ../scene/studio
 import ./dots { Plate }
 import ./inks
+import ./marks
 import ./sprites { Sprites }
 
 pub type Printer { plate: Plate, sprites: Sprites }
 
 pub fn Printer.new() -> Printer { Printer { plate: Plate(), sprites: Sprites() } }
 
-pub fn Printer.print(self, pen: CanvasRenderingContext2D, show: Show, figures: [Figure]) {
+// `is_pointing` says whether the pointer is over the picture.
+pub fn Printer.print_live(
+  self,
+  pen: CanvasRenderingContext2D,
+  show: Show,
+  aim: Vector,
+  is_pointing: Bool,
+) {
+  figures = cast.figures(show, aim)
+  @print_scene(pen, show, figures)
+  if not show.is_spinning() { return }
+  if is_pointing or show.hand != :empty { marks.draw_visitor(pen, show, figures, aim) }
+  for figure in figures {
+    if show.bowl.town.citizens[figure.id].is_held { @sprites.stamp(pen, figure) }
+  }
+}
+
+// The front page's photograph, in which the accused has been enlarged and circled.
+pub fn Printer.print_evidence(
+  self,
+  pen: CanvasRenderingContext2D,
+  show: Show,
+  aim: Vector,
+  accused: Id,
+) {
+  figures = cast.figures(show, aim)
+  @print_scene(pen, show, figures)
+  figure = cast.find(figures, accused)
+  marks.single_out(pen, figure.middle())
+  @sprites.stamp(pen, figure.enlarged(2.2))
+}
+
+fn Printer.print_scene(self, pen: CanvasRenderingContext2D, show: Show, figures: [Figure]) {
   pose = cast.pose_of(show)
   @plate.print(pen, studio.photograph(pose))
   outline_rim(pen, pose)

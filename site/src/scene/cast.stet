@@ -29,6 +29,15 @@ pub const waist = 16.0
 
 pub fn Figure.middle(self) -> Vector { @feet - Vector { y: waist * @scale } }
 
+pub fn Figure.enlarged(self, scale: F64) -> Figure {
+  Figure { ..self, scale, feet: @middle() + Vector { y: waist * scale } }
+}
+
+pub fn find(figures: [Figure], id: Id) -> Figure {
+  figures.first_where(figure => figure.id == id and figure.trade is not none)
+    else panic("everyone is in the picture")
+}
+
 // Someone who's held has their feet this far above the pointer, where a finger won't hide them.
 pub const hoist = Vector { y: 34.0 }
 
@@ -90,7 +99,7 @@ table stature(trade: Trade) -> F64 {
 
 fn standing(person: Person, point: Point) -> Figure {
   scale = stature(person.trade) * (0.98 + 0.1 * point.y)
-  depth = point.y + (if stature(person.trade) > 1.0 { 0.15 } else { 0.0 })
+  depth = point.y + 0.7 * max(0.0, stature(person.trade) - 1.0)
   Figure { id: person.id, trade: person.trade, feet: point.in_picture(), depth, scale }
 }
 

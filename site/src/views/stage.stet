@@ -1,13 +1,14 @@
 // The moving picture.
 import browser
-import ../press/marks
 import ../press/picture { Printer }
 import ../rules/bulletin
 import ../rules/census { people }
+import ../rules/show { Hand }
 import ../rules/vector { Vector }
 import ../scene/camera
-import ../scene/cast
 import ../session
+
+pub var printer = Printer()
 
 pub view Stage() {
   live news = bulletin.latest(session.current)
@@ -46,19 +47,39 @@ fn place_of(event: PointerEvent) -> Vector {
   }
 }
 
+// Enough to tell whether the picture has changed, so that a still one isn't printed over and over.
+data Fingerprint {
+  elapsed: Int,
+  pull: Vector,
+  hand: Hand,
+  aim: Vector,
+  is_pointing: Bool,
+  width: Int,
+}
+
+fn fingerprint(canvas: HTMLCanvasElement) -> Fingerprint {
+  Fingerprint {
+    elapsed: session.current.elapsed,
+    pull: session.current.bowl.pull(),
+    hand: session.current.hand,
+    aim: session.aim,
+    is_pointing: session.is_pointing,
+    width: canvas.width,
+  }
+}
+
 fn animate(canvas: HTMLCanvasElement) {
   pen = canvas.get_context("2d") else return
-  printer = Printer()
+  var printed: Fingerprint? = none
   var last_frame = (await Window.next_frame()).to_int_clamped()
   loop {
     now = (await Window.next_frame()).to_int_clamped()
     session.advance(now - last_frame)
     last_frame = now
     fit_to_screen(pen)
-    figures = cast.figures(session.current, session.aim)
-    printer.print(pen, session.current, figures)
-    is_aiming = session.is_pointing or session.current.hand != :empty
-    marks.annotate(pen, session.current, figures, if is_aiming { session.aim } else { none })
+    if printed == fingerprint(canvas) { continue }
+    printed = fingerprint(canvas)
+    @printer.print_live(pen, session.current, session.aim, session.is_pointing)
   }
 }
 

@@ -1,0 +1,69 @@
+// The newspaper that comes out when the bowl flops.
+import browser
+import widgets/dialog
+import ../rules/editor { Charge }
+import ../rules/story { Story }
+import ../session
+import ./portrait { Portrait }
+import ./stage
+
+pub view FrontPage(charge: Charge) {
+  live news = story.write(session.current.bowl, charge)
+
+  <dialog.AlertDialog
+    class="front-page"
+    aria-label="The front page"
+    on.close={session.put_down_paper()}
+  >
+    <article>
+      <p class="masthead">"The Daily Revolution"</p>
+      <p class="dateline">
+        <span>"Extra"</span>
+        <b class="kicker">{@news.kicker}</b>
+        <span>"One penny"</span>
+      </p>
+      <h2 class="headline">{@news.headline}</h2>
+      <p class="deck">{@news.deck}</p>
+      <div class="report">
+        <figure>
+          <canvas
+            id="evidence"
+            width="1920"
+            height="1440"
+            role="img"
+            aria-label="The collapse, with {charge.accused.person.name} circled"
+            on.mount={develop(element, charge)}
+          ></canvas>
+          <figcaption>{@news.caption}</figcaption>
+        </figure>
+        <Column news={@news} charge={charge}/>
+      </div>
+    </article>
+    <footer>
+      <button class="primary" autofocus on.click={session.put_down_paper()}>
+        "Throw the next bowl"
+      </button>
+    </footer>
+  </dialog.AlertDialog>
+}
+
+view Column(news: Story, charge: Charge) {
+  <div class="copy">
+    for paragraph in news.paragraphs { <p>{paragraph}</p> }
+    if not news.other_charges.is_empty() {
+      <h3>"The accused also"</h3>
+      <Portrait trade={charge.accused.person.trade}/>
+      <ul>
+        for other in news.other_charges { <li>{other}</li> }
+      </ul>
+    }
+    <h3 class="leader">"The editor says"</h3>
+    <p><i>{news.editorial}</i></p>
+  </div>
+}
+
+fn develop(canvas: HTMLCanvasElement, charge: Charge) {
+  pen = canvas.get_context("2d") else return
+  pen.scale(2, 2)
+  stage.printer.print_evidence(pen, session.current, session.aim, charge.accused.person.id)
+}

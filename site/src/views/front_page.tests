@@ -1,0 +1,21 @@
+import test_tabs { css, wait }
+import ../helpers { open_front_page, readings }
+
+with test_tabs
+
+test "a collapse freezes a front page, and then everyone climbs out for the next bowl" {
+  set_time_limit(120s)
+  tab = open_front_page()
+  frozen = readings(tab)
+  expect frozen[3] == "100%"
+  expect tab.texts(css(".kicker")) == ["Bowl flops after {frozen[0]} turns"]
+  wait(2s)
+  expect readings(tab) == frozen
+
+  tab.click("Throw the next bowl")
+  expect tab.count(css(".front-page")) == 0 and helpers.bulletin(tab) == "All 200 climb out unhurt"
+  tab.type("Speed", "2")
+  wait(6s)
+  expect helpers.bulletin(tab) == "Nothing can go wrong, says mayor"
+  expect readings(tab) == ["0.0", "0°", "0", "0%"]
+}
