@@ -68,6 +68,41 @@ figcaption { padding-top: 0.35rem; font-size: 1rem; line-height: 1.3 }
 .bulletin { display: flex; align-items: center; gap: 0.6rem; height: 2.2rem; font-size: clamp(0.9rem, 3.6vw, 1.5rem); line-height: 1 }
 .bulletin span { padding: 0.25rem 0.4rem; background: var(--red); color: var(--paper); font-size: 0.7em; letter-spacing: 0.06em }
 
+/* Persons of weight */
+
+.notables { grid-area: notables }
+.notables h2 { margin-bottom: 0 }
+.notables ul { padding: 0; list-style: none }
+.notables li { margin: 0; border-bottom: var(--rule) }
+.notables > p { padding-top: 0.6rem; font-size: 0.95rem; line-height: 1.3 }
+
+.notables button {
+  position: relative;
+  display: grid;
+  grid-template-columns: 3.9rem 1fr;
+  gap: 0.3rem;
+  width: 100%;
+  height: auto;
+  padding: 0.55rem 0 0.55rem 0.3rem;
+  border: 0;
+  font: 0.85rem/1.25 var(--font-sans);
+  letter-spacing: 0;
+  text-align: left;
+  text-transform: none;
+  white-space: normal;
+}
+
+.notables button .portrait { width: 100%; height: auto; border-radius: 0.5rem; background: var(--paper) }
+.notables button span > * { display: block }
+.notables button b { font: 700 1.15rem/1.15 var(--font-heading); text-transform: uppercase }
+.notables mark { position: absolute; top: -0.3rem; right: 0; padding: 0.1rem 0.35rem; rotate: 5deg; background: var(--pencil); color: var(--paper); font: 700 0.85rem var(--font-heading); text-transform: uppercase }
+
+/* Below the fold */
+
+.below-the-fold { display: grid; grid-template-columns: minmax(0, 1fr) 17rem; gap: 1rem 2rem; margin-top: 1.2rem; border-top: 5px double var(--ink) }
+.keys dl { columns: auto; font-size: 0.9rem }
+.keys kbd kbd { border: var(--rule); background: none; color: var(--ink) }
+
 /* The wheel and its readings */
 
 .desk { grid-area: desk; display: grid; align-content: start; gap: 0.9rem }
@@ -92,9 +127,11 @@ figcaption { padding-top: 0.35rem; font-size: 1rem; line-height: 1.3 }
   background: var(--paper);
   color: var(--ink);
   box-shadow: 0 1rem 3rem #000a;
+  animation: none;
+  transition: none;
 }
 
-.front-page::backdrop { background: #1f1b18cc; backdrop-filter: none }
+.front-page::backdrop { background: #1f1b18cc; backdrop-filter: none; animation: none; transition: none }
 
 @media (prefers-reduced-motion: no-preference) {
   .front-page { animation: hot-off-the-press 0.7s 0.75s ease-out backwards }
@@ -138,10 +175,15 @@ figcaption { padding-top: 0.35rem; font-size: 1rem; line-height: 1.3 }
   .banner h1 { font-size: min(11vw, 4.5rem) }
   .ear { display: none }
   .spread { grid-template: "stage stage" "notables desk" / 1fr 1fr }
+  .below-the-fold { grid-template-columns: minmax(0, 1fr) }
 }
 
 @media (max-width: 34rem) {
   .paper { padding-inline: 0.5rem }
   .spread { grid-template: "stage" "notables" "desk" / minmax(0, 1fr) }
   .readings { grid-template-columns: repeat(4, 1fr) }
+  .stage figcaption { min-height: 5.6em; font-size: 0.9rem }
+  .notables ul { display: grid; grid-template-columns: repeat(5, minmax(0, 1fr)) }
+  .notables button { grid-template-columns: minmax(0, 1fr); font-size: 0.75rem; text-align: center }
+  .notables button :is(b, i), .keys { display: none }
 }

@@ -1,13 +1,16 @@
 import site
+import widgets/shortcuts
+import ./keys
 import ./session
 import ./views/front_page { FrontPage }
 import ./views/stage { Stage }
 import ./views/wheel { Readings, Wheel }
+import ./views/whos_who { WhosWho }
 
 const config = site.Config { base: "./" }
 
 view Page() {
-  <main class="paper light">
+  <main class="paper light" on.keydown={keys.hear(event)}>
     <header class="banner">
       <p class="ear"><b>"The Daily Revolution"</b>"“Somebody must have done it”"</p>
       <h1>"Panic on the Rim"</h1>
@@ -15,10 +18,17 @@ view Page() {
     </header>
     <div class="spread">
       <Stage/>
+      <WhosWho/>
       <aside class="desk">
         <Wheel/>
         <Readings/>
       </aside>
+    </div>
+    <div class="below-the-fold">
+      <section class="keys">
+        <h2>"For typists"</h2>
+        <shortcuts.Sheet commands={keys.at_any_time + keys.while_holding}/>
+      </section>
     </div>
     if session.current.phase is :front_page(charge) { <FrontPage charge={charge}/> }
   </main>

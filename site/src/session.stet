@@ -1,7 +1,9 @@
 // The page's state, and everything that the visitor can do to it.
+import math
 import ./rules/bowl { Speed }
+import ./rules/notables { Notable }
 import ./rules/rim { Spot }
-import ./rules/show { Show }
+import ./rules/show { Press, Show }
 import ./rules/vector { Vector }
 import ./scene/cast
 import ./scene/pose { Pose }
@@ -94,6 +96,27 @@ pub fn set_down() { @current.set_down(@current.bowl.bearing_of(spot_aimed_at()))
 
 pub fn let_go() {
   @pressed_pointer = none
+  @current.let_go()
+}
+
+pub fn is_holding(notable: Notable) -> Bool {
+  @current.hand is :holding(id) and notable.includes(id)
+}
+
+pub fn lift_or_set_down(notable: Notable) {
+  if not @current.is_spinning() { return }
+  if is_holding(notable) { return set_down() }
+  @current.lift(notable.id())
+  aim_at(@current.bowl.town.middle_of_party(notable.id()))
+}
+
+pub fn carry(degrees: Int) { aim_at(rim.wrap(spot_aimed_at() + degrees * rim.degree)) }
+
+fn aim_at(spot: Spot) { @aim = Pose(@current.bowl).rim_at(spot) }
+
+pub fn dent_near_side() {
+  if @current.hand != :empty { return }
+  @current.press(Press { bearing: math.pi / 2.0, is_inside: false })
   @current.let_go()
 }
 

@@ -1,0 +1,39 @@
+// Everything can be done from the keyboard.
+import widgets/shortcuts { Command }
+import ./rules/notables { Notable }
+import ./session
+
+pub type Order = lift(Notable) | carry(degrees: Int) | set_down | put_back | dent | pause
+
+pub const at_any_time: List<Command<Order>> = [
+  Command { id: :lift(:cow), label: "Lift the cow", keys: "1" },
+  Command { id: :lift(:band), label: "Lift the band", keys: "2" },
+  Command { id: :lift(:piano), label: "Lift the piano", keys: "3" },
+  Command { id: :lift(:strongwoman), label: "Lift the strongwoman", keys: "4" },
+  Command { id: :lift(:mayor), label: "Lift the mayor", keys: "5" },
+  Command { id: :dent, label: "Dent the near side", keys: "d" },
+  Command { id: :pause, label: "Pause or resume", keys: "p" },
+]
+
+pub const while_holding: List<Command<Order>> = [
+  Command { id: :carry(15), label: "Carry clockwise", keys: "right" },
+  Command { id: :carry(-15), label: "Carry counterclockwise", keys: "left" },
+  Command { id: :set_down, label: "Set down", keys: "down" },
+  Command { id: :put_back, label: "Put back", keys: "escape" },
+]
+
+var listener = shortcuts.Listener()
+
+pub fn hear(event: KeyEvent) {
+  is_holding = session.current.hand is :holding(_)
+  commands = if is_holding { while_holding + at_any_time } else { at_any_time }
+  order = @listener.press(event, commands) else return
+  match order {
+    :lift(notable) => if not event.repeat { session.lift_or_set_down(notable) }
+    :carry(degrees) => session.carry(degrees)
+    :set_down => session.set_down()
+    :put_back => session.let_go()
+    :dent => session.dent_near_side()
+    :pause => if not event.repeat { session.toggle_pause() }
+  }
+}

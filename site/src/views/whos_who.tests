@@ -1,0 +1,41 @@
+import test_tabs { css, wait }
+import ../helpers { open_still_page, point }
+
+with test_tabs
+
+test "each party's weight is the sum of its members'" {
+  tab = open_still_page()
+  weights: List<Text> = ["200 grains", "180 grains", "160 grains", "120 grains", "40 grains"]
+  expect tab.texts(css(".weight")) == weights
+}
+
+test "the hand holds one party at a time, and Escape puts it back" {
+  tab = open_still_page()
+  tab.click("Lift the band")
+  expect helpers.bulletin(tab) == "Band declines to break formation"
+  tab.click("Lift the piano")
+  expect tab.texts(css(".notables [aria-pressed=true] b")) == ["piano"]
+  tab.press("escape")
+  expect tab.count(css(".notables [aria-pressed=true]")) == 0
+}
+
+test "the keys carry the cow round from the left to the back" {
+  tab = open_still_page()
+  tab.press("1")
+  for _ in 0..5 { tab.press("right") }
+  tab.press("down")
+  expect tab.count(css(".notables [aria-pressed=true]")) == 0
+  point(tab, 508.0, 158.0)
+  tab.pointer_down()
+  expect helpers.bulletin(tab) == "Local cow lifted by collar"
+}
+
+test "once the cow is near the light side, the only advice left is a small trim" {
+  tab = open_still_page()
+  expect tab.texts(css("button:has(mark) b")) == ["cow"]
+  tab.click(css(".notables button:has(mark)"))
+  for _ in 0..7 { tab.press("right") }  // This takes the cow to the mark, beside the piano.
+  tab.press("down")
+  wait(1s)
+  expect tab.texts(css("button:has(mark) b")) == ["mayor"]
+}
