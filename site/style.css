@@ -114,7 +114,10 @@ figcaption { padding-top: 0.35rem; font-size: 1rem; line-height: 1.3 }
 .readings div { padding: 0.3rem 0; background: var(--paper) }
 .readings dt { color: inherit; font-size: 0.9rem; font-style: italic }
 .readings dd { font: 700 2rem/1 var(--font-heading) }
-.alarming { color: var(--red) }
+.alarming, .clay { color: var(--red) }
+.diagram svg { display: block; width: min(100%, 13rem); margin: auto; fill: currentColor }
+.diagram path { fill: none; stroke: currentColor; stroke-width: 3.5; stroke-linecap: round; stroke-linejoin: round }
+.pulls { min-height: 3.9em; font-size: 0.95rem; line-height: 1.3 }
 
 /* The front page. Its backdrop is the flashbulb. */
 

@@ -2,6 +2,7 @@ import site
 import widgets/shortcuts
 import ./keys
 import ./session
+import ./views/diagram { Diagram }
 import ./views/front_page { FrontPage }
 import ./views/stage { Stage }
 import ./views/wheel { Readings, Wheel }
@@ -22,6 +23,7 @@ view Page() {
       <aside class="desk">
         <Wheel/>
         <Readings/>
+        <Diagram/>
       </aside>
     </div>
     <div class="below-the-fold">
