@@ -66,6 +66,34 @@ fn mark_light_side(pen: CanvasRenderingContext2D, pose: Pose, spot: Spot) {
   label(pen, "Weight wanted here", pose.rim_at(spot) + Vector { y: 42.0 })
 }
 
+// The flag that everyone is trying to reach.
+pub fn flag_high_side(pen: CanvasRenderingContext2D, foot: Vector) {
+  top = max(22.0, foot.y - 92.0)
+  take_pencil(pen, 3.0)
+  pen.stroke_style = inks.black
+  pen.move_to(foot.x, foot.y)
+  pen.line_to(foot.x, top)
+  pen.stroke()
+  label(pen, "HIGH SIDE", Vector { x: foot.x, y: top }, size: 19.0, color: inks.black)
+}
+
+pub fn speech_bubble(pen: CanvasRenderingContext2D, words: Str, speaker: Figure) {
+  pen.font = "italic 19px {inks.text_face}"
+  half = pen.measure_text(words).width / 2.0 + 11.0
+  mouth = speaker.feet - Vector { y: 31.0 * speaker.scale }
+  (x, y) = (mouth.x.clamp(half + 2.0, camera.width - half - 2.0), max(32.0, mouth.y - 14.0))
+  outline = Path2D("M{x - 6.0} {y - 2.0}H{x + 6.0}L{mouth.x} {mouth.y}Z")
+  outline.round_rect(x - half, y - 29.0, 2.0 * half, 29, 14)
+  pen.stroke_style = inks.black
+  pen.line_width = 3.5
+  pen.stroke(outline)
+  pen.fill_style = inks.paper
+  pen.fill(outline)
+  pen.fill_style = inks.black
+  pen.text_align = :center
+  pen.fill_text(words, x, y - 8.0)
+}
+
 // Clears a space round someone in the photograph, rings it, and points at it from the roomier side.
 pub fn single_out(pen: CanvasRenderingContext2D, middle: Vector) {
   pen.fill_style = inks.paper
@@ -109,12 +137,18 @@ fn ring(pen: CanvasRenderingContext2D, middle: Vector, radius: F64, width: F64) 
   pen.stroke()
 }
 
-// Prints words on a blue slip, which is moved if it would stick out of the picture.
-fn label(pen: CanvasRenderingContext2D, words: Str, at: Vector, size: F64 = 22.0) {
+// Prints words on a slip of color, which is moved if it would stick out of the picture.
+fn label(
+  pen: CanvasRenderingContext2D,
+  words: Str,
+  at: Vector,
+  size: F64 = 22.0,
+  color: Str = inks.pencil,
+) {
   pen.font = "bold {size}px {inks.headline_face}"
   half = pen.measure_text(words).width / 2.0 + 9.0
   (x, y) = (at.x.clamp(half, camera.width - half), at.y.clamp(size, camera.height - size))
-  pen.fill_style = inks.pencil
+  pen.fill_style = color
   pen.fill_rect(x - half, y - 0.7 * size, 2.0 * half, 1.4 * size)
   pen.fill_style = inks.paper
   pen.text_align = :center

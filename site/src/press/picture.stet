@@ -6,6 +6,7 @@ import ../rules/show { Show }
 import ../rules/vector { Vector }
 import ../scene/camera { ease }
 import ../scene/cast { Figure }
+import ../scene/cries
 import ../scene/pose { Pose, lip }
 import ../scene/studio
 import ./dots { Plate }
@@ -28,7 +29,18 @@ pub fn Printer.print_live(
   figures = cast.figures(show, aim)
   @print_scene(pen, show, figures)
   if not show.is_spinning() { return }
+  ground = show.bowl.ground()
+  if ground.tilt > 2 * degree {
+    marks.flag_high_side(pen, Pose(show.bowl).rim_at(ground.high_side))
+  }
+
+  if cries.cry(show.bowl) is some(cry) {
+    marks.speech_bubble(pen, cry.words, cast.find(figures, cry.speaker))
+  }
+
   if is_pointing or show.hand != :empty { marks.draw_visitor(pen, show, figures, aim) }
+
+  // Whoever is held is drawn again, in front of the fingers.
   for figure in figures {
     if show.bowl.town.citizens[figure.id].is_held { @sprites.stamp(pen, figure) }
   }
