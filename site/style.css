@@ -100,6 +100,8 @@ figcaption { padding-top: 0.35rem; font-size: 1rem; line-height: 1.3 }
 /* Below the fold */
 
 .below-the-fold { display: grid; grid-template-columns: minmax(0, 1fr) 17rem; gap: 1rem 2rem; margin-top: 1.2rem; border-top: 5px double var(--ink) }
+.back-issues { --background: var(--paper); --card: var(--paper); --muted: #e6dbc0; --border: #1f1b1840; --muted-foreground: var(--ink) }
+.keys :is(dt, dd) { padding-block: 0.15rem; border: 0 }
 .keys dl { columns: auto; font-size: 0.9rem }
 .keys kbd kbd { border: var(--rule); background: none; color: var(--ink) }
 
@@ -183,6 +185,7 @@ figcaption { padding-top: 0.35rem; font-size: 1rem; line-height: 1.3 }
 
 @media (max-width: 34rem) {
   .paper { padding-inline: 0.5rem }
+  .back-issues { padding-inline: 0.5rem }
   .spread { grid-template: "stage" "notables" "desk" / minmax(0, 1fr) }
   .readings { grid-template-columns: repeat(4, 1fr) }
   .stage figcaption { min-height: 5.6em; font-size: 0.9rem }

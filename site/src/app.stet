@@ -2,6 +2,7 @@ import site
 import widgets/shortcuts
 import ./keys
 import ./session
+import ./views/back_issues { BackIssues }
 import ./views/diagram { Diagram }
 import ./views/front_page { FrontPage }
 import ./views/stage { Stage }
@@ -15,7 +16,14 @@ view Page() {
     <header class="banner">
       <p class="ear"><b>"The Daily Revolution"</b>"“Somebody must have done it”"</p>
       <h1>"Panic on the Rim"</h1>
-      <p class="ear"><b>"Weather"</b>"Wet underfoot, turning later"</p>
+      if session.back_issues.issues.is_empty() {
+        <p class="ear"><b>"Weather"</b>"Wet underfoot, turning later"</p>
+      } else {
+        <p class="ear record">
+          <b>"Record: {session.back_issues.record_turns.to_fixed(1)} turns"</b>
+          "Can any bowl last longer?"
+        </p>
+      }
     </header>
     <div class="spread">
       <Stage/>
@@ -27,6 +35,7 @@ view Page() {
       </aside>
     </div>
     <div class="below-the-fold">
+      <BackIssues/>
       <section class="keys">
         <h2>"For typists"</h2>
         <shortcuts.Sheet commands={keys.at_any_time + keys.while_holding}/>

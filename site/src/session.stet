@@ -1,9 +1,13 @@
 // The page's state, and everything that the visitor can do to it.
 import math
+import storage
+import ./rules/archive { Archive }
 import ./rules/bowl { Speed }
+import ./rules/editor { Charge }
 import ./rules/notables { Notable }
 import ./rules/rim { Spot }
 import ./rules/show { Press, Show }
+import ./rules/story
 import ./rules/vector { Vector }
 import ./scene/cast
 import ./scene/pose { Pose }
@@ -16,10 +20,19 @@ const longest_frame = 250
 pub var current = Show(Random.below(1_000_000))
 pub var is_paused = Window.matches_media("(prefers-reduced-motion: reduce)")
 
+live shelf = storage.slot("back-issues", Archive {})
+pub live back_issues = @shelf.value
+
 pub fn advance(duration: Int) {
   if @is_paused or @current.phase is :front_page(_) { return }
   @current.advance(duration.clamp(0, longest_frame))
   if not @current.is_spinning() { @pressed_pointer = none }
+  if @current.phase is :front_page(charge) { file_issue(charge) }
+}
+
+fn file_issue(charge: Charge) {
+  (headline, turns) = (story.headline(charge), @current.bowl.turns)
+  @shelf.change(it => it.file(headline, charge.accused.person.name, turns))
 }
 
 pub fn put_down_paper() { @current.put_down_paper() }

@@ -27,7 +27,7 @@ pub fn write(bowl: Bowl, charge: Charge) -> Story {
   }
 }
 
-fn headline(charge: Charge) -> Text {
+pub fn headline(charge: Charge) -> Text {
   capitalized("{charge.accused.person.trade.title} {report(charge.deed, charge.times())}")
 }
 

@@ -18,7 +18,7 @@ pub view FrontPage(charge: Charge) {
     <article>
       <p class="masthead">"The Daily Revolution"</p>
       <p class="dateline">
-        <span>"Extra"</span>
+        <span>"Extra, No. {session.back_issues.latest_number()}"</span>
         <b class="kicker">{@news.kicker}</b>
         <span>"One penny"</span>
       </p>

@@ -19,3 +19,16 @@ test "a collapse freezes a front page, and then everyone climbs out for the next
   expect helpers.bulletin(tab) == "Nothing can go wrong, says mayor"
   expect readings(tab) == ["0.0", "0°", "0", "0%"]
 }
+
+test "a front page is filed once, and is still there after a reload" {
+  set_time_limit(120s)
+  tab = open_front_page()
+  (headline, deck) = (tab.texts(css(".headline"))[0], tab.texts(css(".deck"))[0])
+  turns = readings(tab)[0]
+  wait(1s)
+  tab.press("escape")
+  expect tab.count(css(".front-page")) == 0
+  tab.reload()
+  expect tab.texts(css(".back-issues td")) == ["1", headline, deck.cut(',').0, turns]
+  expect tab.texts(css(".record b")) == ["Record: {turns} turns"]
+}

@@ -1,0 +1,21 @@
+// The paper's back issues.
+import fields
+import json { Json }
+
+pub data Issue { number: Int, headline: Text, accused: Text, turns: F64 }
+pub Issue is Json
+pub Issue is fields.Fields
+
+// The latest issue comes first. The record is kept apart, so that it outlasts its issue.
+pub data Archive { issues: List<Issue> = [], record_turns: F64 = 0.0 }
+pub Archive is Json
+
+const shelf_space = 50
+
+pub fn Archive.latest_number(self) -> Int { @issues.first()?.number else 0 }
+
+pub fn Archive.file(edit self, headline: Str, accused: Str, turns: F64) {
+  @issues.insert(0, Issue { number: @latest_number() + 1, headline, accused, turns })
+  @issues.truncate(shelf_space)
+  @record_turns = max(@record_turns, turns)
+}

@@ -1,0 +1,6 @@
+test "the numbering and the record outlast the shelf" {
+  var archive = Archive {}
+  archive.file("Cow did it", "Agnes", 9.0)
+  for _ in 0..60 { archive.file("Nun did it", "Maud", 2.0) }
+  expect archive.issues.size == 50 and archive.latest_number() == 61 and archive.record_turns == 9.0
+}

@@ -1,0 +1,35 @@
+import extra/data_table
+import ../session
+
+pub view BackIssues() {
+  live columns = [
+    data_table.column("number", "No.", numeric: true),
+    data_table.column("headline", "Headline"),
+    data_table.column("accused", "Blamed"),
+    data_table.column("turns", "Turns", numeric: true),
+  ]
+
+  live table = data_table.table(
+    session.back_issues.issues,
+    issue => "{issue.number}",
+    @columns,
+    is_paged: false,
+  )
+
+  <section class="back-issues">
+    <h2>"Back issues"</h2>
+    <data_table.Table
+      table={@table}
+      label="Back issues"
+      empty="Nobody has been blamed for anything yet. The editor is confident."
+    >
+      view cell(issue, field) {
+        if field == "turns" {
+          "{issue.turns.to_fixed(1)}"
+        } else {
+          "{@table.cell_text(issue, field)}"
+        }
+      }
+    </data_table.Table>
+  </section>
+}
