@@ -1,6 +1,7 @@
 // The newspaper that comes out when the bowl flops.
 import browser
 import widgets/dialog
+import ../press/clipping
 import ../rules/editor { Charge }
 import ../rules/story { Story }
 import ../session
@@ -43,6 +44,7 @@ pub view FrontPage(charge: Charge) {
       <button class="primary" autofocus on.click={session.put_down_paper()}>
         "Throw the next bowl"
       </button>
+      <button on.click={await save_clipping(@news)}>"Save the clipping"</button>
     </footer>
   </dialog.AlertDialog>
 }
@@ -60,6 +62,12 @@ view Column(news: Story, charge: Charge) {
     <h3 class="leader">"The editor says"</h3>
     <p><i>{news.editorial}</i></p>
   </div>
+}
+
+fn save_clipping(news: Story) {
+  photograph = document.element("canvas#evidence")
+  picture = await clipping.cut_out(news, photograph).blob("image/png") else return
+  Files.download(File([picture], "daily-revolution-{session.back_issues.latest_number()}.png"))
 }
 
 fn develop(canvas: HTMLCanvasElement, charge: Charge) {

@@ -1,4 +1,4 @@
-import test_tabs { css, wait }
+import test_tabs { becomes_true, css, wait }
 import ../helpers { open_front_page, readings }
 
 with test_tabs
@@ -11,6 +11,11 @@ test "a collapse freezes a front page, and then everyone climbs out for the next
   expect tab.texts(css(".kicker")) == ["Bowl flops after {frozen[0]} turns"]
   wait(2s)
   expect readings(tab) == frozen
+
+  tab.click("Save the clipping")
+  expect becomes_true(5s, () => tab.downloads().size == 1)
+  clipping = tab.downloads()[0]
+  expect clipping.name == "daily-revolution-1.png" and clipping.body[1..].starts_with("PNG")
 
   tab.click("Throw the next bowl")
   expect tab.count(css(".front-page")) == 0 and helpers.bulletin(tab) == "All 200 climb out unhurt"
