@@ -38,3 +38,11 @@ test "the page fits a phone" {
   tab.resize(340, 700)
   expect not tab.overflows_horizontally(css("html"))
 }
+
+test "the band is silent until it's asked to play" {
+  tab = open_page()
+  expect tab.attribute("Sound", "aria-pressed") == "false"
+  tab.click("Sound")
+  wait(1s)
+  expect tab.attribute("Sound", "aria-pressed") == "true" and tab.browser_messages().is_empty()
+}

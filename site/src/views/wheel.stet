@@ -2,6 +2,7 @@
 import icons { Icon }
 import ../rules/bowl
 import ../session
+import ../sound
 
 pub view Wheel() {
   live speed: Int = session.current.bowl.speed
@@ -24,6 +25,10 @@ pub view Wheel() {
         } else {
           <Icon name={icons.pause}/> "Pause"
         }
+      </button>
+      <button aria-pressed={sound.is_on} on.click={sound.toggle()}>
+        <Icon name={icons.music}/>
+        "Sound"
       </button>
     </div>
   </section>
