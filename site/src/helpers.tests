@@ -12,12 +12,12 @@ pub fn open_page() -> BrowserTab {
 pub fn readings(tab: BrowserTab) -> List<Text> { tab.texts(css(".readings dd")) }
 
 // The page as it is before the wheel has moved, when everyone is at their own address.
-pub fn open_still_page() -> BrowserTab {
+pub fn open_still_page(address: Str = "/") -> BrowserTab {
   tab = open_blank_tab()
   tab.set_frame_rate(4)
   tab.set_reduced_motion(true)
   tab.add_touch_screen()
-  tab.visit("/")
+  tab.visit(address)
   tab
 }
 
@@ -34,16 +34,11 @@ pub fn point(tab: BrowserTab, x: F64, y: F64) {
   tab.point_at(stage(), on_screen(tab, x), on_screen(tab, y))
 }
 
-pub fn wreck_bowl(tab: BrowserTab) {
-  tab.type("Speed", "16")
-  expect becomes_true(40s, () => tab.count(css(".front-page")) == 1)
-}
-
 // With less motion, the front page comes without spinning, and can be read at once.
 pub fn open_front_page() -> BrowserTab {
-  tab = open_still_page()
+  tab = open_still_page(address: "/?bowl=7")
   tab.type("Speed", "16")
   tab.click("Resume")
-  wreck_bowl(tab)
+  expect becomes_true(40s, () => tab.count(css(".front-page")) == 1)
   tab
 }

@@ -1,5 +1,6 @@
 // The page's state, and everything that the visitor can do to it.
 import math
+import router
 import storage
 import ./rules/archive { Archive }
 import ./rules/bowl { Speed }
@@ -17,7 +18,13 @@ import ./scene/surface { Surface }
 // A hidden tab gets no frames, so a longer gap than this isn't caught up on.
 const longest_frame = 250
 
-pub var current = Show(Random.below(1_000_000))
+// An address that ends in "?bowl=7" always starts with the same bowl.
+fn first_seed() -> Int {
+  asked = router.query("bowl")?.parse_digits(10) else Random.below(1_000_000)
+  asked % 1_000_000
+}
+
+pub var current = Show(first_seed())
 pub var is_paused = Window.matches_media("(prefers-reduced-motion: reduce)")
 
 live shelf = storage.slot("back-issues", Archive {})

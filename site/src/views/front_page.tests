@@ -1,5 +1,8 @@
-import test_tabs { becomes_true, css, wait }
+import test_tabs { TestColor, becomes_true, css, wait }
 import ../helpers { open_front_page, readings }
+import ../rules/show { Show }
+import ../rules/vector { Vector }
+import ../scene/cast
 
 with test_tabs
 
@@ -36,4 +39,24 @@ test "a front page is filed once, and is still there after a reload" {
   tab.reload()
   expect tab.texts(css(".back-issues td")) == ["1", headline, deck.cut(',').0, turns]
   expect tab.texts(css(".record b")) == ["Record: {turns} turns"]
+}
+
+test "the paper names and circles whoever stepped last in a replay of the same bowl" {
+  set_time_limit(120s)
+  var replay = Show(7)
+  replay.set_speed(16)
+  while replay.phase is not :front_page(_) { replay.advance(250) }
+  last = replay.bowl.town.citizens.sorted_by(citizen => -citizen.stepped_at)[0]
+
+  tab = open_front_page()
+  expect tab.texts(css(".deck"))[0].starts_with("{last.person.name}, ")
+  expect tab.texts(css(".headline"))[0].lower_ascii().starts_with(last.person.trade.title)
+  downhill = last.record.times(:went_downhill)
+  expect downhill > 1 and tab.has_text(css(".front-page"), "ook {downhill} steps downhill")
+
+  // A quarter of the way along its stroke, the pencil is 64 from the accused's middle.
+  on_ring = cast.find(cast.figures(replay, Vector {}), last.person.id).middle()
+    + Vector { x: 51.5, y: -37.5 }
+  at = on_ring * (tab.bounding_box(css("#evidence")).width / 960.0)
+  expect tab.color_at(css("#evidence"), at.x, at.y) == TestColor { r: 20, g: 86, b: 196, a: 255 }
 }
