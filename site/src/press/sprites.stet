@@ -32,6 +32,9 @@ fn draw_cell(pen: CanvasRenderingContext2D, column: Int, stance: Stance, shapes:
   pen.reset_transform()
   pen.scale(sharpness, sharpness)
   pen.translate((F64(column) + 0.5) * cell, F64(Int(stance)) * cell + foot_line)
+
+  // A runner's stoop is drawn in, since stamping at an angle is three times as slow without a GPU.
+  if stance is :leaping | :scrambling { pen.transform(1, 0, -0.22, 1, -0.22 * waist, 0) }
   engrave(pen, shapes)
 }
 

@@ -119,12 +119,10 @@ fn on_rim(citizen: Citizen, pose: Pose, now: Int) -> Figure {
   is_moving = left_to_glide > 0 and citizen.last_stride != 0
   is_panicking = citizen.plan.errand == :running_for_high_side
   faces_left = (citizen.last_stride >= 0) == (point.y > 0.0)
-  stoop = if is_moving and is_panicking { 0.25 } else { 0.0 }
   Figure {
     ..standing(person, point),
     stance: stance_for(is_panicking, is_moving, now / beat % 2 == 0),
     faces_left,
-    angle: pose.lean.x * 0.6 + (if faces_left { -stoop } else { stoop }),
   }
 }
 
