@@ -100,8 +100,8 @@ figcaption { padding-top: 0.35rem; font-size: 1rem; line-height: 1.3 }
 /* Below the fold */
 
 .below-the-fold { display: grid; grid-template-columns: minmax(0, 1fr) 17rem; gap: 1rem 2rem; margin-top: 1.2rem; border-top: 5px double var(--ink) }
-.back-issues { --background: var(--paper); --card: var(--paper); --muted: #e6dbc0; --border: #1f1b1840; --muted-foreground: var(--ink) }
-.keys :is(dt, dd) { padding-block: 0.15rem; border: 0 }
+.back-issues :is(tr, th, td) { --row-background: var(--paper); background: var(--paper); white-space: normal }
+.keys dl > div { min-height: 0; padding-block: 0.15rem; border: 0 }
 .keys dl { columns: auto; font-size: 0.9rem }
 .keys kbd kbd { border: var(--rule); background: none; color: var(--ink) }
 
@@ -154,7 +154,7 @@ figcaption { padding-top: 0.35rem; font-size: 1rem; line-height: 1.3 }
 .deck { margin: 0.2rem 0 0.6rem; font-size: 1.25rem; font-style: italic; line-height: 1.25; text-align: center }
 .report { display: grid; grid-template-columns: minmax(0, 8fr) minmax(0, 5fr); gap: 1rem }
 .report canvas { display: block; width: 100%; outline: 2px solid var(--ink); outline-offset: -2px }
-.copy { font-size: 0.9rem; line-height: 1.25 }
+.copy { font-size: 0.98rem; line-height: 1.25 }
 .copy > p + p { text-indent: 1em }
 .copy h3 { margin-top: 0.5rem; padding-top: 0.3rem; border-top: var(--rule); font-size: 1.05rem }
 .copy ul { padding-left: 1.1rem; list-style: square }
@@ -172,6 +172,7 @@ figcaption { padding-top: 0.35rem; font-size: 1rem; line-height: 1.3 }
 @media (max-width: 46rem) {
   .front-page { padding-inline: 0.7rem }
   .report { grid-template-columns: minmax(0, 1fr) }
+  .front-page footer button { padding-inline: 0.5rem; font-size: 0.85rem }
   .dateline :last-child { display: none }
 }
 
@@ -188,8 +189,8 @@ figcaption { padding-top: 0.35rem; font-size: 1rem; line-height: 1.3 }
   .back-issues { padding-inline: 0.5rem }
   .spread { grid-template: "stage" "notables" "desk" / minmax(0, 1fr) }
   .readings { grid-template-columns: repeat(4, 1fr) }
-  .stage figcaption { min-height: 5.6em; font-size: 0.9rem }
+  .stage figcaption { min-height: 4.3em; font-size: 0.9rem }
   .notables ul { display: grid; grid-template-columns: repeat(5, minmax(0, 1fr)) }
   .notables button { grid-template-columns: minmax(0, 1fr); font-size: 0.75rem; text-align: center }
-  .notables button :is(b, i), .keys { display: none }
+  .notables button :is(b, i), .notables h2, .wheel h2, .keys { display: none }
 }

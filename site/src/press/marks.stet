@@ -74,7 +74,7 @@ pub fn flag_high_side(pen: CanvasRenderingContext2D, foot: Vector) {
   pen.move_to(foot.x, foot.y)
   pen.line_to(foot.x, top)
   pen.stroke()
-  label(pen, "HIGH SIDE", Vector { x: foot.x, y: top }, size: 19.0, color: inks.black)
+  label(pen, "HIGH SIDE", Vector { x: foot.x, y: top }, least_size: 19.0, color: inks.black)
 }
 
 pub fn speech_bubble(pen: CanvasRenderingContext2D, words: Str, speaker: Figure) {
@@ -115,7 +115,7 @@ pub fn single_out(pen: CanvasRenderingContext2D, middle: Vector) {
   }
 
   pen.stroke()
-  label(pen, "THIS ONE", tip + way * 160.0, size: 38.0)
+  label(pen, "THIS ONE", tip + way * 160.0, least_size: 38.0)
 }
 
 fn take_pencil(pen: CanvasRenderingContext2D, width: F64) {
@@ -142,12 +142,14 @@ fn label(
   pen: CanvasRenderingContext2D,
   words: Str,
   at: Vector,
-  size: F64 = 22.0,
+  least_size: F64 = 22.0,
   color: Str = inks.pencil,
 ) {
+  // The picture shrinks on a phone, but its words have to stay legible.
+  size = max(least_size, 13.0 * camera.width / max(340.0, F64(pen.canvas.client_width)))
   pen.font = "bold {size}px {inks.headline_face}"
   half = pen.measure_text(words).width / 2.0 + 9.0
-  (x, y) = (at.x.clamp(half, camera.width - half), at.y.clamp(size, camera.height - size))
+  (x, y) = (min(max(half, at.x), camera.width - half), at.y.clamp(size, camera.height - size))
   pen.fill_style = color
   pen.fill_rect(x - half, y - 0.7 * size, 2.0 * half, 1.4 * size)
   pen.fill_style = inks.paper

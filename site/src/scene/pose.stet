@@ -15,10 +15,12 @@ pub const lip = 0.075
 pub data Pose { panels: List<Panel>, wheel_angle: F64, lean: Vector, weakest: Spot, collapse: F64 }
 
 pub fn Pose.new(bowl: Bowl, collapse: F64 = 0.0) -> Pose {
+  // A slight lean is played up, and a wild one is played down so that the rim isn't seen edge on.
+  emphasis = 1.35 / (1.0 + 2.4 * bowl.lean.length())
   Pose {
     panels: bowl.clay.panels,
     wheel_angle: bowl.wheel_angle(),
-    lean: bowl.lean * (1.0 - collapse * collapse),
+    lean: bowl.lean * emphasis * (1.0 - collapse * collapse),
     weakest: bowl.clay.weakest_spot(),
     collapse,
   }

@@ -3,10 +3,10 @@ import ../session
 
 pub view BackIssues() {
   live columns = [
-    data_table.column("number", "No.", numeric: true),
+    data_table.column("number", "No.", width: 80),
     data_table.column("headline", "Headline"),
-    data_table.column("accused", "Blamed"),
-    data_table.column("turns", "Turns", numeric: true),
+    data_table.column("accused", "Blamed", width: 190),
+    data_table.column("turns", "Turns", width: 100, numeric: true),
   ]
 
   live table = data_table.table(
