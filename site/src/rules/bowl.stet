@@ -15,12 +15,12 @@ pub type Speed = Int where slowest <= it <= fastest
 
 // The bowl rocks on its foot like a damped spring. A pull of `stiffness` grains would lean it by
 // one radian, and `springiness` is the rate that it rocks at, in radians a second.
-const stiffness = 2400.0
+const stiffness = 2700.0
 const springiness = 0.8
 const damping = 0.9
 
 // The clay gets wetter as the potter works, and is twice as soft after this many milliseconds.
-const soaking_time = 240_000.0
+const soaking_time = 170_000.0
 
 pub data Bowl {
   clay: Clay,

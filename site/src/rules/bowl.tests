@@ -49,6 +49,16 @@ test "a lone cow makes her side the low one, but a faster wheel has carried her 
   expect least * degree < rim.way(bowl.ground().low_side(), 0) < most * degree
 }
 
+test "citizens feel a dent, and the strain, where the clay has them" {
+  var bowl = deserted(Clay.round())
+  bowl.clay.dent(0, -0.1)
+  bowl.lean = Vector { x: -0.3 }
+  bowl.run(300)
+  felt = bowl.ground()
+  expect felt.is_dented[0] and not felt.is_dented[24]
+  expect felt.is_straining[24] and not felt.is_straining[0]
+}
+
 test "the wheel makes as many turns in a minute as its speed says" {
   var bowl = deserted(Clay.round())
   bowl.run(minute)

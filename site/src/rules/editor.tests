@@ -29,6 +29,16 @@ test "old news gives way to a fresh charge, but is better than none" {
 
 expect accuse(Town(1), []).deed == :climbed_on
 
+test "in a stampede, the blame could fall on any trade that's running" {
+  var town = Town(1), blamed = Set<Trade>()
+  for tick in 0..500 {
+    town.advance(20, Ground { high_side: rim.wrap(tick * degree), tilt: 10 * degree })
+    _ = blamed.add(accuse(town, []).accused.person.trade)
+  }
+
+  expect Trade.all.all(trade => trade.habit != :panics or blamed.has(trade))
+}
+
 type Meddling = wait | lift(Id) | set_down(Spot) | dent(Spot) | spin(Speed)
 
 // What a bystander would count, who sees only where each citizen is from one moment to the next.

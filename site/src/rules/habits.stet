@@ -15,6 +15,13 @@ pub fn beat(person: Person) -> Int {
   if person.is_in_formation() { 140 } else { 90 + person.id * 7 % 53 }
 }
 
+// The milliseconds since someone's foot was last due to fall. Strangers who happen to share a beat
+// are out of step, or the same one of them would always get the blame.
+pub fn since_beat(person: Person, now: Int) -> Int {
+  head_start = if person.is_in_formation() { 0 } else { person.id * 13 }
+  (now + head_start) % beat(person)
+}
+
 // The tilt that someone can bear without running. Each one who bolts makes the next more likely to.
 pub fn nerve(person: Person) -> Int {
   if person.is_in_formation() { 4 * degree } else { 2 * degree + person.id * 37 % 101 * 5 }

@@ -71,7 +71,7 @@ pub fn Town.advance(edit self, tick: Tick, ground: Ground) {
   outlook = Outlook { now: @now, ground, band, old_trouble: @old_trouble }
   for edit citizen in @citizens {
     if citizen.plan.review_at <= @now { citizen.plan = habits.decide(citizen, outlook, edit @rng) }
-    since_beat = @now % habits.beat(citizen.person)
+    since_beat = habits.since_beat(citizen.person, @now)
     if since_beat < tick { citizen.step(@now - since_beat, ground) }
   }
 }
