@@ -63,7 +63,7 @@ section > h2 { margin-bottom: 0.5rem; border-bottom: 2px solid var(--ink); font-
 
 .stage { grid-area: stage; justify-self: center; width: min(100%, max(26rem, (100svh - 12rem) * 4 / 3)) }
 .stage .frame { border: 2px solid var(--ink) }
-.stage canvas { display: block; width: 100%; aspect-ratio: 4 / 3; touch-action: none; user-select: none }
+.stage canvas { display: block; width: 100%; aspect-ratio: 4 / 3; cursor: pointer; touch-action: none; user-select: none }
 figcaption { padding-top: 0.35rem; font-size: 1rem; line-height: 1.3 }
 .bulletin { display: flex; align-items: center; gap: 0.6rem; height: 2.2rem; font-size: clamp(0.9rem, 3.6vw, 1.5rem); line-height: 1 }
 .bulletin span { padding: 0.25rem 0.4rem; background: var(--red); color: var(--paper); font-size: 0.7em; letter-spacing: 0.06em }
@@ -191,6 +191,6 @@ figcaption { padding-top: 0.35rem; font-size: 1rem; line-height: 1.3 }
   .readings { grid-template-columns: repeat(4, 1fr) }
   .stage figcaption { min-height: 4.3em; font-size: 0.9rem }
   .notables ul { display: grid; grid-template-columns: repeat(5, minmax(0, 1fr)) }
-  .notables button { grid-template-columns: minmax(0, 1fr); font-size: 0.75rem; text-align: center }
+  .notables button { grid-template-columns: minmax(0, 1fr); padding-inline: 0.2rem; font-size: 0.75rem; text-align: center }
   .notables button :is(b, i), .notables h2, .wheel h2, .keys { display: none }
 }

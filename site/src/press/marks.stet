@@ -13,24 +13,30 @@ import ../scene/wardrobe { Shape }
 import ./inks
 import ./sprites
 
+// The angle of an arm that reaches down into the picture.
+const from_above = 0.45
+
 pub fn draw_visitor(pen: CanvasRenderingContext2D, show: Show, figures: [Figure], at: Vector) {
   pose = cast.pose_of(show)
   match show.hand {
     :empty => name_tag(pen, reach.figure_at(figures, at) else return)
-    :pressing(_) => draw_hand(pen, wardrobe.thumb, at)
+    :pressing(press) => {
+      from_below = if at.x < camera.hub.x { -2.1 } else { 2.1 }
+      draw_hand(pen, wardrobe.thumb, at, if press.is_inside { from_above } else { from_below })
+    }
     :holding(_) => {
       plumb_line(pen, at, pose.rim_at(reach.nearest_spot(pose, at)))
-      draw_hand(pen, wardrobe.pinch, at - cast.hoist - Vector { x: -9.0, y: 30.0 })
+      draw_hand(pen, wardrobe.pinch, at - cast.hoist - Vector { x: -9.0, y: 30.0 }, from_above)
       mark_light_side(pen, pose, show.bowl.light_side())
     }
   }
 }
 
-fn draw_hand(pen: CanvasRenderingContext2D, shapes: [Shape], at: Vector) {
+fn draw_hand(pen: CanvasRenderingContext2D, shapes: [Shape], at: Vector, angle: F64) {
   pen.save()
   pen.translate(at.x, at.y)
   pen.scale(2.2, 2.2)
-  pen.rotate(0.45)
+  pen.rotate(angle)
   sprites.engrave(pen, shapes)
   pen.restore()
 }
@@ -63,7 +69,7 @@ fn mark_light_side(pen: CanvasRenderingContext2D, pose: Pose, spot: Spot) {
   }
 
   pen.stroke()
-  label(pen, "Weight wanted here", pose.rim_at(spot) + Vector { y: 42.0 })
+  label(pen, "Weight wanted here", pose.rim_at(spot) + Vector { y: 56.0 })
 }
 
 // The flag that everyone is trying to reach.

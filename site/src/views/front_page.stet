@@ -4,6 +4,7 @@ import widgets/dialog
 import ../press/clipping
 import ../rules/editor { Charge }
 import ../rules/story { Story }
+import ../scene/wardrobe
 import ../session
 import ./portrait { Portrait }
 import ./stage
@@ -54,7 +55,7 @@ view Column(news: Story, charge: Charge) {
     for paragraph in news.paragraphs { <p>{paragraph}</p> }
     if not news.other_charges.is_empty() {
       <h3>"The accused also"</h3>
-      <Portrait trade={charge.accused.person.trade}/>
+      <Portrait shapes={wardrobe.drawing(charge.accused.person.trade, :standing)}/>
       <ul>
         for other in news.other_charges { <li>{other}</li> }
       </ul>

@@ -1,7 +1,12 @@
 // The heavyweights, each with a button that catches them wherever they are.
 import ../rules/notables { Notable }
+import ../scene/wardrobe { Shape }
 import ../session
 import ./portrait { Portrait }
+
+fn likeness(notable: Notable) -> List<Shape> {
+  if notable == :piano { wardrobe.piano } else { wardrobe.drawing(notable.trade, :standing) }
+}
 
 pub view WhosWho() {
   var suggestion: Notable? = none
@@ -28,7 +33,7 @@ pub view WhosWho() {
             aria-describedby="about-{notable.name}"
             on.click={session.lift_or_set_down(notable)}
           >
-            <Portrait trade={notable.trade}/>
+            <Portrait shapes={likeness(notable)}/>
             <span id="about-{notable.name}">
               <b>{notable.name}</b>
               <span class="weight">"{notable.weight()} grains"</span>
