@@ -46,3 +46,8 @@ test "the band is silent until it's asked to play" {
   wait(1s)
   expect tab.attribute("Sound", "aria-pressed") == "true" and tab.browser_messages().is_empty()
 }
+
+test "random clicks and keys don't break the page" {
+  set_time_limit(180s)
+  helpers.open_still_page().run_random_steps(30)
+}
