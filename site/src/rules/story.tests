@@ -33,6 +33,24 @@ test "the hand is rumored to have done only what it did" {
 }
 
 expect Set.of(all_deeds.map(deed => report(deed, 3))).size == all_deeds.size
+
+test "each deed is reported as itself" {
+  (deed, words) = each(
+    (Deed.went_against_wheel, "defied the wheel for 3 steps"),
+    (Deed.trod_on_dent, "trod on a dent 3 times"),
+    (Deed.trod_on_strain, "trod on groaning clay 3 times"),
+    (Deed.arrived_too_late, "ran for high side, reached low side"),
+    (Deed.stepped(:strolling), "went for a stroll"),
+    (Deed.stepped(:running_for_high_side), "ran 3 steps trying to help"),
+    (Deed.stepped(:hauling_piano), "moved a piano"),
+    (Deed.stepped(:chasing_old_trouble), "made for where trouble used to be"),
+    (Deed.stepped(:following_band), "ran off after brass band"),
+    (Deed.stepped(:sleepwalking), "took 3 steps without waking"),
+  )
+
+  expect report(deed, 3) == words
+}
+
 expect report(:turned_round, 1) == "changed direction once"
 expect report(:dangled, 2) == "left post by air twice"
 expect report(:went_downhill, 1) == "took 1 step downhill"

@@ -51,6 +51,8 @@ test "the paper names and circles whoever stepped last in a replay of the same b
   tab = open_front_page()
   expect tab.texts(css(".deck"))[0].starts_with("{last.person.name}, ")
   expect tab.texts(css(".headline"))[0].lower_ascii().starts_with(last.person.trade.title)
+  (tilt, runners) = (replay.bowl.tilt_in_degrees().round(), replay.bowl.town.panic_count())
+  expect readings(tab)[1] == "{tilt}°" and readings(tab)[2] == "{runners}"
   downhill = last.record.times(:went_downhill)
   expect downhill > 1 and tab.has_text(css(".front-page"), "ook {downhill} steps downhill")
 

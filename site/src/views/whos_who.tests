@@ -1,5 +1,8 @@
-import test_tabs { css, wait }
-import ../helpers { open_still_page, point }
+import test_tabs { TestColor, css, wait }
+import ../helpers { on_screen, open_still_page, point }
+import ../rules/bowl { Bowl }
+import ../rules/rim
+import ../scene/pose { Pose, lip }
 
 with test_tabs
 
@@ -38,4 +41,17 @@ test "once the cow is near the light side, the only advice left is a small trim"
   tab.press("down")
   wait(1s)
   expect tab.texts(css("button:has(mark) b")) == ["mayor"]
+}
+
+test "the blue mark is across the bowl from the weight that's left" {
+  var without_cow = Bowl(7)
+  without_cow.town.lift(Notable.cow.id())
+  across = rim.spot_at((without_cow.pull() * -1.0).angle())
+  at = Pose(without_cow).point(across, 1.0 + lip, 1.0).in_picture()
+
+  tab = open_still_page(address: "/?bowl=7")
+  tab.click("Lift the cow")
+  wait(500ms)
+  color = tab.color_at(helpers.stage(), on_screen(tab, at.x), on_screen(tab, at.y))
+  expect color == TestColor { r: 20, g: 86, b: 196, a: 255 }
 }
