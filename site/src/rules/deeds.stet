@@ -39,6 +39,22 @@ pub data Step { from: Spot, to: Spot, goal: Spot, errand: Errand, stride_before:
 
 // Whether taking this step, on this ground, is a case of the deed.
 pub fn Step.amounts_to(self, deed: Deed, ground: Ground) -> Bool {
+  // "Ran for high side, reached low side" is the end of such a run, in a leaning bowl's low half.
+  claim if deed == :arrived_too_late {
+    is_in_low_half = distance(@to, ground.low_side()) < distance(@to, ground.high_side)
+    has_ended_run = @errand == :running_for_high_side and @to == @goal
+    result == (has_ended_run and ground.tilt >= degree and is_in_low_half)
+  }
+
+  // A step is downhill if the bowl leans, and it ends nearer the low side than it began.
+  claim if deed == :went_downhill {
+    is_lower = distance(@to, ground.low_side()) < distance(@from, ground.low_side())
+    result == (ground.tilt >= degree and is_lower)
+  }
+
+  claim if deed is :stepped(errand) { result == (errand == @errand) }
+  claim if deed is :climbed_on | :dangled { not result }
+
   stride = rim.way(@from, @to)
   below_top = distance(@to, ground.high_side)
   match deed {

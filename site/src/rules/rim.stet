@@ -12,7 +12,11 @@ pub type Spot = Int where 0 <= it < lap
 
 pub fn wrap(place: Int) -> Spot { place.floor_mod(lap) }
 
-pub fn opposite(spot: Spot) -> Spot { wrap(spot + half_lap) }
+pub fn opposite(spot: Spot) -> Spot {
+  claim (result - spot).abs() == half_lap
+
+  wrap(spot + half_lap)
+}
 
 // The shorter way from one spot to another, which is negative if it's against the wheel.
 pub fn way(from: Spot, to: Spot) -> Int {
@@ -22,7 +26,11 @@ pub fn way(from: Spot, to: Spot) -> Int {
   wrap(to - from + half_lap) - half_lap
 }
 
-pub fn distance(from: Spot, to: Spot) -> Int { way(from, to).abs() }
+pub fn distance(from: Spot, to: Spot) -> Int {
+  claim result == min((to - from).abs(), lap - (to - from).abs())
+
+  way(from, to).abs()
+}
 
 pub fn radians(length: Int) -> F64 { F64(length) * tau / F64(lap) }
 
