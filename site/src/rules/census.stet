@@ -37,6 +37,10 @@ pub data Person { id: Id, name: Text, trade: Trade }
 // Everyone, in the order of the table above.
 pub const people: List<Person> = take_census()
 
+pub proof fn ids_are_positions() {
+  claim every id, person in people { person.id == id }
+}
+
 fn take_census() -> List<Person> {
   trades = Trade.all.flat_map(trade => List.filled(trade.headcount, trade))
   List.filled_by(population, id => Person { id, name: name_for(id, trades[id]), trade: trades[id] })

@@ -1,7 +1,7 @@
 // One citizen's feet and record. Only this file can move a citizen or add to a record, and it
 // always does the two together. Times are milliseconds since the bowl was thrown.
 import ./census { Person }
-import ./deeds { Deed, Errand, Record, Step }
+import ./deeds { Deed, Errand, Record, Step, suits }
 import ./ground { Ground }
 import ./rim { Spot, degree }
 
@@ -18,10 +18,17 @@ pub type Citizen {
   pub readonly stepped_at: Int = 0,
   pub readonly is_held: Bool = false,
   pub readonly record: Record,
-  pub plan: Plan,
+  pub readonly plan: Plan,
 }
   // So the editor always has something true to print.
   claim @record.times(:climbed_on) == 1
+  // Nobody is on another trade's errand, or on record as having been.
+  claim suits(@plan.errand, @person.trade)
+  claim every errand: Errand {
+    suits(errand, @person.trade) or @record.times(:stepped(errand)) == 0
+  }
+  // Nobody arrives too late without having run.
+  claim @record.times(:arrived_too_late) <= @record.times(:stepped(:running_for_high_side))
 
 // Someone who has been set down stays put for this long, whatever the bowl does.
 pub const daze = 15_000
@@ -40,6 +47,12 @@ pub fn Citizen.climb_on(person: Person, spot: Spot) -> Citizen {
   var record = Record()
   record.note(:climbed_on)
   Citizen { person, spot, home: spot, record, plan: stand_at(spot, 0) }
+}
+
+pub fn Citizen.adopt(edit self, plan: Plan) {
+  proved require suits(plan.errand, @person.trade)
+
+  @plan = plan
 }
 
 // Takes one step toward the plan's goal, unless the citizen is there already or is in the air.

@@ -1,4 +1,5 @@
 // The things that a citizen can do, and later be blamed for.
+import ./census { Trade }
 import ./ground { Ground, panel_under }
 import ./rim { Spot, degree, distance }
 
@@ -11,6 +12,22 @@ pub type Errand =
   | chasing_old_trouble
   | following_band
   | sleepwalking
+
+// Who could truthfully be said to be on each errand. It's for claims, and names the trades so as
+// not to share a mistake with the census's column of habits.
+pub spec fn suits(errand: Errand, trade: Trade) -> Bool {
+  match errand {
+    :strolling => true
+    :running_for_high_side => {
+      trade is :baker | :banker | :clerk | :dowager | :nun | :nurse | :poet | :sailor | :sweep
+    }
+    :marching => trade is :drum_major | :trumpeter | :tuba_player | :drummer
+    :hauling_piano => trade == :piano_mover
+    :chasing_old_trouble => trade is :mayor | :inspector
+    :following_band => trade == :truant
+    :sleepwalking => trade == :sleepwalker
+  }
+}
 
 pub type Deed =
   | climbed_on

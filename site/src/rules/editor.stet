@@ -6,6 +6,11 @@ import ./town { Town }
 pub type Charge { pub readonly accused: Citizen, pub readonly deed: Deed }
   // Nobody is ever charged with something that they didn't do.
   claim @accused.record.times(@deed) > 0
+  // A sleepwalker can't have moved a piano, and only someone who ran can have arrived too late.
+  claim if @deed is :stepped(errand) { deeds.suits(errand, @accused.person.trade) }
+  claim if @deed == :arrived_too_late {
+    @accused.record.times(:stepped(:running_for_high_side)) > 0
+  }
 
 pub fn Charge.times(self) -> Int { @accused.record.times(@deed) }
 

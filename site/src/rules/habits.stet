@@ -5,7 +5,7 @@ import ./census { Person }
 import ./citizen { Citizen, Plan, Stride }
 import ./deeds { Errand }
 import ./ground { Ground }
-import ./rim { Spot, degree, wrap }
+import ./rim { Spot, degree, distance, wrap }
 
 // All that anyone has to go on.
 pub data Outlook { now: Int, ground: Ground, band: Spot, old_trouble: Spot? }
@@ -24,10 +24,40 @@ pub fn since_beat(person: Person, now: Int) -> Int {
 
 // The tilt that someone can bear without running. Each one who bolts makes the next more likely to.
 pub fn nerve(person: Person) -> Int {
+  claim 2 * degree <= result <= 7 * degree
+
   if person.is_in_formation() { 4 * degree } else { 2 * degree + person.id * 37 % 101 * 5 }
 }
 
+// Whether a plan really heads where its errand says, for the reason that it gives.
+pub spec fn is_truthful(plan: Plan, citizen: Citizen, outlook: Outlook) -> Bool {
+  (goal, ground) = (plan.goal, outlook.ground)
+  match plan.errand {
+    :strolling => goal == citizen.spot or distance(goal, citizen.home) <= 8 * degree
+    :running_for_high_side => ground.has_slope() and distance(goal, ground.high_side) <= 60 * degree
+    :marching => rim.way(citizen.spot, goal) > 0
+    :hauling_piano => ground.has_slope() and distance(goal, ground.low_side()) <= 5 * degree
+    :chasing_old_trouble => {
+      outlook.old_trouble is some(trouble) and distance(goal, trouble) <= 16 * degree
+    }
+    :following_band => 0 < rim.way(goal, outlook.band) <= 80 * degree
+    :sleepwalking => rim.way(citizen.spot, goal) < 0
+  }
+}
+
 pub fn decide(citizen: Citizen, outlook: Outlook, edit rng: Rng) -> Plan {
+  proved require citizen.person == census.people[citizen.person.id]
+  claim deeds.suits(result.errand, citizen.person.trade)
+  claim is_truthful(result, citizen, outlook)
+
+  // A stroll suits anyone, so this says that nobody strolls who has something better to do.
+  claim (result.errand == :strolling) == match citizen.person.trade.habit {
+    :panics | :lags => outlook.ground.tilt <= nerve(citizen.person)
+    :inspects => outlook.old_trouble is none
+    :stands_firm => true
+    :marches | :tags_along | :sleepwalks => false
+  }
+
   (person, now, ground) = (citizen.person, outlook.now, outlook.ground)
   is_alarmed = ground.tilt > nerve(person)
   match person.trade.habit {
@@ -74,7 +104,7 @@ fn hurry(person: Person, errand: Errand, goal: Spot, review_at: Int) -> Plan {
 
 // With nothing to fear, people drift home, which spreads the crowd's weight out again.
 fn potter_about(citizen: Citizen, now: Int, edit rng: Rng) -> Plan {
-  is_home = rim.distance(citizen.spot, citizen.home) <= 8 * degree
+  is_home = distance(citizen.spot, citizen.home) <= 8 * degree
   nearby = wrap(citizen.home + rng.between(-8 * degree, 8 * degree))
   Plan {
     errand: :strolling,

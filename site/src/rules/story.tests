@@ -1,4 +1,7 @@
-import ./census { first_of, people }
+import ./census { Trade, first_of, people }
+import ./ground { Ground }
+import ./rim
+import ./town { Town }
 
 // Only the band is left on the rim, where it takes a step every 140 ms for a minute.
 fn band_practice() -> Bowl {
@@ -21,6 +24,29 @@ test "the story gives the accused's own figures" {
   expect story.paragraphs[1].contains("crowd was 174 grains out of balance, and the clay 108.")
   expect story.other_charges[0] == "Climbed onto bowl"
   expect not story.other_charges.any(line => line.contains("direction") or line.contains("Marched"))
+}
+
+test "each trade makes the headline for its own errand" {
+  (trade, words) = each(
+    (Trade.drum_major, "Drum major marched 71 steps regardless"),
+    (Trade.piano_mover, "Piano mover moved a piano"),
+    (Trade.mayor, "Mayor made for where trouble used to be"),
+    (Trade.inspector, "Inspector made for where trouble used to be"),
+    (Trade.sleepwalker, "Sleepwalker took 94 steps without waking"),
+    (Trade.truant, "Truant ran off after brass band"),
+  )
+
+  // They're alone on the rim for ten seconds. The band's beat is 140 ms, and the sleepwalker's 106.
+  var town = Town(1)
+  for person in people {
+    if not person.goes_with(people[first_of(trade)]) { town.lift(person.id) }
+  }
+
+  for _ in 0..500 {
+    town.advance(20, Ground { high_side: 0, tilt: 10 * rim.degree })
+  }
+
+  expect headline(editor.accuse(town, [])) == words
 }
 
 test "the hand is rumored to have done only what it did" {

@@ -25,7 +25,7 @@ pub type Town {
 }
   // Nobody is ever lost, doubled or changed.
   claim @citizens.size == population
-  claim every id, citizen in @citizens { citizen.person == people[id] }
+  claim every id, citizen in @citizens { citizen.person == people[id] and citizen.person.id == id }
 
 // Everyone climbs onto a new bowl, with nothing held against them.
 pub fn Town.new(seed: Int) -> Town {
@@ -34,6 +34,7 @@ pub fn Town.new(seed: Int) -> Town {
     every deed: Deed { deed == :climbed_on or citizen.record.times(deed) == 0 }
   }
 
+  proof census.ids_are_positions()
   citizens = List.filled_by(population, id => Citizen.climb_on(people[id], address(people[id])))
   Town { citizens, rng: random.new(seed) }
 }
@@ -70,7 +71,7 @@ pub fn Town.advance(edit self, tick: Tick, ground: Ground) {
   band = @citizens[habits.band_leader].spot
   outlook = Outlook { now: @now, ground, band, old_trouble: @old_trouble }
   for edit citizen in @citizens {
-    if citizen.plan.review_at <= @now { citizen.plan = habits.decide(citizen, outlook, edit @rng) }
+    if citizen.plan.review_at <= @now { citizen.adopt(habits.decide(citizen, outlook, edit @rng)) }
     since_beat = habits.since_beat(citizen.person, @now)
     if since_beat < tick { citizen.step(@now - since_beat, ground) }
   }
