@@ -40,6 +40,7 @@ fn stand_at(spot: Spot, until: Int) -> Plan {
 // Everyone's first step, at time 0, is the one up onto the rim.
 pub fn Citizen.climb_on(person: Person, spot: Spot) -> Citizen {
   claim result.person == person and result.spot == spot and not result.is_held
+  claim result.stepped_at == 0
   claim every deed: Deed {
     result.record.times(deed) == (if deed == :climbed_on { 1 } else { 0 })
   }

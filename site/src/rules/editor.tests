@@ -39,6 +39,32 @@ test "in a stampede, the blame could fall on any trade that's running" {
   expect Trade.all.all(trade => trade.habit != :panics or blamed.has(trade))
 }
 
+test "the blame doesn't depend on how time is cut into ticks" {
+  // The runners make their plans in the first tick, and keep to them for over two seconds.
+  ground = Ground { high_side: 0, tilt: 10 * degree }
+  var town = Town(1)
+  for person in people {
+    if person.trade.habit != :panics { town.lift(person.id) }
+  }
+
+  town.advance(20, ground)
+
+  // A copy is watched a millisecond at a time, which shows the order that the feet really fall in.
+  var watched = copy town, last_to_move = List<Int>()
+  tick = each(7, 16, 17, 20)
+  for _ in 0..50 {
+    for _ in 0..tick {
+      before = watched.citizens.map(citizen => citizen.spot)
+      watched.advance(1, ground)
+      movers = watched.citizens.filter(citizen => citizen.spot != before[citizen.person.id])
+      if not movers.is_empty() { last_to_move = movers.map(citizen => Int(citizen.person.id)) }
+    }
+
+    town.advance(tick, ground)
+    expect last_to_move.has(accuse(town, []).accused.person.id)
+  }
+}
+
 type Meddling = wait | lift(Id) | set_down(Spot) | dent(Spot) | spin(Speed)
 
 // What a bystander would count, who sees only where each citizen is from one moment to the next.

@@ -12,6 +12,11 @@ import ./vector { Vector }
 pub const longest_tick = 20
 pub type Tick = Int where 1 <= it <= longest_tick
 
+pub proof fn one_beat_to_a_tick(person: Person, first: Size, second: Size) {
+  require habits.since_beat(person, first) == 0, habits.since_beat(person, second) == 0
+  claim first == second or (first - second).abs() > longest_tick
+}
+
 // A report of trouble spends this long in the in-tray, and is then acted on for as long again.
 const paperwork_time = 4000
 const reportable_tilt = 2 * degree
@@ -26,6 +31,8 @@ pub type Town {
   // Nobody is ever lost, doubled or changed.
   claim @citizens.size == population
   claim every id, citizen in @citizens { citizen.person == people[id] and citizen.person.id == id }
+  // No step is dated in the future, so a new step is later than all those of earlier ticks.
+  claim every citizen in @citizens { 0 <= citizen.stepped_at <= @now }
 
 // Everyone climbs onto a new bowl, with nothing held against them.
 pub fn Town.new(seed: Int) -> Town {
@@ -60,6 +67,22 @@ pub fn Town.advance(edit self, tick: Tick, ground: Ground) {
     is_unmarked =
       identical(citizen.record, before.record) and citizen.stepped_at == before.stepped_at
     citizen.spot != before.spot or is_unmarked
+  }
+
+  // A step is timed to the very millisecond of this tick in which that foot was due.
+  claim @now == old @now + tick
+  claim every id, citizen in @citizens {
+    is_on_beat = habits.since_beat(citizen.person, citizen.stepped_at) == 0
+    citizen.spot == (old @citizens)[id].spot
+      or (old @now < citizen.stepped_at <= @now and is_on_beat)
+  }
+
+  // And a foot that's due does fall, unless its owner is in the air or has arrived.
+  claim every id, citizen in @citizens {
+    before = (old @citizens)[id]
+    is_due = habits.since_beat(citizen.person, @now) < tick
+    (citizen.spot != before.spot)
+      == (is_due and not before.is_held and before.spot != citizen.plan.goal)
   }
 
   @now += tick
