@@ -2,7 +2,7 @@
 import random { Rng }
 import ./census { Id, Person, people, population }
 import ./citizen { Citizen }
-import ./deeds { Deed }
+import ./deeds { Deed, Step }
 import ./ground { Ground }
 import ./habits { Outlook }
 import ./rim { Spot, degree }
@@ -84,6 +84,37 @@ pub fn Town.advance(edit self, tick: Tick, ground: Ground) {
     (citizen.spot != before.spot)
       == (is_due and not before.is_held and before.spot != citizen.plan.goal)
   }
+
+  // A record gains just what the step amounts to, on this ground and on the errand in hand.
+  claim every id, citizen in @citizens {
+    before = (old @citizens)[id]
+    plan = citizen.plan
+    step = Step {
+      from: before.spot,
+      to: citizen.spot,
+      goal: plan.goal,
+      errand: plan.errand,
+      stride_before: before.last_stride,
+    }
+
+    every deed: Deed {
+      was_done = step.to != step.from and step.amounts_to(deed, ground)
+      citizen.record.times(deed) == before.record.times(deed) + (if was_done { 1 } else { 0 })
+    }
+  }
+
+  // A new plan goes by this ground, by where the band stood, and by the report that's in force.
+  claim every id, citizen in @citizens {
+    (before, band) = ((old @citizens)[id], (old @citizens)[habits.band_leader].spot)
+    outlook = Outlook { now: @now, ground, band, old_trouble: @old_trouble }
+    citizen.plan == before.plan or habits.is_truthful(citizen.plan, before, outlook)
+  }
+
+  // Trouble is where the bowl really was low, and it always goes through the in-tray.
+  claim @in_tray == old @in_tray
+    or @in_tray is none
+    or (ground.has_slope() and @in_tray == ground.low_side())
+  claim @old_trouble == old @old_trouble or @old_trouble == old @in_tray
 
   @now += tick
   if @now % paperwork_time < tick {

@@ -31,6 +31,24 @@ test "the mayor gets to the low side after it has stopped being low" {
   expect rim.distance(town.citizens[mayor].spot, 270 * degree) < 45 * degree
 }
 
+test "officials have nowhere to hurry to on a bowl that has hardly leaned" {
+  (tilt, hurriers) = each((2 * degree - 1, 0), (2 * degree, 9))
+  var town = Town(1)
+  town.run(10, Ground { tilt })
+  errand = Deed.stepped(:chasing_old_trouble)
+  expect town.citizens.count(citizen => citizen.record.times(errand) > 0) == hurriers
+}
+
+test "the truants catch up with the band, wherever it's put" {
+  var town = Town(1)
+  town.lift(habits.band_leader)
+  town.set_down(habits.band_leader, each(0, 200) * degree)
+  town.run(12, Ground {})
+  band = town.citizens[habits.band_leader].spot
+  truants = town.citizens.filter(citizen => citizen.person.trade == :truant)
+  expect truants.all(truant => 50 * degree < rim.way(truant.spot, band) < 80 * degree)
+}
+
 test "a lifted cow weighs nothing, and then weighs on the spot where she's put" {
   var town = Town(1)
   (cow, before) = (first_of(:cow), town.pull())
