@@ -62,6 +62,13 @@ pub fn Bowl.gain_from_moving(self, id: Id) -> F64 {
 
 // Runs for this many milliseconds, or until the bowl flops. Nobody takes a step after that.
 pub fn Bowl.run(edit self, duration: Int) {
+  // Time alone lifts nobody, and sets nobody down.
+  claim every id, citizen in @town.citizens {
+    before = (old @town).citizens[id]
+    citizen.is_held == before.is_held
+      and citizen.record.times(:dangled) == before.record.times(:dangled)
+  }
+
   var left = duration
   while left > 0 and not @has_flopped() {
     tick = min(left, town.longest_tick)

@@ -53,8 +53,20 @@ pub fn first_of(trade: Trade) -> Id {
 // The band won't break formation, and the movers won't let go of the piano.
 pub fn Person.is_in_formation(self) -> Bool { @trade.habit is :marches | :lags }
 
+pub spec fn is_in_band(trade: Trade) -> Bool {
+  trade is :drum_major | :trumpeter | :tuba_player | :drummer
+}
+
+// A party is the whole band, both piano movers, or anyone else alone.
+pub spec fn are_one_party(a: Person, b: Person) -> Bool {
+  are_movers = a.trade == :piano_mover and b.trade == :piano_mover
+  a.id == b.id or are_movers or (is_in_band(a.trade) and is_in_band(b.trade))
+}
+
 // Whether lifting this person lifts the other too.
 pub fn Person.goes_with(self, other: Person) -> Bool {
+  claim result == are_one_party(self, other)
+
   @id == other.id or (@is_in_formation() and @trade.habit == other.trade.habit)
 }
 

@@ -83,7 +83,7 @@ fn Citizen.step_to(self, to: Spot) -> Step {
 pub fn Citizen.lift(edit self) {
   claim @is_held and @person == old @person and @stepped_at == old @stepped_at
   claim every deed: Deed {
-    deed == :dangled or @record.times(deed) == old @record.times(deed)
+    @record.times(deed) == old @record.times(deed) + (if deed == :dangled { 1 } else { 0 })
   }
 
   @is_held = true

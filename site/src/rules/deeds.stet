@@ -21,7 +21,7 @@ pub spec fn suits(errand: Errand, trade: Trade) -> Bool {
     :running_for_high_side => {
       trade is :baker | :banker | :clerk | :dowager | :nun | :nurse | :poet | :sailor | :sweep
     }
-    :marching => trade is :drum_major | :trumpeter | :tuba_player | :drummer
+    :marching => census.is_in_band(trade)
     :hauling_piano => trade == :piano_mover
     :chasing_old_trouble => trade is :mayor | :inspector
     :following_band => trade == :truant

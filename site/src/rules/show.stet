@@ -1,6 +1,6 @@
 // One bowl after another, and what the visitor's hand may do to them.
 import ./bowl { Bowl, Speed }
-import ./census { Id }
+import ./census { Id, are_one_party, people }
 import ./deeds { Deed }
 import ./editor { Charge }
 
@@ -33,6 +33,25 @@ pub type Show {
     @bowl.town.citizens.has(charge.accused)
       and every other in @bowl.town.citizens { other.stepped_at <= charge.accused.stepped_at }
   }
+  // On a standing bowl, those in the air are exactly the party in the hand. So nobody is left
+  // hanging, or lifted when they're already up.
+  claim @phase is :spinning or @hand is :empty
+  claim if @phase is :rising | :spinning {
+    every citizen in @bowl.town.citizens {
+      citizen.is_held == (@hand is :holding(id) and are_one_party(people[id], citizen.person))
+    }
+  }
+  // Nothing that the visitor does counts as a step, and only a lift goes on a record.
+  claim every pub method except [advance] {
+    every id, citizen in @bowl.town.citizens {
+      citizen.stepped_at == (old @bowl).town.citizens[id].stepped_at
+    }
+  }
+  claim every pub method except [advance, lift] {
+    every id, citizen in @bowl.town.citizens {
+      identical(citizen.record, (old @bowl).town.citizens[id].record)
+    }
+  }
 
 pub fn Show.new(seed: Int) -> Show { Show { bowl: Bowl(seed), seed } }
 
@@ -54,6 +73,11 @@ pub fn Show.progress(self) -> F64 {
 pub fn Show.is_spinning(self) -> Bool { @phase is :spinning }
 
 pub fn Show.advance(edit self, duration: Int) {
+  // However long someone dangles, it counts once, until a new bowl clears their record.
+  claim @phase is :rising or every id, citizen in @bowl.town.citizens {
+    citizen.record.times(:dangled) == (old @bowl).town.citizens[id].record.times(:dangled)
+  }
+
   @elapsed += duration
   if @is_spinning() {
     @spin(duration)
@@ -87,6 +111,8 @@ fn Show.move_on(edit self) {
 }
 
 fn Show.go_to_press(edit self) {
+  require @phase is :flopping
+
   charge = editor.accuse(@bowl.town, @old_news)
   @old_news.insert(0, charge.deed)
   @old_news.truncate(memory)
@@ -94,6 +120,8 @@ fn Show.go_to_press(edit self) {
 }
 
 fn Show.throw_next_bowl(edit self) {
+  require @phase is :climbing_out
+
   // Everyone climbs out unhurt: the same people, on their own feet, with their names cleared.
   claim every id, citizen in @bowl.town.citizens {
     citizen.person == (old @bowl).town.citizens[id].person
@@ -117,6 +145,17 @@ pub fn Show.set_speed(edit self, speed: Speed) {
 }
 
 pub fn Show.lift(edit self, id: Id) {
+  // The lifted party is marked once as having dangled, and no record gains anything else.
+  claim if @is_spinning() { @hand == :holding(id) }
+  claim every other, citizen in @bowl.town.citizens {
+    before = (old @bowl).town.citizens[other]
+    is_lifted = @is_spinning() and are_one_party(people[id], citizen.person)
+    every deed: Deed {
+      marks = if is_lifted and deed == :dangled { 1 } else { 0 }
+      citizen.record.times(deed) == before.record.times(deed) + marks
+    }
+  }
+
   if not @is_spinning() { return }
   @let_go()
   @bowl.town.lift(id)
@@ -125,6 +164,10 @@ pub fn Show.lift(edit self, id: Id) {
 
 // Sets whoever is held on the piece of rim that's passing this bearing.
 pub fn Show.set_down(edit self, bearing: F64) {
+  claim if old @hand is :holding(id) {
+    @hand is :empty and @bowl.town.middle_of_party(id) == (old @bowl).spot_at(bearing)
+  }
+
   if not @is_spinning() { return }
   :holding(id) = @hand else return
   @bowl.town.set_down(id, @bowl.spot_at(bearing))
@@ -140,6 +183,8 @@ pub fn Show.press(edit self, press: Press) {
 
 // Takes the thumb away, or puts whoever is held back where they were.
 pub fn Show.let_go(edit self) {
+  claim @hand is :empty
+
   if @hand is :holding(id) { @set_down(@bowl.bearing_of(@bowl.town.middle_of_party(id))) }
   @hand = :empty
 }

@@ -1,4 +1,5 @@
 import ./census { first_of, people }
+import ./rim
 
 fn Show.run_until(edit self, is_done: fn(Phase) -> Bool) {
   while not is_done(@phase) { @advance(100) }
@@ -44,6 +45,21 @@ test "lifting a second party puts the first back exactly where it was" {
   show.lift(first_of(:drummer))
   show.lift(first_of(:cow))
   expect show.held_count() == 1 and show.spots() == before
+}
+
+test "on a wheel that has turned, a party lands under the hand, or goes back where it was" {
+  var show = Show(1)
+  show.set_speed(3)
+  show.advance(5000)  // That's a quarter of a turn.
+  id = first_of(each(census.Trade.cow, :drummer, :piano_mover))
+  before = show.spots()
+  show.lift(id)
+  show.let_go()
+  expect show.spots() == before
+  show.lift(id)
+  show.set_down(0.0)
+  expect show.bowl.town.middle_of_party(id) == 270 * rim.degree
+  expect show.bowl.town.citizens[id].record.times(:dangled) == 2
 }
 
 test "time crawls while someone dangles" {

@@ -69,6 +69,8 @@ pub fn Town.advance(edit self, tick: Tick, ground: Ground) {
     citizen.spot != before.spot or is_unmarked
   }
 
+  claim every id, citizen in @citizens { citizen.is_held == (old @citizens)[id].is_held }
+
   // A step is timed to the very millisecond of this tick in which that foot was due.
   claim @now == old @now + tick
   claim every id, citizen in @citizens {
@@ -133,6 +135,22 @@ pub fn Town.advance(edit self, tick: Tick, ground: Ground) {
 
 // Lifts someone by the collar, along with anyone who won't be parted from them.
 pub fn Town.lift(edit self, id: Id) {
+  // Each of the party is marked once as having dangled, and nobody else is touched.
+  claim every other, citizen in @citizens {
+    before = (old @citizens)[other]
+    if census.are_one_party(people[id], citizen.person) {
+      citizen.is_held
+        and citizen.spot == before.spot
+        and citizen.stepped_at == before.stepped_at
+        and every deed: Deed {
+          citizen.record.times(deed)
+            == before.record.times(deed) + (if deed == :dangled { 1 } else { 0 })
+        }
+    } else {
+      identical(citizen, before)
+    }
+  }
+
   for edit citizen in @citizens {
     if people[id].goes_with(citizen.person) { citizen.lift() }
   }
@@ -140,6 +158,20 @@ pub fn Town.lift(edit self, id: Id) {
 
 // Sets someone down at a spot. A formation lands in its usual order, with its middle there.
 pub fn Town.set_down(edit self, id: Id, spot: Spot) {
+  claim @middle_of_party(id) == spot
+
+  // The party lands without taking a step or getting a mark, and nobody else is touched.
+  claim every other, citizen in @citizens {
+    before = (old @citizens)[other]
+    if census.are_one_party(people[id], citizen.person) {
+      not citizen.is_held
+        and citizen.stepped_at == before.stepped_at
+        and identical(citizen.record, before.record)
+    } else {
+      identical(citizen, before)
+    }
+  }
+
   shift = spot - @middle_of_party(id)
   for edit citizen in @citizens {
     if people[id].goes_with(citizen.person) {
