@@ -62,6 +62,9 @@ pub fn Bowl.gain_from_moving(self, id: Id) -> F64 {
 
 // Runs for this many milliseconds, or until the bowl flops. Nobody takes a step after that.
 pub fn Bowl.run(edit self, duration: Int) {
+  claim if (old self).has_flopped() { identical(self, old self) }
+  claim @has_flopped() or @town.now == (old @town).now + max(0, duration)
+
   // Time alone lifts nobody, and sets nobody down.
   claim every id, citizen in @town.citizens {
     before = (old @town).citizens[id]
@@ -78,6 +81,8 @@ pub fn Bowl.run(edit self, duration: Int) {
 }
 
 fn Bowl.advance(edit self, tick: Tick) {
+  proved require not @has_flopped()
+
   seconds = F64(tick) / 1000.0
   spin = F64(@speed) * tau / 60.0
   softness = 1.0 + F64(@town.now) / soaking_time

@@ -33,6 +33,11 @@ pub type Show {
     @bowl.town.citizens.has(charge.accused)
       and every other in @bowl.town.citizens { other.stepped_at <= charge.accused.stepped_at }
   }
+  // The paper comes out only for a bowl that has flopped, and shows it just as it fell.
+  claim if @phase is :flopping | :front_page(_) { @bowl.has_flopped() }
+  claim every pub method {
+    if old @phase is :flopping | :front_page(_) { identical(@bowl, old @bowl) }
+  }
   // On a standing bowl, those in the air are exactly the party in the hand. So nobody is left
   // hanging, or lifted when they're already up.
   claim @phase is :spinning or @hand is :empty
@@ -88,6 +93,7 @@ pub fn Show.advance(edit self, duration: Int) {
 
 fn Show.spin(edit self, duration: Int) {
   require @is_spinning()
+  claim @phase == (if @bowl.has_flopped() { :flopping } else { :spinning })
 
   if @hand is :pressing(press) {
     dent(edit @bowl, press, dent_per_second * F64(duration) / 1000.0)
@@ -98,6 +104,8 @@ fn Show.spin(edit self, duration: Int) {
 }
 
 fn Show.move_on(edit self) {
+  proved require not @is_spinning() or @bowl.has_flopped()
+
   @elapsed = 0
   @hand = :empty
   match @phase {
@@ -128,6 +136,9 @@ fn Show.throw_next_bowl(edit self) {
       and not citizen.is_held
       and every deed: Deed { deed == :climbed_on or citizen.record.times(deed) == 0 }
   }
+
+  // It's a fresh bowl from a seed that this show hasn't used, on a wheel that keeps its speed.
+  claim @seed > old @seed and identical(@bowl, Bowl(@seed, speed: (old @bowl).speed))
 
   @phase = :rising
   @seed += 1

@@ -39,6 +39,19 @@ test "everyone is on the next bowl, even a cow who was in the air when the last 
   expect show.held_count() == 0 and show.hand == :empty and show.bowl.clay.worst_sag() == 0.0
 }
 
+test "each bowl has a shape of its own, and the wheel keeps its speed" {
+  var show = Show(1), shapes = List<List<F64>>()
+  show.set_speed(bowl.fastest)
+  for _ in 0..4 {
+    shape = show.bowl.clay.panels.map(panel => panel.radius())
+    expect not shapes.has(shape) and show.bowl.speed == bowl.fastest
+    shapes.push(shape)
+    show.run_until(phase => phase is :front_page(_))
+    show.put_down_paper()
+    show.run_until(phase => phase is :spinning)
+  }
+}
+
 test "lifting a second party puts the first back exactly where it was" {
   var show = Show(1)
   before = show.spots()
