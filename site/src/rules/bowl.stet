@@ -6,6 +6,7 @@ import ./ground { Ground }
 import ./rim { Spot, degree }
 import ./town { Tick, Town }
 import ./vector { Vector }
+import ./wobble
 
 // In turns a minute.
 pub const slowest = 2
@@ -15,24 +16,27 @@ pub type Speed = Int where slowest <= it <= fastest
 
 // The bowl rocks on its foot like a damped spring. A pull of `stiffness` grains would lean it by
 // one radian, and `springiness` is the rate that it rocks at, in radians a second.
-const stiffness = 2700.0
-const springiness = 0.8
-const damping = 0.9
+pub const stiffness = 2700.0
+pub const springiness = 0.8
+pub const damping = 0.9
 
 // The clay gets wetter as the potter works, and is twice as soft after this many milliseconds.
-const soaking_time = 170_000.0
+pub const soaking_time = 170_000.0
 
-pub data Bowl {
-  clay: Clay,
-  town: Town,
-  speed: Speed = usual_speed,
-  turns: F64 = 0.0,
+// Only this file can turn the bowl or lean it.
+pub type Bowl {
+  pub clay: Clay,
+  pub town: Town,
+  pub speed: Speed = usual_speed,
+  pub readonly turns: F64 = 0.0,
   // This points at the low side as the room sees it, and its length is in radians.
-  lean: Vector = Vector {},
-  lean_rate: Vector = Vector {},
+  pub readonly lean: Vector = Vector {},
+  pub readonly lean_rate: Vector = Vector {},
 }
 
 pub fn Bowl.new(seed: Int, speed: Speed = usual_speed) -> Bowl {
+  claim result.lean == Vector {} and result.lean_rate == Vector {}
+
   Bowl { clay: Clay.thrown(seed), town: Town(seed), speed }
 }
 
@@ -64,6 +68,9 @@ pub fn Bowl.gain_from_moving(self, id: Id) -> F64 {
 pub fn Bowl.run(edit self, duration: Int) {
   claim if (old self).has_flopped() { identical(self, old self) }
   claim @has_flopped() or @town.now == (old @town).now + max(0, duration)
+  claim if Tick.of(duration) is some(tick) and not (old self).has_flopped() {
+    wobble.is_obeyed(old self, self, tick)
+  }
 
   // Time alone lifts nobody, and sets nobody down.
   claim every id, citizen in @town.citizens {
@@ -74,6 +81,12 @@ pub fn Bowl.run(edit self, duration: Int) {
 
   var left = duration
   while left > 0 and not @has_flopped() {
+    invariant left <= duration
+    invariant if left == duration { identical(self, old self) }
+    invariant if left < duration and Tick.of(duration) is some(only) {
+      left == 0 and wobble.is_obeyed(old self, self, only)
+    }
+
     tick = min(left, town.longest_tick)
     @advance(tick)
     left -= tick
@@ -82,6 +95,7 @@ pub fn Bowl.run(edit self, duration: Int) {
 
 fn Bowl.advance(edit self, tick: Tick) {
   proved require not @has_flopped()
+  claim wobble.is_obeyed(old self, self, tick)
 
   seconds = F64(tick) / 1000.0
   spin = F64(@speed) * tau / 60.0

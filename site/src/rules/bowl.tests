@@ -22,6 +22,11 @@ fn deserted(take clay: Clay) -> Bowl {
   bowl
 }
 
+// Only a test can put a bowl at an angle that its pulls didn't.
+pub fn posed(bowl: Bowl, turns: F64, lean: Vector = Vector {}) -> Bowl {
+  Bowl { ..bowl, turns, lean }
+}
+
 test "a round bowl with nobody on it doesn't wobble at any speed" {
   var bowl = deserted(Clay.round())
   bowl.speed = each(slowest, usual_speed, fastest)
@@ -47,6 +52,34 @@ test "a lone cow makes her side the low one, but a faster wheel has carried her 
   bowl.town.set_down(first_of(:cow), 0)
   bowl.run(20_000)
   expect least * degree < rim.way(bowl.ground().low_side(), 0) < most * degree
+}
+
+test "a cow across from a bulge of her own weight cancels it, and beside it she doubles it" {
+  tilts = [none, some(0), some(180)].map(degrees_from_bulge => {
+    var bowl = deserted(Clay.round())
+    bowl.clay.panels[0].bulge = 200.0 / 150.0
+    if degrees_from_bulge is some(degrees) {
+      bowl.town.set_down(first_of(:cow), ground.middle_of(0) + degrees * degree)
+    }
+
+    bowl.run(10_000)
+    bowl.tilt_in_degrees()
+  })
+
+  expect tilts[0] > 2.0 and tilts[1].is_near(2.0 * tilts[0], 0.001) and tilts[2] < 0.000001
+}
+
+test "a long frame is nothing more than its ticks" {
+  var whole = Bowl(1, speed: fastest)
+  whole.run(10_000)
+  var ticked = copy whole
+  frame = each(21, 33, 250)
+  whole.run(frame)
+  for _ in 0..frame / 20 { ticked.run(20) }
+  ticked.run(frame % 20)
+  expect whole.lean == ticked.lean and whole.lean_rate == ticked.lean_rate
+  expect whole.clay == ticked.clay and whole.town.citizens == ticked.town.citizens
+  expect whole.turns == ticked.turns and not whole.has_flopped()
 }
 
 test "citizens feel a dent, and the strain, where the clay has them" {

@@ -4,8 +4,9 @@ import random
 import ./ground { PanelIndex, panel_count }
 import ./rim { Spot, degree }
 import ./vector { Vector }
+import ./wobble
 
-const panel_weight = 150.0  // In grains, like a citizen's.
+pub const panel_weight = 150.0  // In grains, like a citizen's.
 pub const deepest_dent = 0.2
 const thumb_width = 22 * degree
 
@@ -26,7 +27,7 @@ pub fn Panel.radius(self) -> F64 { 1.0 + @bulge + @dent + @sag * sag_reach }
 pub fn Panel.is_dented(self) -> Bool { @dent.abs() > 0.02 }
 pub fn Panel.is_straining(self) -> Bool { @strain > yield_strain }
 
-pub data Clay { panels: List<Panel> }
+pub data Clay { panels: List<Panel> } where panels.size == panel_count
 
 pub fn Clay.round() -> Clay { Clay { panels: List.filled(panel_count, Panel {}) } }
 
@@ -46,6 +47,8 @@ fn outward(index: PanelIndex) -> Vector { rim.outward(ground.middle_of(index)) }
 
 // Which way the clay's own weight pulls the bowl, in grains at the rim.
 pub fn Clay.pull(self) -> Vector {
+  claim identical(result, wobble.pull_of_shape(@panels))
+
   var pull = Vector {}
   for index, panel in @panels { pull += outward(index) * (panel.radius() * panel_weight) }
   pull
@@ -64,6 +67,11 @@ pub fn Clay.dent(edit self, spot: Spot, depth: F64) {
 pub data Burden { lean: Vector, loads: List<F64>, spin: F64, softness: F64 }
 
 pub fn Clay.bear(edit self, burden: Burden, seconds: F64) {
+  // Strain makes the wall sag, but only a thumb can dent it.
+  claim every index, panel in @panels {
+    identical(panel, Panel { ..(old @panels)[index], sag: panel.sag, strain: panel.strain })
+  }
+
   for index, edit panel in @panels {
     overhang = max(0.0, burden.lean.dot(outward(index))) * 4.8
     trampling = load_near(burden.loads, index) / 600.0

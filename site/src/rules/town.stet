@@ -7,6 +7,7 @@ import ./ground { Ground }
 import ./habits { Outlook }
 import ./rim { Spot, degree }
 import ./vector { Vector }
+import ./wobble
 
 // A tick is shorter than anyone's beat, so nobody takes two steps in one.
 pub const longest_tick = 20
@@ -185,7 +186,11 @@ pub fn Town.middle_of_party(self, id: Id) -> Spot {
 }
 
 // Which way the crowd's weight pulls the bowl, in grains at the rim.
-pub fn Town.pull(self) -> Vector { @total(citizen => pull_from(citizen, citizen.spot)) }
+pub fn Town.pull(self) -> Vector {
+  claim identical(result, wobble.pull_of_crowd(@citizens))
+
+  @total(citizen => pull_from(citizen, citizen.spot))
+}
 
 // What the pull will be when the ordinary people have got where they're going.
 pub fn Town.coming_pull(self) -> Vector {

@@ -1,9 +1,14 @@
+import ../rules/bowl { posed }
 import ../rules/clay { Clay }
 
-fn round_bowl() -> Bowl { Bowl { ..Bowl(1), clay: Clay.round() } }
+fn round_bowl() -> Bowl {
+  var bowl = Bowl(1)
+  bowl.clay = Clay.round()
+  bowl
+}
 
 test "the side that the citizens call high is drawn highest, however far the wheel has turned" {
-  bowl = Bowl { ..round_bowl(), turns: each(0.0, 0.3, 5.8), lean: Vector { x: 0.1, y: -0.1 } }
+  bowl = posed(round_bowl(), each(0.0, 0.3, 5.8), lean: Vector { x: 0.1, y: -0.1 })
   heights = List.filled_by(360, degrees => Pose(bowl).point(degrees * rim.degree, 1.0, 1.0).z)
   top = Pose(bowl).point(bowl.ground().high_side, 1.0, 1.0).z
   expect top > bowl_height + 0.1 and heights.all(height => height <= top + 1e-6)

@@ -1,4 +1,4 @@
-import ../rules/bowl { Bowl }
+import ../rules/bowl { Bowl, posed }
 import ../rules/census { first_of }
 import ../rules/show { Show }
 import ./surface { Surface }
@@ -11,12 +11,12 @@ test "pointing near the cow catches the cow and not her neighbors, and the sky c
 }
 
 test "pointing at a spot on the rim finds that spot" {
-  (pose, spot) = (Pose(Bowl { ..Bowl(1), turns: 0.3 }), each(0, 95, 181, 359) * degree)
+  (pose, spot) = (Pose(posed(Bowl(1), 0.3)), each(0, 95, 181, 359) * degree)
   expect nearest_spot(pose, pose.rim_at(spot)) == spot
 }
 
 test "a thumb finds the outside of the near wall, the inside of the far wall, and no clay in the sky" {
-  surface = Surface(Pose(Bowl { ..Bowl(1), turns: each(0.0, 0.3) }))
+  surface = Surface(Pose(posed(Bowl(1), each(0.0, 0.3))))
   near = surface.press_at(Vector { x: 480.0, y: 520.0 }) else panic("that's on the bowl")
   far = surface.press_at(Vector { x: 480.0, y: 250.0 }) else panic("that's on the bowl")
   expect not near.is_inside and near.bearing.sin() > 0.99
