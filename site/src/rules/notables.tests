@@ -1,3 +1,6 @@
+import ./rim { degree }
+import ./show { Show }
+
 fn take_advice(edit bowl: Bowl, times: Int) {
   for _ in 0..times {
     bowl.run(4000)
@@ -20,4 +23,71 @@ test "so does one who only begins after watching for twelve seconds" {
   bowl.run(8000)
   take_advice(edit bowl, 20)
   expect not bowl.has_flopped()
+}
+
+// Someone at a screen, who has only the hand to work with.
+data Visitor { show: Show, frames_a_second: Int, frames_seen: Int = 0 }
+
+const frame_rates = [10, 30, 60, 144, 240]
+
+// As on the page, frames are timed in whole milliseconds, so at 60 a second they last 16 or 17.
+fn Visitor.watch(edit self, duration: Int) {
+  for _ in 0..duration * @frames_a_second / 1000 {
+    before = @frames_seen * 1000 / @frames_a_second
+    @frames_seen += 1
+    @show.advance(@frames_seen * 1000 / @frames_a_second - before)
+  }
+}
+
+// Takes the advice after each `rest`, until the bowl is this old, and lands the party `miss`
+// degrees from the mark. Like anyone, the visitor goes by what the page showed a moment ago.
+fn Visitor.tend(edit self, until: Int, rest: Int = 4000, miss: Int = 0) {
+  while @show.is_spinning() and @show.bowl.town.now < until {
+    @watch(rest - 1000)
+    advice = most_in_the_way(@show.bowl)
+    @watch(1000)
+    notable = advice else continue
+    @show.lift(notable.id())
+    @watch(1300)
+    bearing = @show.bowl.bearing_of(rim.wrap(@show.bowl.light_side() + miss * degree))
+    @watch(300)
+    @show.set_down(bearing)
+  }
+}
+
+// The clay keeps softening, so no bowl lasts for ever.
+test "by hand, on any screen, the advice keeps a doomed bowl up for a minute and a half" {
+  set_time_limit(120s)
+  var helper = Visitor { show: Show(each(0..8)), frames_a_second: each(frame_rates) }
+  var idler = copy helper
+  helper.tend(90_000)
+  idler.watch(90_000)
+  expect helper.show.is_spinning()
+  expect idler.show.phase is :front_page(_)
+}
+
+// The crowd is chaotic. Of a hundred bowls at each rate, this visitor saved from 87 to 94.
+test "by hand, on any screen, even a visitor who is both late and slow saves most bowls" {
+  set_time_limit(120s)
+  frames_a_second = each(frame_rates)
+  var saved = 0
+  for seed in 0..12 {
+    var visitor = Visitor { show: Show(seed), frames_a_second }
+    visitor.watch(8000)
+    visitor.tend(96_000)
+    if visitor.show.is_spinning() { saved += 1 }
+  }
+
+  expect saved >= 9
+}
+
+test "by hand, on any screen, brisk work calms a panic near the mark, and not across from it" {
+  set_time_limit(120s)
+  var visitor = Visitor { show: Show(each(1..=4)), frames_a_second: each(frame_rates) }
+  while visitor.show.bowl.town.panic_count() < 60 { visitor.watch(100) }
+  miss = each(-10, 10, 180)
+  visitor.tend(visitor.show.bowl.town.now + 80_000, rest: 2000, miss: miss)
+  bowl = visitor.show.bowl
+  expect bowl.has_flopped() == (miss == 180)
+  if miss != 180 { expect bowl.town.panic_count() < 10 }
 }

@@ -2,7 +2,9 @@ import test_tabs { TestColor, css, wait }
 import ../helpers { on_screen, open_still_page, point }
 import ../rules/bowl { Bowl }
 import ../rules/rim
+import ../rules/show { Show }
 import ../scene/pose { Pose, lip }
+import ../scene/reach
 
 with test_tabs
 
@@ -54,4 +56,43 @@ test "the blue mark is across the bowl from the weight that's left" {
   wait(500ms)
   color = tab.color_at(helpers.stage(), on_screen(tab, at.x), on_screen(tab, at.y))
   expect color == TestColor { r: 20, g: 86, b: 196, a: 255 }
+}
+
+// Lets the page run, and keeps a replay in step with its four frames a second.
+fn play_along(edit replay: Show, seconds: Int) {
+  wait(1s * seconds)
+  for _ in 0..4 * seconds { replay.advance(250) }
+}
+
+test "carrying whoever is marked to the blue mark calms a panic on the page itself" {
+  set_time_limit(240s)
+  tab = open_still_page(address: "/?bowl=7")
+  tab.click("Resume")
+  var replay = Show(7)
+  while replay.bowl.town.panic_count() < 60 { play_along(edit replay, 1) }
+  expect helpers.bulletin(tab) == "High side not where it was left"
+
+  // The replay says where the mark is, since the page only draws it.
+  for _ in 0..12 {
+    if notables.most_in_the_way(replay.bowl) is some(notable) {
+      tab.click("Lift {notable.title}")
+      replay.lift(notable.id())
+      play_along(edit replay, 1)
+      mark = Pose(replay.bowl).rim_at(replay.bowl.light_side())
+      point(tab, mark.x, mark.y)
+      tab.pointer_down()
+      tab.pointer_up()
+      replay.set_down(replay.bowl.bearing_of(reach.nearest_spot(Pose(replay.bowl), mark)))
+    }
+
+    play_along(edit replay, 2)
+  }
+
+  expect helpers.bulletin(tab) == "Calm on the rim; editor inconsolable"
+  expect helpers.readings(tab)[0] == replay.bowl.turns.to_fixed(1)
+
+  // The panic wouldn't have ended by itself.
+  var untended = Bowl(7)
+  untended.run(replay.bowl.town.now)
+  expect untended.town.panic_count() >= 60
 }
