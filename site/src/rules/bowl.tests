@@ -92,6 +92,16 @@ test "citizens feel a dent, and the strain, where the clay has them" {
   expect felt.is_straining[24] and not felt.is_straining[0]
 }
 
+test "the clay strains on its low side, however far the wheel has turned" {
+  var bowl = posed(deserted(Clay.round()), each(0.1, 0.25, 5.8), lean: Vector { x: 0.3 })
+  bowl.run(300)
+  felt = bowl.ground()
+  expect felt.is_straining[ground.panel_under(felt.low_side())]
+
+  // The spin alone strains every panel by this much.
+  expect bowl.clay.panels[ground.panel_under(felt.high_side)].strain < 0.011
+}
+
 test "the wheel makes as many turns in a minute as its speed says" {
   var bowl = deserted(Clay.round())
   bowl.run(minute)

@@ -82,6 +82,13 @@ test "time crawls while someone dangles" {
   expect show.bowl.town.now == 250
 }
 
+test "a thumb dents outward from inside and inward from outside, once however it's wiggled" {
+  (is_inside, depth) = each((true, 0.07), (false, -0.07))
+  var show = Show(1)
+  for _ in 0..3 { show.press(Press { bearing: 0.0, is_inside }) }
+  expect show.bowl.clay.panels[0].dent.is_near(depth, 0.003)
+}
+
 test "a thumb that's held still smears the clay that passes under it" {
   var show = Show(1)
   show.press(Press { bearing: 0.0, is_inside: false })

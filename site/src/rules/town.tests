@@ -59,6 +59,14 @@ test "a lifted cow weighs nothing, and then weighs on the spot where she's put" 
   expect (town.pull() - without - Vector { x: 200.0 }).length() < 0.001
 }
 
+test "a lifted cow takes her weight off the panel that she stood on, and off no other" {
+  var town = Town(1)
+  var loads = town.loads()
+  loads[26] -= 200.0  // From 195 to 202.5 degrees.
+  town.lift(first_of(:cow))
+  expect town.loads() == loads
+}
+
 test "the band keeps formation through a panic, a lift and a landing" {
   var town = Town(1)
   town.run(2, leaning)
