@@ -28,3 +28,12 @@ test "a step across the bottom that ends as high as it began isn't downhill" {
   step = arrival(:strolling, 180 * degree + degree / 2)
   expect not step.amounts_to(:went_downhill, leaning_by(5 * degree))
 }
+
+test "stepping onto bad clay is treading on it, and stepping off isn't" {
+  var ground = Ground {}
+  ground.is_dented[1] = true  // From 7.5 to 15 degrees.
+  ground.is_straining[1] = true
+  deed = each(Deed.trod_on_dent, Deed.trod_on_strain)
+  expect arrival(:strolling, 8 * degree).amounts_to(deed, ground)
+  expect not arrival(:strolling, 15 * degree).amounts_to(deed, ground)
+}

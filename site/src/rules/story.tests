@@ -49,6 +49,27 @@ test "each trade makes the headline for its own errand" {
   expect headline(editor.accuse(town, [])) == words
 }
 
+test "all through a panic, the story names the last to step, and gives each deed its own count" {
+  var bowl = Bowl(each(1..=3))
+  bowl.clay.dent(0, 0.1)
+  while not bowl.has_flopped() {
+    bowl.run(997)
+    charge = editor.accuse(bowl.town, [])
+    story = write(bowl, charge)
+    name = story.deck.cut(',').0
+    named = bowl.town.citizens.first_where(citizen => citizen.person.name == name)
+      else panic("the deck names a stranger")
+    expect bowl.town.citizens.all(other => other.stepped_at <= named.stepped_at)
+    expect story.caption.starts_with("{name} (circled)")
+
+    main_charge = story.headline[named.person.trade.title.size + 1..]
+    var printed = story.other_charges.map(line => line.lower_ascii())
+    printed.push(main_charge)
+    done = all_deeds.filter(deed => named.record.times(deed) > 0)
+    expect printed.sorted() == done.map(deed => report(deed, named.record.times(deed))).sorted()
+  }
+}
+
 test "the hand is rumored to have done only what it did" {
   var bowl = Bowl(1)
   expect what_we_deny(bowl).contains("hand that could have done more")

@@ -34,6 +34,9 @@ pub fn Figure.enlarged(self, scale: F64) -> Figure {
 }
 
 pub fn find(figures: [Figure], id: Id) -> Figure {
+  // The piano goes by its front mover's id, but mustn't be circled in his place.
+  claim result.id == id and result.trade is not none
+
   figures.first_where(figure => figure.id == id and figure.trade is not none)
     else panic("everyone is in the picture")
 }

@@ -19,6 +19,22 @@ test "all two hundred stay in the picture, through a collapse and onto the next 
   }
 }
 
+test "everyone is out of the mud and on their feet before the next bowl rises" {
+  var show = Show(1)
+  show.set_speed(bowl.fastest)
+  while show.phase is not :climbing_out {
+    show.put_down_paper()
+    show.advance(200)
+  }
+
+  expect figures(show, Vector {}).all(figure => figure.sunk > 0.0)
+  show.advance(2990)
+  expect show.phase == :climbing_out
+  for figure in figures(show, Vector {}) {
+    expect figure.sunk == 0.0 and figure.stance == :standing and figure.angle == 0.0
+  }
+}
+
 test "the cow is drawn where she stands, and the wheel carries her round" {
   var show = Show(1)
 
