@@ -94,6 +94,7 @@ pub fn Citizen.lift(edit self) {
 pub fn Citizen.set_down(edit self, spot: Spot, now: Int) {
   claim not @is_held and @spot == spot and @person == old @person
   claim @stepped_at == old @stepped_at and identical(@record, old @record)
+  claim @plan == stand_at(spot, @plan.review_at) and @plan.review_at == now + daze
 
   @is_held = false
   @spot = spot

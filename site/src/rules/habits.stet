@@ -8,7 +8,7 @@ import ./ground { Ground }
 import ./rim { Spot, degree, distance, wrap }
 
 // All that anyone has to go on.
-pub data Outlook { now: Int, ground: Ground, band: Spot, old_trouble: Spot? }
+pub data Outlook { now: Size, ground: Ground, band: Spot, old_trouble: Spot? }
 
 // The milliseconds between someone's steps. Those in a formation keep the same beat.
 pub fn beat(person: Person) -> Int {
@@ -28,6 +28,8 @@ pub fn nerve(person: Person) -> Int {
 
   if person.is_in_formation() { 4 * degree } else { 2 * degree + person.id * 37 % 101 * 5 }
 }
+
+fn is_alarmed(person: Person, ground: Ground) -> Bool { ground.tilt > nerve(person) }
 
 // Whether a plan really heads where its errand says, for the reason that it gives.
 pub spec fn is_truthful(plan: Plan, citizen: Citizen, outlook: Outlook) -> Bool {
@@ -49,6 +51,7 @@ pub fn decide(citizen: Citizen, outlook: Outlook, edit rng: Rng) -> Plan {
   proved require citizen.person == census.people[citizen.person.id]
   claim deeds.suits(result.errand, citizen.person.trade)
   claim is_truthful(result, citizen, outlook)
+  claim if citizen.person.is_in_formation() { result == drill(citizen, outlook) }
 
   // A stroll suits anyone, so this says that nobody strolls who has something better to do.
   claim (result.errand == :strolling) == match citizen.person.trade.habit {
@@ -59,17 +62,12 @@ pub fn decide(citizen: Citizen, outlook: Outlook, edit rng: Rng) -> Plan {
   }
 
   (person, now, ground) = (citizen.person, outlook.now, outlook.ground)
-  is_alarmed = ground.tilt > nerve(person)
   match person.trade.habit {
-    :panics if is_alarmed => {
+    :panics if is_alarmed(person, ground) => {
       goal = wrap(ground.high_side + elbow_room(person, 60))
       hurry(person, :running_for_high_side, goal, now + rng.between(2400, 4200))
     }
-    :marches => hurry(person, :marching, wrap(citizen.spot + 90 * degree), now + 1000)
-    :lags if is_alarmed => {
-      goal = wrap(rim.opposite(ground.high_side) + place_in_formation(person))
-      hurry(person, :hauling_piano, goal, now + 3000)
-    }
+    :marches | :lags => drill(citizen, outlook)
     :inspects if outlook.old_trouble is some(trouble) => {
       hurry(person, :chasing_old_trouble, wrap(trouble + elbow_room(person, 16)), now + 500)
     }
@@ -78,8 +76,21 @@ pub fn decide(citizen: Citizen, outlook: Outlook, edit rng: Rng) -> Plan {
       hurry(person, :following_band, goal, now + rng.between(600, 1800))
     }
     :sleepwalks => hurry(person, :sleepwalking, wrap(citizen.spot - 90 * degree), now + 1000)
-    :stands_firm | :lags => hurry(person, :strolling, citizen.spot, now + 1000)
+    :stands_firm => hurry(person, :strolling, citizen.spot, now + 1000)
     :panics | :inspects => potter_about(citizen, now, edit rng)
+  }
+}
+
+// A formation leaves nothing to chance, which is how its members all decide alike.
+pub fn drill(citizen: Citizen, outlook: Outlook) -> Plan {
+  (person, now, ground) = (citizen.person, outlook.now, outlook.ground)
+  match person.trade.habit {
+    :marches => hurry(person, :marching, wrap(citizen.spot + 90 * degree), now + 1000)
+    :lags if is_alarmed(person, ground) => {
+      goal = wrap(rim.opposite(ground.high_side) + place_in_formation(person))
+      hurry(person, :hauling_piano, goal, now + 3000)
+    }
+    else => hurry(person, :strolling, citizen.spot, now + 1000)
   }
 }
 

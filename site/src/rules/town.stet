@@ -1,8 +1,9 @@
 // The whole crowd, and the clock that it runs by.
 import random { Rng }
 import ./census { Id, Person, people, population }
-import ./citizen { Citizen }
+import ./citizen { Citizen, daze }
 import ./deeds { Deed, Step }
+import ./formation
 import ./ground { Ground }
 import ./habits { Outlook }
 import ./rim { Spot, degree }
@@ -34,6 +35,8 @@ pub type Town {
   claim every id, citizen in @citizens { citizen.person == people[id] and citizen.person.id == id }
   // No step is dated in the future, so a new step is later than all those of earlier ticks.
   claim every citizen in @citizens { 0 <= citizen.stepped_at <= @now }
+  // The band never breaks formation, and the movers never pull the piano apart.
+  claim formation.is_kept(@citizens)
 
 // Everyone climbs onto a new bowl, with nothing held against them.
 pub fn Town.new(seed: Int) -> Town {
@@ -127,11 +130,17 @@ pub fn Town.advance(edit self, tick: Tick, ground: Ground) {
 
   band = @citizens[habits.band_leader].spot
   outlook = Outlook { now: @now, ground, band, old_trouble: @old_trouble }
-  for edit citizen in @citizens {
+  for at, edit citizen in @citizens {
+    invariant every done in 0..at {
+      formation.has_drilled((old @citizens)[done], @citizens[done], outlook, tick)
+    }
+
     if citizen.plan.review_at <= @now { citizen.adopt(habits.decide(citizen, outlook, edit @rng)) }
     since_beat = habits.since_beat(citizen.person, @now)
     if since_beat < tick { citizen.step(@now - since_beat, ground) }
   }
+
+  proof formation.survives_a_tick(old @citizens, @citizens, outlook, tick)
 }
 
 // Lifts someone by the collar, along with anyone who won't be parted from them.
@@ -179,6 +188,8 @@ pub fn Town.set_down(edit self, id: Id, spot: Spot) {
       citizen.set_down(rim.wrap(citizen.spot + shift), @now)
     }
   }
+
+  proof formation.survives_a_landing(old @citizens, @citizens, people[id], shift, @now + daze)
 }
 
 pub fn Town.middle_of_party(self, id: Id) -> Spot {

@@ -78,6 +78,17 @@ test "the band keeps formation through a panic, a lift and a landing" {
   expect town.citizens[5].spot > 0 and town.band_gaps() == List.filled(11, 450)
 }
 
+test "the movers keep a piano's length apart, however the high side swings about" {
+  var town = Town(1)
+  front = first_of(:piano_mover)
+  for tick in 0..1500 {
+    town.advance(20, Ground { ..leaning, high_side: rim.wrap(tick * degree) })
+    expect rim.way(town.citizens[front + 1].spot, town.citizens[front].spot) == 10 * degree
+  }
+
+  expect town.citizens[front].record.times(:turned_round) > 1
+}
+
 test "someone who is set down stays for fifteen seconds, and then panics like anyone else" {
   var town = Town(1)
   nun = first_of(:nun)
