@@ -81,7 +81,6 @@ pub fn Bowl.run(edit self, duration: Int) {
 
   var left = duration
   while left > 0 and not @has_flopped() {
-    invariant left <= duration
     invariant if left == duration { identical(self, old self) }
     invariant if left < duration and Tick.of(duration) is some(only) {
       left == 0 and wobble.is_obeyed(old self, self, only)

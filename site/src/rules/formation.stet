@@ -70,15 +70,13 @@ proof fn pair_survives_a_tick(
   if are_comrades(one, other) and are_in_step(one, other) {
     gap = place_in_formation(other.person) - place_in_formation(one.person)
     prove one.person.is_in_formation() and other.person.trade.habit == one.person.trade.habit
-    prove other.person.trade.pace == one.person.trade.pace
     if one.plan.review_at <= outlook.now {
       drills_alike(one, other, one_after.plan, other_after.plan, outlook)
     }
 
-    prove other_after.plan.goal == (one_after.plan.goal + gap).floor_mod(lap)
-    same_way(one.spot, one_after.plan.goal, other.spot, other_after.plan.goal, gap)
-    prove other_after.plan.stride == one_after.plan.stride
+    // Their feet fall together, and carry them equally far.
     prove habits.since_beat(one.person, outlook.now) == habits.since_beat(other.person, outlook.now)
+    same_way(one.spot, one_after.plan.goal, other.spot, other_after.plan.goal, gap)
     stride =
       rim.way(one.spot, one_after.plan.goal).clamp(-one_after.plan.stride, one_after.plan.stride)
     shifts_commute(one.spot, gap, stride)
@@ -158,9 +156,6 @@ pub proof fn survives_a_landing(
     }
   } by {
     prove if are_comrades(one, other) { are_in_step(before[i], before[j]) }
-    prove if are_comrades(one, other) {
-      are_one_party(carried, one.person) == are_one_party(carried, other.person)
-    }
 
     shifts_commute(
       before[i].spot,

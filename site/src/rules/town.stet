@@ -73,6 +73,7 @@ pub fn Town.advance(edit self, tick: Tick, ground: Ground) {
     citizen.spot != before.spot or is_unmarked
   }
 
+  // Only the hand lifts anyone, or sets them down.
   claim every id, citizen in @citizens { citizen.is_held == (old @citizens)[id].is_held }
 
   // A step is timed to the very millisecond of this tick in which that foot was due.
