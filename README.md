@@ -28,34 +28,73 @@ device asks for less motion, the page starts paused and there's no flash.
 
 ## The rules that it keeps
 
-**The paper blames whoever took the last step.** Proved: while a front page is up, the accused is a
-citizen of that bowl, and nobody's last step is later than theirs. Being lifted or set down doesn't
-count as a step. Of feet that fall in the same millisecond, any may be chosen. Only tested: that the
-steps are timed rightly, and that the name and the circle on the page are the accused's.
+The proofs are about the rules, as far up as `Show`, which is all that the page's controls can
+change. They say nothing of a call that panics. How a pointer or a key reaches `Show`, and what's
+drawn, are only tested.
 
-**The headline reports something that the accused did.** Proved: a charge is always a deed on the
-accused's record. A step adds to that record exactly the deeds that it amounts to, a lift adds
-nothing but the dangling, and nobody's record changes in a tick in which they stand still. Only
-tested: what a step amounts to, such as "downhill" or "on a dent", the errand that it's put down to,
-and the words and figures that are printed. The editor's epithets and the quotes are made up.
+**The wobble comes from the clay's shape and the crowd's weight.**
+- Proved: a bowl starts level and still. In each tick, of up to 20 ms, it moves as a damped spring
+  whose only drive is the sum of two pulls: each panel's, by how far out it stands, and each
+  citizen's, by their weight and place. Someone in the air weighs nothing. The wheel and the clay's
+  wetness only turn that sum and scale it. rules/wobble.stet states this law, and the compiler lets
+  only rules/bowl.stet write the lean.
+- Only tested: that a longer frame is just a run of ticks, how the clay strains, sags and dents, and
+  the constants and geometry that the law shares with the code. A round, empty bowl stays level, twice
+  the dent gives twice the lean, and a cow cancels a bulge of her own weight.
+- Checked as it runs: the clay always has 48 panels.
 
-**Everyone climbs out unhurt.** Proved: a town always has the same two hundred people, and each new
-bowl starts with all of them on their feet and their records cleared. Only tested: that they're all
-in the picture throughout.
+**A thoughtful visitor can calm it.** Only tested, by a simulated visitor who uses the hand at 10 to
+240 frames a second and aims a little late, and once by the pointer on the page itself.
+- Taking the advice every four seconds from the start keeps each of eight bowls up for a minute and a
+  half. Left alone, they all flop sooner.
+- Taking it every two seconds ends a panic, and putting the same people on the wrong side wrecks the
+  bowl.
+- The advice is no guarantee, since the crowd is chaotic. A visitor who first watches for twelve
+  seconds, and then takes it every four, loses about one bowl in ten. The test allows three in twelve.
 
-**The wobble comes from the clay's shape and the crowd's weight.** Only tested. The bowl is a damped
-spring, and those two pulls are all that drives it. A round, empty bowl stays level. Twice the dent
-gives twice the lean. In sixteen bowls of sixteen, a simulated visitor who takes the page's advice
-keeps the bowl up for a minute and a half, and putting the same people on the wrong side wrecks it.
+**The paper blames whoever took the last step.**
+- Proved: a front page is up only for a bowl that has flopped, and nothing on that bowl changes from
+  the flop until the paper is put down. The accused is a citizen of that bowl, and nobody's last step
+  is later than theirs. A step is timed to the millisecond in which that foot was due, and nobody has
+  two due in one tick. Nothing that the visitor does counts as a step. Of feet that fall in the same
+  millisecond, any may be chosen.
+- Only tested: that the name and the circle on the page are the accused's.
 
-**The dots swell where the clay strains, the band keeps formation, the piano makes for a spot half a
-lap behind the crowd's, and officials go where the trouble was.** Only tested.
+**The headline reports something that the accused did.**
+- Proved: a charge is always a deed on the accused's record. A tick adds to a record exactly the deeds
+  that its owner's step amounts to, and nothing if they stood still.
+- Proved: nobody is charged with another trade's errand. When a plan is made, it heads where its errand
+  says, such as within 60° of the high side of a leaning bowl.
+- Proved: a step is "downhill" just when the bowl leans by a degree or more, and the step ends nearer
+  the low side. "Ran for high side, reached low side" is the last step of such a run, in the low half
+  of such a bowl.
+- Proved: a lift marks each of the lifted party once as having dangled, and adds nothing else to
+  anyone's record. Nothing else that the visitor does adds to one. While the bowl stands, those in the
+  air are exactly the party in the hand.
+- Only tested: that the slope, dents and strain that the citizens feel are the bowl's own; what counts
+  as turning round, defying the wheel or treading on bad clay; and the words and figures that are
+  printed. The editor's epithets and the quotes are made up.
+
+**Everyone climbs out unhurt.**
+- Proved: a town always has the same two hundred people, and each new bowl starts with all of them on
+  their feet and their records cleared. It's thrown from a later seed than the last, at the same speed.
+- Only tested: that the next bowl does come, that a new seed gives it a new shape, and that everyone
+  is in the picture throughout and gets out of the mud.
+
+**The band keeps formation, the piano lags, and officials go where the trouble was.**
+- Proved: the band's members keep their distances, whatever happens, and are lifted together. So do
+  the piano movers. When the movers set off, it's for a spot half a lap from the high side. When
+  officials hurry, it's to a low side that was reported earlier.
+- Only tested: that they do set off, and how late the officials are.
+
+**The dots swell where the clay strains.** Only tested.
 
 No test listens to the sound, or watches the flash.
 
 ## The code, in site/src
 
 - rules/ has the town, the clay and the editor, with no vars or views. Begin at bowl.stet.
+  wobble.stet and formation.stet are only for proofs.
 - scene/ works out the picture, down to each dot, without a browser.
 - press/ puts that on a canvas.
 - views/ has the page, session.stet has its state, and keys.stet and sound.stet are what they say.
