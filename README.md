@@ -28,8 +28,8 @@ device asks for less motion, the page starts paused and there's no flash.
 
 ## The rules that it keeps
 
-The proofs are about the rules, as far up as `Show`, which is all that the page's controls can
-change. They say nothing of a call that panics. How a pointer or a key reaches `Show`, and what's
+The proofs are about the rules, as far up as `Show`, the only way from the page's controls to the
+bowl. They say nothing of a call that panics. How a pointer or a key reaches `Show`, and what's
 drawn, are only tested.
 
 **The wobble comes from the clay's shape and the crowd's weight.**
@@ -83,8 +83,8 @@ drawn, are only tested.
 
 **The band keeps formation, the piano lags, and officials go where the trouble was.**
 - Proved: the band's members keep their distances, whatever happens, and are lifted together. So do
-  the piano movers. When the movers set off, it's for a spot half a lap from the high side. When
-  officials hurry, it's to a low side that was reported earlier.
+  the piano movers. A haul of the piano heads for a spot half a lap from the high side, and an
+  official's chase for a low side that was reported earlier.
 - Only tested: that they do set off, and how late the officials are.
 
 **The dots swell where the clay strains.** Only tested.
