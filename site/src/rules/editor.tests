@@ -39,6 +39,18 @@ test "in a stampede, the blame could fall on any trade that's running" {
   expect Trade.all.all(trade => trade.habit != :panics or blamed.has(trade))
 }
 
+test "the drum major isn't blamed for everyone who steps in time with him" {
+  var town = Town(1), blamed = Set<Trade>()
+  for tick in 0..500 {
+    town.advance(20, Ground { high_side: rim.wrap(tick * degree), tilt: 10 * degree })
+    _ = blamed.add(accuse(town, []).accused.person.trade)
+  }
+
+  for trade in [Trade.trumpeter, Trade.tuba_player, Trade.drummer, Trade.piano_mover] {
+    expect blamed.has(trade)
+  }
+}
+
 test "the blame doesn't depend on how time is cut into ticks" {
   // The runners make their plans in the first tick, and keep to them for over two seconds.
   ground = Ground { high_side: 0, tilt: 10 * degree }
