@@ -51,6 +51,22 @@ test "the drum major isn't blamed for everyone who steps in time with him" {
   }
 }
 
+test "those whose feet fall together share the blame, whoever they are" {
+  set_time_limit(120s)
+  var town = Town(each(1..=3)), blamed = List.filled(200, 0.0), deserved = List.filled(200, 0.0)
+  tilt = each(0, 10) * degree
+  for tick in 0..5000 {
+    town.advance(20, Ground { high_side: rim.wrap(tick * degree), tilt })
+    accused = accuse(town, []).accused
+    blamed[accused.person.id] += 1.0
+    tied = town.citizens.filter(citizen => citizen.stepped_at == accused.stepped_at)
+    for citizen in tied { deserved[citizen.person.id] += 1.0 / F64(tied.size) }
+  }
+
+  // Chance alone strays from a fair share by about its square root.
+  for id, share in deserved { expect blamed[id].is_near(share, 1.0 + 4.0 * share.sqrt()) }
+}
+
 test "the blame doesn't depend on how time is cut into ticks" {
   // The runners make their plans in the first tick, and keep to them for over two seconds.
   ground = Ground { high_side: 0, tilt: 10 * degree }
