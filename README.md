@@ -56,9 +56,9 @@ drawn, are only tested.
 - Proved: a front page is up only for a bowl that has flopped, and nothing on that bowl changes from
   the flop until the paper is put down. The accused is a citizen of that bowl, and nobody's last step
   is later than theirs. A step is timed to the millisecond in which that foot was due, and nobody has
-  two due in one tick. Nothing that the visitor does counts as a step. Of feet that fall in the same
-  millisecond, any may be chosen.
-- Only tested: that the name and the circle on the page are the accused's.
+  two due in one tick. Nothing that the visitor does counts as a step.
+- Only tested: that those whose feet fall in the same millisecond draw fair lots, and that the name
+  and the circle on the page are the accused's.
 
 **The headline reports something that the accused did.**
 - Proved: a charge is always a deed on the accused's record. A tick adds to a record exactly the deeds

@@ -18,8 +18,8 @@ test "the story gives the accused's own figures" {
   bowl = band_practice()
   story = write(bowl, editor.accuse(bowl.town, []))
   expect story.kicker == "Bowl flops after 3.0 turns"
-  expect story.headline == "Drum major marched 428 steps regardless"
-  expect story.deck == "Albert Applejohn, strutting drum major, took the last step"
+  expect story.headline == "Drummer marched 428 steps regardless"
+  expect story.deck == "Horace Frit, habitual drummer, took the last step"
   expect story.paragraphs[0].contains("after 60 seconds, with the wheel at 3 turns")
   expect story.paragraphs[1].contains("crowd was 174 grains out of balance, and the clay 108.")
   expect story.other_charges[0] == "Climbed onto bowl"
@@ -28,7 +28,7 @@ test "the story gives the accused's own figures" {
 
 test "each trade makes the headline for its own errand" {
   (trade, words) = each(
-    (Trade.drum_major, "Drum major marched 71 steps regardless"),
+    (Trade.tuba_player, "Tuba player marched 71 steps regardless"),
     (Trade.piano_mover, "Piano mover moved a piano"),
     (Trade.mayor, "Mayor made for where trouble used to be"),
     (Trade.inspector, "Inspector made for where trouble used to be"),

@@ -244,10 +244,14 @@ pub fn Town.panic_count(self) -> Int {
   @citizens.count(citizen => citizen.plan.errand == :running_for_high_side)
 }
 
-// Whoever's foot came down last. If several came down in the same millisecond, it's one of those.
+// Whoever's foot came down last. If several came down in the same millisecond, as a formation's
+// always do, they draw lots.
 pub fn Town.last_to_step(self) -> Citizen {
   claim @citizens.has(result)
   claim every citizen in @citizens { citizen.stepped_at <= result.stepped_at }
 
-  @citizens.max_by(citizen => citizen.stepped_at) else panic("the town is never empty")
+  latest = @citizens.max_by(citizen => citizen.stepped_at) else panic("the town is never empty")
+  tied = @citizens.filter(citizen => citizen.stepped_at == latest.stepped_at)
+  var lots = random.new(latest.stepped_at)
+  tied[lots.below(tied.size)]
 }
