@@ -82,6 +82,13 @@ test "time crawls while someone dangles" {
   expect show.bowl.town.now == 250
 }
 
+test "time crawls just as slowly at 200 frames a second" {
+  var show = Show(1)
+  show.lift(50)
+  for _ in 0..200 { show.advance(5) }
+  expect show.bowl.town.now == 250
+}
+
 test "a thumb dents outward from inside and inward from outside, once however it's wiggled" {
   (is_inside, depth) = each((true, 0.07), (false, -0.07))
   var show = Show(1)
