@@ -89,6 +89,28 @@ test "time crawls just as slowly at 200 frames a second" {
   expect show.bowl.town.now == 250
 }
 
+test "the bowl keeps time to a millisecond, however that's cut into frames" (frames: [u8; 20]) {
+  var show = Show(1)
+  (hand, pace) = each(
+    (Hand.empty, 1.0),
+    (Hand.pressing(Press { bearing: 0.0, is_inside: true }), 1.0),
+    (Hand.holding(50), 0.25),
+  )
+
+  match hand {
+    :empty => {}
+    :pressing(press) => show.press(press)
+    :holding(id) => show.lift(id)
+  }
+
+  var watched = 0
+  for frame in frames {
+    show.advance(frame)
+    watched += frame
+    expect (F64(show.bowl.town.now) - F64(watched) * pace).abs() < 1.0
+  }
+}
+
 test "a thumb dents outward from inside and inward from outside, once however it's wiggled" {
   (is_inside, depth) = each((true, 0.07), (false, -0.07))
   var show = Show(1)
