@@ -99,7 +99,9 @@ fn Show.spin(edit self, duration: Int) {
     dent(edit @bowl, press, dent_per_second * F64(duration) / 1000.0)
   }
 
-  @bowl.run(if @hand is :holding(_) { duration.ceil_div(slow_motion) } else { duration })
+  // This goes by the running total, since rounding each frame would favor some frame rates.
+  slowed = @elapsed / slow_motion - (@elapsed - duration) / slow_motion
+  @bowl.run(if @hand is :holding(_) { slowed } else { duration })
   if @bowl.has_flopped() { @move_on() }
 }
 
