@@ -62,3 +62,10 @@ test "the paper names and circles whoever stepped last in a replay of the same b
   at = on_ring * (tab.bounding_box(css("#evidence")).width / 960.0)
   expect tab.color_at(css("#evidence"), at.x, at.y) == TestColor { r: 20, g: 86, b: 196, a: 255 }
 }
+
+test "a front page keeps its number when a bowl flops in another tab" {
+  set_time_limit(120s)
+  (first, second) = (open_front_page(), open_front_page())
+  expect second.texts(css(".dateline span"))[0] == "Extra, No. 2"
+  expect first.texts(css(".dateline span"))[0] == "Extra, No. 1"
+}
