@@ -69,3 +69,19 @@ test "a front page keeps its number when a bowl flops in another tab" {
   expect second.texts(css(".dateline span"))[0] == "Extra, No. 2"
   expect first.texts(css(".dateline span"))[0] == "Extra, No. 1"
 }
+
+test "nothing on a front page changes, whatever becomes of the back issues" {
+  set_time_limit(120s)
+  tab = open_front_page()
+  printed = tab.texts(css(".front-page article"))
+  later = `{"issues":[{"number":9,"headline":"Moo","accused":"Ida","turns":30}],"record_turns":30}`
+  shelves: List<Text?> = [later, "not JSON", none]
+  for saves, shelf in shelves {
+    tab.store(:local, "back-issues", shelf)
+    wait(1s)
+    expect tab.texts(css(".front-page article")) == printed
+    tab.click("Save the clipping")
+    expect becomes_true(5s, () => tab.downloads().size > saves)
+    expect tab.downloads()[saves].name == "daily-revolution-1.png"
+  }
+}
