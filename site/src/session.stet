@@ -30,6 +30,9 @@ pub var is_paused = Window.matches_media("(prefers-reduced-motion: reduce)")
 live shelf = storage.slot("back-issues", Archive {})
 pub live back_issues = @shelf.value
 
+// The number of this tab's latest front page. Another tab may have filed later ones.
+pub var issue_number = 0
+
 pub fn advance(duration: Int) {
   if @is_paused or @current.phase is :front_page(_) { return }
   @current.advance(duration.clamp(0, longest_frame))
@@ -40,6 +43,7 @@ pub fn advance(duration: Int) {
 fn file_issue(charge: Charge) {
   (headline, turns) = (story.headline(charge), @current.bowl.turns)
   @shelf.change(it => it.file(headline, charge.accused.person.name, turns))
+  @issue_number = @back_issues.latest_number()
 }
 
 pub fn put_down_paper() { @current.put_down_paper() }

@@ -20,7 +20,7 @@ pub view FrontPage(charge: Charge) {
     <article>
       <p class="masthead">"The Daily Revolution"</p>
       <p class="dateline">
-        <span>"Extra, No. {session.back_issues.latest_number()}"</span>
+        <span>"Extra, No. {session.issue_number}"</span>
         <b class="kicker">{@news.kicker}</b>
         <span>"One penny"</span>
       </p>
@@ -68,7 +68,7 @@ view Column(news: Story, charge: Charge) {
 fn save_clipping(news: Story) {
   photograph = document.element("canvas#evidence")
   picture = await clipping.cut_out(news, photograph).blob("image/png") else return
-  Files.download(File([picture], "daily-revolution-{session.back_issues.latest_number()}.png"))
+  Files.download(File([picture], "daily-revolution-{session.issue_number}.png"))
 }
 
 fn develop(canvas: HTMLCanvasElement, charge: Charge) {
