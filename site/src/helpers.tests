@@ -34,11 +34,16 @@ pub fn point(tab: BrowserTab, x: F64, y: F64) {
   tab.point_at(stage(), on_screen(tab, x), on_screen(tab, y))
 }
 
-// With less motion, the front page comes without spinning, and can be read at once.
-pub fn open_front_page() -> BrowserTab {
-  tab = open_still_page(address: "/?bowl=7")
+// Sets a still page going at full speed, until the front page comes.
+pub fn wreck_bowl(tab: BrowserTab) {
   tab.type("Speed", "16")
   tab.click("Resume")
   expect becomes_true(40s, () => tab.count(css(".front-page")) == 1)
+}
+
+// With less motion, the front page comes without spinning, and can be read at once.
+pub fn open_front_page() -> BrowserTab {
+  tab = open_still_page(address: "/?bowl=7")
+  wreck_bowl(tab)
   tab
 }

@@ -1,4 +1,4 @@
-import test_tabs { TestColor, becomes_true, css, wait }
+import test_tabs { BrowserTab, TestColor, becomes_true, css, wait }
 import ../helpers { open_front_page, readings }
 import ../rules/show { Show }
 import ../rules/vector { Vector }
@@ -84,4 +84,19 @@ test "nothing on a front page changes, whatever becomes of the back issues" {
     expect becomes_true(5s, () => tab.downloads().size > saves)
     expect tab.downloads()[saves].name == "daily-revolution-1.png"
   }
+}
+
+// The page just as the flashbulb goes off, before the paper has come spinning in.
+fn open_at_flash() -> BrowserTab {
+  tab = helpers.open_still_page(address: "/?bowl=7")
+  tab.set_reduced_motion(false)
+  helpers.wreck_bowl(tab)
+  tab
+}
+
+test "Escape, meant to put someone back, doesn't throw away a paper that's yet to be seen" {
+  set_time_limit(120s)
+  tab = open_at_flash()
+  tab.press("escape")
+  expect tab.count(css(".front-page")) == 1
 }
