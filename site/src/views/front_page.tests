@@ -1,5 +1,6 @@
 import test_tabs { BrowserTab, TestColor, becomes_true, css, wait }
 import ../helpers { open_front_page, readings }
+import ../keys
 import ../rules/show { Show }
 import ../rules/vector { Vector }
 import ../scene/cast
@@ -99,4 +100,21 @@ test "Escape, meant to put someone back, doesn't throw away a paper that's yet t
   tab = open_at_flash()
   tab.press("escape")
   expect tab.count(css(".front-page")) == 1
+}
+
+test "no key puts the paper down while it's spinning in, and then the usual ones do" {
+  set_time_limit(120s)
+  tab = open_at_flash()
+  playing_keys = (keys.at_any_time + keys.while_holding).map(command => "{command.keys}")
+  for _ in 0..3 {
+    for key in playing_keys + ["enter", "space"] {
+      tab.press(key)
+      expect tab.count(css(".front-page[open]")) == 1
+    }
+
+    wait(500ms)
+  }
+
+  tab.press(each("escape", "enter", "space"))
+  expect helpers.bulletin(tab) == "All 200 climb out unhurt"
 }
