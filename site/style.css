@@ -138,6 +138,7 @@ figcaption { padding-top: 0.35rem; font-size: 1rem; line-height: 1.3 }
 
 .front-page::backdrop { background: #1f1b18cc; backdrop-filter: none; animation: none; transition: none }
 
+/* `entrance` in src/views/front_page.stet is the sum of the paper's two times. */
 @media (prefers-reduced-motion: no-preference) {
   .front-page { animation: hot-off-the-press 0.7s 0.75s ease-out backwards }
   .front-page::backdrop { animation: flashbulb 1.3s }

@@ -9,14 +9,24 @@ import ../session
 import ./portrait { Portrait }
 import ./stage
 
+// How long style.css takes to bring the paper in, unless the device asks for less motion.
+const entrance = 1450ms
+
 pub view FrontPage(charge: Charge) {
+  var has_landed = Window.matches_media("(prefers-reduced-motion: reduce)")
   live news = story.write(session.current.bowl, charge)
 
-  <dialog.AlertDialog
-    class="front-page"
-    aria-label="The front page"
-    on.close={session.put_down_paper()}
-  >
+  task land {
+    await sleep(entrance)
+    @has_landed = true
+  }
+
+  // A key that's pressed before the paper can be read was meant for the bowl.
+  fn put_down() {
+    if @has_landed { session.put_down_paper() }
+  }
+
+  <dialog.AlertDialog class="front-page" aria-label="The front page" on.close={put_down()}>
     <article>
       <p class="masthead">"The Daily Revolution"</p>
       <p class="dateline">
@@ -42,9 +52,7 @@ pub view FrontPage(charge: Charge) {
       </div>
     </article>
     <footer>
-      <button class="primary" autofocus on.click={session.put_down_paper()}>
-        "Throw the next bowl"
-      </button>
+      <button class="primary" autofocus on.click={put_down()}>"Throw the next bowl"</button>
       <button on.click={await save_clipping(@news)}>"Save the clipping"</button>
     </footer>
   </dialog.AlertDialog>
