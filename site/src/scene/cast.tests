@@ -52,3 +52,13 @@ test "whoever is lifted hangs above the pointer" {
   aim = Vector { x: 300.0, y: 100.0 }
   expect figure_of(show, :cow, aim: aim).feet == Vector { x: 300.0, y: 66.0 }
 }
+
+test "a nun who was caught in mid-stride is drawn where she's put" {
+  var show = Show(1)
+  nun = first_of(:nun)
+  while show.bowl.town.citizens[nun].last_stride.abs() < 4 * degree { show.advance(10) }
+  show.lift(nun)
+  show.set_down(pi / 2.0)
+  landing = pose_of(show).rim_at(show.bowl.spot_at(pi / 2.0))
+  expect find(figures(show, Vector {}), nun).feet.x.is_near(landing.x, 1.0)
+}
