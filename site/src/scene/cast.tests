@@ -62,3 +62,19 @@ test "a nun who was caught in mid-stride is drawn where she's put" {
   landing = pose_of(show).rim_at(show.bowl.spot_at(pi / 2.0))
   expect find(figures(show, Vector {}), nun).feet.x.is_near(landing.x, 1.0)
 }
+
+test "whoever is set down stands just there, wherever in a step they were caught" {
+  var show = Show(1)
+  while show.bowl.town.panic_count() < 150 { show.advance(100) }
+  show.advance(each(0, 35, 70, 105))
+  for id in 0..200 {
+    show.lift(id)
+    show.set_down(F64(id))
+  }
+
+  for citizen in show.bowl.town.citizens {
+    figure = find(figures(show, Vector {}), citizen.person.id)
+    expect figure.feet == place_on_rim(citizen.person, pose_of(show), citizen.spot).in_picture()
+    expect figure.stance == :standing
+  }
+}
