@@ -37,6 +37,9 @@ fn stand_at(spot: Spot, until: Int) -> Plan {
   Plan { errand: :strolling, goal: spot, stride: 1, review_at: until }
 }
 
+// Whether they've yet to make a plan since climbing on or being set down.
+pub fn Citizen.is_where_put(self) -> Bool { @plan == stand_at(@spot, @plan.review_at) }
+
 // Everyone's first step, at time 0, is the one up onto the rim.
 pub fn Citizen.climb_on(person: Person, spot: Spot) -> Citizen {
   claim result.person == person and result.spot == spot and not result.is_held

@@ -116,7 +116,7 @@ fn place_on_rim(person: Person, pose: Pose, spot: Spot) -> Point {
 fn on_rim(citizen: Citizen, pose: Pose, now: Int) -> Figure {
   // A step takes no time in the rules, so it's drawn as a glide that lasts until the next.
   (person, beat) = (citizen.person, habits.beat(citizen.person))
-  left_to_glide = max(0, citizen.stepped_at + beat - now)
+  left_to_glide = if citizen.is_where_put() { 0 } else { max(0, citizen.stepped_at + beat - now) }
   spot = rim.wrap(citizen.spot - citizen.last_stride * left_to_glide / beat)
   point = place_on_rim(person, pose, spot)
   is_moving = left_to_glide > 0 and citizen.last_stride != 0
