@@ -78,3 +78,10 @@ test "whoever is set down stands just there, wherever in a step they were caught
     expect figure.stance == :standing
   }
 }
+
+test "the band doesn't pile up when it's carried to the edge of the picture" {
+  var show = Show(1)
+  show.lift(first_of(:drum_major))
+  drawn = figures(show, Vector { x: 0.0, y: 300.0 })
+  expect Set.of(List.filled_by(12, id => find(drawn, id).feet.x.to_int_clamped())).size == 12
+}
