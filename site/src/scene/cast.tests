@@ -85,3 +85,17 @@ test "the band doesn't pile up when it's carried to the edge of the picture" {
   drawn = figures(show, Vector { x: 0.0, y: 300.0 })
   expect Set.of(List.filled_by(12, id => find(drawn, id).feet.x.to_int_clamped())).size == 12
 }
+
+test "a party in the hand keeps its shape and stays in view, wherever it's carried" {
+  var show = Show(1)
+  lifted = first_of(each(Trade.drummer, Trade.piano_mover, Trade.cow))
+  show.lift(lifted)
+  aim = Vector { x: each(0.0, 40.0, 135.0, 825.0, 920.0, 960.0), y: each(0.0, 65.0, 300.0, 720.0) }
+  (drawn, usual) = (figures(show, aim), figures(show, Vector { x: 480.0, y: 360.0 }))
+  shift = find(drawn, lifted).feet - find(usual, lifted).feet
+  for citizen in show.bowl.town.citizens.filter(it => it.is_held) {
+    figure = find(drawn, citizen.person.id)
+    expect (figure.feet - find(usual, figure.id).feet - shift).length() < 0.001
+    expect 0.0 < figure.middle().x < 960.0 and 0.0 < figure.middle().y < 720.0
+  }
+}
