@@ -78,14 +78,17 @@ pub fn figures(show: Show, aim: Vector) -> List<Figure> {
   })
 
   // A wild lurch can swing the rim out of the frame, but whoever is blamed has to be seen.
-  for edit figure in figures {
-    figure.feet.x = figure.feet.x.clamp(12.0, camera.width - 12.0)
-    figure.feet.y = figure.feet.y.clamp(40.0, camera.height)
-  }
+  for edit figure in figures { figure.feet = in_frame(figure.feet) }
 
   figures.push(piano_between(figures[piano_leader], figures[piano_leader + 1]))
   figures.sort_with((a, b) => a.depth < b.depth)
   figures
+}
+
+// The nearest place for a figure's feet where it can be seen, with this much room to each side.
+fn in_frame(feet: Vector, room: F64 = 0.0) -> Vector {
+  margin = 12.0 + room
+  Vector { x: feet.x.clamp(margin, camera.width - margin), y: feet.y.clamp(40.0, camera.height) }
 }
 
 // A number from 0 to 1 that's always the same for one person and one purpose.
@@ -137,12 +140,23 @@ table stance_for(is_panicking: Bool, is_moving: Bool, is_on_beat: Bool) -> Stanc
   false | false | _     => :standing
 }
 
+// How far to the right of their party's middle someone hangs.
+fn place_in_hand(person: Person) -> F64 {
+  -5.5 * F64(habits.place_in_formation(person)) / F64(degree)
+}
+
+// A formation stops as one when either end of it reaches the frame.
 fn dangling(person: Person, aim: Vector, elapsed: Int) -> Figure {
-  along = -5.5 * F64(habits.place_in_formation(person)) / F64(degree)
+  var room = 0.0
+  for other in census.people {
+    if person.goes_with(other) { room = max(room, place_in_hand(other).abs()) }
+  }
+
+  along = place_in_hand(person)
   Figure {
     id: person.id,
     trade: person.trade,
-    feet: aim - hoist + Vector { x: along, y: along * along * 0.001 },
+    feet: in_frame(aim - hoist, room: room) + Vector { x: along, y: along * along * 0.001 },
     depth: 9.0,
     scale: 1.6,
     stance: if elapsed / 160 % 2 == 0 { :dangling } else { :leaping },
