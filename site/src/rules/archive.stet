@@ -2,6 +2,9 @@
 import fields
 import json { Json }
 
+// An archive comes from the browser's storage, and so might hold anything.
+must not panic
+
 pub data Issue { number: Int, headline: Text, accused: Text, turns: F64 }
 pub Issue is Json
 pub Issue is fields.Fields
