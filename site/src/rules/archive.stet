@@ -18,7 +18,8 @@ const shelf_space = 50
 pub fn Archive.latest_number(self) -> Int { @issues.first()?.number else 0 }
 
 pub fn Archive.file(edit self, headline: Str, accused: Str, turns: F64) {
-  @issues.insert(0, Issue { number: @latest_number() + 1, headline, accused, turns })
+  number = @latest_number().checked_add(1) else 1
+  @issues.insert(0, Issue { number, headline, accused, turns })
   @issues.truncate(shelf_space)
   @record_turns = max(@record_turns, turns)
 }
