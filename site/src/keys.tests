@@ -1,5 +1,6 @@
 import test_tabs { css }
 import ./helpers { open_still_page }
+import ./rules/census { people }
 
 with test_tabs
 
@@ -17,6 +18,25 @@ test "the keys can lift an ordinary citizen" {
   tab.press("up")
   expect helpers.bulletin(tab).ends_with("lifted by collar")
   expect tab.count(css(".notables [aria-pressed=true]")) == 0
+}
+
+test "going either way round, the keys name, weigh and lift every citizen" {
+  set_time_limit(240s)
+  tab = open_still_page()
+  onward = each("n", "b")
+  var lifted = Set<Int>()
+  for _ in people {
+    tab.press(onward)
+    tag = tab.texts(css(".stage figcaption b"))[0]
+    person = people.first_where(it => tag.starts_with("{it.name}, ")) else panic("nobody is named")
+    expect tag == "{person.name}, {person.trade.title}, {person.trade.weight} grains."
+    tab.press("up")
+    expect tab.has_text(css("figcaption"), "You have {person.name} by the collar.")
+    tab.press("escape")
+    _ = lifted.add(person.id)
+  }
+
+  expect lifted.size == 200
 }
 
 test "the keys are listed in a window that's narrow, or zoomed in" {
