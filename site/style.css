@@ -193,5 +193,10 @@ figcaption { padding-top: 0.35rem; font-size: 1rem; line-height: 1.3 }
   .stage figcaption { min-height: 4.3em; font-size: 0.9rem }
   .notables ul { display: grid; grid-template-columns: repeat(5, minmax(0, 1fr)) }
   .notables button { grid-template-columns: minmax(0, 1fr); padding-inline: 0.2rem; font-size: 0.75rem; text-align: center }
-  .notables button :is(b, i), .notables h2, .wheel h2, .keys { display: none }
+  .notables button :is(b, i), .notables h2, .wheel h2 { display: none }
+}
+
+/* A phone has no keys, but a narrow or zoomed window does. */
+@media (max-width: 34rem) and (pointer: coarse) {
+  .keys { display: none }
 }

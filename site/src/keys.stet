@@ -3,7 +3,13 @@ import widgets/shortcuts { Command }
 import ./rules/notables { Notable }
 import ./session
 
-pub type Order = lift(Notable) | carry(degrees: Int) | set_down | put_back | dent | pause
+pub type Order =
+  | lift(Notable)
+  | carry(degrees: Int)
+  | set_down
+  | put_back
+  | dent(is_inside: Bool)
+  | pause
 
 pub const at_any_time: List<Command<Order>> = [
   Command { id: :lift(:cow), label: "Lift the cow", keys: "1" },
@@ -11,7 +17,8 @@ pub const at_any_time: List<Command<Order>> = [
   Command { id: :lift(:piano), label: "Lift the piano", keys: "3" },
   Command { id: :lift(:strongwoman), label: "Lift the strongwoman", keys: "4" },
   Command { id: :lift(:mayor), label: "Lift the mayor", keys: "5" },
-  Command { id: :dent, label: "Dent the near side", keys: "d" },
+  Command { id: :dent(false), label: "Dent the near side", keys: "d" },
+  Command { id: :dent(true), label: "Push the near side out", keys: "o" },
   Command { id: :pause, label: "Pause or resume", keys: "p" },
 ]
 
@@ -33,7 +40,7 @@ pub fn hear(event: KeyEvent) {
     :carry(degrees) => session.carry(degrees)
     :set_down => session.set_down()
     :put_back => session.let_go()
-    :dent => session.dent_near_side()
+    :dent(is_inside) => session.dent_near_side(is_inside)
     :pause => if not event.repeat { session.toggle_pause() }
   }
 }

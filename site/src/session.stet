@@ -138,9 +138,9 @@ pub fn carry(degrees: Int) { aim_at(rim.wrap(spot_aimed_at() + degrees * rim.deg
 
 fn aim_at(spot: Spot) { @aim = Pose(@current.bowl).rim_at(spot) }
 
-pub fn dent_near_side() {
+pub fn dent_near_side(is_inside: Bool) {
   if @current.hand != :empty { return }
-  @current.press(Press { bearing: math.pi / 2.0, is_inside: false })
+  @current.press(Press { bearing: math.pi / 2.0, is_inside })
   @current.let_go()
 }
 
