@@ -22,9 +22,13 @@ Chromium.
 - **To calm the bowl,** carry whoever is marked "Move me" to the blue mark. The clay keeps getting
   softer, so the score is how many turns it lasts.
 
-The keys are listed on the page. A front page can be saved as a picture, and the browser keeps the
-last fifty headlines. An address that ends in `?bowl=7` always starts with the same bowl. If the
-device asks for less motion, the page starts paused and there's no flash.
+The keys can do all of that too, and are listed on the page. They dent only the side that the wheel
+has brought nearest, and carry in steps of 15°.
+
+A front page can be saved as a picture, and the browser keeps the last fifty headlines. An address
+that ends in `?bowl=7` always starts with the same bowl. If the device asks for less motion, the
+page starts paused and there's no flash. Otherwise the paper takes a second and a half to land, and
+can't be put down sooner.
 
 ## The rules that it keeps
 

@@ -38,7 +38,7 @@ view Page() {
       <BackIssues/>
       <section class="keys">
         <h2>"For typists"</h2>
-        <shortcuts.Sheet commands={keys.at_any_time + keys.while_holding}/>
+        <shortcuts.Sheet commands={keys.all}/>
       </section>
     </div>
     if session.current.phase is :front_page(charge) { <FrontPage charge={charge}/> }

@@ -5,13 +5,16 @@ import ./session
 
 pub type Order =
   | lift(Notable)
+  | point_along(places: Int)
+  | lift_pointed_out
+  | stop_pointing
   | carry(degrees: Int)
   | set_down
   | put_back
   | dent(is_inside: Bool)
   | pause
 
-pub const at_any_time: List<Command<Order>> = [
+const at_any_time: List<Command<Order>> = [
   Command { id: :lift(:cow), label: "Lift the cow", keys: "1" },
   Command { id: :lift(:band), label: "Lift the band", keys: "2" },
   Command { id: :lift(:piano), label: "Lift the piano", keys: "3" },
@@ -20,23 +23,39 @@ pub const at_any_time: List<Command<Order>> = [
   Command { id: :dent(false), label: "Dent the near side", keys: "d" },
   Command { id: :dent(true), label: "Push the near side out", keys: "o" },
   Command { id: :pause, label: "Pause or resume", keys: "p" },
+  Command { id: :point_along(1), label: "Point at the next citizen", keys: "n" },
+  Command { id: :point_along(-1), label: "Point at the one before", keys: "b" },
 ]
 
-pub const while_holding: List<Command<Order>> = [
+const while_pointing: List<Command<Order>> = [
+  Command { id: :lift_pointed_out, label: "Lift that citizen", keys: "up" },
+  Command { id: :stop_pointing, label: "Stop pointing", keys: "escape" },
+]
+
+const while_holding: List<Command<Order>> = [
   Command { id: :carry(15), label: "Carry clockwise", keys: "right" },
   Command { id: :carry(-15), label: "Carry counterclockwise", keys: "left" },
   Command { id: :set_down, label: "Set down", keys: "down" },
   Command { id: :put_back, label: "Put back", keys: "escape" },
 ]
 
+pub const all = at_any_time + while_pointing + while_holding
+
 var listener = shortcuts.Listener()
 
 pub fn hear(event: KeyEvent) {
-  is_holding = session.current.hand is :holding(_)
-  commands = if is_holding { while_holding + at_any_time } else { at_any_time }
+  commands = match (session.current.hand, session.pointing) {
+    (:holding(_), _) => while_holding + at_any_time
+    (_, :at_citizen(_)) => while_pointing + at_any_time
+    else => at_any_time
+  }
+
   order = @listener.press(event, commands) else return
   match order {
     :lift(notable) => if not event.repeat { session.lift_or_set_down(notable) }
+    :point_along(places) => session.point_along(places)
+    :lift_pointed_out => session.lift_pointed_out()
+    :stop_pointing => session.stop_pointing()
     :carry(degrees) => session.carry(degrees)
     :set_down => session.set_down()
     :put_back => session.let_go()

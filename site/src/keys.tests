@@ -20,6 +20,23 @@ test "the keys can lift an ordinary citizen" {
   expect tab.count(css(".notables [aria-pressed=true]")) == 0
 }
 
+test "pointing begins on the near side, goes both ways, and ends with Escape" {
+  tab = open_still_page()
+  steps = [
+    ("n", "Myrtle Pipkin"),  // She lives at 91 degrees.
+    ("n", "Rupert Kettle"),
+    ("b", "Myrtle Pipkin"),
+    ("b", "Lavinia Sherd"),
+    ("escape", "Drag anyone"),
+    ("up", "Drag anyone"),
+  ]
+
+  for (key, caption) in steps {
+    tab.press(key)
+    expect tab.texts(css(".stage figcaption"))[0].starts_with(caption)
+  }
+}
+
 test "going either way round, the keys name, weigh and lift every citizen" {
   set_time_limit(240s)
   tab = open_still_page()

@@ -1,18 +1,19 @@
 // The page's state, and everything that the visitor can do to it.
-import math
 import router
 import storage
 import ./rules/archive { Archive }
 import ./rules/bowl { Speed }
+import ./rules/census { Id }
 import ./rules/editor { Charge }
 import ./rules/notables { Notable }
 import ./rules/rim { Spot }
 import ./rules/show { Press, Show }
 import ./rules/story
 import ./rules/vector { Vector }
+import ./scene/camera
 import ./scene/cast
 import ./scene/pose { Pose }
-import ./scene/reach
+import ./scene/reach { Pointing }
 import ./scene/surface { Surface }
 
 // A hidden tab gets no frames, so a longer gap than this isn't caught up on.
@@ -54,9 +55,9 @@ pub fn set_speed(speed: Int) {
   if Speed.of(speed) is some(allowed) { @current.set_speed(allowed) }
 }
 
-// Where the hand is aimed in the picture, and whether the pointer is over the picture now.
+// Where the hand is aimed in the picture, and who gets a name tag.
 pub var aim = Vector {}
-pub var is_pointing = false
+pub var pointing = Pointing.nowhere
 
 // The pointer that's down. Any other is ignored until this one is up.
 var pressed_pointer: Int? = none
@@ -88,7 +89,7 @@ pub fn pointer_down(pointer: Int, at: Vector) {
 pub fn pointer_move(pointer: Int, at: Vector) {
   if not is_heard(pointer) { return }
   @aim = at
-  @is_pointing = true
+  @pointing = :at_aim
   if @caught_at is some(start) and (at - start).length() > stray { @caught_at = none }
   if @current.hand is :pressing(_) { press_clay() }
 }
@@ -104,7 +105,13 @@ pub fn pointer_cancel(pointer: Int) {
   if @pressed_pointer == pointer { let_go() }
 }
 
-pub fn pointer_leave() { @is_pointing = false }
+pub fn stop_pointing() { @pointing = :nowhere }
+
+pub fn point_along(places: Int) {
+  if @current.is_spinning() and @current.hand is :empty {
+    @pointing.move_along(@current.bowl, places)
+  }
+}
 
 // A thumb that slides off the clay stops pressing.
 fn press_clay() {
@@ -128,10 +135,17 @@ pub fn is_holding(notable: Notable) -> Bool {
 }
 
 pub fn lift_or_set_down(notable: Notable) {
+  if is_holding(notable) { set_down() } else { lift(notable.id()) }
+}
+
+pub fn lift_pointed_out() {
+  if @pointing is :at_citizen(id) { lift(id) }
+}
+
+fn lift(id: Id) {
   if not @current.is_spinning() { return }
-  if is_holding(notable) { return set_down() }
-  @current.lift(notable.id())
-  aim_at(@current.bowl.town.middle_of_party(notable.id()))
+  @current.lift(id)
+  aim_at(@current.bowl.town.middle_of_party(id))
 }
 
 pub fn carry(degrees: Int) { aim_at(rim.wrap(spot_aimed_at() + degrees * rim.degree)) }
@@ -140,7 +154,7 @@ fn aim_at(spot: Spot) { @aim = Pose(@current.bowl).rim_at(spot) }
 
 pub fn dent_near_side(is_inside: Bool) {
   if @current.hand != :empty { return }
-  @current.press(Press { bearing: math.pi / 2.0, is_inside })
+  @current.press(Press { bearing: camera.near_side, is_inside })
   @current.let_go()
 }
 

@@ -16,10 +16,10 @@ import ./sprites
 // The angle of an arm that reaches down into the picture.
 const from_above = 0.45
 
-pub fn draw_visitor(pen: CanvasRenderingContext2D, show: Show, figures: [Figure], at: Vector) {
+pub fn draw_visitor(pen: CanvasRenderingContext2D, show: Show, pointed_at: Figure?, at: Vector) {
   pose = cast.pose_of(show)
   match show.hand {
-    :empty => name_tag(pen, reach.figure_at(figures, at) else return)
+    :empty => name_tag(pen, pointed_at else return)
     :pressing(press) => {
       from_below = if at.x < camera.hub.x { -2.1 } else { 2.1 }
       draw_hand(pen, wardrobe.thumb, at, if press.is_inside { from_above } else { from_below })
@@ -42,9 +42,8 @@ fn draw_hand(pen: CanvasRenderingContext2D, shapes: [Shape], at: Vector, angle: 
 }
 
 fn name_tag(pen: CanvasRenderingContext2D, figure: Figure) {
-  person = people[figure.id]
   ring(pen, figure.middle(), 24.0 * figure.scale, 3.0)
-  words = "{person.name}, {person.trade.title}, {person.trade.weight} grains"
+  words = people[figure.id].name_tag()
   label(pen, words, figure.middle() - Vector { y: 24.0 * figure.scale + 22.0 })
 }
 

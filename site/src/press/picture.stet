@@ -8,6 +8,7 @@ import ../scene/camera { ease }
 import ../scene/cast { Figure }
 import ../scene/cries
 import ../scene/pose { Pose, lip }
+import ../scene/reach { Pointing }
 import ../scene/studio
 import ./dots { Plate }
 import ./inks
@@ -18,13 +19,12 @@ pub type Printer { plate: Plate, sprites: Sprites }
 
 pub fn Printer.new() -> Printer { Printer { plate: Plate(), sprites: Sprites() } }
 
-// `is_pointing` says whether the pointer is over the picture.
 pub fn Printer.print_live(
   self,
   pen: CanvasRenderingContext2D,
   show: Show,
   aim: Vector,
-  is_pointing: Bool,
+  pointing: Pointing,
 ) {
   figures = cast.figures(show, aim)
   @print_scene(pen, show, figures)
@@ -38,7 +38,7 @@ pub fn Printer.print_live(
     marks.speech_bubble(pen, cry.words, cast.find(figures, cry.speaker))
   }
 
-  if is_pointing or show.hand != :empty { marks.draw_visitor(pen, show, figures, aim) }
+  marks.draw_visitor(pen, show, pointing.figure(figures, aim), aim)
 
   // Whoever is held is drawn again, in front of the fingers.
   for figure in figures {

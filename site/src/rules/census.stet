@@ -50,6 +50,8 @@ pub fn first_of(trade: Trade) -> Id {
   people.first_where(person => person.trade == trade)?.id else panic("every trade has a member")
 }
 
+pub fn Person.name_tag(self) -> Text { "{@name}, {@trade.title}, {@trade.weight} grains" }
+
 // The band won't break formation, and the movers won't let go of the piano.
 pub fn Person.is_in_formation(self) -> Bool { @trade.habit is :marches | :lags }
 

@@ -1,4 +1,5 @@
 // Where things in the room fall in the picture.
+import math
 import ../rules/vector { Vector }
 
 pub const width = 960.0
@@ -7,6 +8,9 @@ pub const height = 720.0
 // The middle of the wheel, in the picture.
 pub const hub = Vector { x: 480.0, y: 556.0 }
 pub const pixels_per_unit = 345.0
+
+// The bearing that faces the camera.
+pub const near_side = math.pi / 2.0
 
 // The sine and cosine of the angle that the camera looks down at.
 pub const squash = 0.42

@@ -105,7 +105,7 @@ test "Escape, meant to put someone back, doesn't throw away a paper that's yet t
 test "no key puts the paper down while it's spinning in, and then the usual ones do" {
   set_time_limit(120s)
   tab = open_at_flash()
-  playing_keys = (keys.at_any_time + keys.while_holding).map(command => "{command.keys}")
+  playing_keys = keys.all.map(command => "{command.keys}")
   for _ in 0..3 {
     for key in playing_keys + ["enter", "space"] {
       tab.press(key)

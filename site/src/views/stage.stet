@@ -6,6 +6,7 @@ import ../rules/census { people }
 import ../rules/show { Hand }
 import ../rules/vector { Vector }
 import ../scene/camera
+import ../scene/reach { Pointing }
 import ../session
 
 pub var printer = Printer()
@@ -23,7 +24,7 @@ pub view Stage() {
         on.pointermove={session.pointer_move(event.id, place_of(event))}
         on.pointerup={session.pointer_up(event.id)}
         on.pointercancel={session.pointer_cancel(event.id)}
-        on.pointerleave={session.pointer_leave()}
+        on.pointerleave={session.stop_pointing()}
         on.mount={await animate(element)}
       ></canvas>
     </div>
@@ -31,6 +32,9 @@ pub view Stage() {
       if session.current.hand is :holding(id) {
         <b>"You have {people[id].name} by the collar. "</b>
         "The blue pencil shows where weight is wanted. Whoever you set down stays put for a while."
+      } else if session.current.is_spinning() and session.pointing is :at_citizen(id) {
+        <b>"{people[id].name_tag()}. "</b>
+        "Press the up arrow to lift them by the collar, or Escape to stop pointing."
       } else {
         <b>"Drag anyone by the collar, or press the clay to dent it. "</b>
         "They all run for the high side, but the wheel has turned by the time they get there."
@@ -53,7 +57,7 @@ data Fingerprint {
   pull: Vector,
   hand: Hand,
   aim: Vector,
-  is_pointing: Bool,
+  pointing: Pointing,
   width: Int,
 }
 
@@ -63,7 +67,7 @@ fn fingerprint(canvas: HTMLCanvasElement) -> Fingerprint {
     pull: session.current.bowl.pull(),
     hand: session.current.hand,
     aim: session.aim,
-    is_pointing: session.is_pointing,
+    pointing: session.pointing,
     width: canvas.width,
   }
 }
@@ -79,7 +83,7 @@ fn animate(canvas: HTMLCanvasElement) {
     fit_to_screen(pen)
     if printed == fingerprint(canvas) { continue }
     printed = fingerprint(canvas)
-    @printer.print_live(pen, session.current, session.aim, session.is_pointing)
+    @printer.print_live(pen, session.current, session.aim, session.pointing)
   }
 }
 
