@@ -10,6 +10,19 @@ test "pointing near the cow catches the cow and not her neighbors, and the sky c
   expect figure_at(figures, Vector { x: 480.0, y: 40.0 }) is none
 }
 
+test "going either way round, the keys point at every citizen, even in a crush" {
+  var show = Show(1), pointing = Pointing.nowhere, seen = Set<Int>()
+  runners = each(0, 160)
+  while show.bowl.town.panic_count() < runners { show.advance(100) }
+  (figures, places) = (cast.figures(show, Vector {}), each(1, -1))
+  for _ in 0..200 {
+    pointing.move_along(show.bowl, places)
+    _ = seen.add(pointing.figure(figures, Vector {})?.id else panic("nobody is pointed at"))
+  }
+
+  expect seen.size == 200
+}
+
 test "pointing at a spot on the rim finds that spot" {
   (pose, spot) = (Pose(posed(Bowl(1), 0.3)), each(0, 95, 181, 359) * degree)
   expect nearest_spot(pose, pose.rim_at(spot)) == spot
