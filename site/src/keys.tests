@@ -57,8 +57,8 @@ test "going either way round, the keys name, weigh and lift one citizen after an
   expect lifted.size == 12
 }
 
-test "the keys are listed in a window that's narrow, or zoomed in" {
+test "every key is listed, even in a window that's narrow, or zoomed in" {
   tab = helpers.open_page()
   tab.resize(500, 400)
-  expect tab.is_visible("Dent the near side")
+  for command in all { expect tab.is_visible(command.label) }
 }
