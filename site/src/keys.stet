@@ -7,10 +7,9 @@ pub type Order =
   | lift(Notable)
   | point_along(places: Int)
   | lift_pointed_out
-  | stop_pointing
   | carry(degrees: Int)
   | set_down
-  | put_back
+  | cancel
   | dent(is_inside: Bool)
   | pause
 
@@ -27,26 +26,26 @@ const at_any_time: List<Command<Order>> = [
   Command { id: :point_along(-1), label: "Point at the one before", keys: "b" },
 ]
 
+const cancel = Command { id: Order.cancel, label: "Put back, or stop pointing", keys: "escape" }
+
 const while_pointing: List<Command<Order>> = [
   Command { id: :lift_pointed_out, label: "Lift that citizen", keys: "up" },
-  Command { id: :stop_pointing, label: "Stop pointing", keys: "escape" },
 ]
 
 const while_holding: List<Command<Order>> = [
   Command { id: :carry(15), label: "Carry clockwise", keys: "right" },
   Command { id: :carry(-15), label: "Carry counterclockwise", keys: "left" },
   Command { id: :set_down, label: "Set down", keys: "down" },
-  Command { id: :put_back, label: "Put back", keys: "escape" },
 ]
 
-pub const all = at_any_time + while_pointing + while_holding
+pub const all = at_any_time + while_pointing + while_holding + [cancel]
 
 var listener = shortcuts.Listener()
 
 pub fn hear(event: KeyEvent) {
   commands = match (session.current.hand, session.pointing) {
-    (:holding(_), _) => while_holding + at_any_time
-    (_, :at_citizen(_)) => while_pointing + at_any_time
+    (:holding(_), _) => while_holding + [cancel] + at_any_time
+    (_, :at_citizen(_)) => while_pointing + [cancel] + at_any_time
     else => at_any_time
   }
 
@@ -55,10 +54,10 @@ pub fn hear(event: KeyEvent) {
     :lift(notable) => if not event.repeat { session.lift_or_set_down(notable) }
     :point_along(places) => session.point_along(places)
     :lift_pointed_out => session.lift_pointed_out()
-    :stop_pointing => session.stop_pointing()
     :carry(degrees) => session.carry(degrees)
     :set_down => session.set_down()
-    :put_back => session.let_go()
+    :cancel if session.current.hand is :holding(_) => session.let_go()
+    :cancel => session.stop_pointing()
     :dent(is_inside) => session.dent_near_side(is_inside)
     :pause => if not event.repeat { session.toggle_pause() }
   }
