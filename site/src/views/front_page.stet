@@ -21,12 +21,18 @@ pub view FrontPage(charge: Charge) {
     @has_landed = true
   }
 
-  // A key that's pressed before the paper can be read was meant for the bowl.
+  // A key that's pressed before the paper can be read was meant for the bowl. Escape is also kept
+  // from the browser, which would close the dialog at a second press, and so replay the flash.
   fn put_down() {
     if @has_landed { session.put_down_paper() }
   }
 
-  <dialog.AlertDialog class="front-page" aria-label="The front page" on.close={put_down()}>
+  <dialog.AlertDialog
+    class="front-page"
+    aria-label="The front page"
+    on.keydown.escape={if not @has_landed { event.prevent_default() }}
+    on.close={put_down()}
+  >
     <article>
       <p class="masthead">"The Daily Revolution"</p>
       <p class="dateline">
