@@ -70,6 +70,14 @@ pub fn Citizen.step(edit self, now: Int, ground: Ground) {
     @record.times(deed) == old @record.times(deed) + (if was_done { 1 } else { 0 })
   }
 
+  // Nobody is put down as being on an errand for a step that led away from it.
+  claim if @spot != old @spot {
+    rim.distance(@spot, @plan.goal) < rim.distance(old @spot, @plan.goal)
+  }
+
+  // The next step's "changed direction" is judged against the way that this one really went.
+  claim if @spot != old @spot { @last_stride == rim.way(old @spot, @spot) }
+
   if @is_held or @spot == @plan.goal { return }
   stride = rim.way(@spot, @plan.goal).clamp(-@plan.stride, @plan.stride)
   step = @step_to(rim.wrap(@spot + stride))
