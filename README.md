@@ -12,6 +12,20 @@ Chromium.
     stet prove
     stet release        # writes the site to site/dist
 
+## Questions for the owner
+
+- **Should the piano really stay half a lap behind?** It heads there, but is too slow to arrive. In a
+  panic it averages 120° from the runners at the usual speed, and 80° to 95° at others, which is no
+  better than chance. At twice its pace it keeps 135° to 150° away at the usual speed and above. But
+  a faster piano balances the crowd, so the game would need tuning again.
+- **Is "left post by air" something that the accused did?** The visitor did it to them, and it's the
+  editor's favorite charge. It could be kept out of the headline.
+- **Should "Put back" undo a lift?** It's a landing like any other, so a runner is dazed and calls
+  that spot home. They could carry on as they were instead.
+- **Should the cow and the strongwoman ever be blamed?** They take no steps, so the editor's words for
+  them are never printed. They could shuffle now and then.
+- **Should the record show on a phone or a tablet?** It's in a corner of the banner that's hidden there.
+
 ## How to use it
 
 - **Lift anyone** by dragging them, or by one click to lift and another to set down. The five persons
@@ -42,13 +56,15 @@ drawn, are only tested.
   citizen's, by their weight and place. Someone in the air weighs nothing. The wheel and the clay's
   wetness only turn that sum and scale it. rules/wobble.stet states this law, and the compiler lets
   only rules/bowl.stet write the lean.
-- Only tested: that a longer frame is just a run of ticks, how the clay strains, sags and dents, and
-  the constants and geometry that the law shares with the code. A round, empty bowl stays level, twice
-  the dent gives twice the lean, and a cow cancels a bulge of her own weight.
+- Only tested: that the bowl keeps the visitor's time, that a longer frame is just a run of ticks, how
+  far the wheel turns, how the clay strains, sags and dents, and the constants and geometry that the
+  law shares with the code. A round, empty bowl stays level, twice the dent gives twice the lean, and
+  a cow cancels a bulge of her own weight.
 - Checked as it runs: the clay always has 48 panels.
 
 **A thoughtful visitor can calm it.** Only tested, by a simulated visitor who uses the hand at 10 to
-240 frames a second and aims a little late, and once by the pointer on the page itself.
+240 frames a second and aims a little late, and once by the pointer on the page itself. That's at the
+usual seven turns a minute. From about ten, the advice alone loses most bowls.
 - Taking the advice every four seconds from the start keeps each of eight bowls up for a minute and a
   half. Left alone, they all flop sooner.
 - Taking it every two seconds ends a panic, and putting the same people on the wrong side wrecks the
@@ -58,9 +74,9 @@ drawn, are only tested.
 
 **The paper blames whoever took the last step.**
 - Proved: a front page is up only for a bowl that has flopped, and nothing on that bowl changes from
-  the flop until the paper is put down. The accused is a citizen of that bowl, and nobody's last step
-  is later than theirs. A step is timed to the millisecond in which that foot was due, and nobody has
-  two due in one tick. Nothing that the visitor does counts as a step.
+  the end of that frame until the paper is put down. The accused is a citizen of that bowl, and
+  nobody's last step is later than theirs. A step is timed to the millisecond in which that foot was
+  due, and nobody has two due in one tick. Nothing that the visitor does counts as a step.
 - Only tested: that those whose feet fall in the same millisecond draw fair lots, and that the name
   and the circle on the page are the accused's.
 
@@ -68,7 +84,7 @@ drawn, are only tested.
 - Proved: a charge is always a deed on the accused's record. A tick adds to a record exactly the deeds
   that its owner's step amounts to, and nothing if they stood still.
 - Proved: nobody is charged with another trade's errand. When a plan is made, it heads where its errand
-  says, such as within 60° of the high side of a leaning bowl.
+  says, such as within 60° of the high side of a leaning bowl. Every step ends nearer its goal.
 - Proved: a step is "downhill" just when the bowl leans by a degree or more, and the step ends nearer
   the low side. "Ran for high side, reached low side" is the last step of such a run, in the low half
   of such a bowl.
@@ -86,10 +102,11 @@ drawn, are only tested.
   is in the picture throughout and gets out of the mud.
 
 **The band keeps formation, the piano lags, and officials go where the trouble was.**
-- Proved: the band's members keep their distances, whatever happens, and are lifted together. So do
+- Proved: the band's members keep their distances round the rim, and are lifted together. So do
   the piano movers. A haul of the piano heads for a spot half a lap from the high side, and an
   official's chase for a low side that was reported earlier.
-- Only tested: that they do set off, and how late the officials are.
+- Only tested: that they do set off, how late the officials are, and that a party is drawn in
+  formation while it's carried. Nothing says that the piano arrives.
 
 **The dots swell where the clay strains.** Only tested.
 
