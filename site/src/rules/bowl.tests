@@ -1,4 +1,5 @@
 import ./census { Trade, first_of, people }
+import ./deeds
 
 const minute = 60_000
 const heavies = [Trade.cow, Trade.tuba_player, Trade.piano_mover, Trade.strongwoman]
@@ -90,6 +91,33 @@ test "citizens feel a dent, and the strain, where the clay has them" {
   felt = bowl.ground()
   expect felt.is_dented[0] and not felt.is_dented[24]
   expect felt.is_straining[24] and not felt.is_straining[0]
+}
+
+test "from the throw to the flop, every step is judged by the clay that's really underfoot" {
+  set_time_limit(120s)
+  var bowl = Bowl(each(1..=2), speed: 10)
+  bowl.clay.dent(90 * degree, each(0.0, -0.1, 0.1))
+  while not bowl.has_flopped() {
+    before = bowl
+    bowl.run(20)
+    for id, citizen in bowl.town.citizens {
+      earlier = before.town.citizens[id]
+      if citizen.spot == earlier.spot { continue }
+      noted =
+        deeds.all_deeds.filter(deed => citizen.record.times(deed) > earlier.record.times(deed))
+      panel = before.clay.panels[citizen.spot / 750]
+      expect noted.has(:trod_on_dent) == (panel.dent.abs() > 0.02)
+      expect noted.has(:trod_on_strain) == (panel.strain > 0.6)
+
+      // The high side is felt only to the nearest spot, so a step that's all but level can go
+      // either way.
+      (from, to) = (before.bearing_of(earlier.spot), before.bearing_of(citizen.spot))
+      drop = before.lean.dot(Vector.toward(to) - Vector.toward(from))
+      if drop.abs() > 0.00001 {
+        expect noted.has(:went_downhill) == (drop > 0.0 and before.tilt_in_degrees() >= 1.0)
+      }
+    }
+  }
 }
 
 test "the clay strains on its low side, however far the wheel has turned" {
