@@ -1,6 +1,7 @@
 import ./census { Trade, first_of, people }
 import ./ground { Ground }
 import ./rim
+import ./show { Show }
 import ./town { Town }
 
 // Only the band is left on the rim, where it takes a step every 140 ms for a minute.
@@ -77,6 +78,21 @@ test "the hand is rumored to have done only what it did" {
   expect what_we_deny(bowl).contains("hand that dented the clay is")
   bowl.town.lift(first_of(:cow))
   expect what_we_deny(bowl).contains("hand that dented the clay and carried people about is")
+}
+
+test "when everyone has been lifted, nobody is charged with it, and the paper denies it" {
+  var show = Show(each(5..=9))
+  show.set_speed(16)
+  for person in people {
+    show.lift(person.id)
+    show.set_down(show.bowl.bearing_of(show.bowl.town.middle_of_party(person.id)))
+  }
+
+  while show.phase is not :front_page(_) { show.advance(100) }
+  :front_page(charge) = show.phase else panic("the paper is out")
+  story = write(show.bowl, charge)
+  for line in story.other_charges + [story.headline] { expect not line.contains("by air") }
+  expect story.paragraphs[2].contains("an enormous hand that carried people about")
 }
 
 expect Set.of(all_deeds.map(deed => report(deed, 3))).size == all_deeds.size
