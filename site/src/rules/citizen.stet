@@ -29,6 +29,8 @@ pub type Citizen {
   }
   // Nobody arrives too late without having run.
   claim @record.times(:arrived_too_late) <= @record.times(:stepped(:running_for_high_side))
+  // A record holds only what its owner did on their own feet.
+  claim every method except [step] { identical(@record, old @record) }
 
 // Someone who has been set down stays put for this long, whatever the bowl does.
 pub const daze = 15_000

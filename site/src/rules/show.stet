@@ -46,13 +46,13 @@ pub type Show {
       citizen.is_held == (@hand is :holding(id) and are_one_party(people[id], citizen.person))
     }
   }
-  // Nothing that the visitor does counts as a step, and only a lift goes on a record.
+  // Nothing that the visitor does counts as a step, or goes on a record.
   claim every pub method except [advance] {
     every id, citizen in @bowl.town.citizens {
       citizen.stepped_at == (old @bowl).town.citizens[id].stepped_at
     }
   }
-  claim every pub method except [advance, lift] {
+  claim every pub method except [advance] {
     every id, citizen in @bowl.town.citizens {
       identical(citizen.record, (old @bowl).town.citizens[id].record)
     }
