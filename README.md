@@ -18,8 +18,6 @@ Chromium.
   panic it averages 120° from the runners at the usual speed, and 80° to 95° at others, which is no
   better than chance. At twice its pace it keeps 135° to 150° away at the usual speed and above. But
   a faster piano balances the crowd, so the game would need tuning again.
-- **Is "left post by air" something that the accused did?** The visitor did it to them, and it's the
-  editor's favorite charge. It could be kept out of the headline.
 - **Should "Put back" undo a lift?** It's a landing like any other, so a runner is dazed and calls
   that spot home. They could carry on as they were instead.
 - **Should the cow and the strongwoman ever be blamed?** They take no steps, so the editor's words for
@@ -80,20 +78,22 @@ usual seven turns a minute. From about ten, the advice alone loses most bowls.
 - Only tested: that those whose feet fall in the same millisecond draw fair lots, and that the name
   and the circle on the page are the accused's.
 
-**The headline reports something that the accused did.**
-- Proved: a charge is always a deed on the accused's record. A tick adds to a record exactly the deeds
-  that its owner's step amounts to, and nothing if they stood still.
+**Every charge is something that the accused did on their own feet.** Being lifted or carried is
+never one. After any lift, the paper denies that a hand carried people about.
+- Proved: the headline's charge is a deed on the accused's record. A record starts with climbing onto
+  the bowl. A tick adds exactly the deeds that its owner's step amounts to, and nothing if they stood
+  still.
 - Proved: nobody is charged with another trade's errand. When a plan is made, it heads where its errand
   says, such as within 60° of the high side of a leaning bowl. Every step ends nearer its goal.
 - Proved: a step is "downhill" just when the bowl leans by a degree or more, and the step ends nearer
   the low side. "Ran for high side, reached low side" is the last step of such a run, in the low half
   of such a bowl.
-- Proved: a lift marks each of the lifted party once as having dangled, and adds nothing else to
-  anyone's record. Nothing else that the visitor does adds to one. While the bowl stands, those in the
-  air are exactly the party in the hand.
+- Proved: nothing that the visitor does adds to a record. Who has been lifted is remembered apart from
+  it, until the next bowl. While the bowl stands, those in the air are exactly the party in the hand.
 - Only tested: that the slope, dents and strain that the citizens feel are the bowl's own; what counts
-  as turning round, defying the wheel or treading on bad clay; and the words and figures that are
-  printed. The editor's epithets and the quotes are made up.
+  as turning round, defying the wheel or treading on bad clay; that "The accused also" lists the rest
+  of the record; and the words and figures that are printed. The editor's epithets and the quotes
+  are made up.
 
 **Everyone climbs out unhurt.**
 - Proved: a town always has the same two hundred people, and each new bowl starts with all of them on

@@ -47,3 +47,7 @@ pub fn open_front_page() -> BrowserTab {
   wreck_bowl(tab)
   tab
 }
+
+// What a visitor's browser kept from when the paper still charged people with being lifted.
+pub const old_archive = `{"record_turns":12.3,"issues":[`
+  + `{"number":1,"headline":"Sailor left post by air once","accused":"Ada Crock","turns":12.3}]}`

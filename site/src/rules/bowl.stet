@@ -75,8 +75,7 @@ pub fn Bowl.run(edit self, duration: Int) {
   // Time alone lifts nobody, and sets nobody down.
   claim every id, citizen in @town.citizens {
     before = (old @town).citizens[id]
-    citizen.is_held == before.is_held
-      and citizen.record.times(:dangled) == before.record.times(:dangled)
+    citizen.is_held == before.is_held and citizen.was_lifted == before.was_lifted
   }
 
   var left = duration

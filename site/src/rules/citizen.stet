@@ -17,6 +17,7 @@ pub type Citizen {
   pub readonly last_stride: Int = 0,
   pub readonly stepped_at: Int = 0,
   pub readonly is_held: Bool = false,
+  pub readonly was_lifted: Bool = false,  // At any time on this bowl.
   pub readonly record: Record,
   pub readonly plan: Plan,
 }
@@ -45,7 +46,7 @@ pub fn Citizen.is_where_put(self) -> Bool { @plan == stand_at(@spot, @plan.revie
 // Everyone's first step, at time 0, is the one up onto the rim.
 pub fn Citizen.climb_on(person: Person, spot: Spot) -> Citizen {
   claim result.person == person and result.spot == spot and not result.is_held
-  claim result.stepped_at == 0
+  claim result.stepped_at == 0 and not result.was_lifted
   claim every deed: Deed {
     result.record.times(deed) == (if deed == :climbed_on { 1 } else { 0 })
   }
@@ -94,13 +95,10 @@ fn Citizen.step_to(self, to: Spot) -> Step {
 }
 
 pub fn Citizen.lift(edit self) {
-  claim @is_held and @person == old @person and @stepped_at == old @stepped_at
-  claim every deed: Deed {
-    @record.times(deed) == old @record.times(deed) + (if deed == :dangled { 1 } else { 0 })
-  }
+  claim identical(self, Citizen { ..old self, is_held: true, was_lifted: true })
 
   @is_held = true
-  @record.note(:dangled)
+  @was_lifted = true
 }
 
 // Being carried isn't a step, so it can't make anyone the last to have moved.

@@ -52,6 +52,6 @@ test "someone who is held by the collar takes no steps" {
   nun.lift()
   nun.run_to(40, Ground {})
   nun.set_down(90 * degree, 5000)
-  expect nun.deeds() == [(:climbed_on, 1), (:dangled, 1)]
+  expect nun.deeds() == [(:climbed_on, 1)] and nun.was_lifted
   expect nun.stepped_at == 0 and nun.home == 90 * degree
 }

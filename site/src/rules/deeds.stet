@@ -1,4 +1,4 @@
-// The things that a citizen can do, and later be blamed for.
+// The things that a citizen can do on their own feet, and later be blamed for.
 import ./census { Trade }
 import ./ground { Ground, panel_under }
 import ./rim { Spot, degree, distance }
@@ -31,7 +31,6 @@ pub spec fn suits(errand: Errand, trade: Trade) -> Bool {
 
 pub type Deed =
   | climbed_on
-  | dangled
   | stepped(Errand)
   | went_downhill
   | went_against_wheel
@@ -44,8 +43,8 @@ pub const all_deeds: List<Deed> = list_deeds()
 
 fn list_deeds() -> List<Deed> {
   others: List<Deed> = [
-    :climbed_on, :dangled, :went_downhill, :went_against_wheel, :turned_round, :trod_on_dent,
-    :trod_on_strain, :arrived_too_late,
+    :climbed_on, :went_downhill, :went_against_wheel, :turned_round, :trod_on_dent, :trod_on_strain,
+    :arrived_too_late,
   ]
 
   others + Errand.all.map(errand => Deed.stepped(errand))
@@ -70,12 +69,12 @@ pub fn Step.amounts_to(self, deed: Deed, ground: Ground) -> Bool {
   }
 
   claim if deed is :stepped(errand) { result == (errand == @errand) }
-  claim if deed is :climbed_on | :dangled { not result }
+  claim if deed == :climbed_on { not result }
 
   stride = rim.way(@from, @to)
   below_top = distance(@to, ground.high_side)
   match deed {
-    :climbed_on | :dangled => false
+    :climbed_on => false
     :stepped(errand) => errand == @errand
     :went_downhill => ground.has_slope() and below_top > distance(@from, ground.high_side)
     :went_against_wheel => stride < 0

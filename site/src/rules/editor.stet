@@ -16,7 +16,6 @@ pub fn Charge.times(self) -> Int { @accused.record.times(@deed) }
 
 // He hates music, furniture and the council, in that order, and after them the indecisive.
 table outrage(deed: Deed) -> Int {
-  :dangled                         => 15
   :stepped(:marching)              => 14
   :stepped(:hauling_piano)         => 13
   :stepped(:chasing_old_trouble)   => 12

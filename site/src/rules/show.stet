@@ -49,12 +49,14 @@ pub type Show {
   // Nothing that the visitor does counts as a step, or goes on a record.
   claim every pub method except [advance] {
     every id, citizen in @bowl.town.citizens {
-      citizen.stepped_at == (old @bowl).town.citizens[id].stepped_at
+      before = (old @bowl).town.citizens[id]
+      citizen.stepped_at == before.stepped_at and identical(citizen.record, before.record)
     }
   }
-  claim every pub method except [advance] {
+  // However a lift ends, the paper still has it to deny.
+  claim every pub method except [advance, lift] {
     every id, citizen in @bowl.town.citizens {
-      identical(citizen.record, (old @bowl).town.citizens[id].record)
+      citizen.was_lifted == (old @bowl).town.citizens[id].was_lifted
     }
   }
 
@@ -78,9 +80,9 @@ pub fn Show.progress(self) -> F64 {
 pub fn Show.is_spinning(self) -> Bool { @phase is :spinning }
 
 pub fn Show.advance(edit self, duration: Int) {
-  // However long someone dangles, it counts once, until a new bowl clears their record.
+  // A lift is remembered until the next bowl, and none is ever made up.
   claim @phase is :rising or every id, citizen in @bowl.town.citizens {
-    citizen.record.times(:dangled) == (old @bowl).town.citizens[id].record.times(:dangled)
+    citizen.was_lifted == (old @bowl).town.citizens[id].was_lifted
   }
 
   @elapsed += duration
@@ -136,6 +138,7 @@ fn Show.throw_next_bowl(edit self) {
   claim every id, citizen in @bowl.town.citizens {
     citizen.person == (old @bowl).town.citizens[id].person
       and not citizen.is_held
+      and not citizen.was_lifted
       and every deed: Deed { deed == :climbed_on or citizen.record.times(deed) == 0 }
   }
 
@@ -158,15 +161,11 @@ pub fn Show.set_speed(edit self, speed: Speed) {
 }
 
 pub fn Show.lift(edit self, id: Id) {
-  // The lifted party is marked once as having dangled, and no record gains anything else.
   claim if @is_spinning() { @hand == :holding(id) }
   claim every other, citizen in @bowl.town.citizens {
     before = (old @bowl).town.citizens[other]
     is_lifted = @is_spinning() and are_one_party(people[id], citizen.person)
-    every deed: Deed {
-      marks = if is_lifted and deed == :dangled { 1 } else { 0 }
-      citizen.record.times(deed) == before.record.times(deed) + marks
-    }
+    citizen.was_lifted == (before.was_lifted or is_lifted)
   }
 
   if not @is_spinning() { return }

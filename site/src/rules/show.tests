@@ -72,7 +72,7 @@ test "on a wheel that has turned, a party lands under the hand, or goes back whe
   show.lift(id)
   show.set_down(0.0)
   expect show.bowl.town.middle_of_party(id) == 270 * rim.degree
-  expect show.bowl.town.citizens[id].record.times(:dangled) == 2
+  expect show.bowl.town.citizens[id].was_lifted
 }
 
 test "time crawls while someone dangles" {

@@ -41,7 +41,6 @@ fn report(deed: Deed, times: Int) -> Text {
   steps = times.with_noun("step", "steps")
   match deed {
     :climbed_on => "climbed onto bowl"
-    :dangled => "left post by air {how_often(times)}"
     :went_downhill => "took {steps} downhill"
     :went_against_wheel => "defied the wheel for {steps}"
     :turned_round => "changed direction {how_often(times)}"
@@ -81,7 +80,7 @@ fn what_science_says(bowl: Bowl) -> Text {
 }
 
 fn what_we_deny(bowl: Bowl) -> Text {
-  has_lifted = bowl.town.citizens.any(citizen => citizen.record.times(:dangled) > 0)
+  has_lifted = bowl.town.citizens.any(citizen => citizen.was_lifted)
   has_dented = bowl.clay.panels.any(panel => panel.is_dented())
   rumor = match (has_lifted, has_dented) {
     (true, true) => "dented the clay and carried people about"

@@ -115,5 +115,5 @@ test "each deed is reported as itself" {
 }
 
 expect report(:turned_round, 1) == "changed direction once"
-expect report(:dangled, 2) == "left post by air twice"
+expect report(:turned_round, 2) == "changed direction twice"
 expect report(:went_downhill, 1) == "took 1 step downhill"

@@ -40,7 +40,7 @@ pub type Town {
 
 // Everyone climbs onto a new bowl, with nothing held against them.
 pub fn Town.new(seed: Int) -> Town {
-  claim every citizen in result.citizens { not citizen.is_held }
+  claim every citizen in result.citizens { not citizen.is_held and not citizen.was_lifted }
   claim every citizen in result.citizens {
     every deed: Deed { deed == :climbed_on or citizen.record.times(deed) == 0 }
   }
@@ -146,17 +146,15 @@ pub fn Town.advance(edit self, tick: Tick, ground: Ground) {
 
 // Lifts someone by the collar, along with anyone who won't be parted from them.
 pub fn Town.lift(edit self, id: Id) {
-  // Each of the party is marked once as having dangled, and nobody else is touched.
+  // The party goes up without taking a step or getting a mark, and nobody else is touched.
   claim every other, citizen in @citizens {
     before = (old @citizens)[other]
     if census.are_one_party(people[id], citizen.person) {
       citizen.is_held
+        and citizen.was_lifted
         and citizen.spot == before.spot
         and citizen.stepped_at == before.stepped_at
-        and every deed: Deed {
-          citizen.record.times(deed)
-            == before.record.times(deed) + (if deed == :dangled { 1 } else { 0 })
-        }
+        and identical(citizen.record, before.record)
     } else {
       identical(citizen, before)
     }

@@ -42,6 +42,18 @@ test "a front page is filed once, and is still there after a reload" {
   expect tab.texts(css(".record b")) == ["Record: {turns} turns"]
 }
 
+test "a back issue stays as it was printed, even with a charge that's no longer brought" {
+  set_time_limit(120s)
+  tab = helpers.open_still_page(address: "/?bowl=7")
+  tab.store(:local, "back-issues", helpers.old_archive)
+  tab.reload()
+  helpers.wreck_bowl(tab)
+  tab.reload()
+  cells = tab.texts(css(".back-issues td"))
+  expect cells[0] == "2"
+  expect cells[4..] == ["1", "Sailor left post by air once", "Ada Crock", "12.3"]
+}
+
 test "the paper names and circles whoever stepped last in a replay of the same bowl" {
   set_time_limit(120s)
   var replay = Show(7)
