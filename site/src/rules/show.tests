@@ -1,5 +1,6 @@
 import ./census { first_of, people }
 import ./rim
+import ./story
 
 fn Show.run_until(edit self, is_done: fn(Phase) -> Bool) {
   while not is_done(@phase) { @advance(100) }
@@ -73,6 +74,48 @@ test "on a wheel that has turned, a party lands under the hand, or goes back whe
   show.set_down(0.0)
   expect show.bowl.town.middle_of_party(id) == 270 * rim.degree
   expect show.bowl.town.citizens[id].was_lifted
+}
+
+fn in_a_panic(seed: Int) -> Show {
+  var show = Show(seed)
+  while show.bowl.town.panic_count() < 50 { show.advance(100) }
+  show
+}
+
+fn Show.a_runner(self) -> Id {
+  runner = @bowl.town.citizens.first_where(citizen => citizen.plan.errand == :running_for_high_side)
+  runner?.person.id else panic("there's a panic")
+}
+
+test "lifting a runner, the band and the piano, and putting them back, changes nothing" {
+  var untouched = in_a_panic(7)
+  var show = copy untouched
+  for id in [show.a_runner(), first_of(:drummer), first_of(:piano_mover)] { show.lift(id) }
+  show.let_go()
+  show.run_until(phase => phase is :front_page(_))
+  untouched.run_until(phase => phase is :front_page(_))
+  expect show.bowl.town.now == untouched.bowl.town.now and show.spots() == untouched.spots()
+
+  (:front_page(charge), :front_page(usual)) =
+    (show.phase, untouched.phase) else panic("both papers are out")
+  expect story.headline(charge) == story.headline(usual)
+  expect story.write(show.bowl, charge).paragraphs[2].contains("carried people about")
+}
+
+test "a band that's put back marches when it would have, but setting it down starts a new wait" {
+  (is_put_back, wait) = each((true, 5000), (false, 15_000))
+  var show = Show(1)
+  show.set_speed(bowl.slowest)
+  band = first_of(:drummer)
+  show.lift(band)
+  show.set_down(0.0)
+  show.advance(10_000)
+  show.lift(band)
+  if is_put_back { show.let_go() } else { show.set_down(show.bowl.bearing_of(0)) }
+  show.advance(wait - 1)
+  expect show.bowl.town.middle_of_party(band) == 0
+  show.advance(140)  // That's one beat.
+  expect show.bowl.town.middle_of_party(band) > 0
 }
 
 test "time crawls while someone dangles" {

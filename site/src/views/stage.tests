@@ -1,5 +1,9 @@
 import test_tabs { BrowserTab, css, wait }
 import ../helpers { on_screen, open_still_page, point }
+import ../rules/census { first_of }
+import ../rules/show { Show }
+import ../rules/vector { Vector }
+import ../scene/cast
 
 with test_tabs
 
@@ -32,6 +36,38 @@ test "a click lifts someone, and a second click sets them down" {
   tab.pointer_down()
   tab.pointer_up()
   expect helpers.bulletin(tab) == calm
+}
+
+type Ending = escape | another_lift | canceled_touch | leaving_the_window
+
+// The crowd's pull tells, since the band's weight goes round with it.
+test "however a lift ends without setting down, the band marches on" {
+  set_time_limit(120s)
+  tab = open_still_page(address: "/?bowl=7")
+  var untouched = Show(7)
+  at = cast.find(cast.figures(untouched, Vector {}), first_of(:drum_major)).middle()
+  tab.finger_down(helpers.stage(), on_screen(tab, at.x), on_screen(tab, at.y))
+  expect helpers.bulletin(tab) == "Band declines to break formation"
+  match each(Ending.all) {
+    :escape => tab.press("escape")
+    :another_lift => {
+      tab.press("1")
+      expect helpers.bulletin(tab) == cow_aloft
+      tab.press("escape")
+    }
+    :canceled_touch => tab.cancel_touch()
+    :leaving_the_window => {
+      tab.hide()
+      tab.show()
+    }
+  }
+
+  expect helpers.bulletin(tab) == calm
+  tab.press("p")
+  wait(4s)
+  for _ in 0..16 { untouched.advance(250) }
+  crowd = untouched.bowl.town.pull().length().to_fixed(0)
+  expect tab.texts(css("b.crowd")) == ["the crowd pulls {crowd}"]
 }
 
 test "a thumb presses until it's lifted, or slides off the clay" {
