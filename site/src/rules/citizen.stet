@@ -43,6 +43,14 @@ fn stand_at(spot: Spot, until: Int) -> Plan {
 // Whether they've yet to make a plan since climbing on or being set down.
 pub fn Citizen.is_where_put(self) -> Bool { @plan == stand_at(@spot, @plan.review_at) }
 
+// Whether someone is where they were, and has the same home, errand and time to wait.
+pub spec fn is_undisturbed(before: Citizen, after: Citizen) -> Bool {
+  after.spot == before.spot
+    and after.home == before.home
+    and after.plan == before.plan
+    and after.last_stride == before.last_stride
+}
+
 // Everyone's first step, at time 0, is the one up onto the rim.
 pub fn Citizen.climb_on(person: Person, spot: Spot) -> Citizen {
   claim result.person == person and result.spot == spot and not result.is_held

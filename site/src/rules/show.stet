@@ -1,6 +1,7 @@
 // One bowl after another, and what the visitor's hand may do to them.
 import ./bowl { Bowl, Speed }
 import ./census { Id, are_one_party, people }
+import ./citizen { is_undisturbed }
 import ./deeds { Deed }
 import ./editor { Charge }
 
@@ -53,6 +54,12 @@ pub type Show {
       citizen.stepped_at == before.stepped_at and identical(citizen.record, before.record)
     }
   }
+  // Setting down is the visitor's only way to move someone, or to change where they're going.
+  claim every pub method except [advance, set_down] {
+    every id, citizen in @bowl.town.citizens {
+      is_undisturbed((old @bowl).town.citizens[id], citizen)
+    }
+  }
   // However a lift ends, the paper still has it to deny.
   claim every pub method except [advance, lift] {
     every id, citizen in @bowl.town.citizens {
@@ -83,6 +90,11 @@ pub fn Show.advance(edit self, duration: Int) {
   // A lift is remembered until the next bowl, and none is ever made up.
   claim @phase is :rising or every id, citizen in @bowl.town.citizens {
     citizen.was_lifted == (old @bowl).town.citizens[id].was_lifted
+  }
+
+  // However long someone dangles, they can still be put back as they were.
+  claim @phase is :rising or every id, citizen in @bowl.town.citizens {
+    if citizen.is_held { is_undisturbed((old @bowl).town.citizens[id], citizen) }
   }
 
   @elapsed += duration

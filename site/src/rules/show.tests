@@ -82,6 +82,11 @@ fn in_a_panic(seed: Int) -> Show {
   show
 }
 
+fn Show.carry(edit self, id: Id, bearing: F64) {
+  @lift(id)
+  @set_down(bearing)
+}
+
 fn Show.a_runner(self) -> Id {
   runner = @bowl.town.citizens.first_where(citizen => citizen.plan.errand == :running_for_high_side)
   runner?.person.id else panic("there's a panic")
@@ -102,13 +107,47 @@ test "lifting a runner, the band and the piano, and putting them back, changes n
   expect story.write(show.bowl, charge).paragraphs[2].contains("carried people about")
 }
 
+test "whoever is put straight back, and whenever, everyone goes where they would have" (
+  seed: u8,
+  lifts: [(Id, Id, Bool); 6],
+) {
+  var show = Show(seed), untouched = Show(seed)
+  for (first, second, has_just_landed) in lifts {
+    if has_just_landed {
+      show.carry(first, 1.0)
+      untouched.carry(first, 1.0)
+    }
+
+    show.advance(1500)
+    untouched.advance(1500)
+    show.lift(first)
+    show.lift(second)
+    show.let_go()
+  }
+
+  show.advance(16_000)
+  untouched.advance(16_000)
+  expect show.spots() == untouched.spots() and show.bowl.lean == untouched.bowl.lean
+}
+
+test "however long a runner dangles, she's put back with her spot, her home and her errand" {
+  var show = in_a_panic(7)
+  id = show.a_runner()
+  before = show.bowl.town.citizens[id]
+  show.lift(id)
+  show.advance(each(100, 30_000))
+  show.let_go()
+  after = show.bowl.town.citizens[id]
+  expect (after.spot, after.home, after.plan) == (before.spot, before.home, before.plan)
+  expect not after.is_held
+}
+
 test "a band that's put back marches when it would have, but setting it down starts a new wait" {
   (is_put_back, wait) = each((true, 5000), (false, 15_000))
   var show = Show(1)
   show.set_speed(bowl.slowest)
   band = first_of(:drummer)
-  show.lift(band)
-  show.set_down(0.0)
+  show.carry(band, 0.0)
   show.advance(10_000)
   show.lift(band)
   if is_put_back { show.let_go() } else { show.set_down(show.bowl.bearing_of(0)) }
