@@ -18,8 +18,6 @@ Chromium.
   panic it averages 120° from the runners at the usual speed, and 80° to 95° at others, which is no
   better than chance. At twice its pace it keeps 135° to 150° away at the usual speed and above. But
   a faster piano balances the crowd, so the game would need tuning again.
-- **Should "Put back" undo a lift?** It's a landing like any other, so a runner is dazed and calls
-  that spot home. They could carry on as they were instead.
 - **Should the cow and the strongwoman ever be blamed?** They take no steps, so the editor's words for
   them are never printed. They could shuffle now and then.
 - **Should the record show on a phone or a tablet?** It's in a corner of the banner that's hidden there.
@@ -29,6 +27,9 @@ Chromium.
 - **Lift anyone** by dragging them, or by one click to lift and another to set down. The five persons
   of weight have buttons too. Time slows while someone dangles. They stay where they're put for
   fifteen seconds, and ordinary folk then call it home.
+- **Put them back** with Escape. Lifting someone else, a canceled touch and leaving the window do that
+  too. They keep their spot on the clay, their home and their errand, and carry on. If they were
+  staying put after a landing, that ends when it would have.
 - **Dent the clay** by pressing it: inward from the outside, and outward from the inside.
 - **Change the speed.** On a slow wheel the citizens' plan works. On a fast one it's a disaster.
 - **To calm the bowl,** carry whoever is marked "Move me" to the blue mark. The clay keeps getting

@@ -109,6 +109,12 @@ pub fn Citizen.lift(edit self) {
   @was_lifted = true
 }
 
+pub fn Citizen.put_back(edit self) {
+  claim identical(self, Citizen { ..old self, is_held: false })
+
+  @is_held = false
+}
+
 // Being carried isn't a step, so it can't make anyone the last to have moved.
 pub fn Citizen.set_down(edit self, spot: Spot, now: Int) {
   claim not @is_held and @spot == spot and @person == old @person

@@ -29,7 +29,7 @@ spec fn are_in_step(one: Citizen, other: Citizen) -> Bool {
 // What a tick does to one member of a formation.
 pub spec fn has_drilled(before: Citizen, after: Citizen, outlook: Outlook, tick: Int) -> Bool {
   plan = after.plan
-  is_reviewed = before.plan.review_at <= outlook.now
+  is_reviewed = before.plan.review_at <= outlook.now and not before.is_held
   is_due = habits.since_beat(before.person, outlook.now) < tick and not before.is_held
   stride = rim.way(before.spot, plan.goal).clamp(-plan.stride, plan.stride)
   after.person == before.person
@@ -70,7 +70,7 @@ proof fn pair_survives_a_tick(
   if are_comrades(one, other) and are_in_step(one, other) {
     gap = place_in_formation(other.person) - place_in_formation(one.person)
     prove one.person.is_in_formation() and other.person.trade.habit == one.person.trade.habit
-    if one.plan.review_at <= outlook.now {
+    if one.plan.review_at <= outlook.now and not one.is_held {
       drills_alike(one, other, one_after.plan, other_after.plan, outlook)
     }
 

@@ -209,7 +209,7 @@ pub fn Show.press(edit self, press: Press) {
 pub fn Show.let_go(edit self) {
   claim @hand is :empty
 
-  if @hand is :holding(id) { @set_down(@bowl.bearing_of(@bowl.town.middle_of_party(id))) }
+  if @hand is :holding(id) { @bowl.town.put_back(id) }
   @hand = :empty
 }
 

@@ -1,7 +1,7 @@
 // The whole crowd, and the clock that it runs by.
 import random { Rng }
 import ./census { Id, Person, people, population }
-import ./citizen { Citizen, daze }
+import ./citizen { Citizen, daze, is_undisturbed }
 import ./deeds { Deed, Step }
 import ./formation
 import ./ground { Ground }
@@ -76,6 +76,11 @@ pub fn Town.advance(edit self, tick: Tick, ground: Ground) {
   // Only the hand lifts anyone, or sets them down.
   claim every id, citizen in @citizens { citizen.is_held == (old @citizens)[id].is_held }
 
+  // Someone in the air makes no new plan, so they can be put back on the same errand.
+  claim every id, citizen in @citizens {
+    if citizen.is_held { identical(citizen, (old @citizens)[id]) }
+  }
+
   // A step is timed to the very millisecond of this tick in which that foot was due.
   claim @now == old @now + tick
   claim every id, citizen in @citizens {
@@ -136,6 +141,7 @@ pub fn Town.advance(edit self, tick: Tick, ground: Ground) {
       formation.has_drilled((old @citizens)[done], @citizens[done], outlook, tick)
     }
 
+    if citizen.is_held { continue }
     if citizen.plan.review_at <= @now { citizen.adopt(habits.decide(citizen, outlook, edit @rng)) }
     since_beat = habits.since_beat(citizen.person, @now)
     if since_beat < tick { citizen.step(@now - since_beat, ground) }
@@ -152,7 +158,7 @@ pub fn Town.lift(edit self, id: Id) {
     if census.are_one_party(people[id], citizen.person) {
       citizen.is_held
         and citizen.was_lifted
-        and citizen.spot == before.spot
+        and is_undisturbed(before, citizen)
         and citizen.stepped_at == before.stepped_at
         and identical(citizen.record, before.record)
     } else {
@@ -162,6 +168,22 @@ pub fn Town.lift(edit self, id: Id) {
 
   for edit citizen in @citizens {
     if people[id].goes_with(citizen.person) { citizen.lift() }
+  }
+}
+
+// Ends a lift with the party where it was, to carry on with whatever it was doing.
+pub fn Town.put_back(edit self, id: Id) {
+  claim every other, citizen in @citizens {
+    before = (old @citizens)[other]
+    if census.are_one_party(people[id], citizen.person) {
+      not citizen.is_held and is_undisturbed(before, citizen)
+    } else {
+      identical(citizen, before)
+    }
+  }
+
+  for edit citizen in @citizens {
+    if people[id].goes_with(citizen.person) { citizen.put_back() }
   }
 }
 
