@@ -1,4 +1,4 @@
-import test_tabs { css, open_blank_tab, wait }
+import test_tabs { BrowserTab, css, open_blank_tab, wait }
 import ./helpers { open_page, readings }
 
 with test_tabs
@@ -37,6 +37,19 @@ test "the page fits a phone" {
   tab = open_page()
   tab.resize(340, 700)
   expect not tab.overflows_horizontally(css("html"))
+}
+
+fn open_with_record() -> BrowserTab {
+  tab = helpers.open_still_page()
+  tab.store(:local, "back-issues", helpers.old_archive)
+  tab.reload()
+  tab
+}
+
+test "a phone shows the record" {
+  tab = open_with_record()
+  tab.resize(390, 800)
+  expect tab.texts(css(".record b")) == ["Record: 12.3 turns"]
 }
 
 test "the band is silent until it's asked to play" {
