@@ -1,4 +1,4 @@
-import test_tabs { BrowserTab, css, open_blank_tab, wait }
+import test_tabs { css, open_blank_tab, wait }
 import ./helpers { open_page, readings }
 
 with test_tabs
@@ -39,17 +39,20 @@ test "the page fits a phone" {
   expect not tab.overflows_horizontally(css("html"))
 }
 
-fn open_with_record() -> BrowserTab {
+// The widths include both sides of each of style.css's breakpoints.
+test "at every width, the record is on the first screen, and nothing scrolls sideways" {
+  set_time_limit(120s)
   tab = helpers.open_still_page()
   tab.store(:local, "back-issues", helpers.old_archive)
   tab.reload()
-  tab
-}
-
-test "a phone shows the record" {
-  tab = open_with_record()
-  tab.resize(390, 800)
-  expect tab.texts(css(".record b")) == ["Record: 12.3 turns"]
+  for width in [320, 360, 390, 544, 545, 640, 736, 737, 800, 1024, 1056, 1057, 1280, 1920, 2560] {
+    tab.resize(width, 600)
+    expect tab.texts(css(".record b")) == ["Record: 12.3 turns"]
+    box = tab.bounding_box(css(".record"))
+    expect 0.0 <= box.x <= F64(width) - box.width and 0.0 <= box.y <= 600.0 - box.height
+    for neighbor in ["h1", ".stage"] { expect not box.overlaps(tab.bounding_box(css(neighbor))) }
+    expect not tab.overflows_horizontally(css("html, .record"))
+  }
 }
 
 test "the band is silent until it's asked to play" {
