@@ -20,7 +20,6 @@ Chromium.
   a faster piano balances the crowd, so the game would need tuning again.
 - **Should the cow and the strongwoman ever be blamed?** They take no steps, so the editor's words for
   them are never printed. They could shuffle now and then.
-- **Should the record show on a phone or a tablet?** It's in a corner of the banner that's hidden there.
 
 ## How to use it
 
@@ -33,7 +32,7 @@ Chromium.
 - **Dent the clay** by pressing it: inward from the outside, and outward from the inside.
 - **Change the speed.** On a slow wheel the citizens' plan works. On a fast one it's a disaster.
 - **To calm the bowl,** carry whoever is marked "Move me" to the blue mark. The clay keeps getting
-  softer, so the score is how many turns it lasts.
+  softer, so the score is how many turns it lasts. The record is in the banner, on any screen.
 
 The keys can do all of that too, and are listed on the page. They dent only the side that the wheel
 has brought nearest, and carry in steps of 15°.

@@ -180,7 +180,8 @@ figcaption { padding-top: 0.35rem; font-size: 1rem; line-height: 1.3 }
 @media (max-width: 66rem) {
   .banner { display: block }
   .banner h1 { font-size: min(11vw, 4.5rem) }
-  .ear { display: none }
+  .ear:not(.record) { display: none }
+  .record { display: flex; flex-wrap: wrap; justify-content: center; align-items: baseline; gap: 0 0.6rem; padding: 0.15rem 0; border-width: 1px 0 0 }
   .spread { grid-template: "stage stage" "notables desk" / 1fr 1fr }
   .below-the-fold { grid-template-columns: minmax(0, 1fr) }
 }
