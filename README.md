@@ -110,7 +110,10 @@ never one. After any lift, the paper denies that a hand carried people about.
 
 **The dots swell where the clay strains.** Only tested.
 
-No test listens to the sound, or watches the flash.
+**The flash fires once for each flop,** however often Escape is pressed. Only tested. A test can't see
+the flash itself, so it counts the times that Chromium starts its animation.
+
+No test listens to the sound.
 
 ## The code, in site/src
 

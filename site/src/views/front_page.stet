@@ -14,6 +14,7 @@ const entrance = 1450ms
 
 pub view FrontPage(charge: Charge) {
   var has_landed = Window.matches_media("(prefers-reduced-motion: reduce)")
+  var flashes = 0
   live news = story.write(session.current.bowl, charge)
 
   task land {
@@ -27,11 +28,18 @@ pub view FrontPage(charge: Charge) {
     if @has_landed { session.put_down_paper() }
   }
 
+  // A test can't see the backdrop, so it reads this count.
+  fn count_flashes(paper: HTMLElement) {
+    paper.on_animationstart(event => if event.animation_name == "flashbulb" { @flashes += 1 })
+  }
+
   <dialog.AlertDialog
     class="front-page"
     aria-label="The front page"
+    data-flashes={@flashes}
     on.keydown.escape={if not @has_landed { event.prevent_default() }}
     on.close={put_down()}
+    on.mount={count_flashes(element)}
   >
     <article>
       <p class="masthead">"The Daily Revolution"</p>

@@ -130,3 +130,25 @@ test "no key puts the paper down while it's spinning in, and then the usual ones
   tab.press(each("escape", "enter", "space"))
   expect helpers.bulletin(tab) == "All 200 climb out unhurt"
 }
+
+fn flashes(tab: BrowserTab) -> Text? { tab.attribute(css(".front-page"), "data-flashes") }
+
+test "five Escapes in the paper's first second make one flash, and the paper lands and stays" {
+  set_time_limit(120s)
+  tab = open_at_flash()
+  for _ in 0..5 {
+    tab.press("escape")
+    wait(150ms)
+  }
+
+  wait(3s)
+  expect tab.bounding_box(css(".front-page[open]")).width == 992.0  // That's its full 62rem.
+  expect flashes(tab) == "1"
+}
+
+test "there's no flash for someone who has asked for less motion" {
+  set_time_limit(120s)
+  tab = open_front_page()
+  wait(3s)
+  expect flashes(tab) == "0"
+}
