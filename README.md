@@ -113,7 +113,8 @@ never one. After any lift, the paper denies that a hand carried people about.
 **The flash fires once for each flop,** however often Escape is pressed. Only tested. A test can't see
 the flash itself, so it counts the times that Chromium starts its animation.
 
-No test listens to the sound.
+**Sound that's off is silent.** Only tested. A test can't hear, so it takes the loudspeaker's place,
+and counts the notes that start. One that has already started plays to its end.
 
 ## The code, in site/src
 

@@ -2,6 +2,7 @@ import site
 import widgets/shortcuts
 import ./keys
 import ./session
+import ./sound { Brass, Loudspeaker }
 import ./views/back_issues { BackIssues }
 import ./views/diagram { Diagram }
 import ./views/front_page { FrontPage }
@@ -10,6 +11,8 @@ import ./views/wheel { Readings, Wheel }
 import ./views/whos_who { WhosWho }
 
 const config = site.Config { base: "./" }
+
+with Brass = Loudspeaker {}
 
 view Page() {
   <main class="paper light" on.keydown={keys.hear(event)}>

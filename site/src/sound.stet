@@ -34,36 +34,45 @@ task play_march {
 
   flatness = session.current.bowl.tilt_in_degrees() / 9.0
   root = F64(roots[@beat / 4])
-  if tune[@beat] != rest { blow(F64(tune[@beat]), flatness, 0.26) }
+  if tune[@beat] != rest { Brass.blow(F64(tune[@beat]), flatness, 0.26) }
   if @beat % 2 == 0 {
-    blow(root + (if @beat % 4 == 0 { 0.0 } else { 7.0 }), 0.0, 0.2)
+    Brass.blow(root + (if @beat % 4 == 0 { 0.0 } else { 7.0 }), 0.0, 0.2)
   } else {
-    for interval in [16.0, 19.0] { blow(root + interval, -flatness, 0.1) }
+    for interval in [16.0, 19.0] { Brass.blow(root + interval, -flatness, 0.1) }
   }
 }
 
 task wilt {
   run while @is_on and @has_flopped
 
-  for note in [7.0, 19.0, 24.0, 27.0] { blow(note, 14.0, 1.4) }
+  for note in [7.0, 19.0, 24.0, 27.0] { Brass.blow(note, 14.0, 1.4) }
 }
 
-// Plays one note, which slides down by `droop` semitones.
-fn blow(note: F64, droop: F64, seconds: F64) {
-  context = @audio else return
-  (start, end) = (context.current_time, context.current_time + seconds)
-  frequency = 58.27 * (note / 12.0).exp2()
-  lips = OscillatorNode(context, frequency: frequency, type: :sawtooth)
-  lips.detune.set_value_at_time(0, start)
-  lips.detune.linear_ramp_to_value_at_time(-100.0 * droop, end)
-  bell = BiquadFilterNode(context, frequency: 4.0 * frequency, type: :lowpass)
-  breath = GainNode(context)
-  breath.gain.set_value_at_time(0, start)
-  breath.gain.linear_ramp_to_value_at_time(0.08, start + 0.025)
-  breath.gain.linear_ramp_to_value_at_time(0, end)
-  lips.connect(bell)
-  bell.connect(breath)
-  breath.connect(context.destination)
-  lips.start(start)
-  lips.stop(end)
+// Every note goes through here, so that a test can listen.
+pub port Brass {
+  // Plays one note, which slides down by `droop` semitones.
+  blow(note: F64, droop: F64, seconds: F64)
+}
+
+pub data Loudspeaker {}
+
+pub Loudspeaker is Brass {
+  fn blow(self, note: F64, droop: F64, seconds: F64) {
+    context = sound.audio else return
+    (start, end) = (context.current_time, context.current_time + seconds)
+    frequency = 58.27 * (note / 12.0).exp2()
+    lips = OscillatorNode(context, frequency: frequency, type: :sawtooth)
+    lips.detune.set_value_at_time(0, start)
+    lips.detune.linear_ramp_to_value_at_time(-100.0 * droop, end)
+    bell = BiquadFilterNode(context, frequency: 4.0 * frequency, type: :lowpass)
+    breath = GainNode(context)
+    breath.gain.set_value_at_time(0, start)
+    breath.gain.linear_ramp_to_value_at_time(0.08, start + 0.025)
+    breath.gain.linear_ramp_to_value_at_time(0, end)
+    lips.connect(bell)
+    bell.connect(breath)
+    breath.connect(context.destination)
+    lips.start(start)
+    lips.stop(end)
+  }
 }
