@@ -18,8 +18,6 @@ Chromium.
   panic it averages 120° from the runners at the usual speed, and 80° to 95° at others, which is no
   better than chance. At twice its pace it keeps 135° to 150° away at the usual speed and above. But
   a faster piano balances the crowd, so the game would need tuning again.
-- **Should the cow and the strongwoman ever be blamed?** They take no steps, so the editor's words for
-  them are never printed. They could shuffle now and then.
 
 ## How to use it
 
@@ -34,8 +32,10 @@ Chromium.
 - **To calm the bowl,** carry whoever is marked "Move me" to the blue mark. The clay keeps getting
   softer, so the score is how many turns it lasts. The record is in the banner, on any screen.
 
-The keys can do all of that too, and are listed on the page. They dent only the side that the wheel
-has brought nearest, and carry in steps of 15°.
+The cow and the strongwoman are the visitor's ballast, so they never step and are never blamed.
+
+The keys can do all that the pointer can, and are listed on the page. They dent only the side that
+the wheel has brought nearest, and carry in steps of 15°.
 
 A front page can be saved as a picture, and the browser keeps the last fifty headlines. An address
 that ends in `?bowl=7` always starts with the same bowl. If the device asks for less motion, the
@@ -77,6 +77,7 @@ usual seven turns a minute. From about ten, the advice alone loses most bowls.
   due, and nobody has two due in one tick. Nothing that the visitor does counts as a step.
 - Only tested: that those whose feet fall in the same millisecond draw fair lots, and that the name
   and the circle on the page are the accused's.
+- Only tested: that the cow and the strongwoman never step, and so aren't blamed.
 
 **Every charge is something that the accused did on their own feet.** Being lifted or carried is
 never one. After any lift, the paper denies that a hand carried people about.

@@ -223,3 +223,16 @@ test "the editor varies his charges" {
 
   expect deeds.size >= 4
 }
+
+test "the cow and the strongwoman never step, and aren't blamed, wherever they're carried" {
+  var show = Show(each(1..=3))
+  show.set_speed(each(bowl.usual_speed, bowl.fastest))
+  ballast = [first_of(:cow), first_of(:strongwoman)]
+  if each(none, some(0.0), some(3.0)) is some(bearing) {
+    for id in ballast { show.carry(id, bearing) }
+  }
+
+  show.run_until(phase => phase is :front_page(_))
+  for id in ballast { expect show.bowl.town.citizens[id].stepped_at == 0 }
+  expect show.phase is :front_page(charge) and not ballast.has(charge.accused.person.id)
+}
