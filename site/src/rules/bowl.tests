@@ -143,6 +143,33 @@ test "left alone, the crowd can balance a slow bowl, but wrecks a quicker one" {
   expect bowl.has_flopped() == flops
 }
 
+// The average degrees from the piano to the runners' mean direction, on twelve bowls that are left
+// alone. It's measured ten times a second, while fifty or more are in a panic.
+fn piano_lag(first_bowl: Int, speed: Speed) -> F64 {
+  var angles = List<F64>()
+  for seed in first_bowl..first_bowl + 12 {
+    var bowl = Bowl(seed, speed: speed)
+    while not bowl.has_flopped() {
+      bowl.run(100)
+      if bowl.town.panic_count() < 50 { continue }
+      var runners = Vector {}, piano = Vector {}
+      for citizen in bowl.town.citizens {
+        if citizen.plan.errand == :running_for_high_side { runners += rim.outward(citizen.spot) }
+        if citizen.person.trade == :piano_mover { piano += rim.outward(citizen.spot) }
+      }
+
+      angles.push(piano.turned(-runners.angle()).angle().abs().to_degrees())
+    }
+  }
+
+  angles.sum() / F64(angles.size)
+}
+
+test "in a panic, the piano averages 130 degrees or more from the runners" {
+  set_time_limit(120s)
+  expect piano_lag(0, each(7, 10, 13, 16)) >= 130.0
+}
+
 test "moving the right people to the right place calms a panic" {
   var bowl = Bowl(each(1..=4))
   while bowl.town.panic_count() < 60 { bowl.run(100) }
