@@ -66,6 +66,42 @@ test "by hand, on any screen, the advice keeps a doomed bowl up for a minute and
   expect idler.show.phase is :front_page(_)
 }
 
+fn median(lives: [Int]) -> Int {
+  sorted = lives.sorted()
+  (sorted[(sorted.size - 1) / 2] + sorted[sorted.size / 2]) / 2
+}
+
+test "left alone, the median bowl lasts 45 to 75 seconds, and the advice triples that" {
+  set_time_limit(120s)
+  frames_a_second = each(10, 60, 240)
+  var untended = List<Int>(), tended = List<Int>()
+  for seed in 0..12 {
+    var helper = Visitor { show: Show(seed), frames_a_second }
+    var idler = copy helper
+    helper.tend(600_000)
+    idler.watch(120_000)
+    expect idler.show.bowl.has_flopped() and helper.show.bowl.town.now > idler.show.bowl.town.now
+    untended.push(idler.show.bowl.town.now)
+    tended.push(helper.show.bowl.town.now)
+  }
+
+  expect 45_000 <= median(untended) <= 75_000
+  expect median(tended) >= 3 * median(untended)
+}
+
+test "on most bowls, a late visitor is at some time advised to carry the piano" {
+  set_time_limit(120s)
+  var bowls = 0
+  for seed in 0..12 {
+    var visitor = Visitor { show: Show(seed), frames_a_second: 60 }
+    visitor.watch(8000)
+    visitor.tend(96_000)
+    if visitor.show.bowl.town.citizens[Notable.piano.id()].was_lifted { bowls += 1 }
+  }
+
+  expect bowls > 6
+}
+
 // The crowd is chaotic. Of a hundred bowls at each rate, this visitor saved from 87 to 94.
 test "by hand, on any screen, even a visitor who is both late and slow saves most bowls" {
   set_time_limit(120s)
