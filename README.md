@@ -12,13 +12,6 @@ Chromium.
     stet prove
     stet release        # writes the site to site/dist
 
-## Questions for the owner
-
-- **Should the piano really stay half a lap behind?** It heads there, but is too slow to arrive. In a
-  panic it averages 120° from the runners at the usual speed, and 80° to 95° at others, which is no
-  better than chance. At twice its pace it keeps 135° to 150° away at the usual speed and above. But
-  a faster piano balances the crowd, so the game would need tuning again.
-
 ## How to use it
 
 - **Lift anyone** by dragging them, or by one click to lift and another to set down. The five persons
@@ -65,6 +58,8 @@ drawn, are only tested.
 usual seven turns a minute. From about ten, the advice alone loses most bowls.
 - Taking the advice every four seconds from the start keeps each of eight bowls up for a minute and a
   half. Left alone, they all flop sooner.
+- Left alone, bowls 0 to 11 each flop within two minutes, and their median life is 45 to 75 seconds.
+  That same advice outlasts each one, and at least triples the median.
 - Taking it every two seconds ends a panic, and putting the same people on the wrong side wrecks the
   bowl.
 - The advice is no guarantee, since the crowd is chaotic. A visitor who first watches for twelve
@@ -96,6 +91,12 @@ never one. After any lift, the paper denies that a hand carried people about.
   of the record; and the words and figures that are printed. The editor's epithets and the quotes
   are made up.
 
+**Lifting someone and putting them straight back changes nothing about where anyone goes.**
+- Proved: of all that the visitor does, only setting down changes anyone's spot, home or plan, which
+  includes when they'll stop staying put. Nor do those change while they're in the air.
+- Only tested: that the rest of that bowl goes just as it would have, and that Escape, a canceled touch
+  and leaving the window each put back.
+
 **Everyone climbs out unhurt.**
 - Proved: a town always has the same two hundred people, and each new bowl starts with all of them on
   their feet and their records cleared. It's thrown from a later seed than the last, at the same speed.
@@ -107,7 +108,10 @@ never one. After any lift, the paper denies that a hand carried people about.
   the piano movers. A haul of the piano heads for a spot half a lap from the high side, and an
   official's chase for a low side that was reported earlier.
 - Only tested: that they do set off, how late the officials are, and that a party is drawn in
-  formation while it's carried. Nothing says that the piano arrives.
+  formation while it's carried.
+- Only tested: that the piano gets there. While fifty or more are in a panic on untended bowls, it
+  averages at least 130° from their mean direction, at each speed from 7 up. A slower wheel is left
+  out: at 4 and 5 it averages under 60°. On most bowls, a late visitor is advised to carry it.
 
 **The dots swell where the clay strains.** Only tested.
 

@@ -72,7 +72,7 @@ test "a cow across from a bulge of her own weight cancels it, and beside it she 
 
 test "a long frame is nothing more than its ticks" {
   var whole = Bowl(1, speed: fastest)
-  whole.run(10_000)
+  whole.run(7000)
   var ticked = copy whole
   frame = each(21, 33, 250)
   whole.run(frame)

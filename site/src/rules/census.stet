@@ -9,12 +9,15 @@ pub type Habit = panics | marches | lags | inspects | tags_along | sleepwalks | 
 
 // A weight is in grains, and includes whatever is carried, such as half a piano. A pace is the
 // degrees of rim that are covered in a second, in a hurry.
+//
+// The movers need a runner's pace to stay across the bowl from the runners. The piano balances the
+// crowd from there, so a heavier one makes the game easier.
 pub table Trade | title: Str    | headcount: Int | weight: Int | pace: Int | habit: Habit {
   drum_major    | "drum major"  | 1              | 12          | 7         | :marches
   trumpeter     | "trumpeter"   | 6              | 12          | 7         | :marches
   tuba_player   | "tuba player" | 3              | 20          | 7         | :marches
   drummer       | "drummer"     | 2              | 18          | 7         | :marches
-  piano_mover   | "piano mover" | 2              | 80          | 16        | :lags
+  piano_mover   | "piano mover" | 2              | 55          | 42        | :lags
   mayor         | "mayor"       | 1              | 40          | 28        | :inspects
   inspector     | "inspector"   | 8              | 12          | 34        | :inspects
   strongwoman   | "strongwoman" | 1              | 120         | 10        | :stands_firm

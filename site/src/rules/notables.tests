@@ -102,7 +102,7 @@ test "on most bowls, a late visitor is at some time advised to carry the piano" 
   expect bowls > 6
 }
 
-// The crowd is chaotic. Of a hundred bowls at each rate, this visitor saved from 87 to 94.
+// The crowd is chaotic. Of a hundred bowls at each rate, this visitor saved from 86 to 94.
 test "by hand, on any screen, even a visitor who is both late and slow saves most bowls" {
   set_time_limit(120s)
   frames_a_second = each(frame_rates)

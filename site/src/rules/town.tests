@@ -13,7 +13,7 @@ fn Town.band_gaps(self) -> List<Int> {
 
 test "the crowd's weight gathers on the high side, and the runners go home when the bowl is level" {
   var town = Town(1)
-  expect town.pull().length().is_near(300.0, 1.0)
+  expect town.pull().length().is_near(342.0, 1.0)
   town.run(6, leaning)
   expect town.pull().y > 1000.0 and town.panic_count() == 164
   town.run(13, Ground {})

@@ -10,11 +10,11 @@ fn arrow_degrees(tab: BrowserTab, name: Str) -> Int? {
 
 test "the crowd's pull loses the cow's share when she's lifted" {
   tab = open_still_page()
-  expect tab.texts(css("b.crowd")) == ["the crowd pulls 300"] and arrow_degrees(tab, "crowd") == 170
+  expect tab.texts(css("b.crowd")) == ["the crowd pulls 342"] and arrow_degrees(tab, "crowd") == 165
 
-  // 300 grains at 170 degrees, less 200 at 200 degrees, is 163 at 131 degrees.
+  // 342 grains at 165 degrees, less 200 at 200 degrees, is 213 at 132 degrees.
   tab.press("1")
-  expect tab.texts(css("b.crowd")) == ["the crowd pulls 163"] and arrow_degrees(tab, "crowd") == 131
+  expect tab.texts(css("b.crowd")) == ["the crowd pulls 213"] and arrow_degrees(tab, "crowd") == 132
 }
 
 test "denting the near side swings the clay's pull to the far side" {

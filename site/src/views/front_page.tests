@@ -59,7 +59,8 @@ test "the paper names and circles whoever stepped last in a replay of the same b
   var replay = Show(7)
   replay.set_speed(16)
   while replay.phase is not :front_page(_) { replay.advance(250) }
-  last = replay.bowl.town.citizens.sorted_by(citizen => -citizen.stepped_at)[0]
+  last = replay.bowl.town.last_to_step()
+  expect replay.bowl.town.citizens.all(other => other.stepped_at <= last.stepped_at)
 
   tab = open_front_page()
   expect tab.texts(css(".deck"))[0].starts_with("{last.person.name}, ")

@@ -10,7 +10,7 @@ with test_tabs
 
 test "each party's weight is the sum of its members'" {
   tab = open_still_page()
-  weights: List<Text> = ["200 grains", "180 grains", "160 grains", "120 grains", "40 grains"]
+  weights: List<Text> = ["200 grains", "180 grains", "110 grains", "120 grains", "40 grains"]
   expect tab.texts(css(".weight")) == weights
 }
 
@@ -36,10 +36,10 @@ test "the keys carry the cow round from the left to the back" {
 }
 
 test "once the cow is near the light side, the only advice left is a small trim" {
-  tab = open_still_page()
+  tab = open_still_page(address: "/?bowl=23")
   expect tab.texts(css("button:has(mark) b")) == ["cow"]
   tab.click(css(".notables button:has(mark)"))
-  for _ in 0..7 { tab.press("right") }  // This takes the cow to the mark, beside the piano.
+  for _ in 0..8 { tab.press("right") }  // This takes the cow to the mark, beside the piano.
   tab.press("down")
   wait(1s)
   expect tab.texts(css("button:has(mark) b")) == ["mayor"]
@@ -66,9 +66,9 @@ fn play_along(edit replay: Show, seconds: Int) {
 
 test "carrying whoever is marked to the blue mark calms a panic on the page itself" {
   set_time_limit(240s)
-  tab = open_still_page(address: "/?bowl=7")
+  tab = open_still_page(address: "/?bowl=11")
   tab.click("Resume")
-  var replay = Show(7)
+  var replay = Show(11)
   while replay.bowl.town.panic_count() < 60 { play_along(edit replay, 1) }
   expect helpers.bulletin(tab) == "High side not where it was left"
 
@@ -92,7 +92,7 @@ test "carrying whoever is marked to the blue mark calms a panic on the page itse
   expect helpers.readings(tab)[0] == replay.bowl.turns.to_fixed(1)
 
   // The panic wouldn't have ended by itself.
-  var untended = Bowl(7)
+  var untended = Bowl(11)
   untended.run(replay.bowl.town.now)
   expect untended.town.panic_count() >= 60
 }
