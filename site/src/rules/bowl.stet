@@ -78,6 +78,11 @@ pub fn Bowl.run(edit self, duration: Int) {
     citizen.is_held == before.is_held and citizen.was_lifted == before.was_lifted
   }
 
+  // Nor does it change anyone who's in the air.
+  claim every id, citizen in @town.citizens {
+    if citizen.is_held { identical(citizen, (old @town).citizens[id]) }
+  }
+
   var left = duration
   while left > 0 and not @has_flopped() {
     invariant if left == duration { identical(self, old self) }
