@@ -92,8 +92,8 @@ never one. After any lift, the paper denies that a hand carried people about.
   are made up.
 
 **Lifting someone and putting them straight back changes nothing about where anyone goes.**
-- Proved: of all that the visitor does, only setting down changes anyone's spot, home or plan, which
-  includes when they'll stop staying put. Nor do those change while they're in the air.
+- Proved: neither a lift nor putting back changes anyone's spot, home or plan, which includes when
+  they'll stop staying put. Nor do those change while they're in the air.
 - Only tested: that the rest of that bowl goes just as it would have, and that Escape, a canceled touch
   and leaving the window each put back.
 

@@ -170,7 +170,7 @@ test "in a panic, the piano averages 130 degrees or more from the runners" {
   expect piano_lag(0, each(7, 10, 13, 16)) >= 130.0
 }
 
-test "it does so on other bowls too, at every speed from the usual one up" {
+test "the piano lags as far on other bowls too, at every speed from the usual one up" {
   set_time_limit(120s)
   speed = each(usual_speed..=fastest)
   expect piano_lag(100 * speed, speed) >= 130.0
