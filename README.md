@@ -35,6 +35,32 @@ that ends in `?bowl=7` always starts with the same bowl. If the device asks for 
 page starts paused and there's no flash. Otherwise the paper takes a second and a half to land, and
 can't be put down sooner.
 
+## Orders, the kiln and the shelf
+
+| Order | What it needs |
+|-|-|
+| Porridge bowl | The wheel at 7 or faster |
+| Jug | 7 or faster, and a spout: clay that the thumb has pushed out by 15% of the radius |
+| Bishop's basin | 7 or faster, and nobody ever set down on this bowl. Putting back is forgiven |
+| Rush job | 12 or faster |
+
+- **Steady turns** are those made in a row with the lean under 3° and the order's needs met. Any
+  turning without them sends the count to zero, and so do a flop, a new bowl and picking a different
+  order. The count and the lean are both shown in tenths, rounded down.
+- **A pause holds the count,** whatever is done meanwhile, since only turning is judged. So a jug that
+  has earned its turns can be paused, have its spout pushed in, and be fired in that shape.
+- **"Fire it"** works while the count is three or more, and otherwise does nothing at all. It puts back
+  whoever is held, and resumes a paused page. Everyone climbs off, and the empty bowl goes into the
+  kiln. The paper says that it survived despite whoever took the last step before the firing.
+- **The next bowl** takes the next order, and the fourth leads to the first. After a flop, the order
+  stands. Each tab has its own order, and a reload takes the one that was saved last.
+- **The shelf** keeps the pot with the most steady turns for each order. Pots are compared by the tenths
+  that they show, and on a tie the older stays. The pot, its back issue and the next order are saved
+  when the paper comes out, so a reload before then loses the firing, as it would a flop.
+- **The blue mark** shows whenever there's advice. Before a lift, it's where the one marked "Move me"
+  will be wanted. For the Bishop's basin the advice is the thumb: out at the mark, or in across from
+  it. Clay that has sagged past 40% is pointed out.
+
 ## The rules that it keeps
 
 The proofs are about the rules, as far up as `Show`, the only way from the page's controls to the
