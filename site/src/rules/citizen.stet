@@ -18,6 +18,7 @@ pub type Citizen {
   pub readonly stepped_at: Int = 0,
   pub readonly is_held: Bool = false,
   pub readonly was_lifted: Bool = false,  // At any time on this bowl.
+  pub readonly was_set_down: Bool = false,  // Likewise. Being put back doesn't count.
   pub readonly record: Record,
   pub readonly plan: Plan,
 }
@@ -54,7 +55,7 @@ pub spec fn is_undisturbed(before: Citizen, after: Citizen) -> Bool {
 // Everyone's first step, at time 0, is the one up onto the rim.
 pub fn Citizen.climb_on(person: Person, spot: Spot) -> Citizen {
   claim result.person == person and result.spot == spot and not result.is_held
-  claim result.stepped_at == 0 and not result.was_lifted
+  claim result.stepped_at == 0 and not result.was_lifted and not result.was_set_down
   claim every deed: Deed {
     result.record.times(deed) == (if deed == :climbed_on { 1 } else { 0 })
   }
@@ -117,11 +118,12 @@ pub fn Citizen.put_back(edit self) {
 
 // Being carried isn't a step, so it can't make anyone the last to have moved.
 pub fn Citizen.set_down(edit self, spot: Spot, now: Int) {
-  claim not @is_held and @spot == spot and @person == old @person
+  claim not @is_held and @was_set_down and @spot == spot and @person == old @person
   claim @stepped_at == old @stepped_at and identical(@record, old @record)
   claim @plan == stand_at(spot, @plan.review_at) and @plan.review_at == now + daze
 
   @is_held = false
+  @was_set_down = true
   @spot = spot
   @home = spot
   @plan = stand_at(spot, now + daze)

@@ -26,7 +26,8 @@ pub fn cry(bowl: Bowl) -> Cry? {
 fn lines_for(citizen: Citizen) -> List<Text> {
   if citizen.person.trade == :cow { return ["Moo."] }
   match citizen.plan.errand {
-    :strolling if citizen.was_lifted => ["I don't live here.", "My best collar!"]
+    :strolling if citizen.was_set_down => ["I don't live here.", "My best collar!"]
+    :strolling if citizen.was_lifted => ["My best collar!"]
     :strolling => [
       "Lovely and level.",
       "Turned out nice.",
