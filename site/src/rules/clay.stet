@@ -8,6 +8,7 @@ import ./wobble
 
 pub const panel_weight = 150.0  // In grains, like a citizen's.
 pub const deepest_dent = 0.2
+const least_spout = 0.15
 const thumb_width = 22 * degree
 
 // A panel that sags also falls outward, by this share of the bowl's radius at the most.
@@ -61,6 +62,9 @@ pub fn Clay.dent(edit self, spot: Spot, depth: F64) {
     panel.dent = (panel.dent + depth * (-away * away).exp()).clamp(-deepest_dent, deepest_dent)
   }
 }
+
+// Only the thumb's work counts, and not the potter's bulge or a sag.
+pub fn Clay.has_spout(self) -> Bool { @panels.any(panel => panel.dent >= least_spout) }
 
 // What the wall has to bear. `lean` points at the low side, and its length is in radians. `loads`
 // has the grains on each panel, `spin` is in radians a second, and `softness` starts at 1.

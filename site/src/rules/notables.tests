@@ -26,22 +26,23 @@ test "so does one who only begins after watching for twelve seconds" {
 }
 
 // Someone at a screen, who has only the hand to work with.
-data Visitor { show: Show, frames_a_second: Int, frames_seen: Int = 0 }
+pub data Visitor { show: Show, frames_a_second: Int, frames_seen: Int = 0, best_count: Int = 0 }
 
-const frame_rates = [10, 30, 60, 144, 240]
+pub const frame_rates = [10, 30, 60, 144, 240]
 
 // As on the page, frames are timed in whole milliseconds, so at 60 a second they last 16 or 17.
-fn Visitor.watch(edit self, duration: Int) {
+pub fn Visitor.watch(edit self, duration: Int) {
   for _ in 0..duration * @frames_a_second / 1000 {
     before = @frames_seen * 1000 / @frames_a_second
     @frames_seen += 1
     @show.advance(@frames_seen * 1000 / @frames_a_second - before)
+    @best_count = max(@best_count, @show.job.tenths())
   }
 }
 
 // Takes the advice after each `rest`, until the bowl is this old, and lands the party `miss`
 // degrees from the mark. Like anyone, the visitor goes by what the page showed a moment ago.
-fn Visitor.tend(edit self, until: Int, rest: Int = 4000, miss: Int = 0) {
+pub fn Visitor.tend(edit self, until: Int, rest: Int = 4000, miss: Int = 0) {
   while @show.is_spinning() and @show.bowl.town.now < until {
     @watch(rest - 1000)
     advice = most_in_the_way(@show.bowl)

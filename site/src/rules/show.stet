@@ -4,6 +4,8 @@ import ./census { Id, are_one_party, people }
 import ./citizen { is_undisturbed }
 import ./deeds { Deed }
 import ./editor { Charge }
+import ./orders { Job, Order }
+import ./town
 
 pub type Phase = spinning | flopping | front_page(Charge) | landing | climbing_out | rising
 
@@ -23,6 +25,7 @@ const memory = 4
 
 pub type Show {
   pub readonly bowl: Bowl,
+  pub readonly job: Job,
   pub readonly phase: Phase = :spinning,
   pub readonly hand: Hand = :empty,
   pub readonly elapsed: Int = 0,  // The milliseconds since this phase began.
@@ -67,7 +70,9 @@ pub type Show {
     }
   }
 
-pub fn Show.new(seed: Int) -> Show { Show { bowl: Bowl(seed), seed } }
+pub fn Show.new(seed: Int, order: Order = :porridge_bowl) -> Show {
+  Show { bowl: Bowl(seed), job: Job(order), seed }
+}
 
 // The milliseconds that a phase lasts, if it's one that ends by the clock.
 table length_of(phase: Phase) -> Int? {
@@ -115,8 +120,20 @@ fn Show.spin(edit self, duration: Int) {
 
   // This goes by the running total, since rounding each frame would favor some frame rates.
   slowed = @elapsed / slow_motion - (@elapsed - duration) / slow_motion
-  @bowl.run(if @hand is :holding(_) { slowed } else { duration })
+  turn(edit @bowl, edit @job, if @hand is :holding(_) { slowed } else { duration })
   if @bowl.has_flopped() { @move_on() }
+}
+
+// The count is kept tick by tick, so that no lurch can hide inside a long frame.
+fn turn(edit bowl: Bowl, edit job: Job, duration: Int) {
+  var left = duration
+  while left > 0 and not bowl.has_flopped() {
+    tick = min(left, town.longest_tick)
+    job.begin_tick(bowl, tick)
+    bowl.run(tick)
+    job.end_tick(bowl)
+    left -= tick
+  }
 }
 
 fn Show.move_on(edit self) {
@@ -160,10 +177,15 @@ fn Show.throw_next_bowl(edit self) {
   @phase = :rising
   @seed += 1
   @bowl = Bowl(@seed, speed: @bowl.speed)
+  @job = Job(@job.order)
 }
 
 pub fn Show.put_down_paper(edit self) {
   if @phase is :front_page(_) { @move_on() }
+}
+
+pub fn Show.pick(edit self, order: Order) {
+  if @is_spinning() and order != @job.order { @job = Job(order) }
 }
 
 pub fn Show.set_speed(edit self, speed: Speed) {

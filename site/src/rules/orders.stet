@@ -1,0 +1,65 @@
+// What the customers want, and how long the bowl has been giving it to them. Nothing here can
+// change a bowl.
+import ./bowl { Bowl }
+import ./town { Tick }
+
+pub table Order | title: Str       | least_speed: Int | also_needs: Str {
+  porridge_bowl | "Porridge bowl"  | 7                | ""
+  jug           | "Jug"            | 7                | ", and a spout pushed out by 15%"
+  basin         | "Bishop's basin" | 7                | ", and nobody ever set down"
+  rush_job      | "Rush job"       | 12               | ""
+}
+
+pub fn Order.needs(self) -> Text { "the wheel at {@least_speed} or faster{@also_needs}" }
+
+pub fn Order.next(self) -> Order { Order.all[(Int(self) + 1) % Order.all.size] }
+
+// In degrees. A steady bowl leans by less.
+pub const lean_limit = 3.0
+
+pub type Hitch = someone_set_down | too_slow | no_spout | leaning
+
+// What would keep a turn of this bowl from counting. The one that can't be mended comes first.
+pub fn Order.hitch(self, bowl: Bowl) -> Hitch? {
+  claim (result is none) == is_steady(self, bowl)
+
+  if self == :basin and bowl.town.citizens.any(citizen => citizen.was_set_down) {
+    return :someone_set_down
+  }
+
+  if bowl.speed < @least_speed { return :too_slow }
+  if self == :jug and not bowl.clay.has_spout() { return :no_spout }
+  if bowl.tilt_in_degrees() < lean_limit { none } else { :leaning }
+}
+
+// It's for claims, and has its own figures so as not to share a mistake with the table.
+pub spec fn is_steady(order: Order, bowl: Bowl) -> Bool {
+  bowl.tilt_in_degrees() < 3.0 and match order {
+    :porridge_bowl => bowl.speed >= 7
+    :jug => bowl.speed >= 7 and any panel in bowl.clay.panels { panel.dent >= 0.15 }
+    :basin => bowl.speed >= 7 and every citizen in bowl.town.citizens { not citizen.was_set_down }
+    :rush_job => bowl.speed >= 12
+  }
+}
+
+// Turning is measured in milliseconds times turns a minute, so that it adds up exactly.
+const one_turn = 60_000
+
+// The order in hand, and the steady turning that has been done for it in a row.
+pub type Job { pub readonly order: Order, pub readonly turning: Int = 0 }
+
+pub fn Job.new(order: Order) -> Job { Job { order } }
+
+// The count of steady turns, in tenths, rounded down.
+pub fn Job.tenths(self) -> Int { @turning / (one_turn / 10) }
+
+pub fn in_turns(tenths: Int) -> Text { "{tenths / 10}.{tenths % 10}" }
+
+// A tick counts only if the bowl is steady at both ends of it.
+pub fn Job.begin_tick(edit self, bowl: Bowl, tick: Tick) {
+  @turning = if @order.hitch(bowl) is none { @turning + bowl.speed * tick } else { 0 }
+}
+
+pub fn Job.end_tick(edit self, bowl: Bowl) {
+  if @order.hitch(bowl) is not none or bowl.has_flopped() { @turning = 0 }
+}

@@ -1,0 +1,246 @@
+import math { pi }
+import ./census { first_of }
+import ./notables { Notable, Visitor, frame_rates }
+import ./rim
+import ./show { Press, Show }
+import ./story
+
+fn Show.count(self) -> Text { in_turns(@job.tenths()) }
+fn Show.hitch(self) -> Hitch? { @job.order.hitch(@bowl) }
+
+fn jab(edit show: Show, bearing: F64, is_inside: Bool) {
+  show.press(Press { bearing, is_inside })
+  show.let_go()
+}
+
+pub fn make_spout(edit show: Show) {
+  for _ in 0..3 { jab(edit show, pi / 2.0, true) }
+}
+
+// Takes the advice every second, with no time lost in the air, for this many milliseconds.
+pub fn keep_level(edit show: Show, duration: Int) {
+  for start in 0..duration by 1000 {
+    if notables.most_in_the_way(show.bowl) is some(notable) {
+      show.lift(notable.id())
+      show.set_down(show.bowl.bearing_of(show.bowl.light_side()))
+    }
+
+    show.advance(min(1000, duration - start))
+  }
+}
+
+// A show whose count has just reached this many tenths.
+pub fn at_count(order: Order, tenths: Int, seed: Int = 1) -> Show {
+  var show = Show(seed, order: order)
+  if order == :jug { make_spout(edit show) }
+  show.set_speed(max(bowl.usual_speed, order.least_speed))
+  while show.job.tenths() < tenths {
+    expect show.is_spinning()
+    if order == :basin {
+      thumb(edit show, show.bowl.town.now / 500)
+    } else {
+      keep_level(edit show, 1)
+    }
+
+    show.advance(490)
+  }
+
+  show
+}
+
+// Presses outward at the mark and inward across from it by turns, while the bowl is out of balance.
+fn thumb(edit show: Show, presses: Int) {
+  if show.bowl.pull().length() <= 50.0 { return }
+  mark = show.bowl.bearing_of(show.bowl.light_side())
+  if presses % 2 == 0 { jab(edit show, mark, true) } else { jab(edit show, mark + pi, false) }
+}
+
+// On how many of bowls 0 to 11 the count reaches three.
+fn bowls_filled(order: Order, frames_a_second: Int, play: fn(edit Visitor)) -> Int {
+  var filled = 0
+  for seed in 0..12 {
+    var visitor = Visitor { show: Show(seed, order: order), frames_a_second }
+    play(edit visitor)
+    if visitor.best_count >= 30 { filled += 1 }
+  }
+
+  filled
+}
+
+test "left alone, one bowl in twelve at the most can ever be fired" {
+  set_time_limit(120s)
+  filled = bowls_filled(:porridge_bowl, each(frame_rates), (edit visitor) => {
+    while visitor.show.is_spinning() { visitor.watch(1000) }
+  })
+
+  expect filled <= 1
+}
+
+test "with the advice every four seconds, each porridge bowl can be fired within a minute" {
+  set_time_limit(120s)
+  filled = bowls_filled(:porridge_bowl, each(frame_rates), (edit visitor) => {
+    // A round of advice takes up to 5.6 seconds of the visitor's own time.
+    for _ in 0..10 { visitor.tend(visitor.show.bowl.town.now + 1) }
+  })
+
+  expect filled == 12
+}
+
+test "with a spout, that advice fills the jug on ten bowls in twelve" {
+  set_time_limit(120s)
+  filled = bowls_filled(:jug, each(frame_rates), (edit visitor) => {
+    make_spout(edit visitor.show)
+    visitor.tend(90_000)
+  })
+
+  expect filled >= 10
+}
+
+test "a press a second, and no lifting, fills the basin on nine bowls in twelve" {
+  set_time_limit(120s)
+  filled = bowls_filled(:basin, each(frame_rates), (edit visitor) => {
+    for second in 0..90 {
+      visitor.watch(1000)
+      thumb(edit visitor.show, second)
+    }
+  })
+
+  expect filled >= 9
+}
+
+test "settling on a slow wheel, and advice every two seconds, fills eight rush jobs in twelve" {
+  set_time_limit(120s)
+  filled = bowls_filled(:rush_job, each(frame_rates), (edit visitor) => {
+    visitor.show.set_speed(4)
+    visitor.tend(10_000, rest: 2000)
+    visitor.show.set_speed(12)
+    visitor.tend(60_000, rest: 2000)
+  })
+
+  expect filled >= 8
+}
+
+test "a wheel that's too slow for the order counts nothing" {
+  (order, speed) =
+    each((Order.porridge_bowl, 2), (Order.jug, 6), (Order.basin, 6), (Order.rush_job, 11))
+  var show = Show(1, order: order)
+  show.set_speed(speed)
+  make_spout(edit show)
+  show.advance(200)
+  expect show.job.turning == 0 and show.hitch() == :too_slow
+  show.set_speed(order.least_speed)
+  show.advance(200)
+  expect show.job.turning == 200 * order.least_speed
+}
+
+test "after a moment at speed 6, three turns take 25.7 seconds all over again" {
+  var show = at_count(:porridge_bowl, 25)
+  show.set_speed(6)
+  show.advance(1)
+  show.set_speed(7)
+  expect show.count() == "0.0"
+  keep_level(edit show, 25_629)  // That's 2.99 turns.
+  expect show.count() == "2.9"
+  keep_level(edit show, 85)
+  expect show.count() == "2.9"
+  show.advance(1)
+  expect show.count() == "3.0"
+}
+
+test "a lean of three degrees sends the count to zero" {
+  var show = at_count(:porridge_bowl, 40)
+  show.lift(first_of(:cow))
+  while show.bowl.tilt_in_degrees() < 3.0 {
+    expect show.job.tenths() >= 40
+    show.advance(20)
+  }
+
+  expect show.job.turning == 0 and show.hitch() == :leaning
+}
+
+test "a lurch counts against the bowl even if it's over by the end of the frame" {
+  var show = Show(1), ticked = Show(1), has_leaned = false
+  while not has_leaned or ticked.job.turning < 1000 {
+    ticked.advance(20)
+    if ticked.hitch() == :leaning { has_leaned = true }
+  }
+
+  show.advance(ticked.bowl.town.now)
+  expect show.job == ticked.job and show.count() == "0.0"
+}
+
+test "two pushes aren't a spout, three are, and dents inward never are" {
+  var show = Show(each(0..12), order: :jug)
+  var dented = copy show
+  for (percent, hitch) in [
+    (7.0, some(Hitch.no_spout)),
+    (14.0, some(Hitch.no_spout)),
+    (20.0, none),
+  ] {
+    jab(edit show, pi / 2.0, true)
+    expect show.bowl.clay.panels.map(panel => (100.0 * panel.dent).round()).max() == percent
+    expect show.hitch() == hitch
+    jab(edit dented, pi / 2.0, false)
+    expect dented.hitch() == :no_spout
+  }
+}
+
+test "the bishop forgives putting back, but not setting down, even under another order" {
+  var show = at_count(:basin, 10)
+  before = show.job
+  show.lift(first_of(:cow))
+  show.let_go()
+  expect show.job == before
+  show.advance(100)
+  expect show.job.turning == before.turning + 700
+
+  show.pick(each(Order.basin, :porridge_bowl))
+  show.lift(first_of(:cow))
+  show.set_down(show.bowl.bearing_of(show.bowl.town.middle_of_party(first_of(:cow))))
+  show.pick(:basin)
+  show.advance(2000)
+  expect show.job.turning == 0 and show.hitch() == :someone_set_down
+}
+
+test "picking a different order sends the count to zero, and picking the same one doesn't" {
+  var show = at_count(:rush_job, 35)
+  show.pick(:rush_job)
+  expect show.count() == "3.5"
+  show.pick(:porridge_bowl)
+  expect show.count() == "0.0" and show.job.order == :porridge_bowl
+}
+
+test "the count goes by the bowl's time while someone dangles" {
+  var show = Show(1)
+  show.lift(50)
+  show.advance(1000)
+  expect show.job.turning == 250 * 7
+}
+
+// The figures were taken from the page's rules before there were any orders.
+test "bowl 7 flops just as it always did, whichever orders are picked" {
+  set_time_limit(120s)
+  (frame, flopped_at, sum_of_places, headline) = each(
+    (16, 62_576, 539_258_557, "Inspector made for where trouble used to be"),
+    (100, 48_320, 471_520_882, "Sailor ran for high side, reached low side"),
+    (250, 73_580, 525_837_352, "Baker changed direction 11 times"),
+  )
+
+  var plain = Show(7), picky = Show(7), last_picked = Order.porridge_bowl
+  while plain.phase is not :front_page(_) {
+    order = Order.all[plain.bowl.town.now / 3000 % 4]
+    if picky.is_spinning() { last_picked = order }
+    picky.pick(if picky.is_spinning() { order } else { order.next() })
+    plain.advance(frame)
+    picky.advance(frame)
+  }
+
+  expect picky.bowl.town.citizens == plain.bowl.town.citizens and picky.phase == plain.phase
+  expect picky.bowl.town.now == flopped_at
+  expect picky.bowl.town.citizens.sum(it => (it.person.id + 1) * it.spot) == sum_of_places
+  expect picky.phase is :front_page(charge) and story.headline(charge) == headline
+
+  picky.put_down_paper()
+  while not picky.is_spinning() { picky.advance(frame) }
+  expect picky.job == Job(last_picked)
+}
