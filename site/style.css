@@ -59,14 +59,34 @@ button.primary, button[aria-pressed="true"] { background: var(--ink); color: var
 
 section > h2 { margin-bottom: 0.5rem; border-bottom: 2px solid var(--ink); font-size: 1.15rem; letter-spacing: 0.04em; line-height: 2.2rem }
 
-/* The picture is kept short enough to be seen whole, with its caption. */
+/* The picture is kept short enough to be seen whole, with its docket and caption. */
 
-.stage { grid-area: stage; justify-self: center; width: min(100%, max(26rem, (100svh - 12rem) * 4 / 3)) }
+.stage { grid-area: stage; justify-self: center; width: min(100%, max(26rem, (100svh - 16rem) * 4 / 3)) }
 .stage .frame { border: 2px solid var(--ink) }
 .stage canvas { display: block; width: 100%; aspect-ratio: 4 / 3; cursor: pointer; touch-action: none; user-select: none }
 figcaption { padding-top: 0.35rem; font-size: 1rem; line-height: 1.3 }
 .bulletin { display: flex; align-items: center; gap: 0.6rem; height: 2.2rem; font-size: clamp(0.9rem, 3.6vw, 1.5rem); line-height: 1 }
 .bulletin span { padding: 0.25rem 0.4rem; background: var(--red); color: var(--paper); font-size: 0.7em; letter-spacing: 0.06em }
+
+/* The order in hand, and the others */
+
+.docket {
+  display: grid;
+  grid-template: "count needs fire" auto "count remark fire" auto / auto minmax(0, 1fr) auto;
+  align-items: center;
+  gap: 0 0.8rem;
+  padding: 0.35rem 0.6rem;
+  border: 2px solid var(--ink);
+  border-top: 0;
+  line-height: 1.25;
+}
+
+.count { grid-area: count; font-size: 0.9rem; text-align: center }
+.count b { display: block; font: 700 2rem/1 var(--font-heading) }
+.needs { grid-area: needs }
+.remark { grid-area: remark; color: var(--pencil); font-weight: 700 }
+.orders div { display: grid; grid-template-columns: 1fr 1fr; gap: 0.4rem }
+.orders button { padding-inline: 0.1rem; font-size: 0.85rem; letter-spacing: 0 }
 
 /* Persons of weight */
 

@@ -5,6 +5,7 @@ import ./session
 import ./sound { Brass, Loudspeaker }
 import ./views/back_issues { BackIssues }
 import ./views/diagram { Diagram }
+import ./views/docket { Orders }
 import ./views/front_page { FrontPage }
 import ./views/stage { Stage }
 import ./views/wheel { Readings, Wheel }
@@ -34,6 +35,7 @@ view Page() {
       <aside class="desk">
         <Wheel/>
         <Readings/>
+        <Orders/>
         <Diagram/>
       </aside>
     </div>

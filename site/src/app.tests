@@ -30,7 +30,7 @@ test "someone who has asked for less motion gets a still picture at first" {
   tab.set_reduced_motion(true)
   tab.visit("/")
   wait(1s)
-  expect readings(tab) == ["0.0", "0°", "0", "0%"] and tab.is_visible("Resume")
+  expect readings(tab) == ["0.0", "0.0°", "0", "0%"] and tab.is_visible("Resume")
 }
 
 test "the page fits a phone" {

@@ -51,3 +51,7 @@ pub fn open_front_page() -> BrowserTab {
 // What a visitor's browser kept from when the paper still charged people with being lifted.
 pub const old_archive = `{"record_turns":12.3,"issues":[`
   + `{"number":1,"headline":"Sailor left post by air once","accused":"Ada Crock","turns":12.3}]}`
+
+pub fn count(tab: BrowserTab) -> Text { tab.texts(css(".count b")).join("") }
+pub fn remark(tab: BrowserTab) -> Text { tab.texts(css(".remark")).join("") }
+pub fn order(tab: BrowserTab) -> Text { tab.texts(css(".orders [aria-pressed=true]")).join("") }

@@ -6,6 +6,7 @@ import ./rules/bowl { Speed }
 import ./rules/census { Id }
 import ./rules/editor { Charge }
 import ./rules/notables { Notable }
+import ./rules/orders { Order }
 import ./rules/rim { Spot }
 import ./rules/show { Press, Show }
 import ./rules/story
@@ -25,7 +26,10 @@ fn first_seed() -> Int {
   asked % 1_000_000
 }
 
-pub var current = Show(first_seed())
+// It's read only as the page opens, so that a choice in another tab can't spoil this one's count.
+live saved_order = storage.slot("order", Order.porridge_bowl)
+
+pub var current = Show(first_seed(), order: @saved_order.value)
 pub var is_paused = Window.matches_media("(prefers-reduced-motion: reduce)")
 
 live shelf = storage.slot("back-issues", Archive {})
@@ -50,6 +54,12 @@ fn file_issue(charge: Charge) {
 pub fn put_down_paper() { @current.put_down_paper() }
 
 pub fn toggle_pause() { @is_paused = not @is_paused }
+
+pub fn pick(order: Order) {
+  if not @current.is_spinning() { return }
+  @current.pick(order)
+  @saved_order.set(order)
+}
 
 pub fn set_speed(speed: Int) {
   if Speed.of(speed) is some(allowed) { @current.set_speed(allowed) }

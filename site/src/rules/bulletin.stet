@@ -1,5 +1,6 @@
-// The running report above the picture.
+// The running reports above the picture and below it.
 import ./census { people }
+import ./orders { Hitch }
 import ./show { Show }
 
 pub fn latest(show: Show) -> Text {
@@ -30,4 +31,23 @@ fn from_the_rim(show: Show) -> Text {
     :empty if bowl.town.now < 10_000 => "Nothing can go wrong, says mayor"
     :empty => "Calm on the rim; editor inconsolable"
   }
+}
+
+// Whether the steady turns are being counted, and if not, why.
+pub fn on_the_count(show: Show, is_paused: Bool) -> Text {
+  match show.phase {
+    :spinning => {
+      if show.job.order.hitch(show.bowl) is some(hitch) { return complaint(hitch) }
+      if is_paused { "Paused, so the count is held." } else { "Steady, and counting." }
+    }
+    :flopping | :front_page(_) | :landing | :climbing_out => "This bowl is past saving."
+    :rising => "The new bowl isn't turning yet."
+  }
+}
+
+table complaint(hitch: Hitch) -> Str {
+  :someone_set_down => "Someone has been set down on this bowl."
+  :too_slow         => "The wheel is too slow."
+  :no_spout         => "It needs a spout. Push one place out."
+  :leaning          => "It leans by 3° or more."
 }

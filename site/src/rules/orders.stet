@@ -1,5 +1,6 @@
 // What the customers want, and how long the bowl has been giving it to them. Nothing here can
 // change a bowl.
+import json { Json }
 import ./bowl { Bowl }
 import ./town { Tick }
 
@@ -9,6 +10,8 @@ pub table Order | title: Str       | least_speed: Int | also_needs: Str {
   basin         | "Bishop's basin" | 7                | ", and nobody ever set down"
   rush_job      | "Rush job"       | 12               | ""
 }
+
+pub Order is Json
 
 pub fn Order.needs(self) -> Text { "the wheel at {@least_speed} or faster{@also_needs}" }
 

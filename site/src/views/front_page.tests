@@ -26,7 +26,7 @@ test "a collapse freezes a front page, and then everyone climbs out for the next
   tab.type("Speed", "2")
   wait(6s)
   expect helpers.bulletin(tab) == "Nothing can go wrong, says mayor"
-  expect readings(tab) == ["0.0", "0°", "0", "0%"]
+  expect readings(tab) == ["0.0", "0.0°", "0", "0%"]
 }
 
 test "a front page is filed once, and is still there after a reload" {
@@ -65,8 +65,9 @@ test "the paper names and circles whoever stepped last in a replay of the same b
   tab = open_front_page()
   expect tab.texts(css(".deck"))[0].starts_with("{last.person.name}, ")
   expect tab.texts(css(".headline"))[0].lower_ascii().starts_with(last.person.trade.title)
-  (tilt, runners) = (replay.bowl.tilt_in_degrees().round(), replay.bowl.town.panic_count())
-  expect readings(tab)[1] == "{tilt}°" and readings(tab)[2] == "{runners}"
+  tilt = (10.0 * replay.bowl.tilt_in_degrees()).to_int_clamped()
+  runners = replay.bowl.town.panic_count()
+  expect readings(tab)[1] == "{tilt / 10}.{tilt % 10}°" and readings(tab)[2] == "{runners}"
   downhill = last.record.times(:went_downhill)
   expect downhill > 1 and tab.has_text(css(".front-page"), "ook {downhill} steps downhill")
 

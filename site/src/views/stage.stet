@@ -8,6 +8,7 @@ import ../rules/vector { Vector }
 import ../scene/camera
 import ../scene/reach { Pointing }
 import ../session
+import ./docket { Docket }
 
 pub var printer = Printer()
 
@@ -28,6 +29,7 @@ pub view Stage() {
         on.mount={await animate(element)}
       ></canvas>
     </div>
+    <Docket/>
     <figcaption>
       if session.current.hand is :holding(id) {
         <b>"You have {people[id].name} by the collar. "</b>

@@ -36,7 +36,9 @@ pub view Wheel() {
 
 pub view Readings() {
   live turns = session.current.bowl.turns.to_fixed(1)
-  live tilt = session.current.bowl.tilt_in_degrees().to_fixed(0)
+
+  // It's rounded down, so that a bowl that's steady never shows 3.0.
+  live tilt = ((session.current.bowl.tilt_in_degrees() * 10.0).floor() / 10.0).to_fixed(1)
   live runners = session.current.bowl.town.panic_count()
   live sag = (session.current.bowl.clay.worst_sag() * 100.0).to_int_clamped()
 

@@ -1,0 +1,70 @@
+import test_tabs { css, wait }
+import ../helpers { count, open_still_page, order, remark }
+
+with test_tabs
+
+test "a newcomer starts with the porridge bowl, and each order says what it needs" {
+  set_time_limit(120s)
+  tab = open_still_page()
+  expect order(tab) == "Porridge bowl" and count(tab) == "0.0"
+  needs = [
+    ("Jug", "the wheel at 7 or faster, and a spout pushed out by 15%."),
+    ("Bishop's basin", "the wheel at 7 or faster, and nobody ever set down."),
+    ("Rush job", "the wheel at 12 or faster."),
+    ("Porridge bowl", "the wheel at 7 or faster."),
+  ]
+
+  for (title, words) in needs {
+    tab.press_in(title, "enter")
+    expect order(tab) == title and tab.texts(css(".needs")) == ["{title}: {words}"]
+  }
+}
+
+test "the order survives a reload, and another tab's choice doesn't disturb this one" {
+  set_time_limit(120s)
+  (first, second) = (open_still_page(), open_still_page())
+  first.click("Rush job")
+  wait(500ms)
+  expect order(second) == "Porridge bowl"
+  second.reload()
+  expect order(second) == "Rush job"
+  second.store(:local, "order", `"teapot"`)
+  second.reload()
+  expect order(second) == "Porridge bowl"
+}
+
+test "the page says why it isn't counting" {
+  set_time_limit(120s)
+  tab = open_still_page(address: "/?bowl=7")
+  expect remark(tab) == "Paused, so the count is held."
+  tab.type("Speed", "2")
+  tab.click("Resume")
+  wait(4s)
+  expect count(tab) == "0.0" and remark(tab) == "The wheel is too slow."
+  tab.type("Speed", "16")
+  wait(4s)
+  expect count(tab) == "0.0" and remark(tab) == "It leans by 3° or more."
+}
+
+test "the jug needs a spout until the third push" {
+  set_time_limit(120s)
+  tab = open_still_page()
+  tab.click("Jug")
+  for _ in 0..3 {
+    expect remark(tab) == "It needs a spout. Push one place out."
+    tab.press("o")
+  }
+
+  expect remark(tab) == "Paused, so the count is held."
+}
+
+test "the bishop hears of a setting down that was done under another order" {
+  set_time_limit(120s)
+  tab = open_still_page()
+  tab.press("1")
+  tab.press("down")
+  tab.click("Bishop's basin")
+  tab.click("Resume")
+  wait(1s)
+  expect count(tab) == "0.0" and remark(tab) == "Someone has been set down on this bowl."
+}
