@@ -7,6 +7,7 @@ import ../rules/vector { Vector }
 import ../scene/camera { ease }
 import ../scene/cast { Figure }
 import ../scene/cries
+import ../scene/ladders { Ladder }
 import ../scene/pose { Pose, lip }
 import ../scene/reach { Pointing }
 import ../scene/studio
@@ -65,6 +66,10 @@ fn Printer.print_scene(self, pen: CanvasRenderingContext2D, show: Show, figures:
   pose = cast.pose_of(show)
   @plate.print(pen, studio.photograph(pose))
   outline_rim(pen, pose)
+  if show.phase is :climbing_off | :climbing_on and ladders.share_off(show) < 1.0 {
+    for is_left in [true, false] { draw_ladder(pen, ladders.against(pose, is_left)) }
+  }
+
   for figure in figures { @sprites.stamp(pen, figure) }
 }
 
@@ -83,4 +88,15 @@ fn outline_rim(pen: CanvasRenderingContext2D, pose: Pose) {
     pen.close_path()
     pen.stroke()
   }
+}
+
+fn draw_ladder(pen: CanvasRenderingContext2D, ladder: Ladder) {
+  (top, down) = (ladder.top, ladder.foot - ladder.top)
+  var path = "M{top.x - 14.0} {top.y}l{down.x} {down.y}M{top.x + 14.0} {top.y}l{down.x} {down.y}"
+  for rung in 1..12 {
+    at = top + down * (F64(rung) / 12.0)
+    path.add("M{at.x - 14.0} {at.y}h28")
+  }
+
+  sprites.ink_in(pen, path)
 }

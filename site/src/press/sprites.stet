@@ -56,6 +56,16 @@ pub fn engrave(pen: CanvasRenderingContext2D, shapes: [Shape]) {
   }
 }
 
+// Draws a bold line, which is kept clear of the dots in the same way.
+pub fn ink_in(pen: CanvasRenderingContext2D, path: Str) {
+  pen.line_cap = :round
+  for (color, width) in [(inks.paper, 8.0), (inks.black, 3.0)] {
+    pen.stroke_style = color
+    pen.line_width = width
+    pen.stroke(Path2D(path))
+  }
+}
+
 pub fn Sprites.stamp(self, pen: CanvasRenderingContext2D, figure: Figure) {
   column = figure.trade.map(trade => Int(trade)) else piano_column
   (middle, size) = (figure.middle(), cell * sharpness)

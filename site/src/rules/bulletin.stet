@@ -6,9 +6,13 @@ import ./show { Show }
 pub fn latest(show: Show) -> Text {
   match show.phase {
     :spinning => from_the_rim(show)
+    :front_page(_) if show.pot is not none => "Pot fired; editor unmoved"
     :flopping | :front_page(_) => "It has flopped"
     :landing | :climbing_out => "All 200 climb out unhurt"
     :rising => "New bowl declared unfloppable"
+    :climbing_off => "All 200 climb off, grumbling"
+    :entering_kiln => "Empty bowl goes into the kiln"
+    :cooling | :climbing_on => "All 200 report for the next bowl"
   }
 }
 
@@ -38,10 +42,17 @@ pub fn on_the_count(show: Show, is_paused: Bool) -> Text {
   match show.phase {
     :spinning => {
       if show.job.order.hitch(show.bowl) is some(hitch) { return complaint(hitch) }
-      if is_paused { "Paused, so the count is held." } else { "Steady, and counting." }
+      if is_paused { return "Paused, so the count is held." }
+      if show.can_fire() {
+        "Fire it, or risk it for a better pot."
+      } else {
+        "Counting. The kiln wants three."
+      }
     }
+    :climbing_off | :entering_kiln | :cooling => "The order is filled."
+    :front_page(_) if show.pot is not none => "The order is filled."
     :flopping | :front_page(_) | :landing | :climbing_out => "This bowl is past saving."
-    :rising => "The new bowl isn't turning yet."
+    :rising | :climbing_on => "The new bowl isn't turning yet."
   }
 }
 

@@ -2,6 +2,7 @@
 // change a bowl.
 import json { Json }
 import ./bowl { Bowl }
+import ./clay { Clay }
 import ./town { Tick }
 
 pub table Order | title: Str       | least_speed: Int | also_needs: Str {
@@ -47,6 +48,7 @@ pub spec fn is_steady(order: Order, bowl: Bowl) -> Bool {
 
 // Turning is measured in milliseconds times turns a minute, so that it adds up exactly.
 const one_turn = 60_000
+const tenths_to_fire = 30
 
 // The order in hand, and the steady turning that has been done for it in a row.
 pub type Job { pub readonly order: Order, pub readonly turning: Int = 0 }
@@ -55,6 +57,8 @@ pub fn Job.new(order: Order) -> Job { Job { order } }
 
 // The count of steady turns, in tenths, rounded down.
 pub fn Job.tenths(self) -> Int { @turning / (one_turn / 10) }
+
+pub fn Job.is_filled(self) -> Bool { @tenths() >= tenths_to_fire }
 
 pub fn in_turns(tenths: Int) -> Text { "{tenths / 10}.{tenths % 10}" }
 
@@ -65,4 +69,12 @@ pub fn Job.begin_tick(edit self, bowl: Bowl, tick: Tick) {
 
 pub fn Job.end_tick(edit self, bowl: Bowl) {
   if @order.hitch(bowl) is not none or bowl.has_flopped() { @turning = 0 }
+}
+
+// What comes out of the kiln. It's the clay and nothing else, and only this file can make one.
+pub type Pot { pub readonly order: Order, pub readonly tenths: Int, pub readonly clay: Clay }
+  claim @tenths >= tenths_to_fire
+
+pub fn Job.pot_from(self, bowl: Bowl) -> Pot? {
+  if @is_filled() { Pot { order: @order, tenths: @tenths(), clay: bowl.clay } } else { none }
 }

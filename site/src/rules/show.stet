@@ -4,10 +4,22 @@ import ./census { Id, are_one_party, people }
 import ./citizen { is_undisturbed }
 import ./deeds { Deed }
 import ./editor { Charge }
-import ./orders { Job, Order }
+import ./orders { Job, Order, Pot }
 import ./town
 
-pub type Phase = spinning | flopping | front_page(Charge) | landing | climbing_out | rising
+// A flop goes from `flopping` to `rising`, and a firing from `climbing_off` to `climbing_on`. Each
+// has its front page along the way.
+pub type Phase =
+  | spinning
+  | front_page(Charge)
+  | flopping
+  | landing
+  | climbing_out
+  | rising
+  | climbing_off
+  | entering_kiln
+  | cooling
+  | climbing_on
 
 // A thumb stays at its bearing while the clay goes by. It pushes outward from inside the bowl.
 pub data Press { bearing: F64, is_inside: Bool }
@@ -26,6 +38,7 @@ const memory = 4
 pub type Show {
   pub readonly bowl: Bowl,
   pub readonly job: Job,
+  pub readonly pot: Pot? = none,  // What this bowl became, if it has been fired.
   pub readonly phase: Phase = :spinning,
   pub readonly hand: Hand = :empty,
   pub readonly elapsed: Int = 0,  // The milliseconds since this phase began.
@@ -76,11 +89,15 @@ pub fn Show.new(seed: Int, order: Order = :porridge_bowl) -> Show {
 
 // The milliseconds that a phase lasts, if it's one that ends by the clock.
 table length_of(phase: Phase) -> Int? {
-  :flopping     => 900
-  :landing      => 800
-  :climbing_out => 3000
-  :rising       => 1300
-  else          => none
+  :flopping      => 900
+  :landing       => 800
+  :climbing_out  => 3000
+  :rising        => 1300
+  :climbing_off  => 3000
+  :entering_kiln => 2500
+  :cooling       => 700
+  :climbing_on   => 3000
+  else           => none
 }
 
 // How much of a timed phase has gone, from 0 to 1.
@@ -143,16 +160,17 @@ fn Show.move_on(edit self) {
   @hand = :empty
   match @phase {
     :spinning => @phase = :flopping
-    :flopping => @go_to_press()
-    :front_page(_) => @phase = :landing
+    :climbing_off => @phase = :entering_kiln
+    :flopping | :entering_kiln => @go_to_press()
+    :front_page(_) => @phase = if @pot is none { :landing } else { :cooling }
     :landing => @phase = :climbing_out
-    :climbing_out => @throw_next_bowl()
-    :rising => @phase = :spinning
+    :climbing_out | :cooling => @throw_next_bowl()
+    :rising | :climbing_on => @phase = :spinning
   }
 }
 
 fn Show.go_to_press(edit self) {
-  require @phase is :flopping
+  require @phase is :flopping | :entering_kiln
 
   charge = editor.accuse(@bowl.town, @old_news)
   @old_news.insert(0, charge.deed)
@@ -161,7 +179,7 @@ fn Show.go_to_press(edit self) {
 }
 
 fn Show.throw_next_bowl(edit self) {
-  require @phase is :climbing_out
+  require @phase is :climbing_out | :cooling
 
   // Everyone climbs out unhurt: the same people, on their own feet, with their names cleared.
   claim every id, citizen in @bowl.town.citizens {
@@ -174,10 +192,26 @@ fn Show.throw_next_bowl(edit self) {
   // It's a fresh bowl from a seed that this show hasn't used, on a wheel that keeps its speed.
   claim @seed > old @seed and identical(@bowl, Bowl(@seed, speed: (old @bowl).speed))
 
-  @phase = :rising
+  @phase = if @pot is none { :rising } else { :climbing_on }
+  @job = Job(@coming_order())
+  @pot = none
   @seed += 1
   @bowl = Bowl(@seed, speed: @bowl.speed)
-  @job = Job(@job.order)
+}
+
+// The order that the next bowl will be for.
+pub fn Show.coming_order(self) -> Order {
+  if @pot is none { @job.order } else { @job.order.next() }
+}
+
+pub fn Show.can_fire(self) -> Bool { @is_spinning() and @job.is_filled() }
+
+pub fn Show.fire(edit self) {
+  if not @can_fire() { return }
+  @let_go()
+  @pot = @job.pot_from(@bowl)
+  @phase = :climbing_off
+  @elapsed = 0
 }
 
 pub fn Show.put_down_paper(edit self) {
@@ -189,8 +223,8 @@ pub fn Show.pick(edit self, order: Order) {
 }
 
 pub fn Show.set_speed(edit self, speed: Speed) {
-  // The paper reports the speed that the bowl fell at.
-  if @phase is :flopping | :front_page(_) { return }
+  // The paper reports the speed that the bowl fell at, or was fired at.
+  if @phase is :flopping | :climbing_off | :entering_kiln | :front_page(_) { return }
   @bowl.speed = speed
 }
 

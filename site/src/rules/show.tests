@@ -1,4 +1,5 @@
 import ./census { first_of, people }
+import ./orders { at_count }
 import ./rim
 import ./story
 
@@ -235,4 +236,74 @@ test "the cow and the strongwoman never step, and aren't blamed, wherever they'r
   show.run_until(phase => phase is :front_page(_))
   for id in ballast { expect show.bowl.town.citizens[id].stepped_at == 0 }
   expect show.phase is :front_page(charge) and not ballast.has(charge.accused.person.id)
+}
+
+test "short of three steady turns, firing does nothing, and nothing ever fires by itself" {
+  var show = at_count(:porridge_bowl, 29)
+  show.lift(first_of(:mayor))
+  before = show
+  show.fire()
+  expect show.phase == :spinning and show.hand == before.hand and show.job == before.job
+  show.let_go()
+  orders.keep_level(edit show, 20_000)
+  expect show.job.tenths() > 50 and show.phase == :spinning and show.pot is none
+}
+
+test "a bowl that flops while it's level has no count left, and can't be fired" {
+  var show = at_count(:porridge_bowl, 30)
+  show.bowl.clay.panels[0].sag = 0.9999
+  show.bowl.clay.panels[0].strain = 2.0
+  show.advance(20)
+  show.fire()
+  expect show.bowl.tilt_in_degrees() < 3.0 and show.job.tenths() == 0
+  expect show.phase == :flopping and show.pot is none
+}
+
+test "a jug that's fired twice over, with the mayor in the hand, makes one pot and one paper" {
+  var show = at_count(:jug, 34)
+  show.lift(first_of(:mayor))
+  before = show
+  show.fire()
+  expect show.hand == :empty and show.held_count() == 0 and show.spots() == before.spots()
+
+  var phases = List<Phase>()
+  while not show.is_spinning() {
+    if phases.last() != show.phase { phases.push(show.phase) }
+    if show.phase is :front_page(charge) {
+      expect charge.accused == before.bowl.town.last_to_step()
+      expect charge.accused.record.times(charge.deed) > 0
+      expect show.bowl.speed == 7 and show.bowl.turns == before.bowl.turns
+      pot = show.pot else panic("it was fired")
+      expect (pot.order, pot.tenths, pot.clay) == (Order.jug, 34, before.bowl.clay)
+      show.put_down_paper()
+      continue
+    }
+
+    show.fire()
+    show.pick(:rush_job)
+    show.set_speed(2)
+    show.press(Press { bearing: 0.0, is_inside: true })
+    show.advance(100)
+  }
+
+  expect phases is [:climbing_off, :entering_kiln, :front_page(_), :cooling, :climbing_on]
+  expect show.job == Job(:basin) and show.pot is none and show.held_count() == 0
+  expect show.bowl.town.citizens.map(citizen => citizen.person) == people
+  expect not show.bowl.town.citizens.any(citizen => citizen.was_set_down)
+}
+
+test "each order leads to the next, and the fourth to the first" {
+  (order, next) = each(
+    (Order.porridge_bowl, Order.jug),
+    (Order.jug, Order.basin),
+    (Order.basin, Order.rush_job),
+    (Order.rush_job, Order.porridge_bowl),
+  )
+
+  var show = at_count(order, 30)
+  show.fire()
+  show.run_until(phase => phase is :front_page(_))
+  show.put_down_paper()
+  show.run_until(phase => phase is :spinning)
+  expect show.job == Job(next)
 }

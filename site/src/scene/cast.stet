@@ -1,4 +1,5 @@
-// Where everyone is in the picture: on the rim, in the hand, in the air or in the mud.
+// Where everyone is in the picture: on the rim, in the hand, in the air, in the mud or on the
+// bench.
 import math { pi, tau }
 import ../rules/census { Id, Person, Trade }
 import ../rules/citizen { Citizen }
@@ -8,6 +9,7 @@ import ../rules/show { Show }
 import ../rules/town
 import ../rules/vector { Vector }
 import ./camera { Point, ease }
+import ./ladders
 import ./pose { Pose, lip }
 
 pub type Stance = standing | striding | passing | leaping | scrambling | dangling
@@ -48,8 +50,14 @@ pub const hoist = Vector { y: 34.0 }
 const flash_point = 0.6
 
 pub fn pose_of(show: Show) -> Pose {
+  if show.pot is not none {
+    // The bowl stands up straight as they leave it.
+    pose = Pose(show.bowl)
+    return Pose { ..pose, lean: pose.lean * (1.0 - ladders.share_off(show)) }
+  }
+
   collapse = match show.phase {
-    :spinning => 0.0
+    :spinning | :climbing_off | :entering_kiln | :cooling | :climbing_on => 0.0
     :flopping => flash_point * show.progress()
     :front_page(_) => flash_point
     :landing => flash_point + (1.0 - flash_point) * show.progress()
@@ -72,6 +80,9 @@ pub fn figures(show: Show, aim: Vector) -> List<Figure> {
 
     match show.phase {
       :spinning | :rising => start
+      :climbing_off | :entering_kiln | :cooling | :climbing_on =>
+        by_ladder(citizen, start, show, pose)
+      :front_page(_) if show.pot is not none => by_ladder(citizen, start, show, pose)
       :flopping | :front_page(_) | :landing => flung(citizen, start, pose)
       :climbing_out => wading(citizen, pose, show.progress())
     }
@@ -207,6 +218,35 @@ fn wading(citizen: Citizen, pose: Pose, progress: F64) -> Figure {
     stance: stance_for(popped < 1.0, walked < 1.0, is_on_beat),
     faces_left: home.x < start.x,
     sunk: 15.0 * max(0.0, 1.0 - 3.0 * popped),
+  }
+}
+
+// Each goes round the rim to a ladder, down it, and along the bench to wait. Climbing onto the next
+// bowl is the same in reverse.
+fn by_ladder(citizen: Citizen, start: Figure, show: Show, pose: Pose) -> Figure {
+  // A formation goes in file, and waits together.
+  person = citizen.person
+  leader = census.people.first_where(other => other.goes_with(person)) else panic("they're one")
+  setting_off = 0.42 * quirk(leader, 7) + 0.007 * F64(person.id - leader.id)
+  gone = ((ladders.share_off(show) - setting_off) / 0.5).clamp(0.0, 1.0)
+  if gone == 0.0 { return start }
+
+  is_left = quirk(leader, 8) < 0.5
+  ladder = ladders.against(pose, is_left)
+  seat = ladders.seat(is_left, quirk(leader, 9), quirk(leader, 10))
+    + Vector { x: 0.5 * place_in_hand(person) }
+  round_rim = F64(rim.way(citizen.spot, ladder.spot)) * min(1.0, gone / 0.45)
+  point = place_on_rim(person, pose, rim.wrap(citizen.spot + round_rim.to_int_clamped()))
+  on_ladder = point.in_picture() + (ladder.foot - point.in_picture()) * ease(gone, 0.45, 0.75)
+  feet = on_ladder + (seat - ladder.foot) * ease(gone, 0.75, 1.0)
+  is_on_beat = (gone * 16.0 + F64(person.id)).to_int_clamped() % 2 == 0
+  figure = standing(person, point)
+  Figure {
+    ..figure,
+    feet,
+    depth: if gone < 0.45 { figure.depth } else { feet.y },
+    stance: stance_for(false, gone < 1.0, is_on_beat),
+    faces_left: not is_left,
   }
 }
 

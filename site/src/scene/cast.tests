@@ -1,5 +1,6 @@
 import ../rules/bowl
 import ../rules/census { first_of }
+import ../rules/orders { at_count }
 
 fn figure_of(show: Show, trade: Trade, aim: Vector = Vector {}) -> Figure {
   figures(show, aim).first_where(figure => figure.trade == trade) else panic("they're missing")
@@ -98,4 +99,34 @@ test "a party in the hand keeps its shape and stays in view, wherever it's carri
     expect (figure.feet - find(usual, figure.id).feet - shift).length() < 0.001
     expect 0.0 < figure.middle().x < 960.0 and 0.0 < figure.middle().y < 720.0
   }
+}
+
+test "all two hundred wait on the bench from before the kiln until the next bowl, and then climb on" {
+  var show = at_count(:jug, 30, seed: each(1..=2))
+  show.lift(first_of(:mayor))
+  show.fire()
+  var waits = 0
+  while not show.is_spinning() {
+    citizens = figures(show, Vector {}).filter(figure => figure.trade is not none)
+    expect Set.of(citizens.map(figure => figure.id)).size == 200
+    expect citizens.all(
+      figure => 0.0 < figure.middle().x < 960.0 and 0.0 < figure.middle().y < 720.0
+    )
+    if show.phase is :entering_kiln | :front_page(_) | :cooling {
+      waits += 1
+      expect citizens.all(figure => figure.stance == :standing and figure.feet.y >= 560.0)
+    }
+
+    if show.phase is :climbing_on and show.elapsed == 2900 {
+      for citizen in show.bowl.town.citizens {
+        home = on_rim(citizen, pose_of(show), 0).feet
+        expect (find(citizens, citizen.person.id).feet - home).length() < 30.0
+      }
+    }
+
+    show.put_down_paper()
+    show.advance(100)
+  }
+
+  expect waits > 20
 }
