@@ -31,7 +31,7 @@ button {
 button.primary, button[aria-pressed="true"] { background: var(--ink); color: var(--paper) }
 
 @media (hover: hover) {
-  button:enabled:hover { border-color: var(--red); background: var(--red); color: var(--paper) }
+  button:enabled:not([aria-disabled="true"]):hover { border-color: var(--red); background: var(--red); color: var(--paper) }
 }
 
 /* The sheet and its banner */
@@ -78,6 +78,7 @@ figcaption { padding-top: 0.35rem; font-size: 1rem; line-height: 1.3 }
   padding: 0.35rem 0.6rem;
   border: 2px solid var(--ink);
   border-top: 0;
+  font-size: 1rem;
   line-height: 1.25;
 }
 
@@ -85,6 +86,8 @@ figcaption { padding-top: 0.35rem; font-size: 1rem; line-height: 1.3 }
 .count b { display: block; font: 700 2rem/1 var(--font-heading) }
 .needs { grid-area: needs }
 .remark { grid-area: remark; color: var(--pencil); font-weight: 700 }
+.fire { grid-area: fire; min-height: 2.75rem; font-size: 1.2rem }
+.fire[aria-disabled="false"] { border-color: var(--red); background: var(--red); color: var(--paper) }
 .orders div { display: grid; grid-template-columns: 1fr 1fr; gap: 0.4rem }
 .orders button { padding-inline: 0.1rem; font-size: 0.85rem; letter-spacing: 0 }
 
@@ -121,6 +124,7 @@ figcaption { padding-top: 0.35rem; font-size: 1rem; line-height: 1.3 }
 
 .below-the-fold { display: grid; grid-template-columns: minmax(0, 1fr) 17rem; gap: 1rem 2rem; margin-top: 1.2rem; border-top: 5px double var(--ink) }
 .back-issues :is(tr, th, td) { --row-background: var(--paper); background: var(--paper); white-space: normal }
+.back-issues mark { padding: 0.05rem 0.3rem; background: var(--red); color: var(--paper); font: 700 0.85rem var(--font-heading); text-transform: uppercase }
 .keys dl > div { min-height: 0; padding-block: 0.15rem; border: 0 }
 .keys dl { columns: auto; font-size: 0.9rem }
 .keys kbd kbd { border: var(--rule); background: none; color: var(--ink) }

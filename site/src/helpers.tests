@@ -1,4 +1,9 @@
-import test_tabs { BrowserTab, becomes_true, css, open_blank_tab }
+import test_tabs { BrowserTab, becomes_true, css, open_blank_tab, wait }
+import ./rules/notables
+import ./rules/orders
+import ./rules/show { Show }
+import ./scene/pose { Pose }
+import ./scene/reach
 
 // Four frames a second is the fewest at which the bowl keeps time.
 pub fn open_page() -> BrowserTab {
@@ -55,3 +60,43 @@ pub const old_archive = `{"record_turns":12.3,"issues":[`
 pub fn count(tab: BrowserTab) -> Text { tab.texts(css(".count b")).join("") }
 pub fn remark(tab: BrowserTab) -> Text { tab.texts(css(".remark")).join("") }
 pub fn order(tab: BrowserTab) -> Text { tab.texts(css(".orders [aria-pressed=true]")).join("") }
+
+// Lets the page run, and keeps a replay in step with its four frames a second.
+pub fn play_along(edit replay: Show, frames: Int) {
+  wait(250ms * frames)
+  for _ in 0..frames { replay.advance(250) }
+}
+
+// Takes the advice every two seconds, on a running page and in its replay, until the count has
+// reached this many tenths.
+pub fn tend(tab: BrowserTab, edit replay: Show, tenths: Int) {
+  while replay.job.tenths() < tenths {
+    expect replay.is_spinning()
+    if replay.bowl.town.now % 2000 == 0 and notables.most_in_the_way(replay.bowl) is some(notable) {
+      tab.press("{Int(notable) + 1}")
+      replay.lift(notable.id())
+      mark = Pose(replay.bowl).rim_at(replay.bowl.light_side())
+      point(tab, mark.x, mark.y)
+      tab.pointer_down()
+      tab.pointer_up()
+      replay.set_down(replay.bowl.bearing_of(reach.nearest_spot(Pose(replay.bowl), mark)))
+    }
+
+    play_along(edit replay, 1)
+  }
+}
+
+// Sets a still page for bowl 1 going as a jug, and tends it until its count is 3.4.
+pub fn make_jug(tab: BrowserTab) -> Show {
+  var replay = Show(1, order: :jug)
+  tab.click("Jug")
+  for _ in 0..3 { tab.press("o") }
+  orders.make_spout(edit replay)
+  tab.press("p")
+  tend(tab, edit replay, 34)
+  replay
+}
+
+pub fn wait_for_paper(tab: BrowserTab) {
+  expect becomes_true(8s, () => tab.count(css(".front-page")) == 1)
+}

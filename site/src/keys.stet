@@ -3,7 +3,7 @@ import widgets/shortcuts { Command }
 import ./rules/notables { Notable }
 import ./session
 
-pub type Order =
+pub type Action =
   | lift(Notable)
   | point_along(places: Int)
   | lift_pointed_out
@@ -12,8 +12,9 @@ pub type Order =
   | cancel
   | dent(is_inside: Bool)
   | pause
+  | fire
 
-const at_any_time: List<Command<Order>> = [
+const at_any_time: List<Command<Action>> = [
   Command { id: :lift(:cow), label: "Lift the cow", keys: "1" },
   Command { id: :lift(:band), label: "Lift the band", keys: "2" },
   Command { id: :lift(:piano), label: "Lift the piano", keys: "3" },
@@ -21,18 +22,19 @@ const at_any_time: List<Command<Order>> = [
   Command { id: :lift(:mayor), label: "Lift the mayor", keys: "5" },
   Command { id: :dent(false), label: "Dent the near side", keys: "d" },
   Command { id: :dent(true), label: "Push the near side out", keys: "o" },
+  Command { id: :fire, label: "Fire the bowl", keys: "f" },
   Command { id: :pause, label: "Pause or resume", keys: "p" },
   Command { id: :point_along(1), label: "Point at the next citizen", keys: "n" },
   Command { id: :point_along(-1), label: "Point at the one before", keys: "b" },
 ]
 
-const cancel = Command { id: Order.cancel, label: "Put back, or stop pointing", keys: "escape" }
+const cancel = Command { id: Action.cancel, label: "Put back, or stop pointing", keys: "escape" }
 
-const while_pointing: List<Command<Order>> = [
+const while_pointing: List<Command<Action>> = [
   Command { id: :lift_pointed_out, label: "Lift that citizen", keys: "up" },
 ]
 
-const while_holding: List<Command<Order>> = [
+const while_holding: List<Command<Action>> = [
   Command { id: :carry(15), label: "Carry clockwise", keys: "right" },
   Command { id: :carry(-15), label: "Carry counterclockwise", keys: "left" },
   Command { id: :set_down, label: "Set down", keys: "down" },
@@ -49,8 +51,8 @@ pub fn hear(event: KeyEvent) {
     else => at_any_time
   }
 
-  order = @listener.press(event, commands) else return
-  match order {
+  pressed = @listener.press(event, commands) else return
+  match pressed {
     :lift(notable) => if not event.repeat { session.lift_or_set_down(notable) }
     :point_along(places) => session.point_along(places)
     :lift_pointed_out => session.lift_pointed_out()
@@ -59,6 +61,7 @@ pub fn hear(event: KeyEvent) {
     :cancel if session.current.hand is :holding(_) => session.let_go()
     :cancel => session.stop_pointing()
     :dent(is_inside) => session.dent_near_side(is_inside)
+    :fire => if not event.repeat { session.fire() }
     :pause => if not event.repeat { session.toggle_pause() }
   }
 }

@@ -46,9 +46,11 @@ pub fn advance(duration: Int) {
 }
 
 fn file_issue(charge: Charge) {
-  (headline, turns) = (story.headline(charge), @current.bowl.turns)
-  @shelf.change(it => it.file(headline, charge.accused.person.name, turns))
+  (headline, turns) = (story.of(@current, charge).headline, @current.bowl.turns)
+  is_fired = @current.pot is not none
+  @shelf.change(it => it.file(headline, charge.accused.person.name, turns, is_fired: is_fired))
   @issue_number = @back_issues.latest_number()
+  if is_fired { @saved_order.set(@current.coming_order()) }
 }
 
 pub fn put_down_paper() { @current.put_down_paper() }
@@ -59,6 +61,13 @@ pub fn pick(order: Order) {
   if not @current.is_spinning() { return }
   @current.pick(order)
   @saved_order.set(order)
+}
+
+pub fn fire() {
+  if not @current.can_fire() { return }
+  let_go()
+  @current.fire()
+  @is_paused = false
 }
 
 pub fn set_speed(speed: Int) {

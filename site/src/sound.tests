@@ -35,3 +35,16 @@ test "no note starts before the sound is turned on, or after it's turned off" {
   wreck_bowl(tab)
   expect Brass.notes == heard
 }
+
+test "the band stops for a firing, and doesn't wilt" {
+  set_time_limit(240s)
+  tab = open_still_page(address: "/?bowl=1")
+  tab.click("Sound")
+  _ = helpers.make_jug(tab)
+  tab.press("f")
+  heard = Brass.notes
+  helpers.wait_for_paper(tab)
+  tab.press("escape")
+  wait(2s)
+  expect heard > 20 and Brass.notes == heard and Brass.long_notes == 0
+}

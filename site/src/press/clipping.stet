@@ -18,8 +18,9 @@ pub fn cut_out(news: Story, photograph: HTMLCanvasElement) -> HTMLCanvasElement 
   set_line(pen, news.kicker.upper_ascii(), "bold 22px {inks.text_face}", 139.0)
 
   (first, second) = in_two_lines(news.headline.upper_ascii())
-  set_line(pen, first, "bold 88px {inks.headline_face}", 244.0)
-  set_line(pen, second, "bold 88px {inks.headline_face}", 328.0)
+  size = if news.headline.size > 56 { 64 } else { 88 }
+  set_line(pen, first, "bold {size}px {inks.headline_face}", 244.0)
+  set_line(pen, second, "bold {size}px {inks.headline_face}", 328.0)
   set_line(pen, news.deck, "italic 30px {inks.text_face}", 376.0)
 
   pen.fill_rect(margin - 3.0, 397, measure + 6.0, 726)

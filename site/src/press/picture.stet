@@ -1,6 +1,7 @@
 // Prints the whole scene: dots first, and then line drawings over them.
 import browser
-import ../rules/census { Id }
+import ../rules/census { Id, people }
+import ../rules/orders { Pot }
 import ../rules/rim { degree }
 import ../rules/show { Show }
 import ../rules/vector { Vector }
@@ -10,6 +11,7 @@ import ../scene/cries
 import ../scene/ladders { Ladder }
 import ../scene/pose { Pose, lip }
 import ../scene/reach { Pointing }
+import ../scene/still_life
 import ../scene/studio
 import ./dots { Plate }
 import ./inks
@@ -55,11 +57,23 @@ pub fn Printer.print_evidence(
   aim: Vector,
   accused: Id,
 ) {
-  figures = cast.figures(show, aim)
-  @print_scene(pen, show, figures)
-  figure = cast.find(figures, accused)
+  figure = if show.pot is some(pot) {
+    @print_pot(pen, pot, 0.95)
+    cast.beside_pot(people[accused])
+  } else {
+    figures = cast.figures(show, aim)
+    @print_scene(pen, show, figures)
+    cast.find(figures, accused)
+  }
+
   marks.single_out(pen, figure.middle())
   @sprites.stamp(pen, figure.enlarged(2.2))
+}
+
+pub fn Printer.print_pot(self, pen: CanvasRenderingContext2D, pot: Pot, scale: F64) {
+  pose = still_life.pose_of(pot, scale)
+  @plate.print(pen, still_life.photograph(pose))
+  outline_rim(pen, pose)
 }
 
 fn Printer.print_scene(self, pen: CanvasRenderingContext2D, show: Show, figures: [Figure]) {

@@ -5,7 +5,7 @@ import json { Json }
 // An archive comes from the browser's storage, and so might hold anything.
 must not panic
 
-pub data Issue { number: Int, headline: Text, accused: Text, turns: F64 }
+pub data Issue { number: Int, headline: Text, accused: Text, turns: F64, is_fired: Bool = false }
 pub Issue is Json
 pub Issue is fields.Fields
 
@@ -17,9 +17,9 @@ const shelf_space = 50
 
 pub fn Archive.latest_number(self) -> Int { @issues.first()?.number else 0 }
 
-pub fn Archive.file(edit self, headline: Str, accused: Str, turns: F64) {
+pub fn Archive.file(edit self, headline: Str, accused: Str, turns: F64, is_fired: Bool = false) {
   number = @latest_number().checked_add(1) else 1
-  @issues.insert(0, Issue { number, headline, accused, turns })
+  @issues.insert(0, Issue { number, headline, accused, turns, is_fired })
   @issues.truncate(shelf_space)
   @record_turns = max(@record_turns, turns)
 }

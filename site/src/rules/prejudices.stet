@@ -1,6 +1,7 @@
 // What the editor thinks of each trade, and what each has to say for itself. These are opinions.
 // The facts are all in story.stet.
 import ./census { Trade }
+import ./orders { Order }
 
 pub table epithet(trade: Trade) -> Str {
   :drum_major  => "strutting"
@@ -69,4 +70,35 @@ pub table excuse(trade: Trade) -> Str {
   :poet        => "At last, a review."
   :sailor      => "I've been on worse."
   :sweep       => "I'm supposed to be lucky."
+}
+
+// The editorials and the excuses all suppose a flop, so a firing has its own.
+pub table review(order: Order) -> Str {
+  :porridge_bowl => "It will hold porridge. We fail to see how that is good news."
+  :jug           => "A jug is a bowl with opinions. We have enough of those already."
+  :basin         => "The bishop has his basin, and may now wash his hands of the town."
+  :rush_job      => "In our day a customer was proud to be kept waiting."
+}
+
+pub table boast(trade: Trade) -> Str {
+  :drum_major  => "I led it the whole way."
+  :trumpeter   => "I don't like to blow my own."
+  :tuba_player => "Is it finished? I can't see out."
+  :drummer     => "Pardon?"
+  :piano_mover => "Not a scratch on it."
+  :mayor       => "I promised this pot."
+  :inspector   => "It has no permit."
+  :strongwoman => "I could have carried it in myself."
+  :cow         => "Moo."
+  :sleepwalker => "I dreamed of a pot."
+  :truant      => "We made it at school."
+  :baker       => "A good crust."
+  :banker      => "A firm close."
+  :clerk       => "I'll need that in triplicate."
+  :dowager     => "We have a larger one at home."
+  :nun         => "I had a word."
+  :nurse       => "It's running a temperature."
+  :poet        => "I feel an ode coming on."
+  :sailor      => "She's watertight."
+  :sweep       => "I said I was lucky."
 }

@@ -2,7 +2,9 @@
 import ./bowl { Bowl }
 import ./deeds { Deed, all_deeds }
 import ./editor { Charge }
+import ./orders { Pot, in_turns }
 import ./prejudices
+import ./show { Show }
 
 pub data Story {
   kicker: Text,
@@ -14,17 +16,48 @@ pub data Story {
   editorial: Text,
 }
 
+pub fn of(show: Show, charge: Charge) -> Story {
+  if show.pot is some(pot) {
+    write_firing(show.bowl, charge, pot)
+  } else {
+    write(show.bowl, charge)
+  }
+}
+
 pub fn write(bowl: Bowl, charge: Charge) -> Story {
   (name, trade) = (charge.accused.person.name, charge.accused.person.trade)
   Story {
     kicker: "Bowl flops after {bowl.turns.to_fixed(1)} turns",
     headline: headline(charge),
-    deck: "{name}, {prejudices.epithet(trade)} {trade.title}, took the last step",
+    deck: deck(charge),
     caption: "{name} (circled) told this paper: “{prejudices.excuse(trade)}”",
     paragraphs: [what_happened(bowl), what_science_says(bowl), what_we_deny(bowl)],
     other_charges: other_charges(charge),
     editorial: prejudices.editorial(trade),
   }
+}
+
+fn write_firing(bowl: Bowl, charge: Charge, pot: Pot) -> Story {
+  (name, trade) = (charge.accused.person.name, charge.accused.person.trade)
+  deed = report(charge.deed, charge.times())
+  Story {
+    kicker: "Fired after {in_turns(pot.tenths)} steady turns",
+    headline: "{pot.order.title} survives despite {trade.title} who {deed}",
+    deck: deck(charge),
+    caption: "{name} (circled) told this paper: “{prejudices.boast(trade)}”",
+    paragraphs: [
+      how_it_was_fired(bowl),
+      what_science_says(bowl),
+      what_we_deny(bowl, is_fired: true),
+    ],
+    other_charges: other_charges(charge),
+    editorial: prejudices.review(pot.order),
+  }
+}
+
+fn deck(charge: Charge) -> Text {
+  (name, trade) = (charge.accused.person.name, charge.accused.person.trade)
+  "{name}, {prejudices.epithet(trade)} {trade.title}, took the last step"
 }
 
 pub fn headline(charge: Charge) -> Text {
@@ -73,19 +106,25 @@ fn what_happened(bowl: Bowl) -> Text {
     + "All {bowl.town.citizens.size} citizens are unhurt, and none has learned anything."
 }
 
+fn how_it_was_fired(bowl: Bowl) -> Text {
+  "The bowl went into the kiln today after {bowl.turns.to_fixed(1)} turns in all. "
+    + "All {bowl.town.citizens.size} citizens had climbed off, and each is taking the credit."
+}
+
 fn what_science_says(bowl: Bowl) -> Text {
   (crowd, clay) = (bowl.town.pull().length(), bowl.clay.pull().length())
   "A professor claims that the crowd was {crowd.to_fixed(0)} grains out of balance, and the clay "
     + "{clay.to_fixed(0)}. He is not from round here."
 }
 
-fn what_we_deny(bowl: Bowl) -> Text {
+fn what_we_deny(bowl: Bowl, is_fired: Bool = false) -> Text {
   has_lifted = bowl.town.citizens.any(citizen => citizen.was_lifted)
   has_dented = bowl.clay.panels.any(panel => panel.is_dented())
   rumor = match (has_lifted, has_dented) {
     (true, true) => "dented the clay and carried people about"
     (true, false) => "carried people about"
     (false, true) => "dented the clay"
+    (false, false) if is_fired => "deserves some thanks"
     (false, false) => "could have done more to help"
   }
 

@@ -1,5 +1,6 @@
 import ./census { Trade, first_of, people }
 import ./ground { Ground }
+import ./orders
 import ./rim
 import ./show { Show }
 import ./town { Town }
@@ -117,3 +118,43 @@ test "each deed is reported as itself" {
 expect report(:turned_round, 1) == "changed direction once"
 expect report(:turned_round, 2) == "changed direction twice"
 expect report(:went_downhill, 1) == "took 1 step downhill"
+
+test "the paper says that a fired bowl survived despite the last to step, and gives their deeds" {
+  var show = orders.at_count(:jug, 34)
+  last = show.bowl.town.last_to_step()
+  show.fire()
+  while show.phase is not :front_page(_) { show.advance(100) }
+  :front_page(charge) = show.phase else panic("the paper is out")
+  story = of(show, charge)
+  expect story.kicker == "Fired after 3.4 steady turns"
+  expect story.deck.starts_with("{last.person.name}, ")
+  main_charge = story.headline.strip_prefix("Jug survives despite {last.person.trade.title} who ")
+    else panic("the headline blames a stranger")
+  printed = story.other_charges.map(line => line.lower_ascii()) + [main_charge]
+  done = all_deeds.filter(deed => last.record.times(deed) > 0)
+  expect printed.sorted() == done.map(deed => report(deed, last.record.times(deed))).sorted()
+}
+
+test "whoever is blamed for a firing, nothing that's printed suggests a flop" {
+  var show = orders.at_count(each(orders.Order.all), 30)
+  show.fire()
+  for trade in Trade.all {
+    var town = Town(1)
+    for person in people {
+      if not person.goes_with(people[first_of(trade)]) { town.lift(person.id) }
+    }
+
+    for _ in 0..10 {
+      town.advance(20, Ground { high_side: 0, tilt: 10 * rim.degree })
+    }
+
+    story = of(show, editor.accuse(town, []))
+    lines =
+      story.paragraphs + [story.kicker, story.headline, story.deck, story.caption, story.editorial]
+    for word in ["flop", "collapse", "gave way", "fell", "unhurt", "more to help"] {
+      expect not lines.any(line => line.lower_ascii().contains(word))
+    }
+
+    expect not Trade.all.any(other => story.editorial == prejudices.editorial(other))
+  }
+}

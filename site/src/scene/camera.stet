@@ -27,6 +27,13 @@ pub fn Point.in_picture(self) -> Vector {
 
 pub fn Point.nearness(self) -> F64 { @y * rise + @z * squash }
 
+// Turns a point about the hub, so that what's above it comes toward the camera.
+pub fn Point.tipped(self, angle: F64) -> Point {
+  if angle == 0.0 { return self }
+  from_side = Vector { x: @y, y: @z }.turned(-angle)
+  Point { x: @x, y: from_side.x, z: from_side.y }
+}
+
 pub fn Point.dot(self, other: Point) -> F64 { @x * other.x + @y * other.y + @z * other.z }
 
 // The direction, of length 1, that's at right angles to both.

@@ -43,6 +43,11 @@ pub fn find(figures: [Figure], id: Id) -> Figure {
     else panic("everyone is in the picture")
 }
 
+// Someone who has been stood beside a pot, to be photographed with it.
+pub fn beside_pot(person: Person) -> Figure {
+  Figure { ..standing(person, Point {}), feet: Vector { x: 90.0, y: 188.0 } }
+}
+
 // Someone who's held has their feet this far above the pointer, where a finger won't hide them.
 pub const hoist = Vector { y: 34.0 }
 

@@ -11,8 +11,18 @@ const bowl_height = 0.78
 // The rim is a flat road, which reaches this far to each side of the bowl's radius.
 pub const lip = 0.075
 
-// `collapse` goes from 0 for a standing bowl to 1 for a puddle.
-pub data Pose { panels: List<Panel>, wheel_angle: F64, lean: Vector, weakest: Spot, collapse: F64 }
+// `collapse` goes from 0 for a standing bowl to 1 for a puddle. A bowl that's off the wheel is
+// tipped toward the camera by `tip` radians, and then scaled and shifted.
+pub data Pose {
+  panels: List<Panel>,
+  wheel_angle: F64,
+  lean: Vector = Vector {},
+  weakest: Spot = 0,
+  collapse: F64 = 0.0,
+  tip: F64 = 0.0,
+  scale: F64 = 1.0,
+  shift: Point = Point {},
+}
 
 pub fn Pose.new(bowl: Bowl, collapse: F64 = 0.0) -> Pose {
   // A slight lean is played up, and a wild one is played down so that the rim isn't seen edge on.
@@ -43,11 +53,13 @@ pub fn Pose.point(self, spot: Spot, reach: F64, level: F64) -> Point {
 
   // The foot stays on the wheel, so the wall bends more the higher it goes.
   flat = Vector.toward(bearing) * radius
-  Point {
+  on_wheel = Point {
     x: flat.x + @lean.x * height * level,
     y: flat.y + @lean.y * height * level,
     z: max(0.0, height - @lean.dot(flat) * level),
   }
+
+  on_wheel.tipped(@tip) * @scale + @shift
 }
 
 // The middle of the rim at a spot, in the picture.

@@ -27,6 +27,7 @@ pub view BackIssues() {
         if field == "turns" {
           "{issue.turns.to_fixed(1)}"
         } else {
+          if field == "headline" and issue.is_fired { <mark>"Fired"</mark> " " }
           "{@table.cell_text(issue, field)}"
         }
       }

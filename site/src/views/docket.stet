@@ -12,6 +12,9 @@ pub view Docket() {
     <p class="count"><b>{in_turns(@tenths)}</b><i>"steady turns"</i></p>
     <p class="needs"><b>"{@order.title}:"</b>" {@order.needs()}."</p>
     <p class="remark" role="status">{@remark}</p>
+    <button class="fire" aria-disabled={not session.current.can_fire()} on.click={session.fire()}>
+      "Fire it"
+    </button>
   </div>
 }
 

@@ -1,5 +1,6 @@
 import test_tabs { css, wait }
 import ../helpers { count, open_still_page, order, remark }
+import ../rules/show { Show }
 
 with test_tabs
 
@@ -67,4 +68,26 @@ test "the bishop hears of a setting down that was done under another order" {
   tab.click("Resume")
   wait(1s)
   expect count(tab) == "0.0" and remark(tab) == "Someone has been set down on this bowl."
+}
+
+test "a pause holds the count, firing too soon does nothing, and a slow moment loses it" {
+  set_time_limit(240s)
+  tab = open_still_page(address: "/?bowl=1")
+  var replay = Show(1)
+  tab.click("Resume")
+  helpers.tend(tab, edit replay, 25)
+  expect count(tab) == "2.5" and remark(tab) == "Counting. The kiln wants three."
+  tab.click("Pause")
+  wait(10s)
+  tab.press("1")
+  tab.press("f")
+  expect count(tab) == "2.5" and tab.attribute("Fire it", "aria-disabled") == "true"
+  expect tab.is_visible("Resume") and helpers.bulletin(tab) == "Local cow lifted by collar"
+  tab.press("escape")
+  tab.click("Resume")
+  tab.type("Speed", "6")
+  wait(250ms)
+  tab.type("Speed", "7")
+  wait(250ms)
+  expect count(tab) == "0.0"
 }

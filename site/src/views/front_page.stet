@@ -1,4 +1,4 @@
-// The newspaper that comes out when the bowl flops.
+// The newspaper that comes out when the bowl flops or is fired.
 import browser
 import widgets/dialog
 import ../press/clipping
@@ -15,7 +15,8 @@ const entrance = 1450ms
 pub view FrontPage(charge: Charge) {
   var has_landed = Window.matches_media("(prefers-reduced-motion: reduce)")
   var flashes = 0
-  live news = story.write(session.current.bowl, charge)
+  live news = story.of(session.current, charge)
+  live subject = if session.current.pot is none { "The collapse" } else { "The finished pot" }
 
   task land {
     await sleep(entrance)
@@ -57,7 +58,7 @@ pub view FrontPage(charge: Charge) {
             width="1920"
             height="1440"
             role="img"
-            aria-label="The collapse, with {charge.accused.person.name} circled"
+            aria-label="{@subject}, with {charge.accused.person.name} circled"
             on.mount={develop(element, charge)}
           ></canvas>
           <figcaption>{@news.caption}</figcaption>

@@ -154,3 +154,50 @@ test "there's no flash for someone who has asked for less motion" {
   wait(3s)
   expect flashes(tab) == "0"
 }
+
+test "a jug that's fired twice, paused and with the mayor in the hand, gets one front page" {
+  set_time_limit(240s)
+  tab = helpers.open_still_page(address: "/?bowl=1")
+  replay = helpers.make_jug(tab)
+  tab.click("Pause")
+  tab.click("Lift the mayor")
+  tab.click("Fire it")
+  tab.press("f")
+  expect tab.count(css(".notables [aria-pressed=true]")) == 0 and tab.is_visible("Pause")
+  expect helpers.bulletin(tab) == "All 200 climb off, grumbling"
+  wait(3500ms)
+  expect helpers.bulletin(tab) == "Empty bowl goes into the kiln"
+  helpers.wait_for_paper(tab)
+
+  last = replay.bowl.town.last_to_step().person
+  headline = tab.texts(css(".headline"))[0]
+  expect headline.starts_with("Jug survives despite {last.trade.title} who ")
+  expect tab.texts(css(".deck"))[0].starts_with("{last.name}, ")
+  expect tab.texts(css(".kicker")) == ["Fired after 3.4 steady turns"]
+  expect tab.name_of(css("#evidence")) == "The finished pot, with {last.name} circled"
+  expect not tab.screen().lower_ascii().contains("flop")
+  tab.click("Save the clipping")
+  expect becomes_true(5s, () => tab.downloads().size == 1)
+  expect tab.downloads()[0].body[1..].starts_with("PNG")
+
+  tab.click("Throw the next bowl")
+  wait(4s)
+  turns = replay.bowl.turns.to_fixed(1)
+  expect helpers.order(tab) == "Bishop's basin" and helpers.count(tab) == "0.0"
+  expect tab.texts(css(".back-issues td")) == ["1", "Fired {headline}", last.name, turns]
+  expect tab.texts(css(".record b")) == ["Record: {turns} turns"]
+  tab.reload()
+  expect helpers.order(tab) == "Bishop's basin" and tab.count(css(".back-issues mark")) == 1
+}
+
+test "after a flop, the order stands" {
+  set_time_limit(120s)
+  tab = helpers.open_still_page(address: "/?bowl=7")
+  tab.click("Rush job")
+  helpers.wreck_bowl(tab)
+  tab.press("escape")
+  wait(6s)
+  expect helpers.order(tab) == "Rush job" and tab.count(css(".back-issues mark")) == 0
+  tab.reload()
+  expect helpers.order(tab) == "Rush job"
+}

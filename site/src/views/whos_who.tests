@@ -58,11 +58,7 @@ test "the blue mark is across the bowl from the weight that's left" {
   expect color == TestColor { r: 20, g: 86, b: 196, a: 255 }
 }
 
-// Lets the page run, and keeps a replay in step with its four frames a second.
-fn play_along(edit replay: Show, seconds: Int) {
-  wait(1s * seconds)
-  for _ in 0..4 * seconds { replay.advance(250) }
-}
+fn play_along(edit replay: Show, seconds: Int) { helpers.play_along(edit replay, 4 * seconds) }
 
 test "carrying whoever is marked to the blue mark calms a panic on the page itself" {
   set_time_limit(240s)
