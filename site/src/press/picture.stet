@@ -8,6 +8,7 @@ import ../rules/vector { Vector }
 import ../scene/camera { ease }
 import ../scene/cast { Figure }
 import ../scene/cries
+import ../scene/kiln { Kiln, arch_start, mouth_radius }
 import ../scene/ladders { Ladder }
 import ../scene/pose { Pose, lip }
 import ../scene/reach { Pointing }
@@ -78,8 +79,9 @@ pub fn Printer.print_pot(self, pen: CanvasRenderingContext2D, pot: Pot, scale: F
 
 fn Printer.print_scene(self, pen: CanvasRenderingContext2D, show: Show, figures: [Figure]) {
   pose = cast.pose_of(show)
-  @plate.print(pen, studio.photograph(pose))
+  @plate.print(pen, studio.photograph(pose, kiln: kiln.of(show)))
   outline_rim(pen, pose)
+  if kiln.of(show) is some(oven) { draw_door(pen, oven) }
   if show.phase is :climbing_off | :climbing_on and ladders.share_off(show) < 1.0 {
     for is_left in [true, false] { draw_ladder(pen, ladders.against(pose, is_left)) }
   }
@@ -113,4 +115,24 @@ fn draw_ladder(pen: CanvasRenderingContext2D, ladder: Ladder) {
   }
 
   sprites.ink_in(pen, path)
+}
+
+// It slides down inside the kiln's mouth.
+fn draw_door(pen: CanvasRenderingContext2D, oven: Kiln) {
+  if oven.shut == 0.0 { return }
+  (radius, height) = (mouth_radius + 6.0, kiln.floor - arch_start)
+  arch = Path2D("M{-radius} {height}V0A{radius} {radius} 0 0 1 {radius} 0V{height}Z")
+  pen.save()
+  pen.translate(oven.x, arch_start)
+  pen.clip(arch)
+  pen.translate(0, (oven.shut - 1.0) * (radius + height))
+  pen.fill_style = inks.black
+  pen.fill_rect(-radius, -radius, 2.0 * radius, radius + height)
+  pen.fill_style = inks.red
+  for slot in -3..=3 { pen.fill_rect(32.0 * F64(slot) - 8.0, 60, 16, 54) }
+  pen.fill_style = inks.paper
+  pen.font = "bold 84px {inks.headline_face}"
+  pen.text_align = :center
+  pen.fill_text("KILN", 0, 10)
+  pen.restore()
 }

@@ -94,7 +94,7 @@ table length_of(phase: Phase) -> Int? {
   :climbing_out  => 3000
   :rising        => 1300
   :climbing_off  => 3000
-  :entering_kiln => 2500
+  :entering_kiln => 3000
   :cooling       => 700
   :climbing_on   => 3000
   else           => none

@@ -9,6 +9,7 @@ import ../rules/show { Show }
 import ../rules/town
 import ../rules/vector { Vector }
 import ./camera { Point, ease }
+import ./kiln
 import ./ladders
 import ./pose { Pose, lip }
 
@@ -57,8 +58,14 @@ const flash_point = 0.6
 pub fn pose_of(show: Show) -> Pose {
   if show.pot is not none {
     // The bowl stands up straight as they leave it.
-    pose = Pose(show.bowl)
-    return Pose { ..pose, lean: pose.lean * (1.0 - ladders.share_off(show)) }
+    var pose = Pose(show.bowl)
+    pose.lean = pose.lean * (1.0 - ladders.share_off(show))
+    return kiln.of(show)?.carry(pose) else pose
+  }
+
+  // After a firing there's no puddle to rise out of, so the next bowl grows on the bare wheel.
+  if show.phase is :climbing_on {
+    return Pose { ..Pose(show.bowl), scale: 0.05 + 0.95 * ease(show.progress(), 0.0, 0.15) }
   }
 
   collapse = match show.phase {
@@ -245,7 +252,7 @@ fn by_ladder(citizen: Citizen, start: Figure, show: Show, pose: Pose) -> Figure 
   on_ladder = point.in_picture() + (ladder.foot - point.in_picture()) * ease(gone, 0.45, 0.75)
   feet = on_ladder + (seat - ladder.foot) * ease(gone, 0.75, 1.0)
   is_on_beat = (gone * 16.0 + F64(person.id)).to_int_clamped() % 2 == 0
-  figure = standing(person, point)
+  figure = standing(person, if gone < 0.45 { point } else { Point { y: 0.5 } })
   Figure {
     ..figure,
     feet,

@@ -2,6 +2,7 @@
 import ../rules/vector { Vector }
 import ./camera { ease, hub, pixels_per_unit, squash }
 import ./halftone { Screen, Tone }
+import ./kiln { Kiln }
 import ./pose { Pose }
 import ./surface { Surface }
 
@@ -9,8 +10,8 @@ const wheel_radius = 0.86
 const wheel_thickness = 24.0
 const bench_top = 440.0
 
-pub fn photograph(pose: Pose) -> Screen {
-  var screen = Screen(at => Tone { black: backdrop(at, pose) })
+pub fn photograph(pose: Pose, kiln: Kiln? = none) -> Screen {
+  var screen = Screen(at => kiln?.tone_at(at) else Tone { black: backdrop(at, pose) })
   Surface(pose).print_on(edit screen)
   screen
 }
@@ -47,5 +48,5 @@ fn wheel_top(at: Vector, wheel_angle: F64) -> F64 {
 
 fn shadow(at: Vector, pose: Pose) -> F64 {
   middle = Vector { x: 0.35 + pose.lean.x, y: -0.18 + pose.lean.y }
-  0.34 * ease((at - middle).length(), 1.0, 0.55)
+  0.34 * ease((at - middle).length(), 1.0, 0.55) * ease(pose.scale, 0.4, 1.0)
 }
