@@ -52,7 +52,7 @@ button.primary, button[aria-pressed="true"] { background: var(--ink); color: var
 
 .spread {
   display: grid;
-  grid-template: "notables stage desk" auto / 14rem minmax(0, 1fr) 14rem;
+  grid-template: "notables stage desk" auto "shelf shelf shelf" auto / 14rem minmax(0, 1fr) 14rem;
   gap: 1rem 1.25rem;
   padding-top: 0.6rem;
 }
@@ -119,6 +119,15 @@ figcaption { padding-top: 0.35rem; font-size: 1rem; line-height: 1.3 }
 .notables button span > * { display: block }
 .notables button b { font: 700 1.15rem/1.15 var(--font-heading); text-transform: uppercase }
 .notables mark { position: absolute; top: -0.3rem; right: 0; padding: 0.1rem 0.35rem; rotate: 5deg; background: var(--pencil); color: var(--paper); font: 700 0.85rem var(--font-heading); text-transform: uppercase }
+
+/* The shelf */
+
+.shelf { grid-area: shelf }
+.shelf ul { display: grid; grid-template-columns: repeat(4, minmax(0, 1fr)); padding: 0; list-style: none; text-align: center }
+.shelf li { margin: 0 }
+.shelf :is(canvas, .dust) { display: block; width: 100%; height: auto; aspect-ratio: 46 / 32 }
+.shelf .dust { background: radial-gradient(closest-side, #1f1b1826 96%, #0000) 50% 92% / 50% 14% no-repeat }
+.shelf h3 { padding-top: 0.2rem; border-top: 6px solid var(--ink); font-size: 1.05rem }
 
 /* Below the fold */
 
@@ -206,15 +215,16 @@ figcaption { padding-top: 0.35rem; font-size: 1rem; line-height: 1.3 }
   .banner h1 { font-size: min(11vw, 4.5rem) }
   .ear:not(.record) { display: none }
   .record { display: flex; flex-wrap: wrap; justify-content: center; align-items: baseline; gap: 0 0.6rem; padding: 0.15rem 0; border-width: 1px 0 0 }
-  .spread { grid-template: "stage stage" "notables desk" / 1fr 1fr }
+  .spread { grid-template: "stage stage" "notables desk" "shelf shelf" / 1fr 1fr }
   .below-the-fold { grid-template-columns: minmax(0, 1fr) }
 }
 
 @media (max-width: 34rem) {
   .paper { padding-inline: 0.5rem }
   .back-issues { padding-inline: 0.5rem }
-  .spread { grid-template: "stage" "notables" "desk" / minmax(0, 1fr) }
+  .spread { grid-template: "stage" "notables" "desk" "shelf" / minmax(0, 1fr) }
   .readings { grid-template-columns: repeat(4, 1fr) }
+  .shelf ul { grid-template-columns: repeat(2, minmax(0, 1fr)) }
   .stage figcaption { min-height: 4.3em; font-size: 0.9rem }
   .notables ul { display: grid; grid-template-columns: repeat(5, minmax(0, 1fr)) }
   .notables button { grid-template-columns: minmax(0, 1fr); padding-inline: 0.2rem; font-size: 0.75rem; text-align: center }

@@ -7,6 +7,7 @@ import ./views/back_issues { BackIssues }
 import ./views/diagram { Diagram }
 import ./views/docket { Orders }
 import ./views/front_page { FrontPage }
+import ./views/pots { Pots }
 import ./views/stage { Stage }
 import ./views/wheel { Readings, Wheel }
 import ./views/whos_who { WhosWho }
@@ -38,6 +39,7 @@ view Page() {
         <Orders/>
         <Diagram/>
       </aside>
+      <Pots/>
     </div>
     <div class="below-the-fold">
       <BackIssues/>

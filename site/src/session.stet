@@ -8,6 +8,7 @@ import ./rules/editor { Charge }
 import ./rules/notables { Notable }
 import ./rules/orders { Order }
 import ./rules/rim { Spot }
+import ./rules/shelf { Shelf }
 import ./rules/show { Press, Show }
 import ./rules/story
 import ./rules/vector { Vector }
@@ -32,8 +33,12 @@ live saved_order = storage.slot("order", Order.porridge_bowl)
 pub var current = Show(first_seed(), order: @saved_order.value)
 pub var is_paused = Window.matches_media("(prefers-reduced-motion: reduce)")
 
-live shelf = storage.slot("back-issues", Archive {})
-pub live back_issues = @shelf.value
+live saved_issues = storage.slot("back-issues", Archive {})
+pub live back_issues = @saved_issues.value
+
+// It's saved apart from the back issues, so that neither can take the other with it.
+live saved_shelf = storage.slot("shelf", Shelf())
+pub live best_pots = @saved_shelf.value.pots
 
 // The number of this tab's latest front page. Another tab may have filed later ones.
 pub var issue_number = 0
@@ -48,9 +53,11 @@ pub fn advance(duration: Int) {
 fn file_issue(charge: Charge) {
   (headline, turns) = (story.of(@current, charge).headline, @current.bowl.turns)
   is_fired = @current.pot is not none
-  @shelf.change(it => it.file(headline, charge.accused.person.name, turns, is_fired: is_fired))
+  @saved_issues.change(it => it.file(headline, charge.accused.person.name, turns, is_fired: is_fired))
   @issue_number = @back_issues.latest_number()
-  if is_fired { @saved_order.set(@current.coming_order()) }
+  pot = @current.pot else return
+  @saved_shelf.change(it => it.offer(pot))
+  @saved_order.set(@current.coming_order())
 }
 
 pub fn put_down_paper() { @current.put_down_paper() }

@@ -1,4 +1,5 @@
 // The bowl's wall: its shape, which way that shape pulls, and how it gives under strain.
+import json { Json }
 import math { tau }
 import random
 import ./ground { PanelIndex, panel_count }
@@ -29,6 +30,7 @@ pub fn Panel.is_dented(self) -> Bool { @dent.abs() > 0.02 }
 pub fn Panel.is_straining(self) -> Bool { @strain > yield_strain }
 
 pub data Clay { panels: List<Panel> } where panels.size == panel_count
+pub Clay is Json
 
 pub fn Clay.round() -> Clay { Clay { panels: List.filled(panel_count, Panel {}) } }
 

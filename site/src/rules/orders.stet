@@ -75,6 +75,8 @@ pub fn Job.end_tick(edit self, bowl: Bowl) {
 pub type Pot { pub readonly order: Order, pub readonly tenths: Int, pub readonly clay: Clay }
   claim @tenths >= tenths_to_fire
 
+pub Pot is Json
+
 pub fn Job.pot_from(self, bowl: Bowl) -> Pot? {
   if @is_filled() { Pot { order: @order, tenths: @tenths(), clay: bowl.clay } } else { none }
 }

@@ -244,3 +244,8 @@ test "bowl 7 flops just as it always did, whichever orders are picked" {
   while not picky.is_spinning() { picky.advance(frame) }
   expect picky.job == Job(last_picked)
 }
+
+// Only a test can make a pot that no bowl earned.
+pub fn forged_pot(order: Order, tenths: Int, seed: Int) -> Pot {
+  Pot { order, tenths, clay: Clay.thrown(seed) }
+}

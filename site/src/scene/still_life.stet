@@ -24,7 +24,7 @@ pub fn pose_of(pot: Pot, scale: F64) -> Pose {
     wheel_angle: spout_bearing - rim.radians(ground.middle_of(proudest)),
     tip: 0.13,
     scale,
-    shift: Point { x: -0.08 * scale, z: 0.6 - 0.56 * scale },
+    shift: Point { z: 0.6 - 0.56 * scale },
   }
 }
 

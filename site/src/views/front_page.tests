@@ -186,11 +186,13 @@ test "a jug that's fired twice, paused and with the mayor in the hand, gets one 
   expect helpers.order(tab) == "Bishop's basin" and helpers.count(tab) == "0.0"
   expect tab.texts(css(".back-issues td")) == ["1", "Fired {headline}", last.name, turns]
   expect tab.texts(css(".record b")) == ["Record: {turns} turns"]
+  expect tab.texts(css(".shelf li:has(canvas) :is(h3, b)")) == ["Jug", "3.4"]
+  expect tab.name_of(css(".shelf canvas")) == "A pot with a spout"
   tab.reload()
   expect helpers.order(tab) == "Bishop's basin" and tab.count(css(".back-issues mark")) == 1
 }
 
-test "after a flop, the order stands" {
+test "after a flop, the order stands and the shelf is unchanged" {
   set_time_limit(120s)
   tab = helpers.open_still_page(address: "/?bowl=7")
   tab.click("Rush job")
@@ -199,5 +201,5 @@ test "after a flop, the order stands" {
   wait(6s)
   expect helpers.order(tab) == "Rush job" and tab.count(css(".back-issues mark")) == 0
   tab.reload()
-  expect helpers.order(tab) == "Rush job"
+  expect helpers.order(tab) == "Rush job" and tab.stored(:local, "shelf") is none
 }
