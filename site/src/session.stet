@@ -1,6 +1,7 @@
 // The page's state, and everything that the visitor can do to it.
 import router
 import storage
+import ./rules/advice { Advice }
 import ./rules/archive { Archive }
 import ./rules/bowl { Speed }
 import ./rules/census { Id }
@@ -79,6 +80,18 @@ pub fn fire() {
 
 pub fn set_speed(speed: Int) {
   if Speed.of(speed) is some(allowed) { @current.set_speed(allowed) }
+}
+
+pub var suggestion: Advice? = none
+
+// The advice would flicker if it were worked out for every frame.
+task advise {
+  restart on @current.hand, @current.job.order, @current.is_spinning()
+
+  loop {
+    @suggestion = advice.on(@current)
+    await sleep(1s)
+  }
 }
 
 // Where the hand is aimed in the picture, and who gets a name tag.

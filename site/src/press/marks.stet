@@ -1,6 +1,8 @@
 // What's drawn over the photograph: the visitor's hand, labels, and the editor's pencil.
 import browser
 import math { tau }
+import ../rules/advice { Advice }
+import ../rules/bowl { Bowl }
 import ../rules/census { people }
 import ../rules/rim { Spot, degree }
 import ../rules/show { Show }
@@ -27,7 +29,7 @@ pub fn draw_visitor(pen: CanvasRenderingContext2D, show: Show, pointed_at: Figur
     :holding(_) => {
       plumb_line(pen, at, pose.rim_at(reach.nearest_spot(pose, at)))
       draw_hand(pen, wardrobe.pinch, at - cast.hoist - Vector { x: -9.0, y: 30.0 }, from_above)
-      mark_light_side(pen, pose, show.bowl.light_side())
+      mark_light_side(pen, pose, show.bowl.light_side(), "Weight wanted here")
     }
   }
 }
@@ -60,7 +62,18 @@ fn plumb_line(pen: CanvasRenderingContext2D, aim: Vector, landing: Vector) {
   pen.stroke()
 }
 
-fn mark_light_side(pen: CanvasRenderingContext2D, pose: Pose, spot: Spot) {
+pub fn advise(pen: CanvasRenderingContext2D, bowl: Bowl, advice: Advice) {
+  words = if advice == :use_thumb { "Push out here" } else { "Weight wanted here" }
+  mark_light_side(pen, Pose(bowl), advice.mark(bowl), words)
+}
+
+pub fn ring_weakest(pen: CanvasRenderingContext2D, pose: Pose) {
+  at = pose.rim_at(pose.weakest)
+  ring(pen, at, 46.0, 6.0, color: inks.black)
+  label(pen, "GIVING WAY", at - Vector { y: 72.0 }, color: inks.red)
+}
+
+fn mark_light_side(pen: CanvasRenderingContext2D, pose: Pose, spot: Spot, words: Str) {
   take_pencil(pen, 9.0)
   for degrees in -18..=18 by 3 {
     at = pose.point(rim.wrap(spot + degrees * degree), 1.0 + lip, 1.0).in_picture()
@@ -68,7 +81,7 @@ fn mark_light_side(pen: CanvasRenderingContext2D, pose: Pose, spot: Spot) {
   }
 
   pen.stroke()
-  label(pen, "Weight wanted here", pose.rim_at(spot) + Vector { y: 56.0 })
+  label(pen, words, pose.rim_at(spot) + Vector { y: 56.0 })
 }
 
 // The flag that everyone is trying to reach.
@@ -131,8 +144,9 @@ fn take_pencil(pen: CanvasRenderingContext2D, width: F64) {
 }
 
 // A ring that's drawn by hand overshoots, and doesn't meet itself.
-fn ring(pen: CanvasRenderingContext2D, middle: Vector, radius: F64, width: F64) {
+fn ring(pen: CanvasRenderingContext2D, middle: Vector, radius: F64, width: F64, color: Str = inks.pencil) {
   take_pencil(pen, width)
+  pen.stroke_style = color
   for step in 0..=46 {
     share = F64(step) / 40.0
     at = middle + Vector.toward(share * tau - 2.2) * (radius * (0.92 + 0.18 * share))

@@ -1,5 +1,6 @@
 // Prints the whole scene: dots first, and then line drawings over them.
 import browser
+import ../rules/advice { Advice }
 import ../rules/census { Id, people }
 import ../rules/orders { Pot }
 import ../rules/rim { degree }
@@ -29,6 +30,7 @@ pub fn Printer.print_live(
   show: Show,
   aim: Vector,
   pointing: Pointing,
+  advice: Advice?,
 ) {
   figures = cast.figures(show, aim)
   @print_scene(pen, show, figures)
@@ -42,6 +44,8 @@ pub fn Printer.print_live(
     marks.speech_bubble(pen, cry.words, cast.find(figures, cry.speaker))
   }
 
+  if advice is some(given) { marks.advise(pen, show.bowl, given) }
+  if show.bowl.clay.is_giving_way() { marks.ring_weakest(pen, Pose(show.bowl)) }
   marks.draw_visitor(pen, show, pointing.figure(figures, aim), aim)
 
   // Whoever is held is drawn again, in front of the fingers.

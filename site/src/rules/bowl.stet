@@ -55,8 +55,13 @@ pub fn Bowl.pull(self) -> Vector { @clay.pull() + @town.pull() }
 // The spot where more weight would do the most good.
 pub fn Bowl.light_side(self) -> Spot { rim.opposite(rim.spot_at(@coming_pull().angle())) }
 
+// Where the light side will be once this person's party has been lifted.
+pub fn Bowl.light_side_without(self, id: Id) -> Spot {
+  rim.opposite(rim.spot_at((@coming_pull() - @town.pull_of_party(id)).angle()))
+}
+
 // This goes by where people are running to. To go by where they are would be to make their mistake.
-fn Bowl.coming_pull(self) -> Vector { @clay.pull() + @town.coming_pull() }
+pub fn Bowl.coming_pull(self) -> Vector { @clay.pull() + @town.coming_pull() }
 
 // The grains of pull that would go if this person's party were carried to the light side.
 pub fn Bowl.gain_from_moving(self, id: Id) -> F64 {

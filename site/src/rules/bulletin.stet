@@ -28,7 +28,7 @@ fn from_the_rim(show: Show) -> Text {
       }
     }
     :pressing(_) => "Enormous thumb sighted"
-    :empty if bowl.clay.worst_sag() > 0.4 => "Clay giving way; photographer sent for"
+    :empty if bowl.clay.is_giving_way() => "Clay giving way; photographer sent for"
     :empty if runners >= 120 => "Everybody helping at once"
     :empty if runners >= 50 => "High side not where it was left"
     :empty if runners >= 1 => "Lean noticed; the nervous set off"

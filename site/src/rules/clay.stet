@@ -108,6 +108,8 @@ fn load_near(loads: [F64], index: PanelIndex) -> F64 {
 
 pub fn Clay.worst_sag(self) -> F64 { @panels[ground.panel_under(@weakest_spot())].sag }
 
+pub fn Clay.is_giving_way(self) -> Bool { @worst_sag() > 0.4 }
+
 pub fn Clay.weakest_spot(self) -> Spot {
   var weakest = 0
   for index, panel in @panels {

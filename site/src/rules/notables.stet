@@ -19,7 +19,7 @@ pub fn Notable.weight(self) -> Int {
 }
 
 // A move that takes away fewer grains of pull than this isn't worth suggesting.
-const worthwhile = 50.0
+pub const worthwhile = 50.0
 
 pub fn most_in_the_way(bowl: Bowl) -> Notable? {
   var worst: Notable? = none, best_gain = worthwhile

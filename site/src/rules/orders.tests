@@ -1,4 +1,5 @@
 import math { pi }
+import ./advice
 import ./census { first_of }
 import ./notables { Notable, Visitor, frame_rates }
 import ./rim
@@ -50,8 +51,7 @@ pub fn at_count(order: Order, tenths: Int, seed: Int = 1) -> Show {
 
 // Presses outward at the mark and inward across from it by turns, while the bowl is out of balance.
 fn thumb(edit show: Show, presses: Int) {
-  if show.bowl.pull().length() <= 50.0 { return }
-  mark = show.bowl.bearing_of(show.bowl.light_side())
+  mark = show.bowl.bearing_of(advice.on(show)?.mark(show.bowl) else return)
   if presses % 2 == 0 { jab(edit show, mark, true) } else { jab(edit show, mark + pi, false) }
 }
 
@@ -102,6 +102,21 @@ test "a press a second, and no lifting, fills the basin on nine bowls in twelve"
     for second in 0..90 {
       visitor.watch(1000)
       thumb(edit visitor.show, second)
+    }
+  })
+
+  expect filled >= 9
+}
+
+// The keys reach only the near side, so this typist waits for the wheel to bring the place round.
+test "the keys alone fill the basin on nine bowls in twelve" {
+  set_time_limit(120s)
+  filled = bowls_filled(:basin, 60, (edit visitor) => {
+    for _ in 0..180 {
+      visitor.watch(500)
+      mark = advice.on(visitor.show)?.mark(visitor.show.bowl) else continue
+      away = rim.distance(mark, visitor.show.bowl.spot_at(pi / 2.0)) / rim.degree
+      if away < 25 or away > 155 { jab(edit visitor.show, pi / 2.0, away < 25) }
     }
   })
 

@@ -1,6 +1,7 @@
 // The moving picture.
 import browser
 import ../press/picture { Printer }
+import ../rules/advice { Advice }
 import ../rules/bulletin
 import ../rules/census { people }
 import ../rules/show { Hand }
@@ -14,6 +15,7 @@ pub var printer = Printer()
 
 pub view Stage() {
   live news = bulletin.latest(session.current)
+  live is_basin = session.current.job.order == :basin
 
   <figure class="stage">
     <h2 class="bulletin"><span>"Latest"</span><b>{@news}</b></h2>
@@ -33,10 +35,19 @@ pub view Stage() {
     <figcaption>
       if session.current.hand is :holding(id) {
         <b>"You have {people[id].name} by the collar. "</b>
-        "The blue pencil shows where weight is wanted. Whoever you set down stays put for a while."
+        if @is_basin {
+          // A phone has no Escape key.
+          "Setting them down would spoil the basin. "
+          <button class="small" on.click={session.let_go()}>"Put back"</button>
+        } else {
+          "The blue pencil shows where weight is wanted. Whoever you set down stays put for a while."
+        }
       } else if session.current.is_spinning() and session.pointing is :at_citizen(id) {
         <b>"{people[id].name_tag()}. "</b>
         "Press the up arrow to lift them by the collar, or Escape to stop pointing."
+      } else if @is_basin {
+        <b>"Use your thumb, and set nobody down. "</b>
+        "Push the clay out at the blue mark from inside, or in from outside, across from the mark."
       } else {
         <b>"Drag anyone by the collar, or press the clay to dent it. "</b>
         "They all run for the high side, but the wheel has turned by the time they get there."
@@ -60,6 +71,7 @@ data Fingerprint {
   hand: Hand,
   aim: Vector,
   pointing: Pointing,
+  advice: Advice?,
   width: Int,
 }
 
@@ -70,6 +82,7 @@ fn fingerprint(canvas: HTMLCanvasElement) -> Fingerprint {
     hand: session.current.hand,
     aim: session.aim,
     pointing: session.pointing,
+    advice: session.suggestion,
     width: canvas.width,
   }
 }
@@ -85,7 +98,7 @@ fn animate(canvas: HTMLCanvasElement) {
     fit_to_screen(pen)
     if printed == fingerprint(canvas) { continue }
     printed = fingerprint(canvas)
-    @printer.print_live(pen, session.current, session.aim, session.pointing)
+    @printer.print_live(pen, session.current, session.aim, session.pointing, session.suggestion)
   }
 }
 

@@ -9,19 +9,6 @@ fn likeness(notable: Notable) -> List<Shape> {
 }
 
 pub view WhosWho() {
-  var suggestion: Notable? = none
-
-  // The advice would flicker if it were worked out for every frame.
-  task advise {
-    restart on session.current.hand
-
-    loop {
-      is_free = session.current.is_spinning() and session.current.hand is not :holding(_)
-      @suggestion = if is_free { notables.most_in_the_way(session.current.bowl) } else { none }
-      await sleep(1s)
-    }
-  }
-
   <section class="notables">
     <h2>"Persons of weight"</h2>
     <ul>
@@ -38,7 +25,7 @@ pub view WhosWho() {
               <b>{notable.name}</b>
               <span class="weight">"{notable.weight()} grains"</span>
               <i>{notable.note}</i>
-              if @suggestion == notable { <mark>"Move me"</mark> }
+              if session.suggestion == :carry(notable) { <mark>"Move me"</mark> }
             </span>
           </button>
         </li>
@@ -46,8 +33,13 @@ pub view WhosWho() {
     </ul>
     <p>
       <b>"To calm the bowl, "</b>
-      "carry someone heavy to the blue mark. If everyone is running, slow the wheel right down. "
-      "The clay gets wetter all the while."
+      if session.current.job.order == :basin {
+        "use your thumb. The keys reach the near side, so press O as the blue mark comes by, "
+        "and D when it's at the back. "
+      } else {
+        "carry someone heavy to the blue mark. "
+      }
+      "If everyone is running, slow the wheel right down. The clay gets wetter all the while."
     </p>
   </section>
 }

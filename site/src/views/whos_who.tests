@@ -1,8 +1,9 @@
-import test_tabs { TestColor, css, wait }
+import test_tabs { BrowserTab, TestColor, css, wait }
 import ../helpers { on_screen, open_still_page, point }
 import ../rules/bowl { Bowl }
 import ../rules/rim
 import ../rules/show { Show }
+import ../rules/vector { Vector }
 import ../scene/pose { Pose, lip }
 import ../scene/reach
 
@@ -45,17 +46,71 @@ test "once the cow is near the light side, the only advice left is a small trim"
   expect tab.texts(css("button:has(mark) b")) == ["mayor"]
 }
 
-test "the blue mark is across the bowl from the weight that's left" {
+const pencil = TestColor { r: 20, g: 86, b: 196, a: 255 }
+
+fn color_at(tab: BrowserTab, at: Vector) -> TestColor {
+  tab.color_at(helpers.stage(), on_screen(tab, at.x), on_screen(tab, at.y))
+}
+
+test "the blue mark is across the bowl from the weight that's left, even before the lift" {
   var without_cow = Bowl(7)
   without_cow.town.lift(Notable.cow.id())
   across = rim.spot_at((without_cow.pull() * -1.0).angle())
   at = Pose(without_cow).point(across, 1.0 + lip, 1.0).in_picture()
 
   tab = open_still_page(address: "/?bowl=7")
+  wait(500ms)
+  expect tab.texts(css("button:has(mark) b")) == ["cow"] and color_at(tab, at) == pencil
   tab.click("Lift the cow")
   wait(500ms)
-  color = tab.color_at(helpers.stage(), on_screen(tab, at.x), on_screen(tab, at.y))
-  expect color == TestColor { r: 20, g: 86, b: 196, a: 255 }
+  expect color_at(tab, at) == pencil
+}
+
+test "for the basin, the advice is the thumb at the light side, and nobody says Move me" {
+  set_time_limit(120s)
+  bowl = Bowl(7)
+
+  // This is near the end of the mark that's clear of the cow's.
+  at = Pose(bowl)
+    .point(rim.spot_at((bowl.pull() * -1.0).angle() + 0.25), 1.0 + lip, 1.0)
+    .in_picture()
+  tab = open_still_page(address: "/?bowl=7")
+  wait(500ms)
+  expect tab.is_visible("Move me") and color_at(tab, at) != pencil
+  tab.click("Bishop's basin")
+  expect not tab.is_visible("Move me")
+  wait(500ms)
+  expect color_at(tab, at) == pencil
+  expect tab.has_text(css("figcaption"), "Push the clay out at the blue mark")
+}
+
+test "a finger can put back someone who would spoil the basin" {
+  tab = open_still_page()
+  tab.tap("Bishop's basin")
+  tab.tap("Lift the cow")
+  tab.tap("Put back")
+  expect tab.count(css(".notables [aria-pressed=true]")) == 0
+  expect helpers.remark(tab) == "Paused, so the count is held."
+}
+
+test "the clay that's giving way is labeled once it has sagged past 40%, and not before" {
+  set_time_limit(120s)
+  tab = open_still_page(address: "/?bowl=7")
+  var replay = Show(7)
+  tab.type("Speed", "16")
+  replay.set_speed(16)
+  tab.click("Resume")
+  for least_sag in [0.2, 0.4] {
+    while replay.bowl.clay.worst_sag() <= least_sag { helpers.play_along(edit replay, 1) }
+
+    // These are in the label's top margin, and are too many to be all on red dots.
+    label = Pose(replay.bowl).rim_at(replay.bowl.clay.weakest_spot()) - Vector { y: 84.0 }
+    is_labeled = [-40.0, -21.0, -2.0, 17.0, 36.0].all(x => {
+      color_at(tab, label + Vector { x }) == TestColor { r: 214, g: 61, b: 31, a: 255 }
+    })
+
+    expect is_labeled == (least_sag == 0.4)
+  }
 }
 
 fn play_along(edit replay: Show, seconds: Int) { helpers.play_along(edit replay, 4 * seconds) }
