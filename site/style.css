@@ -226,8 +226,13 @@ figcaption { padding-top: 0.35rem; font-size: 1rem; line-height: 1.3 }
   .readings { grid-template-columns: repeat(4, 1fr) }
   .shelf ul { grid-template-columns: repeat(2, minmax(0, 1fr)) }
   .stage figcaption { min-height: 4.3em; font-size: 0.9rem }
+  .docket { grid-template: "count remark fire" minmax(3.75em, auto) "needs needs needs" auto / auto minmax(0, 1fr) auto; gap: 0 0.5rem; padding: 0.15rem 0.35rem; font-size: 0.85rem; line-height: 1.2 }
+  .count { font-size: 0.75rem }
+  .count b { font-size: 1.7rem }
+  .fire { padding-inline: 0.5rem; font-size: 1.05rem }
   .notables ul { display: grid; grid-template-columns: repeat(5, minmax(0, 1fr)) }
-  .notables button { grid-template-columns: minmax(0, 1fr); padding-inline: 0.2rem; font-size: 0.75rem; text-align: center }
+  .notables button { grid-template-columns: minmax(0, 1fr); padding: 0.2rem 0.2rem 1.4rem; font-size: 0.75rem; text-align: center }
+  .notables mark { inset: auto 0 0.15rem; padding-inline: 0; rotate: none; font-size: 0.8rem; white-space: nowrap }
   .notables button :is(b, i), .notables h2, .wheel h2 { display: none }
 }
 

@@ -67,3 +67,35 @@ test "random clicks and keys don't break the page" {
   set_time_limit(180s)
   helpers.open_still_page().run_random_steps(30)
 }
+
+test "on a small phone, the picture, the count and Fire it are all on the first screen" {
+  set_time_limit(120s)
+  tab = helpers.open_still_page()
+  tab.store(:local, "back-issues", helpers.old_archive)
+  tab.press("1")
+  tab.press("down")  // The basin now has the longest remark that there is.
+  for order in ["Jug", "Bishop's basin"] {
+    tab.click(order)
+    for (width, height) in [(320, 480), (360, 560), (390, 660)] {
+      tab.resize(width, height)
+      top = tab.bounding_box(css(".paper")).y
+      for part in [".stage canvas", ".count", ".fire", ".remark", ".needs"] {
+        box = tab.bounding_box(css(part))
+        expect 0.0 <= box.x <= F64(width) - box.width and box.y - top + box.height <= F64(height)
+      }
+
+      expect not tab.overflows_horizontally(css("html, .docket, .orders button"))
+    }
+  }
+}
+
+test "at every width, Move me is clear of the cow" {
+  set_time_limit(120s)
+  tab = helpers.open_still_page(address: "/?bowl=7")
+  for width in [320, 360, 390, 544, 545, 800, 1056, 1057, 1920] {
+    tab.resize(width, 600)
+    cow = tab.bounding_box(css(".notables button:has(mark) .portrait"))
+    expect not tab.bounding_box(css(".notables mark")).overlaps(cow)
+    expect not tab.overflows_horizontally(css(".notables mark"))
+  }
+}

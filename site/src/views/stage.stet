@@ -47,7 +47,7 @@ pub view Stage() {
         "Press the up arrow to lift them by the collar, or Escape to stop pointing."
       } else if @is_basin {
         <b>"Use your thumb, and set nobody down. "</b>
-        "Push the clay out at the blue mark from inside, or in from outside, across from the mark."
+        "Push the clay out at the blue mark, or in across from it. Wait till the mark is at the back."
       } else {
         <b>"Drag anyone by the collar, or press the clay to dent it. "</b>
         "They all run for the high side, but the wheel has turned by the time they get there."
