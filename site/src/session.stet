@@ -54,7 +54,9 @@ pub fn advance(duration: Int) {
 fn file_issue(charge: Charge) {
   (headline, turns) = (story.of(@current, charge).headline, @current.bowl.turns)
   is_fired = @current.pot is not none
-  @saved_issues.change(it => it.file(headline, charge.accused.person.name, turns, is_fired: is_fired))
+  @saved_issues.change(
+    it => it.file(headline, charge.accused.person.name, turns, is_fired: is_fired)
+  )
   @issue_number = @back_issues.latest_number()
   pot = @current.pot else return
   @saved_shelf.change(it => it.offer(pot))

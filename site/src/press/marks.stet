@@ -144,7 +144,13 @@ fn take_pencil(pen: CanvasRenderingContext2D, width: F64) {
 }
 
 // A ring that's drawn by hand overshoots, and doesn't meet itself.
-fn ring(pen: CanvasRenderingContext2D, middle: Vector, radius: F64, width: F64, color: Str = inks.pencil) {
+fn ring(
+  pen: CanvasRenderingContext2D,
+  middle: Vector,
+  radius: F64,
+  width: F64,
+  color: Str = inks.pencil,
+) {
   take_pencil(pen, width)
   pen.stroke_style = color
   for step in 0..=46 {

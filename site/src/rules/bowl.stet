@@ -80,7 +80,9 @@ pub fn Bowl.run(edit self, duration: Int) {
   // Time alone lifts nobody, and sets nobody down.
   claim every id, citizen in @town.citizens {
     before = (old @town).citizens[id]
-    citizen.is_held == before.is_held and citizen.was_lifted == before.was_lifted
+    citizen.is_held == before.is_held
+      and citizen.was_lifted == before.was_lifted
+      and citizen.was_set_down == before.was_set_down
   }
 
   // Nor does it change anyone who's in the air.

@@ -17,7 +17,7 @@ pub type Citizen {
   pub readonly last_stride: Int = 0,
   pub readonly stepped_at: Int = 0,
   pub readonly is_held: Bool = false,
-  pub readonly was_lifted: Bool = false,  // At any time on this bowl.
+  pub readonly was_lifted: Bool = false,    // At any time on this bowl.
   pub readonly was_set_down: Bool = false,  // Likewise. Being put back doesn't count.
   pub readonly record: Record,
   pub readonly plan: Plan,

@@ -68,7 +68,7 @@ pub fn Job.begin_tick(edit self, bowl: Bowl, tick: Tick) {
 }
 
 pub fn Job.end_tick(edit self, bowl: Bowl) {
-  if @order.hitch(bowl) is not none or bowl.has_flopped() { @turning = 0 }
+  if @order.hitch(bowl) is not none { @turning = 0 }
 }
 
 // What comes out of the kiln. It's the clay and nothing else, and only this file can make one.

@@ -2,9 +2,6 @@
 import json { Json }
 import ./orders { Order, Pot }
 
-// A shelf comes from the browser's storage, and so might hold anything.
-must not panic
-
 pub type Shelf { pub readonly pots: Map<Order, Pot> = Map() }
   claim every order, pot in @pots { pot.order == order }
 

@@ -6,6 +6,7 @@ import ./deeds { Deed }
 import ./editor { Charge }
 import ./orders { Job, Order, Pot }
 import ./town
+import ./turning
 
 // A flop goes from `flopping` to `rising`, and a firing from `climbing_off` to `climbing_on`. Each
 // has its front page along the way.
@@ -50,15 +51,31 @@ pub type Show {
     @bowl.town.citizens.has(charge.accused)
       and every other in @bowl.town.citizens { other.stepped_at <= charge.accused.stepped_at }
   }
-  // The paper comes out only for a bowl that has flopped, and shows it just as it fell.
-  claim if @phase is :flopping | :front_page(_) { @bowl.has_flopped() }
+  // The paper comes out only for a bowl that has flopped or been fired, and shows it as it was
+  // then.
+  claim if @phase is :flopping | :front_page(_) and @pot is none { @bowl.has_flopped() }
   claim every pub method {
-    if old @phase is :flopping | :front_page(_) { identical(@bowl, old @bowl) }
+    if old @phase is :flopping | :climbing_off | :entering_kiln | :front_page(_) {
+      identical(@bowl, old @bowl)
+    }
   }
+  // A firing has a pot, and no flop does. It has this bowl's order, count and shape.
+  claim @phase is :front_page(_)
+    or (@pot is not none) == (@phase is :climbing_off | :entering_kiln | :cooling)
+  claim if @pot is some(pot) {
+    pot.order == @job.order
+      and pot.tenths == @job.turning / 6000
+      and identical(pot.clay, @bowl.clay)
+  }
+  // Nothing fires by itself.
+  claim every pub method except [fire] { @pot is none or old @pot is not none }
+  // Only turning adds to the count, and only a different order or a new bowl changes the order.
+  claim every pub method except [advance, pick] { @job == old @job }
+  claim @pot is not none or @phase is :spinning or @job.turning == 0
   // On a standing bowl, those in the air are exactly the party in the hand. So nobody is left
   // hanging, or lifted when they're already up.
   claim @phase is :spinning or @hand is :empty
-  claim if @phase is :rising | :spinning {
+  claim if @phase is :rising | :climbing_on | :spinning or @pot is not none {
     every citizen in @bowl.town.citizens {
       citizen.is_held == (@hand is :holding(id) and are_one_party(people[id], citizen.person))
     }
@@ -74,6 +91,12 @@ pub type Show {
   claim every pub method except [advance, set_down] {
     every id, citizen in @bowl.town.citizens {
       is_undisturbed((old @bowl).town.citizens[id], citizen)
+    }
+  }
+  // Putting back isn't setting down.
+  claim every pub method except [advance, set_down] {
+    every id, citizen in @bowl.town.citizens {
+      citizen.was_set_down == (old @bowl).town.citizens[id].was_set_down
     }
   }
   // However a lift ends, the paper still has it to deny.
@@ -110,13 +133,33 @@ pub fn Show.is_spinning(self) -> Bool { @phase is :spinning }
 
 pub fn Show.advance(edit self, duration: Int) {
   // A lift is remembered until the next bowl, and none is ever made up.
-  claim @phase is :rising or every id, citizen in @bowl.town.citizens {
+  claim @phase is :rising | :climbing_on or every id, citizen in @bowl.town.citizens {
     citizen.was_lifted == (old @bowl).town.citizens[id].was_lifted
   }
 
   // However long someone dangles, they can still be put back as they were.
-  claim @phase is :rising or every id, citizen in @bowl.town.citizens {
+  claim @phase is :rising | :climbing_on or every id, citizen in @bowl.town.citizens {
     if citizen.is_held { is_undisturbed((old @bowl).town.citizens[id], citizen) }
+  }
+
+  // Nobody forgets having been set down either.
+  claim @phase is :rising | :climbing_on or every id, citizen in @bowl.town.citizens {
+    citizen.was_set_down == (old @bowl).town.citizens[id].was_set_down
+  }
+
+  // What becomes of a standing bowl doesn't depend on the order, and the count goes by that bowl.
+  spec start = after_thumb(old @bowl, old @hand, duration)
+  spec time = bowl_time(old @hand, old @elapsed, duration)
+  claim if old @phase is :spinning { identical(@bowl, turning.bowl_after(start, time)) }
+  claim if old @phase is :spinning and @phase is :spinning {
+    @job.turning == turning.count_after(start, @job.order, old @job.turning, time)
+  }
+
+  // The order changes only for the bowl after a firing.
+  claim if old @phase is :cooling and @phase is :climbing_on {
+    @job.order == (old @job).order.next()
+  } else {
+    @job.order == (old @job).order
   }
 
   @elapsed += duration
@@ -141,10 +184,39 @@ fn Show.spin(edit self, duration: Int) {
   if @bowl.has_flopped() { @move_on() }
 }
 
+// These two are only for claims.
+spec fn bowl_time(hand: Hand, elapsed: Int, duration: Int) -> Int {
+  if hand is not :holding(_) { return duration }
+  (elapsed + duration) / slow_motion - elapsed / slow_motion
+}
+
+fn after_thumb(take bowl: Bowl, hand: Hand, duration: Int) -> Bowl {
+  if hand is :pressing(press) {
+    dent(edit bowl, press, dent_per_second * F64(duration) / 1000.0)
+  }
+
+  bowl
+}
+
 // The count is kept tick by tick, so that no lurch can hide inside a long frame.
 fn turn(edit bowl: Bowl, edit job: Job, duration: Int) {
+  claim identical(bowl, turning.bowl_after(old bowl, duration))
+  claim job.turning == turning.count_after(old bowl, job.order, old job.turning, duration)
+  claim job.order == old job.order
+  claim every id, citizen in bowl.town.citizens {
+    before = (old bowl).town.citizens[id]
+    citizen.is_held == before.is_held
+      and citizen.was_lifted == before.was_lifted
+      and citizen.was_set_down == before.was_set_down
+      and (not citizen.is_held or identical(citizen, before))
+  }
+
   var left = duration
   while left > 0 and not bowl.has_flopped() {
+    invariant identical(turning.bowl_after(bowl, left), turning.bowl_after(old bowl, duration))
+    invariant turning.count_after(bowl, job.order, job.turning, left)
+      == turning.count_after(old bowl, job.order, old job.turning, duration)
+
     tick = min(left, town.longest_tick)
     job.begin_tick(bowl, tick)
     bowl.run(tick)
@@ -159,7 +231,10 @@ fn Show.move_on(edit self) {
   @elapsed = 0
   @hand = :empty
   match @phase {
-    :spinning => @phase = :flopping
+    :spinning => {
+      @phase = :flopping
+      @job = Job(@job.order)
+    }
     :climbing_off => @phase = :entering_kiln
     :flopping | :entering_kiln => @go_to_press()
     :front_page(_) => @phase = if @pot is none { :landing } else { :cooling }
@@ -186,14 +261,17 @@ fn Show.throw_next_bowl(edit self) {
     citizen.person == (old @bowl).town.citizens[id].person
       and not citizen.is_held
       and not citizen.was_lifted
+      and not citizen.was_set_down
       and every deed: Deed { deed == :climbed_on or citizen.record.times(deed) == 0 }
   }
 
   // It's a fresh bowl from a seed that this show hasn't used, on a wheel that keeps its speed.
   claim @seed > old @seed and identical(@bowl, Bowl(@seed, speed: (old @bowl).speed))
 
-  @phase = if @pot is none { :rising } else { :climbing_on }
+  claim @job.turning == 0
+
   @job = Job(@coming_order())
+  @phase = if @pot is none { :rising } else { :climbing_on }
   @pot = none
   @seed += 1
   @bowl = Bowl(@seed, speed: @bowl.speed)
@@ -207,6 +285,13 @@ pub fn Show.coming_order(self) -> Order {
 pub fn Show.can_fire(self) -> Bool { @is_spinning() and @job.is_filled() }
 
 pub fn Show.fire(edit self) {
+  // A standing bowl fires just when its count is three or more. Otherwise nothing changes.
+  claim if old @phase is :spinning and old @job.turning >= 3 * 60_000 {
+    @phase is :climbing_off and identical(@bowl.clay, (old @bowl).clay)
+  } else {
+    identical(self, old self)
+  }
+
   if not @can_fire() { return }
   @let_go()
   @pot = @job.pot_from(@bowl)
@@ -219,6 +304,13 @@ pub fn Show.put_down_paper(edit self) {
 }
 
 pub fn Show.pick(edit self, order: Order) {
+  claim identical(self, Show { ..old self, job: @job })
+  claim if @is_spinning() and order != old @job.order {
+    @job.order == order and @job.turning == 0
+  } else {
+    @job == old @job
+  }
+
   if @is_spinning() and order != @job.order { @job = Job(order) }
 }
 
@@ -246,6 +338,11 @@ pub fn Show.lift(edit self, id: Id) {
 pub fn Show.set_down(edit self, bearing: F64) {
   claim if old @hand is :holding(id) {
     @hand is :empty and @bowl.town.middle_of_party(id) == (old @bowl).spot_at(bearing)
+  }
+
+  claim if old @hand is :holding(id) { @bowl.town.citizens[id].was_set_down }
+  claim every id, citizen in @bowl.town.citizens {
+    citizen.was_set_down or not (old @bowl).town.citizens[id].was_set_down
   }
 
   if not @is_spinning() { return }

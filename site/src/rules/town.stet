@@ -40,7 +40,10 @@ pub type Town {
 
 // Everyone climbs onto a new bowl, with nothing held against them.
 pub fn Town.new(seed: Int) -> Town {
-  claim every citizen in result.citizens { not citizen.is_held and not citizen.was_lifted }
+  claim every citizen in result.citizens {
+    not citizen.is_held and not citizen.was_lifted and not citizen.was_set_down
+  }
+
   claim every citizen in result.citizens {
     every deed: Deed { deed == :climbed_on or citizen.record.times(deed) == 0 }
   }

@@ -27,5 +27,8 @@ pub fn against(pose: Pose, is_left: Bool) -> Ladder {
 // A place in a near corner of the bench, clear of the wheel. Both shares go from 0 to 1.
 pub fn seat(is_left: Bool, sideways: F64, forward: F64) -> Vector {
   from_edge = 28.0 + sideways * (95.0 + 150.0 * forward * forward)
-  Vector { x: if is_left { from_edge } else { camera.width - from_edge }, y: 560.0 + 152.0 * forward }
+  Vector {
+    x: if is_left { from_edge } else { camera.width - from_edge },
+    y: 560.0 + 152.0 * forward,
+  }
 }
