@@ -51,7 +51,7 @@ pub fn on_the_count(show: Show, is_paused: Bool) -> Text {
     }
     :climbing_off | :entering_kiln | :cooling => "The order is filled."
     :front_page(_) if show.pot is not none => "The order is filled."
-    :flopping | :front_page(_) | :landing | :climbing_out => "This bowl is past saving."
+    :flopping | :front_page(_) | :landing | :climbing_out => "The bowl has flopped."
     :rising | :climbing_on => "The new bowl isn't turning yet."
   }
 }

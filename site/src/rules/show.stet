@@ -69,7 +69,7 @@ pub type Show {
   }
   // Nothing fires by itself.
   claim every pub method except [fire] { @pot is none or old @pot is not none }
-  // Only turning adds to the count, and only a different order or a new bowl changes the order.
+  // The hand and the speed affect the count only through the turning that follows.
   claim every pub method except [advance, pick] { @job == old @job }
   claim @pot is not none or @phase is :spinning or @job.turning == 0
   // On a standing bowl, those in the air are exactly the party in the hand. So nobody is left
@@ -154,6 +154,9 @@ pub fn Show.advance(edit self, duration: Int) {
   claim if old @phase is :spinning and @phase is :spinning {
     @job.turning == turning.count_after(start, @job.order, old @job.turning, time)
   }
+
+  // Once the bowl has stopped, time can only clear the count.
+  claim old @phase is :spinning or @job == old @job or @job.turning == 0
 
   // The order changes only for the bowl after a firing.
   claim if old @phase is :cooling and @phase is :climbing_on {

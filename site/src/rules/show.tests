@@ -307,3 +307,19 @@ test "each order leads to the next, and the fourth to the first" {
   show.run_until(phase => phase is :spinning)
   expect show.job == Job(next)
 }
+
+test "only turning is judged, so what's done to a still bowl doesn't lose the turns it earned" {
+  var show = at_count(each(Order.all), 30)
+  show.set_speed(2)
+  show.carry(first_of(:cow), 0.0)
+  for _ in 0..2 {
+    show.press(Press { bearing: show.bowl.bearing_of(90 * rim.degree), is_inside: false })
+    show.let_go()
+  }
+
+  var turned = copy show
+  turned.advance(1)
+  expect not turned.can_fire()
+  show.fire()
+  expect show.pot is some(pot) and pot.tenths == 30 and pot.clay == show.bowl.clay
+}
