@@ -3,6 +3,7 @@
 Two hundred tiny citizens live on the rim of a spinning clay bowl. When it leans they run for the
 high side, which the wheel has carried off by the time they get there. When it flops, *The Daily
 Revolution* circles whoever took the last step, and blames them for something that they really did.
+Keep it steady for long enough, and you can fire it to fill an order.
 
 It's a web page, written in Stet. Stet's pages are experimental, and this one has been tried only in
 Chromium.
@@ -23,12 +24,14 @@ Chromium.
 - **Dent the clay** by pressing it: inward from the outside, and outward from the inside.
 - **Change the speed.** On a slow wheel the citizens' plan works. On a fast one it's a disaster.
 - **To calm the bowl,** carry whoever is marked "Move me" to the blue mark. The clay keeps getting
-  softer, so the score is how many turns it lasts. The record is in the banner, on any screen.
+  softer, so no bowl lasts for ever. The most turns that one has lasted, whether it flopped or was
+  fired, is the record in the banner, on any screen.
+- **To win,** fill an order and fire it, as below.
 
 The cow and the strongwoman are the visitor's ballast, so they never step and are never blamed.
 
 The keys can do all that the pointer can, and are listed on the page. They dent only the side that
-the wheel has brought nearest, and carry in steps of 15°.
+the wheel has brought nearest, and carry in steps of 15°. Tab reaches the speed and the orders.
 
 A front page can be saved as a picture, and the browser keeps the last fifty headlines. An address
 that ends in `?bowl=7` always starts with the same bowl. If the device asks for less motion, the
@@ -48,7 +51,8 @@ can't be put down sooner.
   turning without them sends the count to zero, and so do a flop, a new bowl and picking a different
   order. The count and the lean are both shown in tenths, rounded down.
 - **A pause holds the count,** whatever is done meanwhile, since only turning is judged. So a jug that
-  has earned its turns can be paused, have its spout pushed in, and be fired in that shape.
+  has earned its turns can be paused, have its spout pushed in, and be fired in that shape. The same
+  goes for a basin on which someone is set down during the pause.
 - **"Fire it"** works while the count is three or more, and otherwise does nothing at all. It puts back
   whoever is held, and resumes a paused page. Everyone climbs off, and the empty bowl goes into the
   kiln. The paper says that it survived despite whoever took the last step before the firing.
@@ -59,7 +63,8 @@ can't be put down sooner.
   when the paper comes out, so a reload before then loses the firing, as it would a flop.
 - **The blue mark** shows whenever there's advice. Before a lift, it's where the one marked "Move me"
   will be wanted. For the Bishop's basin the advice is the thumb: out at the mark, or in across from
-  it. Clay that has sagged past 40% is pointed out.
+  it. That order also has a "Put back" button, since a phone has no Escape. Clay that has sagged past
+  40% is pointed out.
 
 ## The rules that it keeps
 
@@ -91,14 +96,41 @@ usual seven turns a minute. From about ten, the advice alone loses most bowls.
 - The advice is no guarantee, since the crowd is chaotic. A visitor who first watches for twelve
   seconds, and then takes it every four, loses about one bowl in ten. The test allows three in twelve.
 
+**A pot reaches the shelf only if its bowl met the order for the turns shown, and it has that shape.**
+- Proved: in each tick, the count gains that tick's turning if the bowl meets the order and leans by
+  under 3° at both ends of it, and otherwise goes to zero. Nothing else adds to it. A different order,
+  a flop and a new bowl each clear it. rules/turning.stet states this.
+- Proved: whoever is set down is remembered until the next bowl, and putting back marks nobody.
+- Proved: firing works just when the bowl stands and the count is three or more, and otherwise changes
+  nothing. Nothing else makes a bowl into a pot. The pot has that bowl's order, its count in tenths,
+  rounded down, and its clay.
+- Proved: a pot that's offered to the shelf takes its order's place just if that's empty or has fewer
+  tenths, and no other place changes.
+- Only tested: that the page offers the fired pot to the newest saved shelf, once; which order comes
+  next; what survives a reload or a spoiled shelf; and how a pot is drawn. A browser has no lock on
+  its storage, so if two tabs' papers come out within a few milliseconds, one pot may be lost.
+
+**Each order can be filled.** Only tested, on bowls 0 to 11, at 10 to 240 frames a second.
+- Left alone, one bowl at the most can ever be fired. With the advice every four seconds, each can be
+  fired as a porridge bowl within a minute, and ten or more as a jug.
+- A press a second fills the basin on nine or more, and so do the keys alone, at 60 frames a second.
+- Settling on a slow wheel, with the advice every two seconds, fills eight or more rush jobs.
+
+**Orders never touch the wobble or the crowd.**
+- Proved: picking an order changes nothing but the order and the count. What a frame does to a standing
+  bowl depends only on that bowl, the hand and the time.
+- Only tested: that bowl 7 flops at the same moment as it did before there were orders, with everyone
+  in the same places and the same headline.
+
 **The paper blames whoever took the last step.**
-- Proved: a front page is up only for a bowl that has flopped, and nothing on that bowl changes from
-  the end of that frame until the paper is put down. The accused is a citizen of that bowl, and
+- Proved: a front page is up only for a bowl that has flopped or been fired, and nothing on that bowl
+  changes from then until the paper is put down. The accused is a citizen of that bowl, and
   nobody's last step is later than theirs. A step is timed to the millisecond in which that foot was
   due, and nobody has two due in one tick. Nothing that the visitor does counts as a step.
 - Only tested: that those whose feet fall in the same millisecond draw fair lots, and that the name
   and the circle on the page are the accused's.
 - Only tested: that the cow and the strongwoman never step, and so aren't blamed.
+- Only tested: that a firing's paper, bulletins and sound don't suggest a flop.
 
 **Every charge is something that the accused did on their own feet.** Being lifted or carried is
 never one. After any lift, the paper denies that a hand carried people about.
@@ -123,11 +155,13 @@ never one. After any lift, the paper denies that a hand carried people about.
 - Only tested: that the rest of that bowl goes just as it would have, and that Escape, a canceled touch
   and leaving the window each put back.
 
-**Everyone climbs out unhurt.**
+**Everyone climbs out unhurt, and nobody goes into the kiln.**
 - Proved: a town always has the same two hundred people, and each new bowl starts with all of them on
   their feet and their records cleared. It's thrown from a later seed than the last, at the same speed.
 - Only tested: that the next bowl does come, that a new seed gives it a new shape, and that everyone
   is in the picture throughout and gets out of the mud.
+- Proved: nobody is left in the air on a fired bowl. Climbing off is only drawn, so it's nobody's last
+  step, and it's only tested that they're all on the bench before the kiln comes.
 
 **The band keeps formation, the piano lags, and officials go where the trouble was.**
 - Proved: the band's members keep their distances round the rim, and are lifted together. So do
@@ -141,7 +175,7 @@ never one. After any lift, the paper denies that a hand carried people about.
 
 **The dots swell where the clay strains.** Only tested.
 
-**The flash fires once for each flop,** however often Escape is pressed. Only tested. A test can't see
+**The flash fires once for each front page,** however often Escape is pressed. Only tested. A test can't see
 the flash itself, so it counts the times that Chromium starts its animation.
 
 **Sound that's off is silent.** Only tested. A test can't hear, so it takes the loudspeaker's place,
@@ -150,11 +184,12 @@ and counts the notes that start. One that has already started plays to its end.
 ## The code, in site/src
 
 - rules/ has the town, the clay and the editor, with no vars or views. Begin at bowl.stet.
-  wobble.stet and formation.stet are only for proofs.
+  orders.stet has the count. wobble.stet, formation.stet and turning.stet are only for proofs.
 - scene/ works out the picture, down to each dot, without a browser.
 - press/ puts that on a canvas.
 - views/ has the page, session.stet has its state, and keys.stet and sound.stet are what they say.
 
 Of Stet's parts it uses the look, icons, dialog, shortcuts and data_table. It leaves tooltips, which
 attach to elements, since the name tags follow figures on a canvas. It leaves toasts, since the
-bulletin is a standing headline and not a passing notice.
+bulletin is a standing headline and not a passing notice. The orders are plain buttons, since
+stray arrow keys would change a row of radios and lose the count.
