@@ -48,14 +48,21 @@ can't be put down sooner.
 | Rush job | 12 or faster |
 
 - **Steady turns** are those made in a row with the lean under 3° and the order's needs met. Any
-  turning without them sends the count to zero, and so do a flop, a new bowl and picking a different
-  order. The count and the lean are both shown in tenths, rounded down.
-- **A pause holds the count,** whatever is done meanwhile, since only turning is judged. So a jug that
-  has earned its turns can be paused, have its spout pushed in, and be fired in that shape. The same
-  goes for a basin on which someone is set down during the pause.
-- **"Fire it"** works while the count is three or more, and otherwise does nothing at all. It puts back
-  whoever is held, and resumes a paused page. Everyone climbs off, and the empty bowl goes into the
-  kiln. The paper says that it survived despite whoever took the last step before the firing.
+  turning without them sends the count to zero, and so do a flop and a new bowl. The count and the
+  lean are both shown in tenths, rounded down.
+- **Picking a different order keeps the count** if the bowl meets that order's needs, paused or not.
+  Otherwise the count goes to zero, and picking the old order again doesn't bring it back.
+- **Turns that didn't meet the new order aren't kept,** since a pot must have met its order for all the
+  turns that it shows. So three turns at 7 can't be made a rush job by moving the slider to 12 and
+  picking it. If the last two were made at 12, those two are kept. The same goes for a late spout.
+- **A pause holds the count,** whatever is done to the bowl meanwhile. But the bowl can't be fired while
+  it lacks what its order needs, and the page says what that is. If it's put right before the wheel
+  turns again, it can be fired with the count that it had.
+- **"Fire it"** works while the count is three or more and the bowl has what its order needs, and
+  otherwise does nothing at all. It puts back whoever is held, and resumes a paused page. Everyone
+  climbs off, and the empty bowl goes into the kiln. The paper says that it survived despite whoever
+  took the last step before the firing. The paper, the shelf and the next bowl go by the order that it
+  was fired for.
 - **The next bowl** takes the next order, and the fourth leads to the first. After a flop, the order
   stands. Each tab has its own order, and a reload takes the one that was saved last.
 - **The shelf** keeps the pot with the most steady turns for each order. Pots are compared by the tenths
@@ -63,8 +70,9 @@ can't be put down sooner.
   when the paper comes out, so a reload before then loses the firing, as it would a flop.
 - **The blue mark** shows whenever there's advice. Before a lift, it's where the one marked "Move me"
   will be wanted. For the Bishop's basin the advice is the thumb: out at the mark, or in across from
-  it. That order also has a "Put back" button, since a phone has no Escape. Clay that has sagged past
-  40% is pointed out.
+  it. The mark says "Push out here" only at the back, where a press on those words does push outward.
+  That order also has a "Put back" button, since a phone has no Escape. Clay that has sagged past 40%
+  is pointed out.
 
 ## The rules that it keeps
 
@@ -116,7 +124,9 @@ usual seven turns a minute. From about ten, the advice alone loses most bowls.
 - A press a second fills the basin on nine or more, and so do the keys alone, at 60 frames a second.
 - Settling on a slow wheel, with the advice every two seconds, fills eight or more rush jobs.
 
-**Orders never touch the wobble or the crowd.**
+**Picking an order never raises the count.**
+
+**Orders never touch the clay, the wobble or the crowd.**
 - Proved: picking an order changes nothing but the order and the count. What a frame does to a standing
   bowl depends only on that bowl, the hand and the time.
 - Only tested: that bowl 7 flops at the same moment as it did before there were orders, with everyone
