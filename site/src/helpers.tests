@@ -70,20 +70,22 @@ pub fn play_along(edit replay: Show, frames: Int) {
 // Takes the advice every two seconds, on a running page and in its replay, until the count has
 // reached this many tenths.
 pub fn tend(tab: BrowserTab, edit replay: Show, tenths: Int) {
-  while replay.job.tenths() < tenths {
-    expect replay.is_spinning()
-    if replay.bowl.town.now % 2000 == 0 and notables.most_in_the_way(replay.bowl) is some(notable) {
-      tab.press("{Int(notable) + 1}")
-      replay.lift(notable.id())
-      mark = Pose(replay.bowl).rim_at(replay.bowl.light_side())
-      point(tab, mark.x, mark.y)
-      tab.pointer_down()
-      tab.pointer_up()
-      replay.set_down(replay.bowl.bearing_of(reach.nearest_spot(Pose(replay.bowl), mark)))
-    }
+  while replay.job.tenths() < tenths { tend_for_a_frame(tab, edit replay) }
+}
 
-    play_along(edit replay, 1)
+pub fn tend_for_a_frame(tab: BrowserTab, edit replay: Show) {
+  expect replay.is_spinning()
+  if replay.bowl.town.now % 2000 == 0 and notables.most_in_the_way(replay.bowl) is some(notable) {
+    tab.press("{Int(notable) + 1}")
+    replay.lift(notable.id())
+    mark = Pose(replay.bowl).rim_at(replay.bowl.light_side())
+    point(tab, mark.x, mark.y)
+    tab.pointer_down()
+    tab.pointer_up()
+    replay.set_down(replay.bowl.bearing_of(reach.nearest_spot(Pose(replay.bowl), mark)))
   }
+
+  play_along(edit replay, 1)
 }
 
 // Sets a still page for bowl 1 going as a jug, and tends it until its count is 3.4.

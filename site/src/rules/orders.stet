@@ -58,7 +58,10 @@ pub fn Job.new(order: Order) -> Job { Job { order } }
 // The count of steady turns, in tenths, rounded down.
 pub fn Job.tenths(self) -> Int { @turning / (one_turn / 10) }
 
-pub fn Job.is_filled(self) -> Bool { @tenths() >= tenths_to_fire }
+// The turns aren't enough, since the bowl may have been spoiled while it stood still.
+pub fn Job.is_filled_by(self, bowl: Bowl) -> Bool {
+  @tenths() >= tenths_to_fire and @order.hitch(bowl) is none
+}
 
 pub fn in_turns(tenths: Int) -> Text { "{tenths / 10}.{tenths % 10}" }
 
@@ -78,5 +81,5 @@ pub type Pot { pub readonly order: Order, pub readonly tenths: Int, pub readonly
 pub Pot is Json
 
 pub fn Job.pot_from(self, bowl: Bowl) -> Pot? {
-  if @is_filled() { Pot { order: @order, tenths: @tenths(), clay: bowl.clay } } else { none }
+  if @is_filled_by(bowl) { Pot { order: @order, tenths: @tenths(), clay: bowl.clay } } else { none }
 }

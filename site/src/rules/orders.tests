@@ -225,6 +225,29 @@ test "picking a different order sends the count to zero, and picking the same on
   expect show.count() == "0.0" and show.job.order == :porridge_bowl
 }
 
+test "a still jug that has lost its spout can't be fired until it's pushed out again" {
+  var show = at_count(:jug, 34)
+  spout = show.bowl.bearing_of(90 * rim.degree)
+  jab(edit show, spout, false)
+  show.fire()
+  expect show.is_spinning() and show.count() == "3.4" and show.hitch() == :no_spout
+  jab(edit show, spout, true)
+  show.fire()
+  expect show.pot is some(pot)
+    and (pot.order, pot.tenths) == (Order.jug, 34)
+    and pot.clay.has_spout()
+}
+
+test "a still basin on which the cow is set down can't be fired, and loses its count once it turns" {
+  var show = at_count(:basin, 35)
+  show.lift(first_of(:cow))
+  show.set_down(0.0)
+  show.fire()
+  expect show.is_spinning() and show.count() == "3.5" and show.hitch() == :someone_set_down
+  show.advance(1)
+  expect show.count() == "0.0"
+}
+
 test "the count goes by the bowl's time while someone dangles" {
   var show = Show(1)
   show.lift(50)

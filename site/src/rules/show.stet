@@ -4,7 +4,7 @@ import ./census { Id, are_one_party, people }
 import ./citizen { is_undisturbed }
 import ./deeds { Deed }
 import ./editor { Charge }
-import ./orders { Job, Order, Pot }
+import ./orders { Job, Order, Pot, is_steady }
 import ./town
 import ./turning
 
@@ -285,11 +285,14 @@ pub fn Show.coming_order(self) -> Order {
   if @pot is none { @job.order } else { @job.order.next() }
 }
 
-pub fn Show.can_fire(self) -> Bool { @is_spinning() and @job.is_filled() }
+pub fn Show.can_fire(self) -> Bool { @is_spinning() and @job.is_filled_by(@bowl) }
 
 pub fn Show.fire(edit self) {
-  // A standing bowl fires just when its count is three or more. Otherwise nothing changes.
-  claim if old @phase is :spinning and old @job.turning >= 3 * 60_000 {
+  // A standing bowl fires just when its count is three or more, and it still meets its order.
+  // Otherwise nothing changes.
+  claim if old @phase is :spinning
+      and old @job.turning >= 3 * 60_000
+      and is_steady(@job.order, old @bowl) {
     @phase is :climbing_off and identical(@bowl.clay, (old @bowl).clay)
   } else {
     identical(self, old self)

@@ -308,7 +308,7 @@ test "each order leads to the next, and the fourth to the first" {
   expect show.job == Job(next)
 }
 
-test "only turning is judged, so what's done to a still bowl doesn't lose the turns it earned" {
+test "what's done to a still bowl doesn't lose the turns it earned, but it can't be fired like that" {
   var show = at_count(each(Order.all), 30)
   show.set_speed(2)
   show.carry(first_of(:cow), 0.0)
@@ -321,5 +321,14 @@ test "only turning is judged, so what's done to a still bowl doesn't lose the tu
   turned.advance(1)
   expect not turned.can_fire()
   show.fire()
-  expect show.pot is some(pot) and pot.tenths == 30 and pot.clay == show.bowl.clay
+  expect show.is_spinning() and show.pot is none and show.job.tenths() == 30
+
+  // That's all that these two orders lack.
+  show.set_speed(12)
+  show.fire()
+  if show.job.order is :porridge_bowl | :rush_job {
+    expect show.pot is some(pot) and pot.tenths == 30 and pot.clay == show.bowl.clay
+  } else {
+    expect show.pot is none
+  }
 }

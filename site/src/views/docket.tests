@@ -1,5 +1,6 @@
 import test_tabs { css, wait }
 import ../helpers { count, open_still_page, order, remark }
+import ../rules/orders
 import ../rules/show { Show }
 
 with test_tabs
@@ -90,4 +91,37 @@ test "a pause holds the count, firing too soon does nothing, and a slow moment l
   tab.type("Speed", "7")
   wait(250ms)
   expect count(tab) == "0.0"
+}
+
+test "a paused jug says that it has lost its spout, and nothing fires or resumes it till that's back" {
+  set_time_limit(300s)
+  tab = open_still_page(address: "/?bowl=1")
+  var replay = Show(1, order: :jug)
+  tab.click("Jug")
+  for _ in 0..3 { tab.press("o") }
+  orders.make_spout(edit replay)
+
+  // Six slow seconds don't count, and so the spout is back within the keys' reach at 3.4.
+  tab.type("Speed", "6")
+  replay.set_speed(6)
+  tab.click("Resume")
+  for _ in 0..24 { helpers.tend_for_a_frame(tab, edit replay) }
+  tab.type("Speed", "7")
+  replay.set_speed(7)
+  helpers.tend(tab, edit replay, 34)
+  tab.click("Pause")
+  for _ in 0..2 { tab.press("d") }
+  expect count(tab) == "3.4" and remark(tab) == "It needs a spout. Push one place out."
+  expect tab.attribute("Fire it", "aria-disabled") == "true"
+  tab.press_in("Fire it", "enter")
+  tab.press("f")
+  wait(1s)
+  expect count(tab) == "3.4" and remark(tab) == "It needs a spout. Push one place out."
+  expect tab.is_visible("Resume")
+
+  for _ in 0..2 { tab.press("o") }
+  tab.click("Fire it")
+  helpers.wait_for_paper(tab)
+  expect tab.texts(css(".headline"))[0].starts_with("Jug survives ")
+  expect tab.texts(css(".kicker")) == ["Fired after 3.4 steady turns"]
 }
