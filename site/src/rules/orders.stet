@@ -51,9 +51,22 @@ const one_turn = 60_000
 const tenths_to_fire = 30
 
 // The order in hand, and the steady turning that has been done for it in a row.
-pub type Job { pub readonly order: Order, pub readonly turning: Int = 0 }
+pub type Job {
+  pub readonly order: Order,
+  pub readonly turning: Int = 0,
+  streaks: [Int; 4] = [0; 4],
+}
 
 pub fn Job.new(order: Order) -> Job { Job { order } }
+
+// The steady turning that this bowl has done in a row for an order, whichever was in hand.
+pub fn Job.streak(self, order: Order) -> Int { @streaks[Int(order)] }
+
+// Only the turning that met the new order too is kept, or a pot could show turns it never earned.
+pub fn Job.switch_to(edit self, order: Order, bowl: Bowl) {
+  @order = order
+  @turning = if order.hitch(bowl) is none { min(@turning, @streak(order)) } else { 0 }
+}
 
 // The count of steady turns, in tenths, rounded down.
 pub fn Job.tenths(self) -> Int { @turning / (one_turn / 10) }
@@ -67,11 +80,19 @@ pub fn in_turns(tenths: Int) -> Text { "{tenths / 10}.{tenths % 10}" }
 
 // A tick counts only if the bowl is steady at both ends of it.
 pub fn Job.begin_tick(edit self, bowl: Bowl, tick: Tick) {
-  @turning = if @order.hitch(bowl) is none { @turning + bowl.speed * tick } else { 0 }
+  @turning += bowl.speed * tick
+  for edit streak in @streaks { streak += bowl.speed * tick }
+  @judge(bowl)
 }
 
-pub fn Job.end_tick(edit self, bowl: Bowl) {
-  if @order.hitch(bowl) is not none { @turning = 0 }
+pub fn Job.end_tick(edit self, bowl: Bowl) { @judge(bowl) }
+
+fn Job.judge(edit self, bowl: Bowl) {
+  for order in Order.all {
+    if order.hitch(bowl) is none { continue }
+    @streaks[Int(order)] = 0
+    if order == @order { @turning = 0 }
+  }
 }
 
 // What comes out of the kiln. It's the clay and nothing else, and only this file can make one.

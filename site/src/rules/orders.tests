@@ -217,12 +217,123 @@ test "the bishop forgives putting back, but not setting down, even under another
   expect show.job.turning == 0 and show.hitch() == :someone_set_down
 }
 
-test "picking a different order sends the count to zero, and picking the same one doesn't" {
+test "a rush job keeps its count as a porridge bowl, and as a rush job again" {
   var show = at_count(:rush_job, 35)
+  before = show.job
   show.pick(:rush_job)
-  expect show.count() == "3.5"
+  expect show.job == before
   show.pick(:porridge_bowl)
-  expect show.count() == "0.0" and show.job.order == :porridge_bowl
+  expect show.count() == "3.5" and show.job.order == :porridge_bowl and show.can_fire()
+  show.pick(:rush_job)
+  expect show.count() == "3.5" and show.job == before
+}
+
+test "a porridge bowl with a spout carries on as a jug from 2.0, and is ready 8.6 seconds later" {
+  var show = Show(1)
+  make_spout(edit show)
+  keep_level(edit show, 17_143)
+  show.pick(:jug)
+  show.fire()
+  expect show.count() == "2.0" and show.is_spinning()
+  keep_level(edit show, 8500)
+  expect not show.can_fire()
+  keep_level(edit show, 100)
+  show.fire()
+  expect show.pot is some(pot) and (pot.order, pot.tenths) == (Order.jug, 30)
+}
+
+test "picking an order that the bowl doesn't meet loses the count for good" {
+  (order, hitch) = each(
+    (Order.rush_job, Hitch.too_slow),
+    (Order.jug, Hitch.no_spout),
+    (Order.basin, Hitch.someone_set_down),
+  )
+
+  var show = at_count(:porridge_bowl, 35)
+  expect show.count() == "3.5" and show.bowl.town.citizens[first_of(:cow)].was_set_down
+  show.pick(order)
+  expect show.count() == "0.0" and show.hitch() == hitch
+  show.pick(:porridge_bowl)
+  expect show.count() == "0.0" and not show.can_fire()
+  show.advance(100)
+  expect show.job.turning == 700
+}
+
+test "a porridge bowl that only the thumb has steadied can be fired as the basin" {
+  var show = Show(1)
+  while show.job.tenths() < 35 {
+    expect show.is_spinning()
+    thumb(edit show, show.bowl.town.now / 500)
+    show.advance(490)
+  }
+
+  show.pick(:basin)
+  expect show.count() == "3.5"
+  show.fire()
+  expect show.pot is some(pot) and (pot.order, pot.tenths) == (Order.basin, 35)
+}
+
+test "a need that's met only at the last moment doesn't earn the turns that went before" {
+  var show = at_count(:porridge_bowl, 35)
+  make_spout(edit show)
+  show.set_speed(12)
+  show.pick(each(Order.jug, :rush_job))
+  expect show.hitch() is none and show.count() == "0.0" and not show.can_fire()
+}
+
+test "of turns at 7 and then at 12, a rush job keeps those at 12, and the rest don't come back" {
+  var show = at_count(:porridge_bowl, 35)
+  show.set_speed(12)
+  keep_level(edit show, 10_000)
+  expect show.count() == "5.5"
+  show.pick(:rush_job)
+  expect show.count() == "2.0"
+  show.pick(:porridge_bowl)
+  expect show.count() == "2.0"
+}
+
+type Move = turn(u8) | speed(Bool) | push(Bool) | set_down | pick(Order)
+
+fn meets(order: Order, bowl: Bowl) -> Bool {
+  bowl.speed >= 7 and match order {
+    :porridge_bowl => true
+    :jug => bowl.clay.panels.any(panel => panel.dent >= 0.15)
+    :basin => bowl.town.citizens.all(citizen => not citizen.was_set_down)
+    :rush_job => bowl.speed >= 12
+  }
+}
+
+// The model lists the stretches in the count, each with its turning and the orders that it met.
+// They're too short for the bowl to lean by 3°.
+test "whatever is picked, the count is made of turning that met the order in hand" (
+  moves: [Move; 24],
+) {
+  var show = Show(1), stretches = List<(Int, List<Order>)>()
+  make_spout(edit show)
+  for move in moves {
+    match move {
+      :turn(length) => {
+        met = Order.all.filter(order => meets(order, show.bowl))
+        stretches.push((show.bowl.speed * (1 + length % 30), met))
+        if not met.has(show.job.order) { stretches.clear() }
+        show.advance(1 + length % 30)
+      }
+      :speed(is_faster) =>
+        show.set_speed(if is_faster { 12 } else if show.bowl.speed == 12 { 7 } else { 6 })
+      :push(is_inside) => jab(edit show, show.bowl.bearing_of(90 * rim.degree), is_inside)
+      :set_down => {
+        show.lift(50)
+        show.set_down(0.0)
+      }
+      :pick(order) => {
+        if order != show.job.order and not meets(order, show.bowl) { stretches.clear() }
+        while stretches.any(((_, met)) => not met.has(order)) { _ = stretches.remove(0) }
+        show.pick(order)
+      }
+    }
+
+    expect show.job.turning == stretches.sum(((turning, _)) => turning)
+  }
 }
 
 test "a still jug that has lost its spout can't be fired until it's pushed out again" {
@@ -274,6 +385,7 @@ test "bowl 7 flops just as it always did, whichever orders are picked" {
   }
 
   expect picky.bowl.town.citizens == plain.bowl.town.citizens and picky.phase == plain.phase
+  expect picky.bowl.clay == plain.bowl.clay and picky.bowl.lean == plain.bowl.lean
   expect picky.bowl.town.now == flopped_at
   expect picky.bowl.town.citizens.sum(it => (it.person.id + 1) * it.spot) == sum_of_places
   expect picky.phase is :front_page(charge) and story.headline(charge) == headline

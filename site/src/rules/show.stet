@@ -312,12 +312,13 @@ pub fn Show.put_down_paper(edit self) {
 pub fn Show.pick(edit self, order: Order) {
   claim identical(self, Show { ..old self, job: @job })
   claim if @is_spinning() and order != old @job.order {
-    @job.order == order and @job.turning == 0
+    kept = min(old @job.turning, (old @job).streak(order))
+    @job.order == order and @job.turning == (if is_steady(order, @bowl) { kept } else { 0 })
   } else {
     @job == old @job
   }
 
-  if @is_spinning() and order != @job.order { @job = Job(order) }
+  if @is_spinning() and order != @job.order { @job.switch_to(order, @bowl) }
 }
 
 pub fn Show.set_speed(edit self, speed: Speed) {

@@ -18,7 +18,7 @@ pub view Docket() {
   </div>
 }
 
-// They're buttons and not radios, where a stray arrow key would lose the count.
+// They're buttons and not radios, where a stray arrow key could lose the count.
 pub view Orders() {
   <section class="orders">
     <h2>"Orders"</h2>

@@ -125,3 +125,37 @@ test "a paused jug says that it has lost its spout, and nothing fires or resumes
   expect tab.texts(css(".headline"))[0].starts_with("Jug survives ")
   expect tab.texts(css(".kicker")) == ["Fired after 3.4 steady turns"]
 }
+
+test "a jug at 3.4 is fired as a porridge bowl, and the paper, the shelf and the next bowl go by that" {
+  set_time_limit(300s)
+  tab = open_still_page(address: "/?bowl=1")
+  _ = helpers.make_jug(tab)
+  tab.click("Porridge bowl")
+  expect count(tab) == "3.4" and remark(tab) == "Fire it, or risk it for a better pot."
+  tab.click("Fire it")
+  helpers.wait_for_paper(tab)
+  expect tab.texts(css(".headline"))[0].starts_with("Porridge bowl survives ")
+  expect tab.texts(css(".kicker")) == ["Fired after 3.4 steady turns"]
+
+  tab.click("Throw the next bowl")
+  wait(4s)
+  expect order(tab) == "Jug" and count(tab) == "0.0"
+  tab.reload()
+  expect order(tab) == "Jug"
+  expect tab.texts(css(".shelf li:has(canvas) :is(h3, b)")) == ["Porridge bowl", "3.4"]
+  expect tab.name_of(css(".shelf canvas")) == "A pot with a spout"
+}
+
+test "picking an order that a paused bowl doesn't meet shows 0.0, and says what's lacking" {
+  set_time_limit(300s)
+  tab = open_still_page(address: "/?bowl=1")
+  var replay = Show(1)
+  tab.click("Resume")
+  helpers.tend(tab, edit replay, 35)
+  tab.click("Pause")
+  expect count(tab) == "3.5"
+  tab.click("Rush job")
+  expect count(tab) == "0.0" and remark(tab) == "The wheel is too slow."
+  tab.click("Porridge bowl")
+  expect count(tab) == "0.0" and tab.attribute("Fire it", "aria-disabled") == "true"
+}
