@@ -29,7 +29,7 @@ pub fn draw_visitor(pen: CanvasRenderingContext2D, show: Show, pointed_at: Figur
     :holding(_) => {
       plumb_line(pen, at, pose.rim_at(reach.nearest_spot(pose, at)))
       draw_hand(pen, wardrobe.pinch, at - cast.hoist - Vector { x: -9.0, y: 30.0 }, from_above)
-      mark_light_side(pen, pose, show.bowl.light_side(), "Weight wanted here")
+      ask_for_weight(pen, pose, show.bowl.light_side())
     }
   }
 }
@@ -63,8 +63,20 @@ fn plumb_line(pen: CanvasRenderingContext2D, aim: Vector, landing: Vector) {
 }
 
 pub fn advise(pen: CanvasRenderingContext2D, bowl: Bowl, advice: Advice) {
-  words = if advice == :use_thumb { "Push out here" } else { "Weight wanted here" }
-  mark_light_side(pen, Pose(bowl), advice.mark(bowl), words)
+  (pose, spot) = (Pose(bowl), advice.mark(bowl))
+  if advice == :use_thumb { ask_for_push(pen, pose, spot) } else { ask_for_weight(pen, pose, spot) }
+}
+
+fn ask_for_weight(pen: CanvasRenderingContext2D, pose: Pose, spot: Spot) {
+  mark_light_side(pen, pose, spot)
+  label(pen, "Weight wanted here", pose.rim_at(spot) + Vector { y: 56.0 })
+}
+
+fn ask_for_push(pen: CanvasRenderingContext2D, pose: Pose, spot: Spot) {
+  mark_light_side(pen, pose, spot)
+  words = "Push out here"
+  (_, half) = set_type(pen, words, usual_size)
+  if reach.place_inside(pose, spot, half) is some(at) { label(pen, words, at) }
 }
 
 pub fn ring_weakest(pen: CanvasRenderingContext2D, pose: Pose) {
@@ -73,7 +85,7 @@ pub fn ring_weakest(pen: CanvasRenderingContext2D, pose: Pose) {
   label(pen, "GIVING WAY", at - Vector { y: 72.0 }, color: inks.red)
 }
 
-fn mark_light_side(pen: CanvasRenderingContext2D, pose: Pose, spot: Spot, words: Str) {
+fn mark_light_side(pen: CanvasRenderingContext2D, pose: Pose, spot: Spot) {
   take_pencil(pen, 9.0)
   for degrees in -18..=18 by 3 {
     at = pose.point(rim.wrap(spot + degrees * degree), 1.0 + lip, 1.0).in_picture()
@@ -81,7 +93,6 @@ fn mark_light_side(pen: CanvasRenderingContext2D, pose: Pose, spot: Spot, words:
   }
 
   pen.stroke()
-  label(pen, words, pose.rim_at(spot) + Vector { y: 56.0 })
 }
 
 // The flag that everyone is trying to reach.
@@ -162,21 +173,28 @@ fn ring(
   pen.stroke()
 }
 
+const usual_size = 22.0
+
+// Chooses the font for a label. Returns its size, and half the width and height of the slip.
+fn set_type(pen: CanvasRenderingContext2D, words: Str, least_size: F64) -> (F64, Vector) {
+  // The picture shrinks on a phone, but its words have to stay legible.
+  size = max(least_size, 13.0 * camera.width / max(340.0, F64(pen.canvas.client_width)))
+  pen.font = "bold {size}px {inks.headline_face}"
+  (size, Vector { x: pen.measure_text(words).width / 2.0 + 9.0, y: 0.7 * size })
+}
+
 // Prints words on a slip of color, which is moved if it would stick out of the picture.
 fn label(
   pen: CanvasRenderingContext2D,
   words: Str,
   at: Vector,
-  least_size: F64 = 22.0,
+  least_size: F64 = usual_size,
   color: Str = inks.pencil,
 ) {
-  // The picture shrinks on a phone, but its words have to stay legible.
-  size = max(least_size, 13.0 * camera.width / max(340.0, F64(pen.canvas.client_width)))
-  pen.font = "bold {size}px {inks.headline_face}"
-  half = pen.measure_text(words).width / 2.0 + 9.0
-  (x, y) = (min(max(half, at.x), camera.width - half), at.y.clamp(size, camera.height - size))
+  (size, half) = set_type(pen, words, least_size)
+  (x, y) = (min(max(half.x, at.x), camera.width - half.x), at.y.clamp(size, camera.height - size))
   pen.fill_style = color
-  pen.fill_rect(x - half, y - 0.7 * size, 2.0 * half, 1.4 * size)
+  pen.fill_rect(x - half.x, y - half.y, 2.0 * half.x, 2.0 * half.y)
   pen.fill_style = inks.paper
   pen.text_align = :center
   pen.fill_text(words, x, y + 0.35 * size)

@@ -5,7 +5,7 @@ import ../rules/rim { Spot, degree }
 import ../rules/vector { Vector }
 import ./camera
 import ./cast { Figure }
-import ./pose { Pose }
+import ./pose { Pose, lip }
 
 // The pointer aims at a place in the picture. The keys pick a citizen, and follow them about.
 pub type Pointing = nowhere | at_aim | at_citizen(Id)
@@ -39,6 +39,20 @@ pub fn figure_at(figures: [Figure], aim: Vector) -> Figure? {
   }
 
   nearest
+}
+
+// Where a label for the inside of the wall at this spot goes, if the camera sees all of it over the
+// near rim and under the far one. Anywhere else, a press on it could dent the clay inward.
+pub fn place_inside(pose: Pose, spot: Spot, half_size: Vector) -> Vector? {
+  middle = pose.point(spot, 0.81, 0.62).in_picture()
+  for degrees in 0..360 by 3 {
+    edge = pose.point(degrees * degree, 1.0 - lip, 1.0)
+    away = edge.in_picture() - middle
+    is_clear = if edge.y > 0.0 { away.y > half_size.y } else { away.y < -half_size.y }
+    if away.x.abs() <= half_size.x and not is_clear { return none }
+  }
+
+  middle
 }
 
 pub fn nearest_spot(pose: Pose, aim: Vector) -> Spot {

@@ -1,9 +1,10 @@
 import test_tabs { BrowserTab, TestColor, css, wait }
 import ../helpers { on_screen, open_still_page, point }
 import ../rules/bowl { Bowl }
-import ../rules/rim
+import ../rules/rim { Spot }
 import ../rules/show { Show }
 import ../rules/vector { Vector }
+import ../scene/camera
 import ../scene/pose { Pose, lip }
 import ../scene/reach
 
@@ -82,6 +83,47 @@ test "for the basin, the advice is the thumb at the light side, and nobody says 
   wait(500ms)
   expect color_at(tab, at) == pencil
   expect tab.has_text(css("figcaption"), "Push the clay out at the blue mark")
+}
+
+// Runs a page until the thumb's mark is within 10° of this bearing, and gives the mark's spot.
+fn await_mark(tab: BrowserTab, edit replay: Show, bearing: F64) -> Spot {
+  tab.click("Resume")
+  while rim.distance(replay.bowl.light_side(), replay.bowl.spot_at(bearing)) > 10 * rim.degree {
+    helpers.play_along(edit replay, 1)
+  }
+
+  tab.click("Pause")
+  replay.bowl.light_side()
+}
+
+// This is in a label's top margin, above its words.
+fn has_label(tab: BrowserTab, at: Vector) -> Bool {
+  [-50.0, 0.0, 50.0].all(x => color_at(tab, at + Vector { x, y: -12.0 }) == pencil)
+}
+
+test "Push out here shows at the back, where pressing it pushes out, and not on the near side" {
+  set_time_limit(120s)
+  tab = open_still_page(address: "/?bowl=7")
+  var replay = Show(7)
+  tab.click("Bishop's basin")
+  near = await_mark(tab, edit replay, camera.near_side)
+  pose = Pose(replay.bowl)
+  expect color_at(tab, pose.point(near, 1.0 + lip, 1.0).in_picture()) == pencil
+  expect not has_label(tab, pose.rim_at(near) + Vector { y: 56.0 })
+  expect not has_label(tab, pose.point(near, 0.81, 0.62).in_picture())
+
+  far = await_mark(tab, edit replay, -camera.near_side)
+  at = Pose(replay.bowl).point(far, 0.81, 0.62).in_picture()
+  expect has_label(tab, at)
+  tab.click("Jug")
+  for _ in 0..3 {
+    expect helpers.remark(tab) == "It needs a spout. Push one place out."
+    point(tab, at.x, at.y)
+    tab.pointer_down()
+    tab.pointer_up()
+  }
+
+  expect helpers.remark(tab) != "It needs a spout. Push one place out."
 }
 
 test "a finger can put back someone who would spoil the basin" {
