@@ -133,6 +133,7 @@ figcaption { padding-top: 0.35rem; font-size: 1rem; line-height: 1.3 }
 
 .below-the-fold { display: grid; grid-template-columns: minmax(0, 1fr) 17rem; gap: 1rem 2rem; margin-top: 1.2rem; border-top: 5px double var(--ink) }
 .back-issues :is(tr, th, td) { --row-background: var(--paper); background: var(--paper); white-space: normal }
+.back-issues .old-headline { flex-basis: 100% }  /* On a narrow screen, a row is a card whose cells wrap. */
 .back-issues mark { padding: 0.05rem 0.3rem; background: var(--red); color: var(--paper); font: 700 0.85rem var(--font-heading); text-transform: uppercase }
 .keys dl > div { min-height: 0; padding-block: 0.15rem; border: 0 }
 .keys dl { columns: auto; font-size: 0.9rem }

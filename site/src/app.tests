@@ -99,3 +99,17 @@ test "at every width, Move me is clear of the cow" {
     expect not tab.overflows_horizontally(css(".notables mark"))
   }
 }
+
+test "on a phone, a back issue's headline has the full width of its card" {
+  set_time_limit(120s)
+  tab = helpers.open_still_page()
+  tab.store(:local, "back-issues", helpers.old_archive)
+  tab.reload()
+  for width in [320, 360, 390] {
+    tab.resize(width, 600)
+    headline = tab.bounding_box(css(".back-issues td", text: "Sailor left post by air once"))
+    turns = tab.bounding_box(css(".back-issues td", text: "12.3"))
+    expect headline.width >= F64(width) - 40.0 and turns.y >= headline.y + headline.height
+    expect not tab.overflows_horizontally(css("html, .back-issues td"))
+  }
+}

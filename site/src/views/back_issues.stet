@@ -4,7 +4,7 @@ import ../session
 pub view BackIssues() {
   live columns = [
     data_table.column("number", "No.", width: 80),
-    data_table.column("headline", "Headline"),
+    data_table.column("headline", "Headline", cell_class: "old-headline"),
     data_table.column("accused", "Blamed", width: 190),
     data_table.column("turns", "Turns", width: 100, numeric: true),
   ]
