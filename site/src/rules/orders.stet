@@ -56,6 +56,9 @@ pub type Job {
   pub readonly turning: Int = 0,
   streaks: [Int; 4] = [0; 4],
 }
+  // The count never has more turning in it than the bowl has really done for the order in hand.
+  claim 0 <= @turning <= @streak(@order)
+  claim every order: Order { @streak(order) >= 0 }
 
 pub fn Job.new(order: Order) -> Job { Job { order } }
 
@@ -64,8 +67,8 @@ pub fn Job.streak(self, order: Order) -> Int { @streaks[Int(order)] }
 
 // Only the turning that met the new order too is kept, or a pot could show turns it never earned.
 pub fn Job.switch_to(edit self, order: Order, bowl: Bowl) {
-  @order = order
   @turning = if order.hitch(bowl) is none { min(@turning, @streak(order)) } else { 0 }
+  @order = order
 }
 
 // The count of steady turns, in tenths, rounded down.

@@ -72,6 +72,13 @@ pub type Show {
   // The hand and the speed affect the count only through the turning that follows.
   claim every pub method except [advance, pick] { @job == old @job }
   claim @pot is not none or @phase is :spinning or @job.turning == 0
+  // Only turning earns anything for any order, and none of it is carried to the next bowl.
+  claim every pub method except [advance] {
+    every wanted: Order { @job.streak(wanted) == (old @job).streak(wanted) }
+  }
+  claim @pot is not none or @phase is :spinning or every order: Order { @job.streak(order) == 0 }
+  // A leaning bowl has no count, so it's only ever an order's needs that stop a pick or a firing.
+  claim @job.turning == 0 or @bowl.tilt_in_degrees() < 3.0
   // On a standing bowl, those in the air are exactly the party in the hand. So nobody is left
   // hanging, or lifted when they're already up.
   claim @phase is :spinning or @hand is :empty
@@ -107,6 +114,8 @@ pub type Show {
   }
 
 pub fn Show.new(seed: Int, order: Order = :porridge_bowl) -> Show {
+  claim every wanted: Order { result.job.streak(wanted) == 0 }
+
   Show { bowl: Bowl(seed), job: Job(order), seed }
 }
 
@@ -155,8 +164,18 @@ pub fn Show.advance(edit self, duration: Int) {
     @job.turning == turning.count_after(start, @job.order, old @job.turning, time)
   }
 
+  // Every order's streak goes by that same rule, whichever is in hand.
+  claim if old @phase is :spinning and @phase is :spinning {
+    every order: Order {
+      @job.streak(order) == turning.count_after(start, order, (old @job).streak(order), time)
+    }
+  }
+
   // Once the bowl has stopped, time can only clear the count.
   claim old @phase is :spinning or @job == old @job or @job.turning == 0
+  claim old @phase is :spinning
+    or @job == old @job
+    or every order: Order { @job.streak(order) == 0 }
 
   // The order changes only for the bowl after a firing.
   claim if old @phase is :cooling and @phase is :climbing_on {
@@ -205,7 +224,15 @@ fn after_thumb(take bowl: Bowl, hand: Hand, duration: Int) -> Bowl {
 fn turn(edit bowl: Bowl, edit job: Job, duration: Int) {
   claim identical(bowl, turning.bowl_after(old bowl, duration))
   claim job.turning == turning.count_after(old bowl, job.order, old job.turning, duration)
+  claim every order: Order {
+    job.streak(order) == turning.count_after(old bowl, order, (old job).streak(order), duration)
+  }
+
   claim job.order == old job.order
+  claim if old job.turning == 0 or (old bowl).tilt_in_degrees() < 3.0 {
+    job.turning == 0 or bowl.tilt_in_degrees() < 3.0
+  }
+
   claim every id, citizen in bowl.town.citizens {
     before = (old bowl).town.citizens[id]
     citizen.is_held == before.is_held
@@ -219,6 +246,10 @@ fn turn(edit bowl: Bowl, edit job: Job, duration: Int) {
     invariant identical(turning.bowl_after(bowl, left), turning.bowl_after(old bowl, duration))
     invariant turning.count_after(bowl, job.order, job.turning, left)
       == turning.count_after(old bowl, job.order, old job.turning, duration)
+    invariant every order: Order {
+      turning.count_after(bowl, order, job.streak(order), left)
+        == turning.count_after(old bowl, order, (old job).streak(order), duration)
+    }
 
     tick = min(left, town.longest_tick)
     job.begin_tick(bowl, tick)
@@ -310,7 +341,11 @@ pub fn Show.put_down_paper(edit self) {
 }
 
 pub fn Show.pick(edit self, order: Order) {
+  // Picking never touches the clay, the wobble or the crowd, and never raises the count.
   claim identical(self, Show { ..old self, job: @job })
+  claim @job.turning <= old @job.turning
+
+  // A bowl that meets a different order keeps as much of its count as was turned for that one too.
   claim if @is_spinning() and order != old @job.order {
     kept = min(old @job.turning, (old @job).streak(order))
     @job.order == order and @job.turning == (if is_steady(order, @bowl) { kept } else { 0 })
