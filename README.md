@@ -106,12 +106,15 @@ usual seven turns a minute. From about ten, the advice alone loses most bowls.
 
 **A pot reaches the shelf only if its bowl met the order for the turns shown, and it has that shape.**
 - Proved: in each tick, the count gains that tick's turning if the bowl meets the order and leans by
-  under 3° at both ends of it, and otherwise goes to zero. Nothing else adds to it. A different order,
-  a flop and a new bowl each clear it. rules/turning.stet states this.
+  under 3° at both ends of it, and otherwise goes to zero. Nothing else adds to it. A flop and a
+  new bowl each clear it. rules/turning.stet states this.
+- Proved: a streak is kept for each of the four orders by that same rule, whichever is in hand, and each
+  bowl's streaks start from zero. The count is never more than the streak for its order.
 - Proved: whoever is set down is remembered until the next bowl, and putting back marks nobody.
-- Proved: firing works just when the bowl stands and the count is three or more, and otherwise changes
-  nothing. Nothing else makes a bowl into a pot. The pot has that bowl's order, its count in tenths,
-  rounded down, and its clay.
+- Proved: firing works just when the bowl stands, has what its order needs and has a count of three or
+  more, and otherwise changes nothing. Nothing else makes a bowl into a pot. The pot has that bowl's
+  order, its count in tenths, rounded down, and its clay.
+- Only tested: that a refused firing leaves the page paused, and that the page says what's lacking.
 - Proved: a pot that's offered to the shelf takes its order's place just if that's empty or has fewer
   tenths, and no other place changes.
 - Only tested: that the page offers the fired pot to the newest saved shelf, once; which order comes
@@ -125,6 +128,9 @@ usual seven turns a minute. From about ten, the advice alone loses most bowls.
 - Settling on a slow wheel, with the advice every two seconds, fills eight or more rush jobs.
 
 **Picking an order never raises the count.**
+- Proved: no pick raises it. If a standing bowl has what a different order needs, picking that leaves
+  the count or that order's streak, whichever is less. If it hasn't, the count goes to zero. Picking
+  the current order changes nothing, and nor does any pick on a bowl that isn't standing.
 
 **Orders never touch the clay, the wobble or the crowd.**
 - Proved: picking an order changes nothing but the order and the count. What a frame does to a standing
@@ -183,6 +189,9 @@ never one. After any lift, the paper denies that a hand carried people about.
   averages at least 130° from their mean direction, at each speed from 7 up. A slower wheel is left
   out: at 4 and 5 it averages under 60°. On most bowls, a late visitor is advised to carry it.
 
+**A press on "Push out here" never dents the clay inward.** Only tested, for a phone's label and a wide
+screen's, on level, leaning and dented bowls.
+
 **The dots swell where the clay strains.** Only tested.
 
 **The flash fires once for each front page,** however often Escape is pressed. Only tested. A test can't see
@@ -202,4 +211,4 @@ and counts the notes that start. One that has already started plays to its end.
 Of Stet's parts it uses the look, icons, dialog, shortcuts and data_table. It leaves tooltips, which
 attach to elements, since the name tags follow figures on a canvas. It leaves toasts, since the
 bulletin is a standing headline and not a passing notice. The orders are plain buttons, since
-stray arrow keys would change a row of radios and lose the count.
+stray arrow keys would change a row of radios and could lose the count.
