@@ -76,21 +76,23 @@ can't be put down sooner.
 
 ## The rules that it keeps
 
-The proofs are about the rules, as far up as `Show`, the only way from the page's controls to the
-bowl. They say nothing of a call that panics. How a pointer or a key reaches `Show`, and what's
-drawn, are only tested.
+The proofs are about the game's rules, and not the page around them. Whether a click or a key becomes
+a lift, a press, a pick or a firing is only tested, and so is how things are drawn, worded and saved.
+The simulated visitors below act on the bowl directly, so they never lift anyone by mistake. None of
+the proofs below rules out a crash.
+
+A *tick* is one step of the bowl's time, of up to 20 ms. A bowl is *standing* while it's in play, even
+if it's paused. A *party* is whoever is lifted together: the band, the piano movers, or one person.
 
 **The wobble comes from the clay's shape and the crowd's weight.**
-- Proved: a bowl starts level and still. In each tick, of up to 20 ms, it moves as a damped spring
-  whose only drive is the sum of two pulls: each panel's, by how far out it stands, and each
-  citizen's, by their weight and place. Someone in the air weighs nothing. The wheel and the clay's
-  wetness only turn that sum and scale it. rules/wobble.stet states this law, and the compiler lets
-  only rules/bowl.stet write the lean.
-- Only tested: that the bowl keeps the visitor's time, that a longer frame is just a run of ticks, how
-  far the wheel turns, how the clay strains, sags and dents, and the constants and geometry that the
-  law shares with the code. A round, empty bowl stays level, twice the dent gives twice the lean, and
-  a cow cancels a bulge of her own weight.
-- Checked as it runs: the clay always has 48 panels.
+- Proved: a bowl starts level and still. In each tick it rocks like a damped spring, and only two things
+  pull on it: the clay, by how far out each part stands, and the citizens, by their weight and place.
+  Someone in the air weighs nothing. The wheel and the clay's wetness only turn that pull and scale
+  it. rules/wobble.stet states this law.
+- Only tested: that the bowl keeps the visitor's time, how far the wheel turns, how the clay strains,
+  sags and dents, and the constants and geometry that the law shares with the code. A round, empty bowl
+  stays level, twice the dent gives twice the lean, and a cow cancels a bulge of her own weight.
+- Checked as it runs: the clay's wall is always made of 48 panels.
 
 **A thoughtful visitor can calm it.** Only tested, by a simulated visitor who uses the hand at 10 to
 240 frames a second and aims a little late, and once by the pointer on the page itself. That's at the
@@ -108,29 +110,29 @@ usual seven turns a minute. From about ten, the advice alone loses most bowls.
 - Proved: in each tick, the count gains that tick's turning if the bowl meets the order and leans by
   under 3° at both ends of it, and otherwise goes to zero. Nothing else adds to it. A flop and a
   new bowl each clear it. rules/turning.stet states this.
-- Proved: a streak is kept for each of the four orders by that same rule, whichever is in hand, and each
-  bowl's streaks start from zero. The count is never more than the streak for its order.
+- Proved: the count is never more than the steady turns that this bowl has made in a row for the order
+  in hand, whatever was picked along the way.
 - Proved: whoever is set down is remembered until the next bowl, and putting back marks nobody.
-- Proved: firing works just when the bowl stands, has what its order needs and has a count of three or
-  more, and otherwise changes nothing. Nothing else makes a bowl into a pot. The pot has that bowl's
-  order, its count in tenths, rounded down, and its clay.
+- Proved: a standing bowl can be fired if it has what its order needs and a count of three or more. Any
+  other try changes nothing, and nothing but firing makes a pot. The pot has that bowl's order, its
+  count in tenths, rounded down, and its clay as it was when fired, with any last-moment dents.
 - Only tested: that a refused firing leaves the page paused, and that the page says what's lacking.
-- Proved: a pot that's offered to the shelf takes its order's place just if that's empty or has fewer
-  tenths, and no other place changes.
+- Proved: a pot that's offered to the shelf takes its order's place if that's empty or has a pot with a
+  lower count. Otherwise the older pot stays. No other place changes.
 - Only tested: that the page offers the fired pot to the newest saved shelf, once; which order comes
   next; what survives a reload or a spoiled shelf; and how a pot is drawn. A browser has no lock on
   its storage, so if two tabs' papers come out within a few milliseconds, one pot may be lost.
 
 **Each order can be filled.** Only tested, on bowls 0 to 11, at 10 to 240 frames a second.
-- Left alone, one bowl at the most can ever be fired. With the advice every four seconds, each can be
+- Left alone, at most one of the twelve can be fired. With the advice every four seconds, each can be
   fired as a porridge bowl within a minute, and ten or more as a jug.
 - A press a second fills the basin on nine or more, and so do the keys alone, at 60 frames a second.
 - Settling on a slow wheel, with the advice every two seconds, fills eight or more rush jobs.
 
 **Picking an order never raises the count.**
-- Proved: no pick raises it. If a standing bowl has what a different order needs, picking that leaves
-  the count or that order's streak, whichever is less. If it hasn't, the count goes to zero. Picking
-  the current order changes nothing, and nor does any pick on a bowl that isn't standing.
+- Proved: no pick raises it. Picking a different order keeps the latest run of counted turns that met
+  that order too, which may be none. If the bowl lacks what that order needs, the count goes to zero.
+  Picking the current order changes nothing, and nor does any pick on a bowl that isn't standing.
 
 **Orders never touch the clay, the wobble or the crowd.**
 - Proved: picking an order changes nothing but the order and the count. What a frame does to a standing
@@ -141,8 +143,8 @@ usual seven turns a minute. From about ten, the advice alone loses most bowls.
 **The paper blames whoever took the last step.**
 - Proved: a front page is up only for a bowl that has flopped or been fired, and nothing on that bowl
   changes from then until the paper is put down. The accused is a citizen of that bowl, and
-  nobody's last step is later than theirs. A step is timed to the millisecond in which that foot was
-  due, and nobody has two due in one tick. Nothing that the visitor does counts as a step.
+  nobody's last step is later than theirs, to the millisecond. Nothing that the visitor does counts as
+  a step.
 - Only tested: that those whose feet fall in the same millisecond draw fair lots, and that the name
   and the circle on the page are the accused's.
 - Only tested: that the cow and the strongwoman never step, and so aren't blamed.
@@ -150,16 +152,17 @@ usual seven turns a minute. From about ten, the advice alone loses most bowls.
 
 **Every charge is something that the accused did on their own feet.** Being lifted or carried is
 never one. After any lift, the paper denies that a hand carried people about.
-- Proved: the headline's charge is a deed on the accused's record. A record starts with climbing onto
-  the bowl. A tick adds exactly the deeds that its owner's step amounts to, and nothing if they stood
-  still.
-- Proved: nobody is charged with another trade's errand. When a plan is made, it heads where its errand
-  says, such as within 60° of the high side of a leaning bowl. Every step ends nearer its goal.
+- Proved: the headline's charge is on the accused's record, which lists what they've done on this bowl.
+  It starts with climbing on. Each step adds just the deeds that it amounts to, and standing still adds
+  none.
+- Proved: nobody is charged with another trade's errand, such as a nun with moving the piano. People set
+  off for where their errand says: a runner aims within 60° of where the high side is at that moment.
+  Every step takes them nearer to the spot that they aimed for.
 - Proved: a step is "downhill" just when the bowl leans by a degree or more, and the step ends nearer
   the low side. "Ran for high side, reached low side" is the last step of such a run, in the low half
   of such a bowl.
-- Proved: nothing that the visitor does adds to a record. Who has been lifted is remembered apart from
-  it, until the next bowl. While the bowl stands, those in the air are exactly the party in the hand.
+- Proved: nothing that the visitor does adds to a record, though a lift is remembered until the next
+  bowl. While the bowl stands, those in the air are exactly the party in the hand.
 - Only tested: that the slope, dents and strain that the citizens feel are the bowl's own; what counts
   as turning round, defying the wheel or treading on bad clay; that "The accused also" lists the rest
   of the record; and the words and figures that are printed. The editor's epithets and the quotes
@@ -168,14 +171,16 @@ never one. After any lift, the paper denies that a hand carried people about.
 **Lifting someone and putting them straight back changes nothing about where anyone goes.**
 - Proved: neither a lift nor putting back changes anyone's spot, home or plan, which includes when
   they'll stop staying put. Nor do those change while they're in the air.
-- Only tested: that the rest of that bowl goes just as it would have, and that Escape, a canceled touch
-  and leaving the window each put back.
+- Only tested: that the rest of that bowl goes just as it would have, if no time passes during the lift,
+  as in a pause. On a turning wheel the bowl misses their weight, so even a short lift can change
+  when it flops and who is blamed.
+- Only tested: that Escape, a canceled touch and leaving the window each put back.
 
 **Everyone climbs out unhurt, and nobody goes into the kiln.**
 - Proved: a town always has the same two hundred people, and each new bowl starts with all of them on
-  their feet and their records cleared. It's thrown from a later seed than the last, at the same speed.
-- Only tested: that the next bowl does come, that a new seed gives it a new shape, and that everyone
-  is in the picture throughout and gets out of the mud.
+  their feet and their records cleared. It takes a later bowl number, and the wheel keeps its speed.
+- Only tested: that the next bowl does come, that it has a new shape, and that everyone is in the
+  picture throughout and gets out of the mud.
 - Proved: nobody is left in the air on a fired bowl. Climbing off is only drawn, so it's nobody's last
   step, and it's only tested that they're all on the bench before the kiln comes.
 
@@ -190,7 +195,8 @@ never one. After any lift, the paper denies that a hand carried people about.
   out: at 4 and 5 it averages under 60°. On most bowls, a late visitor is advised to carry it.
 
 **A press on "Push out here" never dents the clay inward.** Only tested, for a phone's label and a wide
-screen's, on level, leaning and dented bowls.
+screen's, on level, leaning and dented bowls. That test leaves out the crowd, and a press on the label
+can lift a citizen instead. REVIEWS.md has the case.
 
 **The dots swell where the clay strains.** Only tested.
 
