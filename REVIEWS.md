@@ -59,3 +59,52 @@ is in the picture's own 960 by 720.
   at 5 seconds and put her back a quarter of a second later, and it flops at 65.5, with someone else
   blamed. That follows from her weighing nothing in the air, but README.md's rule reads as if a quick
   lift were free.
+
+## 2027-01-08, second review, at ca2d67d
+
+The code is as it was for the review above, so those four bugs stand, and I looked elsewhere.
+
+**Tried on the released site, in headless Chromium,** on its own clock or a frame at a time: a restart
+of the browser's graphics; two tabs that save at once; blocked storage; going away and coming back;
+serving from a subfolder; Caps Lock, the number pad and a held Enter; two mouse buttons at once, and keys
+during a press; double taps; keys and clicks while the paper comes in; the paper on small screens; a
+thumb that's held for two turns; and forty bowls in a row, after which the heap was under 6 MB.
+
+**Tried on the rules:** setting down on the words "Weight wanted here", and not on the mark. On untended
+bowls 0 to 11, that lands within 30° of the mark in 2,932 of 2,977 frames, and adds to the pull in 3.
+
+### Bugs, worst first
+
+1. **After the browser's graphics restart, all two hundred citizens are invisible until a reload.**
+   - Input: open `?bowl=7` with the canvas on the GPU, and have the GPU process restart, as it does when a
+     driver is reset. I sent DevTools' `Browser.crashGpuProcess` to a Chromium that was started with
+     `--use-angle=swiftshader --enable-unsafe-swiftshader --ignore-gpu-blocklist --enable-gpu-rasterization`.
+   - Right: the whole picture comes back once the browser has restored the canvas. SPEC.md has the
+     citizens on the rim, and the paper "circling" whoever took the last step.
+   - Seen: the bowl comes back and play goes on, but the rim is empty, on that bowl and the next. The
+     front page says "(circled)" under an empty ring, and a pot on the shelf is blank above its count.
+     If the page was paused, the whole picture is blank. A reload brings the citizens back, at the
+     cost of the bowl in hand and its count.
+2. **Escape with Shift held makes the flash strobe.**
+   - Input: `?bowl=7` with full motion, at speed 16. In the paper's first second, hold Shift and press
+     Escape five times.
+   - Right: one flash. README.md says that it "fires once for each front page, however often Escape is
+     pressed".
+   - Seen: the full-screen white flash starts six times in 0.8 seconds. Escape alone, or with Ctrl or
+     Alt, gives one. A desktop browser may have its own use for Shift+Escape, which I couldn't try.
+
+### For the owner to decide
+
+- **A round bowl can be fired as a jug.** On `?bowl=1`, pick the jug, and hold the pointer down inside the
+  back wall, at (480, 290), for 18 seconds of turning. Tend it to 3.0 and fire it. The whole wall is out
+  by the same 20%, so the pot is red all round and has no spout to see, though a screen reader is told "A
+  pot with a spout". It meets README.md's rule, but the ticket for orders wanted "any spout plain to see".
+  Should a spout have to stand out from the clay beside it?
+- **Two tabs can lose a back issue as well as a pot.** README.md's race is real. With a porridge bowl's
+  and a jug's papers timed for the same millisecond, both were "No. 1", and only one pot and one back
+  issue were kept. At 5, 20, 50 and 150 ms apart, both were kept, so a visitor is unlikely to meet it.
+- **A key lift during a press ends as a setting down.** With the basin in hand, hold the pointer down on
+  the clay, press 1, and let go without moving. The cow is set down by the thumb, which spoils the basin.
+- **On a phone, the orders move under the finger.** At 390 by 844, picking the basin or leaving it shifts
+  them by up to 36 pixels, and a button is 44 high. A quick double tap does no harm, but a second tap on
+  the same place after 0.7 seconds changed the basin to the porridge bowl. A stray pick can lose the count.
