@@ -1,7 +1,8 @@
-import test_tabs { BrowserTab, becomes_true, css, open_blank_tab, wait }
+import test_tabs { BrowserTab, TestColor, becomes_true, css, open_blank_tab, wait }
 import ./rules/notables
 import ./rules/orders
 import ./rules/show { Show }
+import ./rules/vector { Vector }
 import ./scene/pose { Pose }
 import ./scene/reach
 
@@ -37,6 +38,17 @@ pub fn on_screen(tab: BrowserTab, length: F64) -> F64 {
 
 pub fn point(tab: BrowserTab, x: F64, y: F64) {
   tab.point_at(stage(), on_screen(tab, x), on_screen(tab, y))
+}
+
+pub const pencil = TestColor { r: 20, g: 86, b: 196, a: 255 }
+
+pub fn color_at(tab: BrowserTab, at: Vector) -> TestColor {
+  tab.color_at(stage(), on_screen(tab, at.x), on_screen(tab, at.y))
+}
+
+// This is in a label's top margin, above its words.
+pub fn has_label(tab: BrowserTab, at: Vector) -> Bool {
+  [-50.0, 0.0, 50.0].all(x => color_at(tab, at + Vector { x, y: -12.0 }) == pencil)
 }
 
 // Sets a still page going at full speed, until the front page comes.

@@ -1,9 +1,11 @@
 import test_tabs { BrowserTab, css, wait }
-import ../helpers { on_screen, open_still_page, point }
+import ../helpers { color_at, has_label, on_screen, open_still_page, pencil, point }
 import ../rules/census { first_of }
+import ../rules/rim { Spot }
 import ../rules/show { Show }
 import ../rules/vector { Vector }
 import ../scene/cast
+import ../scene/reach
 
 with test_tabs
 
@@ -87,4 +89,92 @@ test "a second finger can't make the first drop anyone, and an interrupted touch
   expect helpers.bulletin(tab) == cow_aloft
   tab.cancel_touch()
   expect helpers.bulletin(tab) == calm
+}
+
+const thumb_sighted = "Enormous thumb sighted"
+const spoiled = "Someone has been set down on this bowl."
+
+// A basin that has been paused after this many frames, and its replay.
+fn open_basin(seed: Int, frames: Int, width: Int = 1280) -> (BrowserTab, Show) {
+  tab = open_still_page(address: "/?bowl={seed}")
+  var replay = Show(seed, order: :basin)
+  tab.resize(width, 900)
+  tab.click("Bishop's basin")
+  tab.click("Resume")
+  helpers.play_along(edit replay, frames)
+  tab.click("Pause")
+  wait(1s)
+  (tab, replay)
+}
+
+// How hard the diagram says that the clay pulls toward a spot, in grains. A first push adds 52.
+fn clay_toward(tab: BrowserTab, spot: Spot) -> F64 {
+  grains = tab.texts(css("b.clay"))[0].replace("the clay ", "").to_float()
+  turn = tab.attribute(css(".clay path"), "transform") else panic("the arrow is turned")
+  degrees = turn.replace("rotate(", "").replace(")", "").to_float() else panic("that's an angle")
+  Vector.toward(degrees.to_radians()).dot(rim.outward(spot)) * (grains else panic("that's a pull"))
+}
+
+// Points at a place, and looks for the name tag of whoever is within reach of it.
+fn shows_name_tag(tab: BrowserTab, replay: Show, at: Vector) -> Bool {
+  figure = reach.figure_at(cast.figures(replay, at), at) else panic("nobody is within reach")
+  point(tab, at.x, at.y)
+  wait(250ms)
+  margin = figure.middle() - Vector { y: 24.0 * figure.scale + 34.0 }
+  [-110.0, 0.0, 110.0].all(x => color_at(tab, margin + Vector { x }) == pencil)
+}
+
+// Gives the bulletin for the moment that the button was down.
+fn click_at(tab: BrowserTab, at: Vector) -> Text {
+  point(tab, at.x, at.y)
+  tab.pointer_down()
+  news = helpers.bulletin(tab)
+  tab.pointer_up()
+  news
+}
+
+const words_on_bowl_3 = Vector { x: 264.0, y: 338.0 }
+const mark_on_bowl_7 = Vector { x: 490.0, y: 165.0 }
+
+test "two clicks on Push out here push twice, and leave the piano movers alone" {
+  set_time_limit(120s)
+  (tab, replay) = open_basin(3, 14)
+  expect has_label(tab, words_on_bowl_3) and not shows_name_tag(tab, replay, words_on_bowl_3)
+  before = clay_toward(tab, replay.bowl.light_side())
+  for _ in 0..2 {
+    expect click_at(tab, words_on_bowl_3) == thumb_sighted
+    wait(1s)
+  }
+
+  expect clay_toward(tab, replay.bowl.light_side()) > before + 95.0
+  expect helpers.remark(tab) != spoiled
+}
+
+test "a press on Push out here that slides toward the piano lifts nobody" {
+  set_time_limit(120s)
+  (tab, _) = open_basin(3, 14)
+  point(tab, words_on_bowl_3.x, words_on_bowl_3.y)
+  tab.pointer_down()
+  point(tab, 284.0, 332.0)
+  expect helpers.bulletin(tab) == thumb_sighted
+  tab.pointer_up()
+  expect helpers.remark(tab) != spoiled
+}
+
+test "a click on the basin's blue mark pushes the back out, and leaves the nurse alone" {
+  set_time_limit(120s)
+  (tab, replay) = open_basin(7, 20)
+  back = replay.bowl.spot_at(-camera.near_side)
+  before = clay_toward(tab, back)
+  expect color_at(tab, mark_on_bowl_7) == pencil and click_at(tab, mark_on_bowl_7) == thumb_sighted
+  expect clay_toward(tab, back) > before + 45.0
+}
+
+test "for the porridge bowl, that same place names the nurse and lifts her" {
+  set_time_limit(120s)
+  (tab, replay) = open_basin(7, 20)
+  tab.click("Porridge bowl")
+  expect shows_name_tag(tab, replay, mark_on_bowl_7)
+  expect click_at(tab, mark_on_bowl_7) == "Local nurse lifted by collar"
+  expect tab.has_text(css("figcaption"), "You have Nellie Fettle by the collar.")
 }

@@ -1,5 +1,5 @@
 import test_tabs { BrowserTab, TestColor, css, wait }
-import ../helpers { on_screen, open_still_page, point }
+import ../helpers { color_at, has_label, open_still_page, pencil, point }
 import ../rules/bowl { Bowl }
 import ../rules/rim { Spot }
 import ../rules/show { Show }
@@ -47,12 +47,6 @@ test "once the cow is near the light side, the only advice left is a small trim"
   expect tab.texts(css("button:has(mark) b")) == ["mayor"]
 }
 
-const pencil = TestColor { r: 20, g: 86, b: 196, a: 255 }
-
-fn color_at(tab: BrowserTab, at: Vector) -> TestColor {
-  tab.color_at(helpers.stage(), on_screen(tab, at.x), on_screen(tab, at.y))
-}
-
 test "the blue mark is across the bowl from the weight that's left, even before the lift" {
   var without_cow = Bowl(7)
   without_cow.town.lift(Notable.cow.id())
@@ -94,11 +88,6 @@ fn await_mark(tab: BrowserTab, edit replay: Show, bearing: F64) -> Spot {
 
   tab.click("Pause")
   replay.bowl.light_side()
-}
-
-// This is in a label's top margin, above its words.
-fn has_label(tab: BrowserTab, at: Vector) -> Bool {
-  [-50.0, 0.0, 50.0].all(x => color_at(tab, at + Vector { x, y: -12.0 }) == pencil)
 }
 
 test "Push out here shows at the back, where pressing it pushes out, and not on the near side" {
