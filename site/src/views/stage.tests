@@ -1,3 +1,4 @@
+import random
 import test_tabs { BrowserTab, css, wait }
 import ../helpers { color_at, has_label, on_screen, open_still_page, pencil, point }
 import ../rules/census { first_of }
@@ -5,6 +6,7 @@ import ../rules/rim { Spot }
 import ../rules/show { Show }
 import ../rules/vector { Vector }
 import ../scene/cast
+import ../scene/pose { Pose, lip }
 import ../scene/reach
 
 with test_tabs
@@ -177,4 +179,81 @@ test "for the porridge bowl, that same place names the nurse and lifts her" {
   expect shows_name_tag(tab, replay, mark_on_bowl_7)
   expect click_at(tab, mark_on_bowl_7) == "Local nurse lifted by collar"
   expect tab.has_text(css("figcaption"), "You have Nellie Fettle by the collar.")
+}
+
+// Where "Push out here" is, if there's room for it even on a phone.
+fn words_of(replay: Show) -> Vector? {
+  spot = try advice.on(replay)?.mark(replay.bowl)
+  reach.place_inside(Pose(replay.bowl), spot, Vector { x: 110.0, y: 25.7 })
+}
+
+// Places all over the words and the mark, out to their edges. The picture's own blue says which
+// are on them.
+fn advised_places(tab: BrowserTab, replay: Show) -> List<Vector> {
+  words = words_of(replay) else panic("the words show")
+  var near = List<Vector>()
+  for x in [-99.0, -67.0, 0.0, 67.0, 99.0] {
+    for y in [-22.0, -14.0, 14.0, 22.0] { near.push(words + Vector { x, y }) }
+  }
+
+  for degrees in -18..=18 by 9 {
+    spot = rim.wrap(replay.bowl.light_side() + degrees * rim.degree)
+    on_mark = Pose(replay.bowl).point(spot, 1.0 + lip, 1.0).in_picture()
+    for y in [-3.0, 3.0] { near.push(on_mark + Vector { y }) }
+  }
+
+  near.filter(at => color_at(tab, at) == pencil)
+}
+
+// Bowls take turns at a wide screen and a phone's, and each waits longer for its mark to come
+// round.
+fn open_at_advice(seed: Int) -> (BrowserTab, Show) {
+  var scout = Show(seed, order: :basin), frames = 0
+  while frames < seed or words_of(scout) is none {
+    expect scout.is_spinning()
+    scout.advance(250)
+    frames += 1
+  }
+
+  open_basin(seed, frames, width: if seed % 2 == 0 { 1280 } else { 390 })
+}
+
+test "wherever the basin's advice is printed, pointing names nobody and a press is the thumb's" {
+  set_time_limit(240s)
+  (tab, replay) = open_at_advice(each(0..6))
+  (places, before) = (advised_places(tab, replay), clay_toward(tab, replay.bowl.light_side()))
+  crowded = places.filter(at => reach.figure_at(cast.figures(replay, at), at) is not none)
+  expect places.size >= 12 and not crowded.is_empty()
+  for at in 0..crowded.size by 3 { expect not shows_name_tag(tab, replay, crowded[at]) }
+
+  // No frame comes between these, so the advice is still printed where it was.
+  for at in places { expect click_at(tab, at) == thumb_sighted }
+  expect clay_toward(tab, replay.bowl.light_side()) > before + 145.0
+}
+
+// Each push moves the mark, and may end the advice altogether.
+test "pressing the basin's advice again and again, with a slide, only ever pushes out" {
+  set_time_limit(240s)
+  seed = each(6..12)
+  (tab, replay) = open_at_advice(seed)
+  var rng = random.new(seed), pull = clay_toward(tab, replay.bowl.light_side())
+  crowded = advised_places(tab, replay)
+    .filter(at => reach.figure_at(cast.figures(replay, at), at) is not none)
+  at = rng.choice(crowded) else panic("the mark is on the rim")
+  if seed % 3 == 0 { tab.click("Resume") }
+  for _ in 0..4 {
+    point(tab, at.x, at.y)
+    tab.pointer_down()
+    expect helpers.bulletin(tab) == thumb_sighted
+    slide = at + Vector.toward(7.0 * rng.float()) * (60.0 * rng.float())
+    point(tab, slide.x, slide.y)
+    wait(250ms)
+    tab.pointer_up()
+    wait(if seed % 3 == 0 { 0s } else { 1s })
+
+    // The diagram's figures are rounded.
+    expect clay_toward(tab, replay.bowl.light_side()) > pull - 5.0
+    pull = clay_toward(tab, replay.bowl.light_side())
+    expect helpers.remark(tab) != spoiled
+  }
 }
