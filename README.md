@@ -69,10 +69,13 @@ can't be put down sooner.
   that they show, and on a tie the older stays. The pot, its back issue and the next order are saved
   when the paper comes out, so a reload before then loses the firing, as it would a flop.
 - **The blue mark** shows whenever there's advice. Before a lift, it's where the one marked "Move me"
-  will be wanted. For the Bishop's basin the advice is the thumb: out at the mark, or in across from
-  it. The mark says "Push out here" only at the back, where a press on those words does push outward.
-  That order also has a "Put back" button, since a phone has no Escape. Clay that has sagged past 40%
-  is pointed out.
+  will be wanted. For the Bishop's basin the advice is the thumb. That order also has a "Put back"
+  button, since a phone has no Escape. Clay that has sagged past 40% is pointed out.
+- **"Push out here"** shows for the basin while the mark is at the back, and the caption says to wait
+  for it. A press on those words or on the mark then pushes outward on the mark's side, whoever is
+  standing there, and pointing there names nobody. It keeps to that side if it slides, until it leaves
+  the clay. A push moves the mark, so it can be repeated where it was, until the pointer goes elsewhere
+  or the wheel has turned for two seconds. Any other press is an ordinary one.
 
 ## The rules that it keeps
 
@@ -194,9 +197,9 @@ never one. After any lift, the paper denies that a hand carried people about.
   averages at least 130° from their mean direction, at each speed from 7 up. A slower wheel is left
   out: at 4 and 5 it averages under 60°. On most bowls, a late visitor is advised to carry it.
 
-**A press on "Push out here" never dents the clay inward.** Only tested, for a phone's label and a wide
-screen's, on level, leaning and dented bowls. That test leaves out the crowd, and a press on the label
-can lift a citizen instead. REVIEWS.md has the case.
+**Doing what the page advises for the basin never lifts anyone or sets anyone down.**
+- Only tested, on twelve bowls with their crowds, on a phone and a wide screen: a press on "Push out
+  here" or its mark pushes outward and lifts nobody, even if it slides or is repeated.
 
 **The dots swell where the clay strains.** Only tested.
 

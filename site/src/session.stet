@@ -15,8 +15,9 @@ import ./rules/story
 import ./rules/vector { Vector }
 import ./scene/camera
 import ./scene/cast
+import ./scene/cue { Cue, Cues }
 import ./scene/pose { Pose }
-import ./scene/reach { Pointing }
+import ./scene/reach { Pointing, stray }
 import ./scene/surface { Surface }
 
 // A hidden tab gets no frames, so a longer gap than this isn't caught up on.
@@ -47,6 +48,7 @@ pub var issue_number = 0
 pub fn advance(duration: Int) {
   if @is_paused or @current.phase is :front_page(_) { return }
   @current.advance(duration.clamp(0, longest_frame))
+  @cues.note_time(@current)
   if not @current.is_spinning() { @pressed_pointer = none }
   if @current.phase is :front_page(charge) { file_issue(charge) }
 }
@@ -106,7 +108,16 @@ var pressed_pointer: Int? = none
 // Where someone was caught, until the pointer strays from there. A click that doesn't stray leaves
 // them dangling, to be set down by another click.
 var caught_at: Vector? = none
-const stray = 14.0
+
+var cues = Cues()
+
+// The picture says which cue it has printed, so that a press goes by what the visitor can see.
+pub fn note_printed(cue: Cue?) { @cues.printed = cue }
+
+// Nobody gets a name tag where a press wouldn't lift them.
+pub fn tagged() -> Pointing {
+  if @pointing == :at_aim and @cues.under(@current, @aim) is not none { :nowhere } else { @pointing }
+}
 
 // The aim stays as it was during a collapse, since anyone who was held falls from there.
 fn is_heard(pointer: Int) -> Bool {
@@ -119,7 +130,10 @@ pub fn pointer_down(pointer: Int, at: Vector) {
   @aim = at
   @caught_at = none
   if @current.hand is :holding(_) { return }
-  if reach.figure_at(cast.figures(@current, at), at) is some(figure) {
+  @cues.note_press(@current, at)
+  if @cues.followed() is some(cue) {
+    @current.press(cue.press)
+  } else if reach.figure_at(cast.figures(@current, at), at) is some(figure) {
     @current.lift(figure.id)
     @caught_at = at
   } else {
@@ -131,6 +145,7 @@ pub fn pointer_move(pointer: Int, at: Vector) {
   if not is_heard(pointer) { return }
   @aim = at
   @pointing = :at_aim
+  @cues.note_move(at, @pressed_pointer is not none)
   if @caught_at is some(start) and (at - start).length() > stray { @caught_at = none }
   if @current.hand is :pressing(_) { press_clay() }
 }
@@ -154,11 +169,13 @@ pub fn point_along(places: Int) {
   }
 }
 
-// A thumb that slides off the clay stops pressing.
+// A thumb that slides off the clay stops pressing. Till then, one that began on a cue keeps to it.
 fn press_clay() {
-  match Surface(Pose(@current.bowl)).press_at(@aim) {
-    some(press) => @current.press(press)
-    none => @current.let_go()
+  match (@cues.followed(), Surface(Pose(@current.bowl)).press_at(@aim)) {
+    (some(cue), none) if cue.is_within(stray, @aim) => @current.press(cue.press)
+    (some(cue), some(_)) => @current.press(cue.press)
+    (none, some(press)) => @current.press(press)
+    (_, none) => @current.let_go()
   }
 }
 

@@ -4,12 +4,13 @@ import math { tau }
 import ../rules/advice { Advice }
 import ../rules/bowl { Bowl }
 import ../rules/census { people }
-import ../rules/rim { Spot, degree }
+import ../rules/rim { Spot }
 import ../rules/show { Show }
 import ../rules/vector { Vector }
 import ../scene/camera
 import ../scene/cast { Figure }
-import ../scene/pose { Pose, lip }
+import ../scene/cue { Cue }
+import ../scene/pose { Pose }
 import ../scene/reach
 import ../scene/wardrobe { Shape }
 import ./inks
@@ -64,7 +65,8 @@ fn plumb_line(pen: CanvasRenderingContext2D, aim: Vector, landing: Vector) {
 
 pub fn advise(pen: CanvasRenderingContext2D, bowl: Bowl, advice: Advice) {
   (pose, spot) = (Pose(bowl), advice.mark(bowl))
-  if advice == :use_thumb { ask_for_push(pen, pose, spot) } else { ask_for_weight(pen, pose, spot) }
+  if advice == :use_thumb { mark_light_side(pen, pose, spot) } else { ask_for_weight(pen, pose, spot) }
+  if push_cue(pen, bowl, advice) is some(shown) { label(pen, push_out, shown.words) }
 }
 
 fn ask_for_weight(pen: CanvasRenderingContext2D, pose: Pose, spot: Spot) {
@@ -72,11 +74,13 @@ fn ask_for_weight(pen: CanvasRenderingContext2D, pose: Pose, spot: Spot) {
   label(pen, "Weight wanted here", pose.rim_at(spot) + Vector { y: 56.0 })
 }
 
-fn ask_for_push(pen: CanvasRenderingContext2D, pose: Pose, spot: Spot) {
-  mark_light_side(pen, pose, spot)
-  words = "Push out here"
-  (_, half) = set_type(pen, words, usual_size)
-  if reach.place_inside(pose, spot, half) is some(at) { label(pen, words, at) }
+const push_out = "Push out here"
+
+// The cue that's printed for this advice, if there is one.
+pub fn push_cue(pen: CanvasRenderingContext2D, bowl: Bowl, advice: Advice?) -> Cue? {
+  if advice != :use_thumb { return none }
+  (_, half) = set_type(pen, push_out, usual_size)
+  cue.at_spot(bowl, Advice.use_thumb.mark(bowl), half)
 }
 
 pub fn ring_weakest(pen: CanvasRenderingContext2D, pose: Pose) {
@@ -86,12 +90,8 @@ pub fn ring_weakest(pen: CanvasRenderingContext2D, pose: Pose) {
 }
 
 fn mark_light_side(pen: CanvasRenderingContext2D, pose: Pose, spot: Spot) {
-  take_pencil(pen, 9.0)
-  for degrees in -18..=18 by 3 {
-    at = pose.point(rim.wrap(spot + degrees * degree), 1.0 + lip, 1.0).in_picture()
-    pen.line_to(at.x, at.y)
-  }
-
+  take_pencil(pen, cue.mark_width)
+  for at in cue.mark_at(pose, spot) { pen.line_to(at.x, at.y) }
   pen.stroke()
 }
 

@@ -1,5 +1,6 @@
 // The moving picture.
 import browser
+import ../press/marks
 import ../press/picture { Printer }
 import ../rules/advice { Advice }
 import ../rules/bulletin
@@ -47,7 +48,7 @@ pub view Stage() {
         "Press the up arrow to lift them by the collar, or Escape to stop pointing."
       } else if @is_basin {
         <b>"Use your thumb, and set nobody down. "</b>
-        "Push the clay out at the blue mark, or in across from it. Wait till the mark is at the back."
+        "Push the clay out at the blue mark, but only while the picture says “Push out here”."
       } else {
         <b>"Drag anyone by the collar, or press the clay to dent it. "</b>
         "They all run for the high side, but the wheel has turned by the time they get there."
@@ -81,7 +82,7 @@ fn fingerprint(canvas: HTMLCanvasElement) -> Fingerprint {
     pull: session.current.bowl.pull(),
     hand: session.current.hand,
     aim: session.aim,
-    pointing: session.pointing,
+    pointing: session.tagged(),
     advice: session.suggestion,
     width: canvas.width,
   }
@@ -98,7 +99,8 @@ fn animate(canvas: HTMLCanvasElement) {
     fit_to_screen(pen)
     if printed == fingerprint(canvas) { continue }
     printed = fingerprint(canvas)
-    @printer.print_live(pen, session.current, session.aim, session.pointing, session.suggestion)
+    session.note_printed(marks.push_cue(pen, session.current.bowl, session.suggestion))
+    @printer.print_live(pen, session.current, session.aim, session.tagged(), session.suggestion)
   }
 }
 

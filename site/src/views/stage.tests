@@ -3,7 +3,7 @@ import test_tabs { BrowserTab, css, wait }
 import ../helpers { color_at, has_label, on_screen, open_still_page, pencil, point }
 import ../rules/census { first_of }
 import ../rules/rim { Spot }
-import ../rules/show { Show }
+import ../rules/show { Press, Show }
 import ../rules/vector { Vector }
 import ../scene/cast
 import ../scene/pose { Pose, lip }
@@ -181,28 +181,54 @@ test "for the porridge bowl, that same place names the nurse and lifts her" {
   expect tab.has_text(css("figcaption"), "You have Nellie Fettle by the collar.")
 }
 
+test "a thumb that's held on the blue mark goes on pushing, until it slides off into the sky" {
+  set_time_limit(120s)
+  (tab, _) = open_basin(7, 20)
+  point(tab, mark_on_bowl_7.x, mark_on_bowl_7.y)
+  tab.pointer_down()
+  point(tab, mark_on_bowl_7.x, mark_on_bowl_7.y - 14.0)
+  expect helpers.bulletin(tab) == thumb_sighted
+  point(tab, mark_on_bowl_7.x, 40.0)
+  expect helpers.bulletin(tab) == "High side not where it was left"
+}
+
+test "with the basin's advice showing, a press elsewhere still lifts, even just after a push" {
+  set_time_limit(120s)
+  (tab, replay) = open_basin(7, 20)
+  cow = cast.find(cast.figures(replay, Vector {}), first_of(:cow)).middle()
+  expect click_at(tab, mark_on_bowl_7) == thumb_sighted and click_at(tab, cow) == cow_aloft
+}
+
 // Where "Push out here" is, if there's room for it even on a phone.
 fn words_of(replay: Show) -> Vector? {
   spot = try advice.on(replay)?.mark(replay.bowl)
   reach.place_inside(Pose(replay.bowl), spot, Vector { x: 110.0, y: 25.7 })
 }
 
-// Places all over the words and the mark, out to their edges. The picture's own blue says which
-// are on them.
-fn advised_places(tab: BrowserTab, replay: Show) -> List<Vector> {
-  words = words_of(replay) else panic("the words show")
+// The corners of the words, on a wide screen and on a phone, and places along both edges of the
+// mark.
+fn near_advice(replay: Show) -> List<Vector> {
+  words = words_of(replay) else return []
   var near = List<Vector>()
-  for x in [-99.0, -67.0, 0.0, 67.0, 99.0] {
-    for y in [-22.0, -14.0, 14.0, 22.0] { near.push(words + Vector { x, y }) }
+  for (x, y) in [(-1.0, -1.0), (1.0, 1.0), (-1.0, 1.0), (1.0, -1.0)] {
+    for (wide, high) in [(67.0, 14.0), (99.0, 22.0)] {
+      near.push(words + Vector { x: x * wide, y: y * high })
+    }
   }
 
-  for degrees in -18..=18 by 9 {
+  for (degrees, y) in [(-18, 3.0), (-9, -3.0), (0, 3.0), (9, -3.0), (18, 3.0)] {
     spot = rim.wrap(replay.bowl.light_side() + degrees * rim.degree)
-    on_mark = Pose(replay.bowl).point(spot, 1.0 + lip, 1.0).in_picture()
-    for y in [-3.0, 3.0] { near.push(on_mark + Vector { y }) }
+    near.push(Pose(replay.bowl).point(spot, 1.0 + lip, 1.0).in_picture() + Vector { y })
   }
 
-  near.filter(at => color_at(tab, at) == pencil)
+  near
+}
+
+// The picture's own blue says which of those are on the advice.
+fn crowded_advice(tab: BrowserTab, replay: Show) -> List<Vector> {
+  near_advice(replay).filter(at => {
+    reach.figure_at(cast.figures(replay, at), at) is not none and color_at(tab, at) == pencil
+  })
 }
 
 // Bowls take turns at a wide screen and a phone's, and each waits longer for its mark to come
@@ -220,15 +246,31 @@ fn open_at_advice(seed: Int) -> (BrowserTab, Show) {
 
 test "wherever the basin's advice is printed, pointing names nobody and a press is the thumb's" {
   set_time_limit(240s)
-  (tab, replay) = open_at_advice(each(0..6))
-  (places, before) = (advised_places(tab, replay), clay_toward(tab, replay.bowl.light_side()))
-  crowded = places.filter(at => reach.figure_at(cast.figures(replay, at), at) is not none)
-  expect places.size >= 12 and not crowded.is_empty()
-  for at in 0..crowded.size by 3 { expect not shows_name_tag(tab, replay, crowded[at]) }
+  (tab, start) = open_at_advice(each(0..6))
+  (crowded, before) = (crowded_advice(tab, start), clay_toward(tab, start.bowl.light_side()))
+  expect not crowded.is_empty()
+  for at in 0..crowded.size by 3 { expect not shows_name_tag(tab, start, crowded[at]) }
 
-  // No frame comes between these, so the advice is still printed where it was.
-  for at in places { expect click_at(tab, at) == thumb_sighted }
-  expect clay_toward(tab, replay.bowl.light_side()) > before + 145.0
+  var replay = copy start, pushes = 0
+  for index in reverse 0..near_advice(start).size {
+    // The pointer goes away first, so that no press counts as a repeat.
+    point(tab, 20.0, 20.0)
+    wait(250ms)
+    at = near_advice(replay).get(index) else break
+    if color_at(tab, at) != pencil { continue }
+    expect click_at(tab, at) == thumb_sighted
+    replay.press(Press {
+      bearing: replay.bowl.bearing_of(replay.bowl.light_side()),
+      is_inside: true,
+    })
+
+    replay.let_go()
+    pushes += 1
+  }
+
+  // After two pushes, the words may have no room left.
+  expect pushes >= 2 and clay_toward(tab, start.bowl.light_side()) > before + 95.0
+  expect tab.texts(css("b.clay")) == ["the clay {replay.bowl.clay.pull().length().to_fixed(0)}"]
 }
 
 // Each push moves the mark, and may end the advice altogether.
@@ -237,9 +279,7 @@ test "pressing the basin's advice again and again, with a slide, only ever pushe
   seed = each(6..12)
   (tab, replay) = open_at_advice(seed)
   var rng = random.new(seed), pull = clay_toward(tab, replay.bowl.light_side())
-  crowded = advised_places(tab, replay)
-    .filter(at => reach.figure_at(cast.figures(replay, at), at) is not none)
-  at = rng.choice(crowded) else panic("the mark is on the rim")
+  at = rng.choice(crowded_advice(tab, replay)) else panic("the mark is on the rim")
   if seed % 3 == 0 { tab.click("Resume") }
   for _ in 0..4 {
     point(tab, at.x, at.y)
