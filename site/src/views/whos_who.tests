@@ -124,6 +124,32 @@ test "a finger can put back someone who would spoil the basin" {
   expect helpers.remark(tab) == "Paused, so the count is held."
 }
 
+test "for the basin, nothing asks for the weight of someone who's held" {
+  set_time_limit(120s)
+  var without_cow = Bowl(7)
+  without_cow.town.lift(Notable.cow.id())
+  (pose, wanted) = (Pose(without_cow), without_cow.light_side())
+  mark = pose.point(wanted, 1.0 + lip, 1.0).in_picture()
+  words = pose.rim_at(wanted) + Vector { y: 56.0 }
+
+  tab = open_still_page(address: "/?bowl=7")
+  tab.click("Bishop's basin")
+  tab.click("Lift the cow")
+  for order in ["Bishop's basin", "Porridge bowl", "Bishop's basin"] {
+    tab.click(order)
+    wait(250ms)
+    is_basin = order == "Bishop's basin"
+    expect (color_at(tab, mark) == pencil) != is_basin
+    expect has_label(tab, words) != is_basin and tab.is_visible("Put back") == is_basin
+  }
+
+  tab.click("Put back")
+  wait(250ms)
+  expect helpers.remark(tab) == "Paused, so the count is held."
+  expect color_at(tab, pose.point(Bowl(7).light_side(), 1.0 + lip, 1.0).in_picture()) == pencil
+  expect tab.has_text(css("figcaption"), "Use your thumb") and not has_label(tab, words)
+}
+
 test "the clay that's giving way is labeled once it has sagged past 40%, and not before" {
   set_time_limit(120s)
   tab = open_still_page(address: "/?bowl=7")
