@@ -30,7 +30,6 @@ pub fn draw_visitor(pen: CanvasRenderingContext2D, show: Show, pointed_at: Figur
     :holding(_) => {
       plumb_line(pen, at, pose.rim_at(reach.nearest_spot(pose, at)))
       draw_hand(pen, wardrobe.pinch, at - cast.hoist - Vector { x: -9.0, y: 30.0 }, from_above)
-      ask_for_weight(pen, pose, show.bowl.light_side())
     }
   }
 }

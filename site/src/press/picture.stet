@@ -44,9 +44,12 @@ pub fn Printer.print_live(
     marks.speech_bubble(pen, cry.words, cast.find(figures, cry.speaker))
   }
 
-  if advice is some(given) { marks.advise(pen, show.bowl, given) }
+  if advice is some(given) and given != :set_down { marks.advise(pen, show.bowl, given) }
   if show.bowl.clay.is_giving_way() { marks.ring_weakest(pen, Pose(show.bowl)) }
   marks.draw_visitor(pen, show, pointing.figure(figures, aim), aim)
+
+  // This comes later than other advice, or the hand would hide it.
+  if advice == :set_down { marks.advise(pen, show.bowl, :set_down) }
 
   // Whoever is held is drawn again, in front of the fingers.
   for figure in figures {

@@ -4,14 +4,21 @@ import ./notables { Notable }
 import ./rim { Spot }
 import ./show { Show }
 
-// The thumb pushes out at the mark, or in across from it.
-pub type Advice = carry(Notable) | use_thumb
+// Whoever is carried is set down at the mark. The thumb pushes out there, or in across from it.
+pub type Advice = carry(Notable) | set_down | use_thumb
 
 pub fn on(show: Show) -> Advice? {
-  // Following the advice never spoils a Bishop's basin.
-  claim if show.job.order == :basin { result is not some(:carry(_)) }
+  // Following the advice never spoils a Bishop's basin. It's only ever the thumb, and there's no
+  // mark at all while a press would set someone down.
+  claim if show.job.order == :basin {
+    result is none or (result == :use_thumb and show.hand is not :holding(_))
+  }
 
-  if not show.is_spinning() or show.hand is :holding(_) { return none }
+  // Any other order always has a place for whoever is held.
+  claim if show.job.order != :basin and show.hand is :holding(_) { result == :set_down }
+
+  if not show.is_spinning() { return none }
+  if show.hand is :holding(_) { return :set_down }
   if show.job.order != :basin { return :carry(try notables.most_in_the_way(show.bowl)) }
   if show.bowl.coming_pull().length() > notables.worthwhile { :use_thumb } else { none }
 }
@@ -20,6 +27,6 @@ pub fn on(show: Show) -> Advice? {
 pub fn Advice.mark(self, bowl: Bowl) -> Spot {
   match self {
     :carry(notable) => bowl.light_side_without(notable.id())
-    :use_thumb => bowl.light_side()
+    :set_down | :use_thumb => bowl.light_side()
   }
 }

@@ -6,7 +6,7 @@ test "the mark is where it will be once the advised party is in the air" {
   some(:carry(notable)) = on(show) else panic("an untended bowl needs help")
   mark = Advice.carry(notable).mark(show.bowl)
   show.lift(notable.id())
-  expect rim.distance(mark, show.bowl.light_side()) <= 1 and on(show) is none
+  expect rim.distance(mark, show.bowl.light_side()) <= 1 and on(show) == :set_down
 }
 
 test "for the basin, either way of using the thumb takes away pull" {
