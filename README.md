@@ -69,8 +69,9 @@ can't be put down sooner.
   that they show, and on a tie the older stays. The pot, its back issue and the next order are saved
   when the paper comes out, so a reload before then loses the firing, as it would a flop.
 - **The blue mark** shows whenever there's advice. Before a lift, it's where the one marked "Move me"
-  will be wanted. For the Bishop's basin the advice is the thumb. That order also has a "Put back"
-  button, since a phone has no Escape. Clay that has sagged past 40% is pointed out.
+  will be wanted. For the Bishop's basin the advice is the thumb, and there's no mark while someone is
+  held. That order has a "Put back" button then, since a phone has no Escape. Clay that has sagged past
+  40% is pointed out.
 - **"Push out here"** shows for the basin while the mark is at the back, and the caption says to wait
   for it. A press on those words or on the mark then pushes outward on the mark's side, whoever is
   standing there, and pointing there names nobody. It keeps to that side if it slides, until it leaves
@@ -198,6 +199,8 @@ never one. After any lift, the paper denies that a hand carried people about.
   out: at 4 and 5 it averages under 60°. On most bowls, a late visitor is advised to carry it.
 
 **Doing what the page advises for the basin never lifts anyone or sets anyone down.**
+- Proved: the only advice that's worked out for the basin is the thumb, and there's none while someone
+  is held. That the picture and the captions follow it is only tested.
 - Only tested, on twelve bowls with their crowds, on a phone and a wide screen: a press on "Push out
   here" or its mark pushes outward and lifts nobody, even if it slides or is repeated.
 

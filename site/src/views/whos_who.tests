@@ -1,4 +1,4 @@
-import test_tabs { BrowserTab, TestColor, css, wait }
+import test_tabs { BrowserTab, TestColor, css, role, wait }
 import ../helpers { color_at, has_label, open_still_page, pencil, point }
 import ../rules/bowl { Bowl }
 import ../rules/rim { Spot }
@@ -140,7 +140,8 @@ test "for the basin, nothing asks for the weight of someone who's held" {
     wait(250ms)
     is_basin = order == "Bishop's basin"
     expect (color_at(tab, mark) == pencil) != is_basin
-    expect has_label(tab, words) != is_basin and tab.is_visible("Put back") == is_basin
+    expect has_label(tab, words) != is_basin
+      and tab.is_visible(role(:button, "Put back")) == is_basin
   }
 
   tab.click("Put back")
