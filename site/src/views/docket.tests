@@ -1,9 +1,11 @@
-import test_tabs { css, wait }
+import test_tabs { BrowserTab, css, wait }
 import ../helpers { count, open_still_page, order, remark }
 import ../rules/orders
 import ../rules/show { Show }
 
 with test_tabs
+
+const not_met = "The earlier turns didn't meet this order."
 
 test "a newcomer starts with the porridge bowl, and each order says what it needs" {
   set_time_limit(120s)
@@ -158,4 +160,67 @@ test "picking an order that a paused bowl doesn't meet shows 0.0, and says what'
   expect count(tab) == "0.0" and remark(tab) == "The wheel is too slow."
   tab.click("Porridge bowl")
   expect count(tab) == "0.0" and tab.attribute("Fire it", "aria-disabled") == "true"
+}
+
+// A porridge bowl that has been paused at 3.5, and its replay. This many tenths were made at 7, and
+// the rest at 12.
+fn pause_at_three_and_a_half(tenths_at_seven: Int) -> (BrowserTab, Show) {
+  tab = open_still_page(address: "/?bowl=1")
+  var replay = Show(1)
+  tab.click("Resume")
+  helpers.tend(tab, edit replay, tenths_at_seven)
+  if tenths_at_seven < 35 {
+    tab.type("Speed", "12")
+    replay.set_speed(12)
+    helpers.tend(tab, edit replay, 35)
+  }
+
+  tab.click("Pause")
+  expect count(tab) == "3.5"
+  (tab, replay)
+}
+
+test "a need that's met just before the pick loses the count, and the page says why" {
+  set_time_limit(300s)
+  (tab, _) = pause_at_three_and_a_half(35)
+  picked = each("Rush job", "Jug")
+  if picked == "Jug" {
+    for _ in 0..3 { tab.press("o") }
+  } else {
+    tab.type("Speed", "12")
+  }
+
+  tab.click(picked)
+  expect count(tab) == "0.0" and remark(tab) == not_met
+  wait(10s)
+  expect remark(tab) == not_met
+
+  // That's the longest remark that there is.
+  for (width, height) in [(320, 480), (360, 560), (390, 660)] {
+    tab.resize(width, height)
+    box = tab.bounding_box(css(".needs"))
+    expect box.y - tab.bounding_box(css(".paper")).y + box.height <= F64(height)
+  }
+}
+
+test "a pick that keeps part of the count says so too, for three seconds of turning" {
+  set_time_limit(300s)
+  (tab, paused) = pause_at_three_and_a_half(15)
+  var replay = copy paused
+  tab.click("Rush job")
+  expect count(tab) == "2.0" and remark(tab) == not_met
+  tab.click("Resume")
+  for _ in 0..11 { helpers.tend_for_a_frame(tab, edit replay) }
+  expect remark(tab) == not_met
+  helpers.tend_for_a_frame(tab, edit replay)
+  expect count(tab) == "2.6" and remark(tab) == "Counting. The kiln wants three."
+}
+
+test "a pick that keeps the whole of a paused count says that it's held" {
+  set_time_limit(300s)
+  tab = open_still_page(address: "/?bowl=1")
+  _ = helpers.make_jug(tab)
+  tab.click("Pause")
+  tab.click("Porridge bowl")
+  expect count(tab) == "3.4" and remark(tab) == "Paused, so the count is held."
 }
