@@ -1,6 +1,6 @@
 // The running reports above the picture and below it.
 import ./census { people }
-import ./orders { Hitch }
+import ./orders { Hitch, Order }
 import ./show { Show }
 
 pub fn latest(show: Show) -> Text {
@@ -61,4 +61,21 @@ table complaint(hitch: Hitch) -> Str {
   :too_slow         => "The wheel is too slow."
   :no_spout         => "It needs a spout. Push one place out."
   :leaning          => "It leans by 3° or more."
+}
+
+// However a pick lowers the count that's shown, the page gives the reason, paused or not.
+pub proof fn a_lowered_count_is_explained(before: Show, order: Order, is_paused: Bool) {
+  spec after = after_pick(before, order)
+  claim if after.job.tenths() < before.job.tenths() {
+    on_the_count(after, is_paused) == match order.hitch(after.bowl) {
+      some(hitch) => complaint(hitch)
+      none => "The earlier turns didn't meet this order."
+    }
+  }
+}
+
+// It's only for that claim.
+fn after_pick(take show: Show, order: Order) -> Show {
+  show.pick(order)
+  show
 }

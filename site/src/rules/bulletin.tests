@@ -38,3 +38,38 @@ test "no report of a firing speaks of a flop" {
   show.pick(:porridge_bowl)
   expect on_the_count(show, false) == "Counting. The kiln wants three."
 }
+
+const not_met = "The earlier turns didn't meet this order."
+
+type Move = turn(u8) | dangle(u8) | speed(Bool) | spout | pick(Order)
+
+// The model keeps the milliseconds of turning for which the page still owes an explanation.
+test "whatever is done, the page explains a lowered count for just three seconds of turning" (
+  moves: [Move; 16],
+) {
+  set_time_limit(120s)
+  var show = Show(1), owed = 0
+  orders.keep_level(edit show, 2000)
+  for move in moves {
+    (before, began) = (show.job, show.bowl.town.now)
+    match move {
+      :turn(length) => orders.keep_level(edit show, 250 * (1 + length % 8))
+      :dangle(length) => {
+        show.lift(50)
+        show.advance(250 * (1 + length % 16))
+        show.let_go()
+      }
+      :speed(is_fast) => show.set_speed(if is_fast { 12 } else { 7 })
+      :spout => orders.make_spout(edit show)
+      :pick(order) => show.pick(order)
+    }
+
+    owed -= show.bowl.town.now - began
+    if show.job.order != before.order {
+      owed = if show.job.tenths() < before.tenths() { 3000 } else { 0 }
+    }
+
+    is_due = owed > 0 and show.is_spinning() and show.job.order.hitch(show.bowl) is none
+    for is_paused in [true, false] { expect (on_the_count(show, is_paused) == not_met) == is_due }
+  }
+}
