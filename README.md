@@ -55,6 +55,10 @@ can't be put down sooner.
 - **Turns that didn't meet the new order aren't kept,** since a pot must have met its order for all the
   turns that it shows. So three turns at 7 can't be made a rush job by moving the slider to 12 and
   picking it. If the last two were made at 12, those two are kept. The same goes for a late spout.
+- **A pick that lowers the count that's shown is explained:** "The earlier turns didn't meet this order."
+  That stays until the wheel has turned for three seconds, a different order is picked, or the bowl
+  flops or is fired. They're the bowl's seconds, which a pause stops and a lift slows. If the bowl lacks
+  something that the order needs, the page says that first.
 - **A pause holds the count,** whatever is done to the bowl meanwhile. But the bowl can't be fired while
   it lacks what its order needs, and the page says what that is. If it's put right before the wheel
   turns again, it can be fired with the count that it had.
@@ -137,10 +141,13 @@ usual seven turns a minute. From about ten, the advice alone loses most bowls.
 - Proved: no pick raises it. Picking a different order keeps the latest run of counted turns that met
   that order too, which may be none. If the bowl lacks what that order needs, the count goes to zero.
   Picking the current order changes nothing, and nor does any pick on a bowl that isn't standing.
+- Proved: just after a pick that lowers the count that's shown, the remark beside it is what the bowl
+  lacks, or else that the earlier turns didn't meet this order.
+- Only tested: how long that remark stays, that no other pick brings it, and that the page prints it.
 
 **Orders never touch the clay, the wobble or the crowd.**
-- Proved: picking an order changes nothing but the order and the count. What a frame does to a standing
-  bowl depends only on that bowl, the hand and the time.
+- Proved: picking an order changes nothing but the order, the count and the remark on it. What a frame
+  does to a standing bowl depends only on that bowl, the hand and the time.
 - Only tested: that bowl 7 flops at the same moment as it did before there were orders, with everyone
   in the same places and the same headline.
 

@@ -73,7 +73,7 @@ test "on a small phone, the picture, the count and Fire it are all on the first 
   tab = helpers.open_still_page()
   tab.store(:local, "back-issues", helpers.old_archive)
   tab.press("1")
-  tab.press("down")  // The basin now has the longest remark that there is.
+  tab.press("down")  // The basin now has the longest complaint that there is.
   for order in ["Jug", "Bishop's basin"] {
     tab.click(order)
     for (width, height) in [(320, 480), (360, 560), (390, 660)] {

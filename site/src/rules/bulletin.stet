@@ -42,6 +42,7 @@ pub fn on_the_count(show: Show, is_paused: Bool) -> Text {
   match show.phase {
     :spinning => {
       if show.job.order.hitch(show.bowl) is some(hitch) { return complaint(hitch) }
+      if show.job.was_just_lowered(show.bowl) { return "The earlier turns didn't meet this order." }
       if is_paused { return "Paused, so the count is held." }
       if show.can_fire() {
         "Fire it, or risk it for a better pot."

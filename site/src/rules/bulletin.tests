@@ -73,3 +73,35 @@ test "whatever is done, the page explains a lowered count for just three seconds
     for is_paused in [true, false] { expect (on_the_count(show, is_paused) == not_met) == is_due }
   }
 }
+
+test "a pick that takes less than the count shows needs no explanation" {
+  var show = Show(1)
+  show.advance(100)
+  show.set_speed(12)
+  show.advance(600)
+  show.pick(:rush_job)
+  expect show.job.turning == 600 * 12
+    and on_the_count(show, true) == "Paused, so the count is held."
+}
+
+test "the explanation comes before the offer to fire, and ends with a firing or a flop" {
+  var show = orders.at_count(:porridge_bowl, 10)
+  show.set_speed(12)
+  orders.keep_level(edit show, 15_000)
+  show.pick(:rush_job)
+  expect show.can_fire() and on_the_count(show, false) == not_met
+  if each(true, false) {
+    show.fire()
+  } else {
+    while show.is_spinning() { show.advance(250) }
+  }
+
+  // The next bowl's clock starts again, so an old explanation could come back on it.
+  while not show.is_spinning() {
+    expect on_the_count(show, true) != not_met
+    show.put_down_paper()
+    show.advance(250)
+  }
+
+  expect on_the_count(show, true) == "Paused, so the count is held."
+}

@@ -55,6 +55,8 @@ pub type Job {
   pub readonly order: Order,
   pub readonly turning: Int = 0,
   streaks: [Int; 4] = [0; 4],
+  // The bowl's time, if picking this order lowered the count that's shown.
+  lowered_at: Int? = none,
 }
   // The count never has more turning in it than the bowl has really done for the order in hand.
   claim 0 <= @turning <= @streak(@order)
@@ -67,8 +69,15 @@ pub fn Job.streak(self, order: Order) -> Int { @streaks[Int(order)] }
 
 // Only the turning that met the new order too is kept, or a pot could show turns it never earned.
 pub fn Job.switch_to(edit self, order: Order, bowl: Bowl) {
+  shown = @tenths()
   @turning = if order.hitch(bowl) is none { min(@turning, @streak(order)) } else { 0 }
   @order = order
+  @lowered_at = if @tenths() < shown { bowl.town.now } else { none }
+}
+
+// Whether the wheel has turned for less than three seconds since a pick lowered the count.
+pub fn Job.was_just_lowered(self, bowl: Bowl) -> Bool {
+  @lowered_at is some(time) and bowl.town.now - time < 3000
 }
 
 // The count of steady turns, in tenths, rounded down.
