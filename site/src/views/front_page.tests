@@ -148,6 +148,22 @@ test "five Escapes in the paper's first second make one flash, and the paper lan
   expect flashes(tab) == "1"
 }
 
+test "with Shift held, five Escapes make one flash too" {
+  set_time_limit(120s)
+  tab = open_at_flash()
+  tab.key_down("shift")
+  for _ in 0..5 {
+    tab.press("escape")
+    wait(150ms)
+  }
+
+  tab.key_up("shift")
+  wait(3s)
+  expect tab.count(css(".front-page[open]")) == 1 and flashes(tab) == "1"
+  tab.press("escape")
+  expect tab.count(css(".front-page")) == 0
+}
+
 test "there's no flash for someone who has asked for less motion" {
   set_time_limit(120s)
   tab = open_front_page()
