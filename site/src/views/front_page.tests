@@ -164,6 +164,39 @@ test "with Shift held, five Escapes make one flash too" {
   expect tab.count(css(".front-page")) == 0
 }
 
+// Each mix of the modifiers, from "" to "shift+ctrl+alt+meta+".
+fn chords() -> List<Text> {
+  var mixes: List<Text> = [""]
+  for modifier in ["shift", "ctrl", "alt", "meta"] { mixes += mixes.map(mix => "{mix}{modifier}+") }
+
+  mixes
+}
+
+// Enough Tabs take the focus out of the paper, where none of its handlers hears a key.
+test "wherever the focus is, no key or chord, pressed or held, replays the flash or ends the paper" {
+  set_time_limit(240s)
+  tab = open_at_flash()
+  tab_key = each("tab", "shift+tab")
+  for _ in 0..4 {
+    for chord in chords() { tab.press("{chord}escape") }
+    tab.key_down("escape")
+    for _ in 0..3 { tab.key_repeat("escape") }
+    tab.key_up("escape")
+    wait(250ms)
+    expect tab.count(css(".front-page[open]")) == 1 and flashes(tab) == "1"
+    tab.press(tab_key)
+  }
+
+  for key in ["enter", "space", "backspace", "p", "f"] {
+    for chord in ["", "shift+"] { tab.press("{chord}{key}") }
+  }
+
+  wait(3s)
+  expect tab.count(css(".front-page[open]")) == 1 and flashes(tab) == "1"
+  tab.press("shift+escape")
+  expect tab.count(css(".front-page")) == 0
+}
+
 test "there's no flash for someone who has asked for less motion" {
   set_time_limit(120s)
   tab = open_front_page()
