@@ -213,8 +213,9 @@ never one. After any lift, the paper denies that a hand carried people about.
 
 **The dots swell where the clay strains.** Only tested.
 
-**The flash fires once for each front page,** however often Escape is pressed. Only tested. A test can't see
-the flash itself, so it counts the times that Chromium starts its animation.
+**The flash fires once for each front page,** whatever is pressed or held. Only tested, with Escape under
+every mix of Shift, Ctrl, Alt and Meta, wherever Tab has put the focus. A test can't see the flash itself,
+so it counts the times that Chromium starts its animation.
 
 **Sound that's off is silent.** Only tested. A test can't hear, so it takes the loudspeaker's place,
 and counts the notes that start. One that has already started plays to its end.

@@ -18,13 +18,19 @@ pub view FrontPage(charge: Charge) {
   live news = story.of(session.current, charge)
   live subject = if session.current.pot is none { "The collapse" } else { "The finished pot" }
 
+  // A dialog that the browser closes is opened again, which replays the flash. `closedby` forbids
+  // that until the paper has landed, and this keeps Escape from a browser that doesn't know it.
+  // It's the document that listens, since Tab can take the focus out of the dialog.
   task land {
+    document.on_keydown(
+      event => if event.key == "Escape" and not @has_landed { event.prevent_default() },
+      capture: true,
+    )
     await sleep(entrance)
     @has_landed = true
   }
 
-  // A key that's pressed before the paper can be read was meant for the bowl. Escape is also kept
-  // from the browser, which would close the dialog at a second press, and so replay the flash.
+  // A key that's pressed before the paper can be read was meant for the bowl.
   fn put_down() {
     if @has_landed { session.put_down_paper() }
   }
@@ -38,7 +44,7 @@ pub view FrontPage(charge: Charge) {
     class="front-page"
     aria-label="The front page"
     data-flashes={@flashes}
-    on.keydown.escape={if not @has_landed { event.prevent_default() }}
+    closedby={if @has_landed { "closerequest" } else { "none" }}
     on.close={put_down()}
     on.mount={count_flashes(element)}
   >
