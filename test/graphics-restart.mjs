@@ -1,0 +1,169 @@
+#!/usr/bin/env node
+// Restarts Chromium's graphics under the built site, which a page test can't do. Each picture has to
+// come back just as it is on the same bowl with no restart.
+import { spawn } from "node:child_process"
+import { mkdtempSync, readFileSync, rmSync } from "node:fs"
+import { createServer } from "node:http"
+import { tmpdir } from "node:os"
+import { extname, join } from "node:path"
+import { setTimeout as sleep } from "node:timers/promises"
+import { isDeepStrictEqual } from "node:util"
+
+const { SITE, CHROME = "chromium", CHROME_PATH = CHROME } = process.env
+const patience = 40_000
+
+// This runs in the page, before the site's own code.
+function instrument() {
+  const panels = Array(48).fill({ bulge: 0, dent: 0, sag: 0, strain: 0 })
+  const pot = { order: "jug", tenths: 40, clay: { panels } }
+  localStorage.setItem("shelf", JSON.stringify({ pots: [["jug", pot]] }))
+
+  // Each frame is a quarter of a second, so that the bowl goes the same way on any machine.
+  const request = requestAnimationFrame
+  let lastFrame, clock = 0
+  window.requestAnimationFrame = draw => request(time => {
+    if (time !== lastFrame) [lastFrame, clock] = [time, clock + 250]
+    draw(clock)
+  })
+
+  // It's read from a copy, since Chromium takes a canvas off the GPU if it's read often.
+  function checksum(canvas) {
+    const pen = new OffscreenCanvas(canvas.width, canvas.height).getContext("2d", { willReadFrequently: true })
+    pen.drawImage(canvas, 0, 0)
+    const pixels = new Int32Array(pen.getImageData(0, 0, canvas.width, canvas.height).data.buffer)
+    return pixels.reduce((sum, pixel) => (Math.imul(sum, 31) + pixel) | 0, 0)
+  }
+
+  let clipping
+  HTMLCanvasElement.prototype.toBlob = function (done) { clipping = checksum(this); done(null) }
+
+  window.losses = 0
+  document.addEventListener("contextlost", () => window.losses++, true)
+
+  const frames = async count => { for (let n = 0; n < count; n++) await new Promise(request) }
+  const click = label => [...document.querySelectorAll("button")].find(it => it.textContent.trim() === label)?.click()
+
+  window.wreck = () => {
+    const speed = document.querySelector("[aria-label=Speed]")
+    speed.value = 16
+    speed.dispatchEvent(new Event("input", { bubbles: true }))
+    click("Resume")
+  }
+
+  window.look = async () => {
+    await frames(3)
+    clipping = null
+    click("Save the clipping")
+    await frames(1)
+    return {
+      ...Object.fromEntries([...document.querySelectorAll("canvas")].map(it => [it.ariaLabel, checksum(it)])),
+      clipping,
+      figures: [...document.querySelectorAll(".readings dd, .count b")].map(it => it.textContent).join(" "),
+    }
+  }
+}
+
+const server = createServer((request, response) => {
+  const path = new URL(request.url, "http://site").pathname.replace(/\/$/, "/index.html")
+  const types = { ".html": "text/html", ".js": "text/javascript", ".css": "text/css" }
+  try {
+    const body = readFileSync(join(SITE, path))
+    response.writeHead(200, { "content-type": types[extname(path)] ?? "" }).end(body)
+  } catch {
+    response.writeHead(404).end()
+  }
+}).listen(0, "127.0.0.1")
+
+const profile = mkdtempSync(join(tmpdir(), "graphics-restart-"))
+const chromium = spawn(CHROME_PATH, [
+  "--headless", "--no-sandbox", "--remote-debugging-pipe", `--user-data-dir=${profile}`,
+  "--use-angle=swiftshader", "--enable-unsafe-swiftshader", "--ignore-gpu-blocklist",
+  "--enable-gpu-rasterization", "--disable-gpu-process-crash-limit", "--force-prefers-reduced-motion",
+  "--disable-background-networking", "--window-size=1280,900",
+], { stdio: ["ignore", "ignore", "ignore", "pipe", "pipe"] })
+const closed = new Promise(done => chromium.on("close", done))
+
+// DevTools' messages are JSON, and each ends with a zero byte.
+const waiting = []
+let unread = ""
+chromium.stdio[4].setEncoding("utf8").on("data", text => {
+  const messages = (unread + text).split("\0")
+  unread = messages.pop()
+  for (const message of messages.map(it => JSON.parse(it))) waiting[message.id - 1]?.(message)
+})
+
+function send(method, params = {}, sessionId) {
+  return new Promise((resolve, reject) => {
+    const id = waiting.push(({ result, error }) => error ? reject(Error(`${method}: ${error.message}`)) : resolve(result))
+    chromium.stdio[3].write(JSON.stringify({ id, method, params, sessionId }) + "\0")
+    setTimeout(() => reject(Error(`${method} got no answer`)), patience).unref()
+  })
+}
+
+// Opens bowl 7, and gives a function that evaluates an expression there.
+async function open() {
+  const { targetId } = await send("Target.createTarget", { url: "about:blank" })
+  const { sessionId } = await send("Target.attachToTarget", { targetId, flatten: true })
+  await send("Page.enable", {}, sessionId)
+  await send("Page.addScriptToEvaluateOnNewDocument", { source: `(${instrument})()` }, sessionId)
+  await send("Page.navigate", { url: `http://127.0.0.1:${server.address().port}/?bowl=7` }, sessionId)
+  const page = async expression => {
+    const answer = await send("Runtime.evaluate", { expression, awaitPromise: true, returnByValue: true }, sessionId)
+    if (answer.exceptionDetails) throw Error(`${expression}: ${answer.result.description}`)
+    return answer.result.value
+  }
+
+  await until("the pot is on the shelf", () => page("!!document.querySelector('.shelf canvas')"))
+  return page
+}
+
+async function until(what, isSo, explain = () => "") {
+  const deadline = Date.now() + patience
+  while (!await isSo()) {
+    if (Date.now() > deadline) throw Error(`It never came true that ${what}. ${explain()}`)
+    await sleep(100)
+  }
+}
+
+async function wreck(page) {
+  await page("wreck()")
+  await until("the paper is out", () => page("!!document.querySelector('#evidence')"))
+}
+
+async function restartGraphics(page) {
+  const losses = await page("losses")
+  await send("Browser.crashGpuProcess")
+  await until("a canvas was lost", async () => await page("losses") > losses)
+}
+
+async function expectWhole(what, page, whole) {
+  let seen
+  await until(
+    `${what} is whole`,
+    async () => isDeepStrictEqual(seen = await page("look()"), whole),
+    () => `These differ: ${Object.keys(whole).filter(name => seen[name] !== whole[name]).join("; ")}.`,
+  )
+  console.log(`whole: ${what}`)
+}
+
+try {
+  const untroubled = await open()
+  const paused = await untroubled("look()")
+  await wreck(untroubled)
+  const paper = await untroubled("look()")
+  if (!paper.clipping) throw Error("No clipping was cut out.")
+
+  const page = await open()
+  await expectWhole("the page before any restart", page, paused)
+  await restartGraphics(page)
+  await expectWhole("the paused page, with nothing pressed", page, paused)
+  await wreck(page)
+  await expectWhole("a paper that came out after a restart", page, paper)
+  await restartGraphics(page)
+  await expectWhole("a paper that was open during a restart", page, paper)
+} finally {
+  chromium.kill()
+  await closed
+  server.close()
+  rmSync(profile, { recursive: true, force: true, maxRetries: 10 })
+}
