@@ -43,6 +43,34 @@ function instrument() {
   const frames = async count => { for (let n = 0; n < count; n++) await new Promise(request) }
   const click = label => [...document.querySelectorAll("button")].find(it => it.textContent.trim() === label)?.click()
 
+  // The latest canvas of each size that a picture was printed on or from, on the page or off it.
+  const inUse = new Map()
+  const { drawImage } = CanvasRenderingContext2D.prototype
+  CanvasRenderingContext2D.prototype.drawImage = function (source, ...place) {
+    for (const canvas of [source, this.canvas]) inUse.set(`${canvas.width} by ${canvas.height}`, canvas)
+    drawImage.call(this, source, ...place)
+  }
+
+  window.sizes = () => [...inUse.keys()]
+
+  // A browser loses and restores each canvas by itself. This acts that out, a frame apart.
+  window.loseAndRestore = async sizes => {
+    const canvases = sizes.map(size => inUse.get(size))
+    for (const event of ["contextlost", "contextrestored"]) {
+      for (const canvas of canvases) {
+        canvas.getContext("2d").reset()
+        canvas.dispatchEvent(new Event(event))
+        await frames(1)
+      }
+    }
+  }
+
+  // A pointer in the sky changes nothing in the picture, but has it printed again.
+  window.stir = clientX => {
+    const stage = document.querySelector(".stage canvas")
+    stage.dispatchEvent(new PointerEvent("pointermove", { clientX, bubbles: true }))
+  }
+
   window.wreck = () => {
     const speed = document.querySelector("[aria-label=Speed]")
     speed.value = 16
@@ -147,14 +175,25 @@ async function expectWhole(what, page, whole) {
 }
 
 try {
-  const untroubled = await open()
-  const paused = await untroubled("look()")
-  await wreck(untroubled)
-  const paper = await untroubled("look()")
+  const first = await open()
+  const paused = await first("look()")
+  await wreck(first)
+  const paper = await first("look()")
   if (!paper.clipping) throw Error("No clipping was cut out.")
+
+  const sizes = await first("sizes()")
+  for (const last of sizes) {
+    await first(`loseAndRestore(${JSON.stringify([...sizes.filter(size => size !== last), last])})`)
+    await expectWhole(`the paper, with the canvas of ${last} restored last`, first, paper)
+  }
 
   const page = await open()
   await expectWhole("the page before any restart", page, paused)
+  for (const [index, size] of (await page("sizes()")).entries()) {
+    await page(`loseAndRestore(["${size}"]).then(() => stir(${400 + index}))`)
+    await expectWhole(`the paused page, with only the canvas of ${size} lost`, page, paused)
+  }
+
   await restartGraphics(page)
   await expectWhole("the paused page, with nothing pressed", page, paused)
   await wreck(page)
