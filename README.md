@@ -9,7 +9,7 @@ It's a web page, written in Stet. Stet's pages are experimental, and this one ha
 Chromium.
 
     stet run --watch    # serves it at http://127.0.0.1:8080, and needs Node 22.15 or later
-    stet test           # the page's own tests need Chromium
+    stet test           # the page's own tests need Chromium, and --scripts restarts its graphics
     stet prove
     stet release        # writes the site to site/dist
 
@@ -210,6 +210,11 @@ never one. After any lift, the paper denies that a hand carried people about.
   is held. That the picture and the captions follow it is only tested.
 - Only tested, on twelve bowls with their crowds, on a phone and a wide screen: a press on "Push out
   here" or its mark pushes outward and lifts nobody, even if it slides or is repeated.
+
+**Every picture comes back whole after the browser's graphics restart,** paused or not, and the bowl and
+its count are as they were. Only tested, by test/graphics-restart.mjs. It crashes Chromium's GPU process,
+on a software GPU, and compares the bowl, a flop's front page, its clipping and a shelved pot with those
+of an undisturbed page. It also acts out the loss of each canvas alone, and its return after the rest.
 
 **The dots swell where the clay strains.** Only tested.
 

@@ -7,7 +7,6 @@ import { createServer } from "node:http"
 import { tmpdir } from "node:os"
 import { extname, join } from "node:path"
 import { setTimeout as sleep } from "node:timers/promises"
-import { isDeepStrictEqual } from "node:util"
 
 const { SITE, CHROME = "chromium", CHROME_PATH = CHROME } = process.env
 const patience = 40_000
@@ -26,16 +25,24 @@ function instrument() {
     draw(clock)
   })
 
-  // It's read from a copy, since Chromium takes a canvas off the GPU if it's read often.
-  function checksum(canvas) {
+  // The mean shade of each square of 8 by 8 pixels, which is smaller than any citizen. It's read from
+  // a copy, since Chromium takes a canvas off the GPU if it's read often.
+  function shades(canvas) {
     const pen = new OffscreenCanvas(canvas.width, canvas.height).getContext("2d", { willReadFrequently: true })
     pen.drawImage(canvas, 0, 0)
-    const pixels = new Int32Array(pen.getImageData(0, 0, canvas.width, canvas.height).data.buffer)
-    return pixels.reduce((sum, pixel) => (Math.imul(sum, 31) + pixel) | 0, 0)
+    const { data, width, height } = pen.getImageData(0, 0, canvas.width, canvas.height)
+    const sums = new Int32Array(width * height / 64)
+    for (let y = 0, at = 0; y < height; y++) {
+      for (let x = 0; x < width; x++, at += 4) {
+        sums[(y >> 3) * (width >> 3) + (x >> 3)] += data[at] + data[at + 1] + data[at + 2]
+      }
+    }
+
+    return Array.from(sums, sum => Math.round(sum / 192)).join()
   }
 
   let clipping
-  HTMLCanvasElement.prototype.toBlob = function (done) { clipping = checksum(this); done(null) }
+  HTMLCanvasElement.prototype.toBlob = function (done) { clipping = shades(this); done(null) }
 
   window.losses = 0
   document.addEventListener("contextlost", () => window.losses++, true)
@@ -80,12 +87,12 @@ function instrument() {
 
   window.look = async () => {
     await frames(3)
-    clipping = null
+    clipping = undefined
     click("Save the clipping")
     await frames(1)
+    const canvases = [...document.querySelectorAll("canvas")]
     return {
-      ...Object.fromEntries([...document.querySelectorAll("canvas")].map(it => [it.ariaLabel, checksum(it)])),
-      clipping,
+      pictures: { ...Object.fromEntries(canvases.map(it => [it.ariaLabel, shades(it)])), clipping },
       figures: [...document.querySelectorAll(".readings dd, .count b")].map(it => it.textContent).join(" "),
     }
   }
@@ -164,13 +171,20 @@ async function restartGraphics(page) {
   await until("a canvas was lost", async () => await page("losses") > losses)
 }
 
+// When the citizens' sheet is drawn a second time, Chromium shades their edges up to 2 in 255 apart.
+function isAlike(seen = "", whole) {
+  const shades = seen.split(",")
+  return whole.split(",").every((shade, at) => Math.abs(shade - shades[at]) <= 2)
+}
+
 async function expectWhole(what, page, whole) {
-  let seen
-  await until(
-    `${what} is whole`,
-    async () => isDeepStrictEqual(seen = await page("look()"), whole),
-    () => `These differ: ${Object.keys(whole).filter(name => seen[name] !== whole[name]).join("; ")}.`,
-  )
+  let spoiled
+  await until(`${what} is whole`, async () => {
+    const { pictures, figures } = await page("look()")
+    if (figures !== whole.figures) throw Error(`The page says ${figures}, and not ${whole.figures}.`)
+    spoiled = Object.keys(whole.pictures).filter(name => !isAlike(pictures[name], whole.pictures[name]))
+    return spoiled.length === 0
+  }, () => `These differ: ${spoiled.join("; ")}.`)
   console.log(`whole: ${what}`)
 }
 
@@ -179,7 +193,7 @@ try {
   const paused = await first("look()")
   await wreck(first)
   const paper = await first("look()")
-  if (!paper.clipping) throw Error("No clipping was cut out.")
+  if (!paper.pictures.clipping) throw Error("No clipping was cut out.")
 
   const sizes = await first("sizes()")
   for (const last of sizes) {

@@ -116,7 +116,11 @@ pub fn note_printed(cue: Cue?) { @cues.printed = cue }
 
 // Nobody gets a name tag where a press wouldn't lift them.
 pub fn tagged() -> Pointing {
-  if @pointing == :at_aim and @cues.under(@current, @aim) is not none { :nowhere } else { @pointing }
+  if @pointing == :at_aim and @cues.under(@current, @aim) is not none {
+    :nowhere
+  } else {
+    @pointing
+  }
 }
 
 // The aim stays as it was during a collapse, since anyone who was held falls from there.

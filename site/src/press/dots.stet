@@ -6,7 +6,7 @@ import ../scene/sheet
 import ./inks
 
 // The pixels are kept from frame to frame, since they're three megabytes.
-pub type Plate { pixels: ImageData, canvas: OffscreenCanvas }
+pub type Plate { pixels: ImageData, pub readonly canvas: OffscreenCanvas }
 
 pub fn Plate.new() -> Plate {
   Plate {

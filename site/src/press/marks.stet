@@ -64,7 +64,12 @@ fn plumb_line(pen: CanvasRenderingContext2D, aim: Vector, landing: Vector) {
 
 pub fn advise(pen: CanvasRenderingContext2D, bowl: Bowl, advice: Advice) {
   (pose, spot) = (Pose(bowl), advice.mark(bowl))
-  if advice == :use_thumb { mark_light_side(pen, pose, spot) } else { ask_for_weight(pen, pose, spot) }
+  if advice == :use_thumb {
+    mark_light_side(pen, pose, spot)
+  } else {
+    ask_for_weight(pen, pose, spot)
+  }
+
   if push_cue(pen, bowl, advice) is some(shown) { label(pen, push_out, shown.words) }
 }
 

@@ -20,7 +20,7 @@ import ./inks
 import ./marks
 import ./sprites { Sprites }
 
-pub type Printer { plate: Plate, sprites: Sprites }
+pub type Printer { pub readonly plate: Plate, pub readonly sprites: Sprites }
 
 pub fn Printer.new() -> Printer { Printer { plate: Plate(), sprites: Sprites() } }
 

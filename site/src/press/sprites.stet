@@ -11,21 +11,27 @@ const foot_line = 48.0
 const sharpness = 2.5
 
 // A sheet with a column for each trade, one more for the piano, and a row for each stance.
-pub type Sprites { canvas: HTMLCanvasElement }
+pub type Sprites { pub readonly canvas: HTMLCanvasElement }
 
 const piano_column = Trade.all.size
 
 pub fn Sprites.new() -> Sprites {
   size = cell * sharpness
   pen = inks.blank_canvas(size * F64(piano_column + 1), size * F64(Stance.all.size))
+  sprites = Sprites { canvas: pen.canvas }
+  sprites.draw_sheet()
+  sprites
+}
+
+// The sheet has to be blank, as it is when it's new or has just been restored.
+pub fn Sprites.draw_sheet(self) {
+  pen = @canvas.get_context("2d") else panic("the sheet has a 2D context")
   for stance in Stance.all {
     draw_cell(pen, piano_column, stance, wardrobe.piano)
     for trade in Trade.all {
       draw_cell(pen, Int(trade), stance, wardrobe.drawing(trade, stance))
     }
   }
-
-  Sprites { canvas: pen.canvas }
 }
 
 fn draw_cell(pen: CanvasRenderingContext2D, column: Int, stance: Stance, shapes: [Shape]) {

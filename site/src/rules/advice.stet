@@ -18,7 +18,10 @@ pub fn on(show: Show) -> Advice? {
   claim if show.job.order != :basin and show.hand is :holding(_) { result == :set_down }
 
   if not show.is_spinning() { return none }
-  if show.hand is :holding(_) { return if show.job.order == :basin { none } else { :set_down } }
+  if show.hand is :holding(_) {
+    return if show.job.order == :basin { none } else { :set_down }
+  }
+
   if show.job.order != :basin { return :carry(try notables.most_in_the_way(show.bowl)) }
   if show.bowl.coming_pull().length() > notables.worthwhile { :use_thumb } else { none }
 }

@@ -61,6 +61,7 @@ pub view FrontPage(charge: Charge) {
         <figure>
           <canvas
             id="evidence"
+            key={stage.restorations}
             width="1920"
             height="1440"
             role="img"

@@ -18,7 +18,7 @@ pub view Pots() {
         <li>
           if session.best_pots.get(order) is some(pot) {
             <canvas
-              key={pot.tenths}
+              key={(pot.tenths, stage.restorations)}
               width={2.0 * width}
               height={2.0 * height}
               role="img"

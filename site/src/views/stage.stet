@@ -14,11 +14,26 @@ import ./docket { Docket }
 
 pub var printer = Printer()
 
+// When a browser's graphics restart, it gives each canvas back blank, one at a time. Every picture
+// is printed again whenever this changes, since it may have been printed from one that was still
+// lost.
+pub var restorations = 0
+
+fn count_restorations() {
+  // The event doesn't bubble, and the printer's own canvases aren't on the page.
+  document.on_contextrestored(_ => @restorations += 1, capture: true)
+  @printer.plate.canvas.on_contextrestored(_ => @restorations += 1)
+  @printer.sprites.canvas.on_contextrestored(_ => {
+    @printer.sprites.draw_sheet()
+    @restorations += 1
+  })
+}
+
 pub view Stage() {
   live news = bulletin.latest(session.current)
   live is_basin = session.current.job.order == :basin
 
-  <figure class="stage">
+  <figure class="stage" on.mount={count_restorations()}>
     <h2 class="bulletin"><span>"Latest"</span><b>{@news}</b></h2>
     <div class="frame">
       <canvas
@@ -74,6 +89,7 @@ data Fingerprint {
   pointing: Pointing,
   advice: Advice?,
   width: Int,
+  restorations: Int,
 }
 
 fn fingerprint(canvas: HTMLCanvasElement) -> Fingerprint {
@@ -85,6 +101,7 @@ fn fingerprint(canvas: HTMLCanvasElement) -> Fingerprint {
     pointing: session.tagged(),
     advice: session.suggestion,
     width: canvas.width,
+    restorations: @restorations,
   }
 }
 
