@@ -78,6 +78,16 @@ test "the paper names and circles whoever stepped last in a replay of the same b
   expect tab.color_at(css("#evidence"), at.x, at.y) == TestColor { r: 20, g: 86, b: 196, a: 255 }
 }
 
+test "left alone, bowl 7 flops after 8.6 turns, and the baker took the last step" {
+  set_time_limit(240s)
+  tab = helpers.open_still_page(address: "/?bowl=7")
+  tab.click("Resume")
+  wait(75s)
+  expect tab.texts(css(".kicker")) == ["Bowl flops after 8.6 turns"]
+  expect tab.texts(css(".headline")) == ["Baker changed direction 11 times"]
+  expect tab.texts(css(".deck"))[0].starts_with("Cuthbert Frit, ")
+}
+
 test "a front page keeps its number when a bowl flops in another tab" {
   set_time_limit(120s)
   (first, second) = (open_front_page(), open_front_page())
