@@ -71,7 +71,7 @@ can't be put down sooner.
   stands. Each tab has its own order, and a reload takes the one that was saved last.
 - **The shelf** keeps the pot with the most steady turns for each order. Pots are compared by the tenths
   that they show, and on a tie the older stays. The pot, its back issue and the next order are saved
-  when the paper comes out, so a reload before then loses the firing, as it would a flop.
+  when the paper comes out.
 - **The blue mark** shows whenever there's advice. Before a lift, it's where the one marked "Move me"
   will be wanted. For the Bishop's basin the advice is the thumb, and there's no mark while someone is
   held. That order has a "Put back" button then, since a phone has no Escape. Clay that has sagged past
@@ -81,6 +81,17 @@ can't be put down sooner.
   standing there, and pointing there names nobody. It keeps to that side if it slides, until it leaves
   the clay. A push moves the mark, so it can be repeated where it was, until the pointer goes elsewhere
   or the wheel has turned for two seconds. Any other press is an ordinary one.
+
+## Limits
+
+- A reload before the paper comes out loses a firing, as it would a flop.
+- A browser has no lock on its storage, so two tabs that save within a few milliseconds of each other
+  can lose a pot or a back issue.
+- A wall that's pushed out all round counts as a spout.
+- A second press of a "Lift" button sets down, and so does ending a press during which a key lifted
+  someone. Either spoils the basin.
+- The bulletin can be clipped in a short window.
+- On a phone, the orders can shift when one is picked.
 
 ## The rules that it keeps
 
@@ -128,8 +139,7 @@ usual seven turns a minute. From about ten, the advice alone loses most bowls.
 - Proved: a pot that's offered to the shelf takes its order's place if that's empty or has a pot with a
   lower count. Otherwise the older pot stays. No other place changes.
 - Only tested: that the page offers the fired pot to the newest saved shelf, once; which order comes
-  next; what survives a reload or a spoiled shelf; and how a pot is drawn. A browser has no lock on
-  its storage, so if two tabs' papers come out within a few milliseconds, one pot may be lost.
+  next; what survives a reload or a spoiled shelf; and how a pot is drawn.
 
 **Each order can be filled.** Only tested, on bowls 0 to 11, at 10 to 240 frames a second.
 - Left alone, at most one of the twelve can be fired. With the advice every four seconds, each can be
@@ -229,7 +239,8 @@ and counts the notes that start. One that has already started plays to its end.
 
 - rules/ has the town, the clay and the editor, with no vars or views. Begin at bowl.stet.
   orders.stet has the count. wobble.stet, formation.stet and turning.stet are only for proofs.
-- scene/ works out the picture, down to each dot, without a browser.
+- scene/ works out the picture, down to each dot, without a browser. reach.stet and cue.stet say what a
+  press lands on.
 - press/ puts that on a canvas.
 - views/ has the page, session.stet has its state, and keys.stet and sound.stet are what they say.
 
