@@ -224,7 +224,7 @@ never one. After any lift, the paper denies that a hand carried people about.
 **Every picture comes back whole after the browser's graphics restart,** paused or not, and the bowl and
 its count are as they were. Only tested, by test/graphics-restart.mjs. It crashes Chromium's GPU process,
 on a software GPU, and compares the bowl, a flop's front page, its clipping and a shelved pot with those
-of an undisturbed page. It also acts out the loss of each canvas alone, and its return after the rest.
+of an undisturbed page. It also acts out canvases that are lost alone, or restored after the rest.
 
 **The dots swell where the clay strains.** Only tested.
 

@@ -214,6 +214,11 @@ try {
   await expectWhole("a paper that came out after a restart", page, paper)
   await restartGraphics(page)
   await expectWhole("a paper that was open during a restart", page, paper)
+
+  const running = await open()
+  await running("look()")
+  await Promise.all([wreck(running), restartGraphics(running)])
+  await expectWhole("the paper of a bowl that was turning during a restart", running, paper)
 } finally {
   chromium.kill()
   await closed
