@@ -90,6 +90,9 @@ can't be put down sooner.
 - A wall that's pushed out all round counts as a spout.
 - A second press of a "Lift" button sets down, and so does ending a press during which a key lifted
   someone. Either spoils the basin.
+- When "Push out here" isn't showing, a press on the blue mark can lift someone.
+- A count that's lost by picking an order while one of its needs is lacking is put down to the earlier
+  turns, once that need is mended.
 - The bulletin can be clipped in a short window.
 - On a phone, the orders can shift when one is picked.
 
