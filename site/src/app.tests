@@ -12,6 +12,32 @@ test "the wheel turns at the speed that the slider says" {
   expect readings(tab)[0] == "0.5"
 }
 
+test "a long gap between frames counts as a quarter of a second" {
+  set_time_limit(120s)
+  tab = helpers.open_still_page(address: "/?bowl=7")
+  tab.set_frame_rate(1)
+  tab.type("Speed", "6")
+  tab.click("Resume")
+  wait(20s)
+  expect readings(tab)[0] == "0.5"
+}
+
+test "bowl numbers start again after a million" {
+  set_time_limit(120s)
+  tab = helpers.open_still_page(address: each("/?bowl=7", "/?bowl=1000007"))
+  helpers.wreck_bowl(tab)
+  expect tab.texts(css(".kicker")) == ["Bowl flops after 1.8 turns"]
+  expect tab.texts(css(".headline")) == ["Sweep changed direction once"]
+  expect tab.texts(css(".deck"))[0].starts_with("Basil Muddle, ")
+}
+
+test "an address whose bowl isn't a number starts some bowl" {
+  tab = helpers.open_still_page(address: "/?bowl=teapot")
+  tab.click("Resume")
+  wait(1s)
+  expect readings(tab)[0] == "0.1" and tab.browser_messages().is_empty()
+}
+
 test "Pause stops everything until Resume" {
   set_time_limit(120s)
   tab = open_page()

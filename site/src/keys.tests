@@ -1,4 +1,4 @@
-import test_tabs { css }
+import test_tabs { BrowserTab, css }
 import ./helpers { open_still_page }
 import ./rules/census { people }
 
@@ -61,4 +61,31 @@ test "every key is listed, even in a window that's narrow, or zoomed in" {
   tab = helpers.open_page()
   tab.resize(500, 400)
   for command in all { expect tab.is_visible(command.label) }
+}
+
+fn hold(tab: BrowserTab, key: Str, repeats: Int) {
+  tab.key_down(key)
+  for _ in 0..repeats { tab.key_repeat(key) }
+  tab.key_up(key)
+}
+
+test "a key that's held lifts or resumes just once, but goes on pushing" {
+  tab = open_still_page(address: "/?bowl=7")
+  hold(tab, "1", 3)
+  expect helpers.bulletin(tab) == "Local cow lifted by collar"
+  tab.press("escape")
+  hold(tab, "p", 3)
+  tab.click("Pause")
+  tab.click("Jug")
+  hold(tab, "o", 2)
+  expect helpers.remark(tab) == "Paused, so the count is held."
+}
+
+test "while someone is held, the keys neither dent nor point" {
+  tab = open_still_page(address: "/?bowl=7")
+  for key in ["1", "d", "o", "o", "n"] { tab.press(key) }
+  expect tab.texts(css("b.clay")) == ["the clay 108"]
+  expect tab.has_text(css("figcaption"), "You have Agnes Noggin by the collar.")
+  tab.press("escape")
+  expect tab.texts(css(".stage figcaption"))[0].starts_with("Drag anyone by the collar")
 }

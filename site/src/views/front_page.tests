@@ -262,3 +262,41 @@ test "after a flop, the order stands and the shelf is unchanged" {
   tab.reload()
   expect helpers.order(tab) == "Rush job" and tab.stored(:local, "shelf") is none
 }
+
+test "a bowl that flops with the cow in the hand lets go of her, and the paper denies the lift" {
+  set_time_limit(240s)
+  tab = helpers.open_still_page(address: "/?bowl=7")
+  tab.click("Lift the cow")
+  tab.type("Speed", "16")
+  tab.click("Resume")
+  expect becomes_true(60s, () => tab.count(css(".front-page")) == 1)
+  expect tab.texts(css(".kicker")) == ["Bowl flops after 2.8 turns"]
+  expect tab.texts(css(".headline")) == ["Inspector made for where trouble used to be"]
+  expect tab.texts(css(".deck"))[0].starts_with("Mortimer Hobnail, ")
+  expect tab.has_text(css(".front-page"), "hand that carried people about")
+  expect tab.count(css(".notables [aria-pressed=true]")) == 0
+}
+
+test "between a flop and the next bowl, the reports follow along, and no order can be picked" {
+  set_time_limit(120s)
+  tab = open_front_page()
+  expect helpers.remark(tab) == "The bowl has flopped."
+  tab.click("Throw the next bowl")
+  tab.press_in("Jug", "enter")
+  var reports = List<(Text, Text)>()
+  for _ in 0..24 {
+    report = (helpers.bulletin(tab), helpers.remark(tab))
+    if reports.last() != report { reports.push(report) }
+    wait(250ms)
+  }
+
+  expect reports == [
+    ("All 200 climb out unhurt", "The bowl has flopped."),
+    ("New bowl declared unfloppable", "The new bowl isn't turning yet."),
+    ("Nothing can go wrong, says mayor", "Counting. The kiln wants three."),
+  ]
+
+  expect helpers.order(tab) == "Porridge bowl"
+  tab.reload()
+  expect helpers.order(tab) == "Porridge bowl"
+}

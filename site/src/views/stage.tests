@@ -297,3 +297,40 @@ test "pressing the basin's advice again and again, with a slide, only ever pushe
     expect helpers.remark(tab) != spoiled
   }
 }
+
+test "clicking Push out here every half second fills the basin, with nobody carried" {
+  set_time_limit(300s)
+  tab = open_still_page(address: "/?bowl=2")
+  var replay = Show(2, order: :basin)
+  tab.resize(1280, 900)
+  tab.click("Bishop's basin")
+  tab.click("Resume")
+  while helpers.count(tab) != "3.0" {
+    expect replay.bowl.town.now < 45_000
+    helpers.play_along(edit replay, 2)
+    spot = replay.bowl.light_side()
+    words = Pose(replay.bowl).point(spot, 0.81, 0.62).in_picture()
+    if not has_label(tab, words) { continue }
+    expect click_at(tab, words) == thumb_sighted
+    replay.press(Press { bearing: replay.bowl.bearing_of(spot), is_inside: true })
+    replay.let_go()
+  }
+
+  tab.click("Fire it")
+  helpers.wait_for_paper(tab)
+  expect tab.texts(css(".headline"))[0].starts_with("Bishop's basin survives despite ")
+  expect tab.has_text(css(".front-page"), "hand that dented the clay is")
+  expect not tab.has_text(css(".front-page"), "carried")
+  tab.click("Throw the next bowl")
+  wait(4s)
+  expect tab.texts(css(".shelf li:has(canvas) :is(h3, b)")) == ["Bishop's basin", "3.0"]
+  expect helpers.order(tab) == "Rush job"
+}
+
+test "only the left button presses the clay" {
+  tab = open_still_page(address: "/?bowl=7")
+  tab.right_click(helpers.stage())
+  expect tab.texts(css("b.clay")) == ["the clay 108"]
+  tab.click(helpers.stage())
+  expect tab.texts(css("b.clay")) != ["the clay 108"]
+}
