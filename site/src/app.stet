@@ -1,6 +1,7 @@
 import site
 import widgets/shortcuts
 import ./keys
+import ./saves
 import ./session
 import ./sound { Brass, Loudspeaker }
 import ./views/back_issues { BackIssues }
@@ -21,11 +22,11 @@ view Page() {
     <header class="banner">
       <p class="ear"><b>"The Daily Revolution"</b>"“Somebody must have done it”"</p>
       <h1>"Panic on the Rim"</h1>
-      if session.back_issues.issues.is_empty() {
+      if saves.back_issues.issues.is_empty() {
         <p class="ear"><b>"Weather"</b>"Wet underfoot, turning later"</p>
       } else {
         <p class="ear record">
-          <b>"Record: {session.back_issues.record_turns.to_fixed(1)} turns"</b>
+          <b>"Record: {saves.back_issues.record_turns.to_fixed(1)} turns"</b>
           "Can any bowl last longer?"
         </p>
       }

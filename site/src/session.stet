@@ -1,18 +1,13 @@
 // The page's state, and everything that the visitor can do to it.
 import router
-import storage
-import ./rules/advice { Advice }
-import ./rules/archive { Archive }
 import ./rules/bowl { Speed }
 import ./rules/census { Id }
-import ./rules/editor { Charge }
 import ./rules/notables { Notable }
 import ./rules/orders { Order }
 import ./rules/rim { Spot }
-import ./rules/shelf { Shelf }
 import ./rules/show { Press, Show }
-import ./rules/story
 import ./rules/vector { Vector }
+import ./saves
 import ./scene/camera
 import ./scene/cast
 import ./scene/cue { Cue, Cues }
@@ -29,40 +24,17 @@ fn first_seed() -> Int {
   asked % 1_000_000
 }
 
-// It's read only as the page opens, so that a choice in another tab can't spoil this one's count.
-live saved_order = storage.slot("order", Order.porridge_bowl)
-
-pub var current = Show(first_seed(), order: @saved_order.value)
+// The saved order is read only as the page opens, so that a choice in another tab can't spoil this
+// one's count.
+pub var current = Show(first_seed(), order: saves.last_order)
 pub var is_paused = Window.matches_media("(prefers-reduced-motion: reduce)")
-
-live saved_issues = storage.slot("back-issues", Archive {})
-pub live back_issues = @saved_issues.value
-
-// It's saved apart from the back issues, so that neither can take the other with it.
-live saved_shelf = storage.slot("shelf", Shelf())
-pub live best_pots = @saved_shelf.value.pots
-
-// The number of this tab's latest front page. Another tab may have filed later ones.
-pub var issue_number = 0
 
 pub fn advance(duration: Int) {
   if @is_paused or @current.phase is :front_page(_) { return }
   @current.advance(duration.clamp(0, longest_frame))
   @cues.note_time(@current)
   if not @current.is_spinning() { @pressed_pointer = none }
-  if @current.phase is :front_page(charge) { file_issue(charge) }
-}
-
-fn file_issue(charge: Charge) {
-  (headline, turns) = (story.of(@current, charge).headline, @current.bowl.turns)
-  is_fired = @current.pot is not none
-  @saved_issues.change(
-    it => it.file(headline, charge.accused.person.name, turns, is_fired: is_fired)
-  )
-  @issue_number = @back_issues.latest_number()
-  pot = @current.pot else return
-  @saved_shelf.change(it => it.offer(pot))
-  @saved_order.set(@current.coming_order())
+  if @current.phase is :front_page(charge) { saves.file_issue(@current, charge) }
 }
 
 pub fn put_down_paper() { @current.put_down_paper() }
@@ -72,7 +44,7 @@ pub fn toggle_pause() { @is_paused = not @is_paused }
 pub fn pick(order: Order) {
   if not @current.is_spinning() { return }
   @current.pick(order)
-  @saved_order.set(order)
+  saves.keep_order(order)
 }
 
 pub fn fire() {
@@ -84,18 +56,6 @@ pub fn fire() {
 
 pub fn set_speed(speed: Int) {
   if Speed.of(speed) is some(allowed) { @current.set_speed(allowed) }
-}
-
-pub var suggestion: Advice? = none
-
-// The advice would flicker if it were worked out for every frame.
-task advise {
-  restart on @current.hand, @current.job.order, @current.is_spinning()
-
-  loop {
-    @suggestion = advice.on(@current)
-    await sleep(1s)
-  }
 }
 
 // Where the hand is aimed in the picture, and who gets a name tag.

@@ -1,5 +1,5 @@
 import extra/data_table
-import ../session
+import ../saves
 
 pub view BackIssues() {
   live columns = [
@@ -9,12 +9,8 @@ pub view BackIssues() {
     data_table.column("turns", "Turns", width: 100, numeric: true),
   ]
 
-  live table = data_table.table(
-    session.back_issues.issues,
-    issue => "{issue.number}",
-    @columns,
-    is_paged: false,
-  )
+  live table =
+    data_table.table(saves.back_issues.issues, issue => "{issue.number}", @columns, is_paged: false)
 
   <section class="back-issues">
     <h2>"Back issues"</h2>

@@ -5,6 +5,7 @@ import ../press/clipping
 import ../rules/editor { Charge }
 import ../rules/story { Story }
 import ../scene/wardrobe
+import ../saves
 import ../session
 import ./portrait { Portrait }
 import ./stage
@@ -51,7 +52,7 @@ pub view FrontPage(charge: Charge) {
     <article>
       <p class="masthead">"The Daily Revolution"</p>
       <p class="dateline">
-        <span>"Extra, No. {session.issue_number}"</span>
+        <span>"Extra, No. {saves.issue_number}"</span>
         <b class="kicker">{@news.kicker}</b>
         <span>"One penny"</span>
       </p>
@@ -98,7 +99,7 @@ view Column(news: Story, charge: Charge) {
 fn save_clipping(news: Story) {
   photograph = document.element("canvas#evidence")
   picture = await clipping.cut_out(news, photograph).blob("image/png") else return
-  Files.download(File([picture], "daily-revolution-{session.issue_number}.png"))
+  Files.download(File([picture], "daily-revolution-{saves.issue_number}.png"))
 }
 
 fn develop(canvas: HTMLCanvasElement, charge: Charge) {

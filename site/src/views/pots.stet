@@ -2,7 +2,7 @@
 import browser
 import ../rules/orders { Order, Pot, in_turns }
 import ../scene/camera
-import ../session
+import ../saves
 import ./stage
 
 // A pot is printed small and cut from the middle of the picture, so that its dots stay coarse.
@@ -16,7 +16,7 @@ pub view Pots() {
     <ul>
       for order in Order.all {
         <li>
-          if session.best_pots.get(order) is some(pot) {
+          if saves.best_pots.get(order) is some(pot) {
             <canvas
               key={(pot.tenths, stage.restorations)}
               width={2.0 * width}

@@ -9,6 +9,7 @@ import ../rules/show { Hand }
 import ../rules/vector { Vector }
 import ../scene/camera
 import ../scene/reach { Pointing }
+import ../adviser
 import ../session
 import ./docket { Docket }
 
@@ -99,7 +100,7 @@ fn fingerprint(canvas: HTMLCanvasElement) -> Fingerprint {
     hand: session.current.hand,
     aim: session.aim,
     pointing: session.tagged(),
-    advice: session.suggestion,
+    advice: adviser.suggestion,
     width: canvas.width,
     restorations: @restorations,
   }
@@ -116,8 +117,8 @@ fn animate(canvas: HTMLCanvasElement) {
     fit_to_screen(pen)
     if printed == fingerprint(canvas) { continue }
     printed = fingerprint(canvas)
-    session.note_printed(marks.push_cue(pen, session.current.bowl, session.suggestion))
-    @printer.print_live(pen, session.current, session.aim, session.tagged(), session.suggestion)
+    session.note_printed(marks.push_cue(pen, session.current.bowl, adviser.suggestion))
+    @printer.print_live(pen, session.current, session.aim, session.tagged(), adviser.suggestion)
   }
 }
 

@@ -1,6 +1,7 @@
 // The heavyweights, each with a button that catches them wherever they are.
 import ../rules/notables { Notable }
 import ../scene/wardrobe { Shape }
+import ../adviser
 import ../session
 import ./portrait { Portrait }
 
@@ -25,7 +26,7 @@ pub view WhosWho() {
               <b>{notable.name}</b>
               <span class="weight">"{notable.weight()} grains"</span>
               <i>{notable.note}</i>
-              if session.suggestion == :carry(notable) { <mark>"Move me"</mark> }
+              if adviser.suggestion == :carry(notable) { <mark>"Move me"</mark> }
             </span>
           </button>
         </li>
