@@ -1,5 +1,6 @@
 // Everything can be done from the keyboard.
 import widgets/shortcuts { Command }
+import ./hand
 import ./rules/notables { Notable }
 import ./session
 
@@ -45,7 +46,7 @@ pub const all = at_any_time + while_pointing + while_holding + [cancel]
 var listener = shortcuts.Listener()
 
 pub fn hear(event: KeyEvent) {
-  commands = match (session.current.hand, session.pointing) {
+  commands = match (session.current.hand, hand.pointing) {
     (:holding(_), _) => while_holding + [cancel] + at_any_time
     (_, :at_citizen(_)) => while_pointing + [cancel] + at_any_time
     else => at_any_time
@@ -53,14 +54,14 @@ pub fn hear(event: KeyEvent) {
 
   pressed = @listener.press(event, commands) else return
   match pressed {
-    :lift(notable) => if not event.repeat { session.lift_or_set_down(notable) }
-    :point_along(places) => session.point_along(places)
-    :lift_pointed_out => session.lift_pointed_out()
-    :carry(degrees) => session.carry(degrees)
-    :set_down => session.set_down()
-    :cancel if session.current.hand is :holding(_) => session.let_go()
-    :cancel => session.stop_pointing()
-    :dent(is_inside) => session.dent_near_side(is_inside)
+    :lift(notable) => if not event.repeat { hand.lift_or_set_down(notable) }
+    :point_along(places) => hand.point_along(places)
+    :lift_pointed_out => hand.lift_pointed_out()
+    :carry(degrees) => hand.carry(degrees)
+    :set_down => hand.set_down()
+    :cancel if session.current.hand is :holding(_) => hand.let_go()
+    :cancel => hand.stop_pointing()
+    :dent(is_inside) => hand.dent_near_side(is_inside)
     :fire => if not event.repeat { session.fire() }
     :pause => if not event.repeat { session.toggle_pause() }
   }

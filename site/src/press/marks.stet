@@ -62,29 +62,24 @@ fn plumb_line(pen: CanvasRenderingContext2D, aim: Vector, landing: Vector) {
   pen.stroke()
 }
 
-pub fn advise(pen: CanvasRenderingContext2D, bowl: Bowl, advice: Advice) {
+pub fn ask_for_weight(pen: CanvasRenderingContext2D, bowl: Bowl, advice: Advice) {
   (pose, spot) = (Pose(bowl), advice.mark(bowl))
-  if advice == :use_thumb {
-    mark_light_side(pen, pose, spot)
-  } else {
-    ask_for_weight(pen, pose, spot)
-  }
-
-  if push_cue(pen, bowl, advice) is some(shown) { label(pen, push_out, shown.words) }
-}
-
-fn ask_for_weight(pen: CanvasRenderingContext2D, pose: Pose, spot: Spot) {
   mark_light_side(pen, pose, spot)
   label(pen, "Weight wanted here", pose.rim_at(spot) + Vector { y: 56.0 })
 }
 
 const push_out = "Push out here"
 
-// The cue that's printed for this advice, if there is one.
+// The cue that goes with this advice, if it has one and there's room for the words.
 pub fn push_cue(pen: CanvasRenderingContext2D, bowl: Bowl, advice: Advice?) -> Cue? {
   if advice != :use_thumb { return none }
   (_, half) = set_type(pen, push_out, usual_size)
   cue.at_spot(bowl, Advice.use_thumb.mark(bowl), half)
+}
+
+pub fn ask_for_thumb(pen: CanvasRenderingContext2D, bowl: Bowl, push: Cue?) {
+  mark_light_side(pen, Pose(bowl), Advice.use_thumb.mark(bowl))
+  if push is some(shown) { label(pen, push_out, shown.words) }
 }
 
 pub fn ring_weakest(pen: CanvasRenderingContext2D, pose: Pose) {

@@ -9,6 +9,7 @@ import ../rules/vector { Vector }
 import ../scene/camera { ease }
 import ../scene/cast { Figure }
 import ../scene/cries
+import ../scene/cue { Cue }
 import ../scene/kiln { Kiln, arch_start, mouth_radius }
 import ../scene/ladders { Ladder }
 import ../scene/pose { Pose, lip }
@@ -31,6 +32,7 @@ pub fn Printer.print_live(
   aim: Vector,
   pointing: Pointing,
   advice: Advice?,
+  cue: Cue?,
 ) {
   figures = cast.figures(show, aim)
   @print_scene(pen, show, figures)
@@ -44,12 +46,13 @@ pub fn Printer.print_live(
     marks.speech_bubble(pen, cry.words, cast.find(figures, cry.speaker))
   }
 
-  if advice is some(given) and given != :set_down { marks.advise(pen, show.bowl, given) }
+  if advice == :use_thumb { marks.ask_for_thumb(pen, show.bowl, cue) }
+  if advice is some(:carry(notable)) { marks.ask_for_weight(pen, show.bowl, :carry(notable)) }
   if show.bowl.clay.is_giving_way() { marks.ring_weakest(pen, Pose(show.bowl)) }
   marks.draw_visitor(pen, show, pointing.figure(figures, aim), aim)
 
   // This comes later than other advice, or the hand would hide it.
-  if advice == :set_down { marks.advise(pen, show.bowl, :set_down) }
+  if advice == :set_down { marks.ask_for_weight(pen, show.bowl, :set_down) }
 
   // Whoever is held is drawn again, in front of the fingers.
   for figure in figures {

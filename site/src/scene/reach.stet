@@ -7,9 +7,6 @@ import ./camera
 import ./cast { Figure }
 import ./pose { Pose, lip }
 
-// A pointer that has moved no further than this is still in the same place.
-pub const stray = 14.0
-
 // The pointer aims at a place in the picture. The keys pick a citizen, and follow them about.
 pub type Pointing = nowhere | at_aim | at_citizen(Id)
 

@@ -1,6 +1,7 @@
 // The newspaper that comes out when the bowl flops or is fired.
 import browser
 import widgets/dialog
+import ../hand
 import ../press/clipping
 import ../rules/editor { Charge }
 import ../rules/story { Story }
@@ -105,5 +106,5 @@ fn save_clipping(news: Story) {
 fn develop(canvas: HTMLCanvasElement, charge: Charge) {
   pen = canvas.get_context("2d") else return
   pen.scale(2, 2)
-  stage.printer.print_evidence(pen, session.current, session.aim, charge.accused.person.id)
+  stage.printer.print_evidence(pen, session.current, hand.aim, charge.accused.person.id)
 }

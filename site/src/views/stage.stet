@@ -1,5 +1,8 @@
 // The moving picture.
 import browser
+import ../adviser
+import ../clock
+import ../hand
 import ../press/marks
 import ../press/picture { Printer }
 import ../rules/advice { Advice }
@@ -9,7 +12,6 @@ import ../rules/show { Hand }
 import ../rules/vector { Vector }
 import ../scene/camera
 import ../scene/reach { Pointing }
-import ../adviser
 import ../session
 import ./docket { Docket }
 
@@ -40,11 +42,11 @@ pub view Stage() {
       <canvas
         role="img"
         aria-label="Two hundred citizens on the rim of a spinning bowl"
-        on.pointerdown={if event.button == 0 { session.pointer_down(event.id, place_of(event)) }}
-        on.pointermove={session.pointer_move(event.id, place_of(event))}
-        on.pointerup={session.pointer_up(event.id)}
-        on.pointercancel={session.pointer_cancel(event.id)}
-        on.pointerleave={session.stop_pointing()}
+        on.pointerdown={if event.button == 0 { hand.pointer_down(event.id, place_of(event)) }}
+        on.pointermove={hand.pointer_move(event.id, place_of(event))}
+        on.pointerup={hand.pointer_up(event.id)}
+        on.pointercancel={hand.pointer_cancel(event.id)}
+        on.pointerleave={hand.stop_pointing()}
         on.mount={await animate(element)}
       ></canvas>
     </div>
@@ -55,11 +57,11 @@ pub view Stage() {
         if @is_basin {
           // A phone has no Escape key.
           "Setting them down would spoil the basin. "
-          <button class="small" on.click={session.let_go()}>"Put back"</button>
+          <button class="small" on.click={hand.let_go()}>"Put back"</button>
         } else {
           "The blue pencil shows where weight is wanted. Whoever you set down stays put for a while."
         }
-      } else if session.current.is_spinning() and session.pointing is :at_citizen(id) {
+      } else if session.current.is_spinning() and hand.pointing is :at_citizen(id) {
         <b>"{people[id].name_tag()}. "</b>
         "Press the up arrow to lift them by the collar, or Escape to stop pointing."
       } else if @is_basin {
@@ -98,8 +100,8 @@ fn fingerprint(canvas: HTMLCanvasElement) -> Fingerprint {
     elapsed: session.current.elapsed,
     pull: session.current.bowl.pull(),
     hand: session.current.hand,
-    aim: session.aim,
-    pointing: session.tagged(),
+    aim: hand.aim,
+    pointing: hand.tagged(),
     advice: adviser.suggestion,
     width: canvas.width,
     restorations: @restorations,
@@ -112,13 +114,16 @@ fn animate(canvas: HTMLCanvasElement) {
   var last_frame = (await Window.next_frame()).to_int_clamped()
   loop {
     now = (await Window.next_frame()).to_int_clamped()
-    session.advance(now - last_frame)
+    clock.run_frame(now - last_frame)
     last_frame = now
     fit_to_screen(pen)
     if printed == fingerprint(canvas) { continue }
     printed = fingerprint(canvas)
-    session.note_printed(marks.push_cue(pen, session.current.bowl, adviser.suggestion))
-    @printer.print_live(pen, session.current, session.aim, session.tagged(), adviser.suggestion)
+
+    // The cue comes first, since nobody who's under it gets a name tag.
+    cue = marks.push_cue(pen, session.current.bowl, adviser.suggestion)
+    hand.see_cue(cue)
+    @printer.print_live(pen, session.current, hand.aim, hand.tagged(), adviser.suggestion, cue)
   }
 }
 

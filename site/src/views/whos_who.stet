@@ -1,7 +1,8 @@
 // The heavyweights, each with a button that catches them wherever they are.
+import ../adviser
+import ../hand
 import ../rules/notables { Notable }
 import ../scene/wardrobe { Shape }
-import ../adviser
 import ../session
 import ./portrait { Portrait }
 
@@ -17,9 +18,9 @@ pub view WhosWho() {
         <li>
           <button
             aria-label="Lift {notable.title}"
-            aria-pressed={session.is_holding(notable)}
+            aria-pressed={hand.is_holding(notable)}
             aria-describedby="about-{notable.name}"
-            on.click={session.lift_or_set_down(notable)}
+            on.click={hand.lift_or_set_down(notable)}
           >
             <Portrait shapes={likeness(notable)}/>
             <span id="about-{notable.name}">
