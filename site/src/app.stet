@@ -49,6 +49,8 @@ view Page() {
         <shortcuts.Sheet commands={keys.all}/>
       </section>
     </div>
-    if session.current.phase is :front_page(charge) { <FrontPage charge={charge}/> }
+    if session.current.phase is :front_page(charge, ending) {
+      <FrontPage charge={charge} ending={ending}/>
+    }
   </main>
 }

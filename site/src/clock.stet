@@ -7,8 +7,10 @@ import ./session
 const longest_frame = 250
 
 pub fn run_frame(duration: Int) {
-  if session.is_paused or session.current.phase is :front_page(_) { return }
+  if session.is_paused or session.current.phase is :front_page(_, _) { return }
   session.advance(duration.clamp(0, longest_frame))
   hand.keep_time()
-  if session.current.phase is :front_page(charge) { saves.file_issue(session.current, charge) }
+  if session.current.phase is :front_page(charge, ending) {
+    saves.file_issue(session.current.bowl, charge, ending)
+  }
 }

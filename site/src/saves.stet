@@ -1,10 +1,11 @@
 // What the browser keeps between visits: the order, the back issues and the shelf.
 import storage
 import ./rules/archive { Archive }
+import ./rules/bowl { Bowl }
 import ./rules/editor { Charge }
 import ./rules/orders { Order }
 import ./rules/shelf { Shelf }
-import ./rules/show { Show }
+import ./rules/show { Ending }
 import ./rules/story
 
 live saved_order = storage.slot("order", Order.porridge_bowl)
@@ -22,14 +23,11 @@ pub var issue_number = 0
 
 pub fn keep_order(order: Order) { @saved_order.set(order) }
 
-pub fn file_issue(show: Show, charge: Charge) {
-  (headline, turns) = (story.of(show, charge).headline, show.bowl.turns)
-  is_fired = show.pot is not none
-  @saved_issues.change(
-    it => it.file(headline, charge.accused.person.name, turns, is_fired: is_fired)
-  )
+pub fn file_issue(bowl: Bowl, charge: Charge, ending: Ending) {
+  (headline, accused) = (story.of(bowl, charge, ending).headline, charge.accused.person.name)
+  @saved_issues.change(it => it.file(headline, accused, bowl.turns, is_fired: ending is :firing(_)))
   @issue_number = @back_issues.latest_number()
-  pot = show.pot else return
+  :firing(pot) = ending else return
   @saved_shelf.change(it => it.offer(pot))
-  keep_order(show.coming_order())
+  keep_order(pot.order.next())
 }

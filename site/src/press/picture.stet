@@ -4,7 +4,7 @@ import ../rules/advice { Advice }
 import ../rules/census { Id, people }
 import ../rules/orders { Pot }
 import ../rules/rim { degree }
-import ../rules/show { Show }
+import ../rules/show { Ending, Show }
 import ../rules/vector { Vector }
 import ../scene/camera { ease }
 import ../scene/cast { Figure }
@@ -67,14 +67,18 @@ pub fn Printer.print_evidence(
   show: Show,
   aim: Vector,
   accused: Id,
+  ending: Ending,
 ) {
-  figure = if show.pot is some(pot) {
-    @print_pot(pen, pot, 0.95)
-    cast.beside_pot(people[accused])
-  } else {
-    figures = cast.figures(show, aim)
-    @print_scene(pen, show, figures)
-    cast.find(figures, accused)
+  figure = match ending {
+    :flop => {
+      figures = cast.figures(show, aim)
+      @print_scene(pen, show, figures)
+      cast.find(figures, accused)
+    }
+    :firing(pot) => {
+      @print_pot(pen, pot, 0.95)
+      cast.beside_pot(people[accused])
+    }
   }
 
   marks.single_out(pen, figure.middle())
@@ -92,7 +96,7 @@ fn Printer.print_scene(self, pen: CanvasRenderingContext2D, show: Show, figures:
   @plate.print(pen, studio.photograph(pose, kiln: kiln.of(show)))
   outline_rim(pen, pose)
   if kiln.of(show) is some(oven) { draw_door(pen, oven) }
-  if show.phase is :climbing_off | :climbing_on and ladders.share_off(show) < 1.0 {
+  if show.phase is :climbing_off(_) | :climbing_on and ladders.share_off(show) < 1.0 {
     for is_left in [true, false] { draw_ladder(pen, ladders.against(pose, is_left)) }
   }
 

@@ -6,13 +6,13 @@ import ./show { Show }
 pub fn latest(show: Show) -> Text {
   match show.phase {
     :spinning => from_the_rim(show)
-    :front_page(_) if show.pot is not none => "Pot fired; editor unmoved"
-    :flopping | :front_page(_) => "It has flopped"
+    :flopping | :front_page(_, :flop) => "It has flopped"
     :landing | :climbing_out => "All 200 climb out unhurt"
     :rising => "New bowl declared unfloppable"
-    :climbing_off => "All 200 climb off, grumbling"
-    :entering_kiln => "Empty bowl goes into the kiln"
-    :cooling | :climbing_on => "All 200 report for the next bowl"
+    :climbing_off(_) => "All 200 climb off, grumbling"
+    :entering_kiln(_) => "Empty bowl goes into the kiln"
+    :front_page(_, :firing(_)) => "Pot fired; editor unmoved"
+    :cooling(_) | :climbing_on => "All 200 report for the next bowl"
   }
 }
 
@@ -50,9 +50,9 @@ pub fn on_the_count(show: Show, is_paused: Bool) -> Text {
         "Counting. The kiln wants three."
       }
     }
-    :climbing_off | :entering_kiln | :cooling => "The order is filled."
-    :front_page(_) if show.pot is not none => "The order is filled."
-    :flopping | :front_page(_) | :landing | :climbing_out => "The bowl has flopped."
+    :climbing_off(_) | :entering_kiln(_) | :front_page(_, :firing(_)) | :cooling(_) =>
+      "The order is filled."
+    :flopping | :front_page(_, :flop) | :landing | :climbing_out => "The bowl has flopped."
     :rising | :climbing_on => "The new bowl isn't turning yet."
   }
 }

@@ -1,7 +1,7 @@
 test "the bulletin follows a panic as it grows" {
   var show = Show(1), lines = List<Text>()
   show.set_speed(9)  // At the usual speed, a panic may have a lull in it.
-  while show.phase is not :front_page(_) {
+  while show.phase is not :front_page(_, _) {
     if not lines.has(latest(show)) { lines.push(latest(show)) }
     show.advance(100)
   }

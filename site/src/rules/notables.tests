@@ -64,7 +64,7 @@ test "by hand, on any screen, the advice keeps a doomed bowl up for a minute and
   helper.tend(90_000)
   idler.watch(90_000)
   expect helper.show.is_spinning()
-  expect idler.show.phase is :front_page(_)
+  expect idler.show.phase is :front_page(_, _)
 }
 
 fn median(lives: [Int]) -> Int {

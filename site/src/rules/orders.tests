@@ -239,7 +239,7 @@ test "a porridge bowl with a spout carries on as a jug from 2.0, and is ready 8.
   expect not show.can_fire()
   keep_level(edit show, 100)
   show.fire()
-  expect show.pot is some(pot) and (pot.order, pot.tenths) == (Order.jug, 30)
+  expect show.phase.pot() is some(pot) and (pot.order, pot.tenths) == (Order.jug, 30)
 }
 
 test "picking an order that the bowl doesn't meet loses the count for good" {
@@ -270,7 +270,7 @@ test "a porridge bowl that only the thumb has steadied can be fired as the basin
   show.pick(:basin)
   expect show.count() == "3.5"
   show.fire()
-  expect show.pot is some(pot) and (pot.order, pot.tenths) == (Order.basin, 35)
+  expect show.phase.pot() is some(pot) and (pot.order, pot.tenths) == (Order.basin, 35)
 }
 
 test "a need that's met only at the last moment doesn't earn the turns that went before" {
@@ -344,7 +344,7 @@ test "a still jug that has lost its spout can't be fired until it's pushed out a
   expect show.is_spinning() and show.count() == "3.4" and show.hitch() == :no_spout
   jab(edit show, spout, true)
   show.fire()
-  expect show.pot is some(pot)
+  expect show.phase.pot() is some(pot)
     and (pot.order, pot.tenths) == (Order.jug, 34)
     and pot.clay.has_spout()
 }
@@ -376,7 +376,7 @@ test "bowl 7 flops just as it always did, whichever orders are picked" {
   )
 
   var plain = Show(7), picky = Show(7), last_picked = Order.porridge_bowl
-  while plain.phase is not :front_page(_) {
+  while plain.phase is not :front_page(_, _) {
     order = Order.all[plain.bowl.town.now / 3000 % 4]
     if picky.is_spinning() { last_picked = order }
     picky.pick(if picky.is_spinning() { order } else { order.next() })
@@ -388,7 +388,7 @@ test "bowl 7 flops just as it always did, whichever orders are picked" {
   expect picky.bowl.clay == plain.bowl.clay and picky.bowl.lean == plain.bowl.lean
   expect picky.bowl.town.now == flopped_at
   expect picky.bowl.town.citizens.sum(it => (it.person.id + 1) * it.spot) == sum_of_places
-  expect picky.phase is :front_page(charge) and story.headline(charge) == headline
+  expect picky.phase is :front_page(charge, _) and story.flop_headline(charge) == headline
 
   picky.put_down_paper()
   while not picky.is_spinning() { picky.advance(frame) }

@@ -17,7 +17,7 @@ test "each place holds the first of the best pots for its order" (firings: List<
 test "a pot reads back in just the shape that it was fired in" {
   var show = at_count(:jug, 30), shelf = Shelf()
   show.fire()
-  shelf.offer(show.pot else panic("it was fired"))
+  shelf.offer(show.phase.pot() else panic("it was fired"))
   saved = json.try_decode<Shelf>(json.encode(shelf)) else panic("it can be read")
   expect saved.pots.get(:jug)?.clay == show.bowl.clay
 }

@@ -8,19 +8,35 @@ import ./orders { Job, Order, Pot, is_steady }
 import ./town
 import ./turning
 
+pub type Ending = flop | firing(Pot)
+
 // A flop goes from `flopping` to `rising`, and a firing from `climbing_off` to `climbing_on`. Each
 // has its front page along the way.
 pub type Phase =
   | spinning
-  | front_page(Charge)
+  | front_page(Charge, Ending)
   | flopping
   | landing
   | climbing_out
   | rising
-  | climbing_off
-  | entering_kiln
-  | cooling
+  | climbing_off(Pot)
+  | entering_kiln(Pot)
+  | cooling(Pot)
   | climbing_on
+
+// What this bowl became, if it has been fired. It's for claims and tests, and code matches the
+// phase.
+pub fn Phase.pot(self) -> Pot? {
+  match self {
+    :climbing_off(pot) | :entering_kiln(pot) | :front_page(_, :firing(pot)) | :cooling(pot) => pot
+    else => none
+  }
+}
+
+// Whether the bowl has ended, and the paper that reports it has yet to be put down.
+fn Phase.is_frozen(self) -> Bool {
+  self is :flopping | :climbing_off(_) | :entering_kiln(_) | :front_page(_, _)
+}
 
 // A thumb stays at its bearing while the clay goes by. It pushes outward from inside the bowl.
 pub data Press { bearing: F64, is_inside: Bool }
@@ -39,7 +55,6 @@ const memory = 4
 pub type Show {
   pub readonly bowl: Bowl,
   pub readonly job: Job,
-  pub readonly pot: Pot? = none,  // What this bowl became, if it has been fired.
   pub readonly phase: Phase = :spinning,
   pub readonly hand: Hand = :empty,
   pub readonly elapsed: Int = 0,  // The milliseconds since this phase began.
@@ -47,42 +62,40 @@ pub type Show {
   old_news: List<Deed> = [],
 }
   // The front page blames the last to step on this very bowl, whatever the visitor does meanwhile.
-  claim if @phase is :front_page(charge) {
+  claim if @phase is :front_page(charge, _) {
     @bowl.town.citizens.has(charge.accused)
       and every other in @bowl.town.citizens { other.stepped_at <= charge.accused.stepped_at }
   }
   // The paper comes out only for a bowl that has flopped or been fired, and shows it as it was
   // then.
-  claim if @phase is :flopping | :front_page(_) and @pot is none { @bowl.has_flopped() }
+  claim if @phase is :flopping | :front_page(_, :flop) { @bowl.has_flopped() }
   claim every pub method {
-    if old @phase is :flopping | :climbing_off | :entering_kiln | :front_page(_) {
-      identical(@bowl, old @bowl)
-    }
+    if (old @phase).is_frozen() { identical(@bowl, old @bowl) }
   }
-  // A firing has a pot, and no flop does. It has this bowl's order, count and shape.
-  claim @phase is :front_page(_)
-    or (@pot is not none) == (@phase is :climbing_off | :entering_kiln | :cooling)
-  claim if @pot is some(pot) {
+  // The pot has this bowl's order, count and shape.
+  claim if @phase.pot() is some(pot) {
     pot.order == @job.order
       and pot.tenths == @job.turning / 6000
       and identical(pot.clay, @bowl.clay)
   }
   // Nothing fires by itself.
-  claim every pub method except [fire] { @pot is none or old @pot is not none }
+  claim every pub method except [fire] { @phase.pot() is none or (old @phase).pot() is not none }
   // The hand and the speed affect the count only through the turning that follows.
   claim every pub method except [advance, pick] { @job == old @job }
-  claim @pot is not none or @phase is :spinning or @job.turning == 0
+  claim @phase.pot() is not none or @phase is :spinning or @job.turning == 0
   // Only turning earns anything for any order, and none of it is carried to the next bowl.
   claim every pub method except [advance] {
     every wanted: Order { @job.streak(wanted) == (old @job).streak(wanted) }
   }
-  claim @pot is not none or @phase is :spinning or every order: Order { @job.streak(order) == 0 }
+  claim @phase.pot() is not none
+    or @phase is :spinning
+    or every order: Order { @job.streak(order) == 0 }
   // A leaning bowl has no count, so it's only ever an order's needs that stop a pick or a firing.
   claim @job.turning == 0 or @bowl.tilt_in_degrees() < 3.0
   // On a standing bowl, those in the air are exactly the party in the hand. So nobody is left
   // hanging, or lifted when they're already up.
   claim @phase is :spinning or @hand is :empty
-  claim if @phase is :rising | :climbing_on | :spinning or @pot is not none {
+  claim if @phase is :rising | :climbing_on | :spinning or @phase.pot() is not none {
     every citizen in @bowl.town.citizens {
       citizen.is_held == (@hand is :holding(id) and are_one_party(people[id], citizen.person))
     }
@@ -121,15 +134,15 @@ pub fn Show.new(seed: Int, order: Order = :porridge_bowl) -> Show {
 
 // The milliseconds that a phase lasts, if it's one that ends by the clock.
 table length_of(phase: Phase) -> Int? {
-  :flopping      => 900
-  :landing       => 800
-  :climbing_out  => 3000
-  :rising        => 1300
-  :climbing_off  => 3000
-  :entering_kiln => 3000
-  :cooling       => 700
-  :climbing_on   => 3000
-  else           => none
+  :flopping         => 900
+  :landing          => 800
+  :climbing_out     => 3000
+  :rising           => 1300
+  :climbing_off(_)  => 3000
+  :entering_kiln(_) => 3000
+  :cooling(_)       => 700
+  :climbing_on      => 3000
+  else              => none
 }
 
 // How much of a timed phase has gone, from 0 to 1.
@@ -178,7 +191,7 @@ pub fn Show.advance(edit self, duration: Int) {
     or every order: Order { @job.streak(order) == 0 }
 
   // The order changes only for the bowl after a firing.
-  claim if old @phase is :cooling and @phase is :climbing_on {
+  claim if old @phase is :cooling(_) and @phase is :climbing_on {
     @job.order == (old @job).order.next()
   } else {
     @job.order == (old @job).order
@@ -269,26 +282,32 @@ fn Show.move_on(edit self) {
       @phase = :flopping
       @job = Job(@job.order)
     }
-    :climbing_off => @phase = :entering_kiln
-    :flopping | :entering_kiln => @go_to_press()
-    :front_page(_) => @phase = if @pot is none { :landing } else { :cooling }
+    :flopping => @go_to_press(:flop)
+    :front_page(_, :flop) => @phase = :landing
     :landing => @phase = :climbing_out
-    :climbing_out | :cooling => @throw_next_bowl()
+    :climbing_out => @throw_next_bowl(@job.order, :rising)
+    :climbing_off(pot) => @phase = :entering_kiln(pot)
+    :entering_kiln(pot) => @go_to_press(:firing(pot))
+    :front_page(_, :firing(pot)) => @phase = :cooling(pot)
+    :cooling(pot) => @throw_next_bowl(pot.order.next(), :climbing_on)
     :rising | :climbing_on => @phase = :spinning
   }
 }
 
-fn Show.go_to_press(edit self) {
-  require @phase is :flopping | :entering_kiln
+fn Show.go_to_press(edit self, take ending: Ending) {
+  proved require match ending {
+    :flop => @phase is :flopping
+    :firing(pot) => @phase is :entering_kiln(fired) and identical(fired, pot)
+  }
 
   charge = editor.accuse(@bowl.town, @old_news)
   @old_news.insert(0, charge.deed)
   @old_news.truncate(memory)
-  @phase = :front_page(charge)
+  @phase = :front_page(charge, ending)
 }
 
-fn Show.throw_next_bowl(edit self) {
-  require @phase is :climbing_out | :cooling
+fn Show.throw_next_bowl(edit self, order: Order, entrance: Phase) {
+  require @phase is :climbing_out | :cooling(_), entrance is :rising | :climbing_on
 
   // Everyone climbs out unhurt: the same people, on their own feet, with their names cleared.
   claim every id, citizen in @bowl.town.citizens {
@@ -304,16 +323,10 @@ fn Show.throw_next_bowl(edit self) {
 
   claim @job.turning == 0
 
-  @job = Job(@coming_order())
-  @phase = if @pot is none { :rising } else { :climbing_on }
-  @pot = none
+  @job = Job(order)
+  @phase = entrance
   @seed += 1
   @bowl = Bowl(@seed, speed: @bowl.speed)
-}
-
-// The order that the next bowl will be for.
-pub fn Show.coming_order(self) -> Order {
-  if @pot is none { @job.order } else { @job.order.next() }
 }
 
 pub fn Show.can_fire(self) -> Bool { @is_spinning() and @job.is_filled_by(@bowl) }
@@ -324,20 +337,20 @@ pub fn Show.fire(edit self) {
   claim if old @phase is :spinning
       and old @job.turning >= 3 * 60_000
       and is_steady(@job.order, old @bowl) {
-    @phase is :climbing_off and identical(@bowl.clay, (old @bowl).clay)
+    @phase is :climbing_off(_) and identical(@bowl.clay, (old @bowl).clay)
   } else {
     identical(self, old self)
   }
 
-  if not @can_fire() { return }
+  if not @is_spinning() { return }
+  pot = @job.pot_from(@bowl) else return
   @let_go()
-  @pot = @job.pot_from(@bowl)
-  @phase = :climbing_off
+  @phase = :climbing_off(pot)
   @elapsed = 0
 }
 
 pub fn Show.put_down_paper(edit self) {
-  if @phase is :front_page(_) { @move_on() }
+  if @phase is :front_page(_, _) { @move_on() }
 }
 
 pub fn Show.pick(edit self, order: Order) {
@@ -358,7 +371,7 @@ pub fn Show.pick(edit self, order: Order) {
 
 pub fn Show.set_speed(edit self, speed: Speed) {
   // The paper reports the speed that the bowl fell at, or was fired at.
-  if @phase is :flopping | :climbing_off | :entering_kiln | :front_page(_) { return }
+  if @phase.is_frozen() { return }
   @bowl.speed = speed
 }
 

@@ -10,7 +10,7 @@ fn Show.run_until(edit self, is_done: fn(Phase) -> Bool) {
 fn at_front_page(seed: Int) -> Show {
   var show = Show(seed)
   show.set_speed(bowl.fastest)
-  show.run_until(phase => phase is :front_page(_))
+  show.run_until(phase => phase is :front_page(_, _))
   show
 }
 
@@ -32,7 +32,7 @@ test "everyone is on the next bowl, even a cow who was in the air when the last 
   var show = Show(1)
   show.set_speed(bowl.fastest)
   show.lift(first_of(:cow))
-  show.run_until(phase => phase is :front_page(_))
+  show.run_until(phase => phase is :front_page(_, _))
   show.put_down_paper()
   show.put_down_paper()
   expect show.phase == :landing
@@ -48,7 +48,7 @@ test "each bowl has a shape of its own, and the wheel keeps its speed" {
     shape = show.bowl.clay.panels.map(panel => panel.radius())
     expect not shapes.has(shape) and show.bowl.speed == bowl.fastest
     shapes.push(shape)
-    show.run_until(phase => phase is :front_page(_))
+    show.run_until(phase => phase is :front_page(_, _))
     show.put_down_paper()
     show.run_until(phase => phase is :spinning)
   }
@@ -98,14 +98,14 @@ test "lifting a runner, the band and the piano, and putting them back, changes n
   var show = copy untouched
   for id in [show.a_runner(), first_of(:drummer), first_of(:piano_mover)] { show.lift(id) }
   show.let_go()
-  show.run_until(phase => phase is :front_page(_))
-  untouched.run_until(phase => phase is :front_page(_))
+  show.run_until(phase => phase is :front_page(_, _))
+  untouched.run_until(phase => phase is :front_page(_, _))
   expect show.bowl.town.now == untouched.bowl.town.now and show.spots() == untouched.spots()
 
-  (:front_page(charge), :front_page(usual)) =
+  (:front_page(charge, _), :front_page(usual, _)) =
     (show.phase, untouched.phase) else panic("both papers are out")
-  expect story.headline(charge) == story.headline(usual)
-  expect story.write(show.bowl, charge).paragraphs[2].contains("carried people about")
+  expect story.flop_headline(charge) == story.flop_headline(usual)
+  expect story.of(show.bowl, charge, :flop).paragraphs[2].contains("carried people about")
 }
 
 test "whoever is put straight back, and whenever, everyone goes where they would have" (
@@ -217,9 +217,9 @@ test "a thumb that's held still smears the clay that passes under it" {
 test "the editor varies his charges" {
   var show = at_front_page(1), deeds = Set<Deed>()
   for _ in 0..5 {
-    if show.phase is :front_page(charge) { _ = deeds.add(charge.deed) }
+    if show.phase is :front_page(charge, _) { _ = deeds.add(charge.deed) }
     show.put_down_paper()
-    show.run_until(phase => phase is :front_page(_))
+    show.run_until(phase => phase is :front_page(_, _))
   }
 
   expect deeds.size >= 4
@@ -233,9 +233,9 @@ test "the cow and the strongwoman never step, and aren't blamed, wherever they'r
     for id in ballast { show.carry(id, bearing) }
   }
 
-  show.run_until(phase => phase is :front_page(_))
+  show.run_until(phase => phase is :front_page(_, _))
   for id in ballast { expect show.bowl.town.citizens[id].stepped_at == 0 }
-  expect show.phase is :front_page(charge) and not ballast.has(charge.accused.person.id)
+  expect show.phase is :front_page(charge, _) and not ballast.has(charge.accused.person.id)
 }
 
 test "short of three steady turns, firing does nothing, and nothing ever fires by itself" {
@@ -246,7 +246,7 @@ test "short of three steady turns, firing does nothing, and nothing ever fires b
   expect show.phase == :spinning and show.hand == before.hand and show.job == before.job
   show.let_go()
   orders.keep_level(edit show, 20_000)
-  expect show.job.tenths() > 50 and show.phase == :spinning and show.pot is none
+  expect show.job.tenths() > 50 and show.phase == :spinning and show.phase.pot() is none
 }
 
 test "a bowl that flops while it's level has no count left, and can't be fired" {
@@ -256,7 +256,7 @@ test "a bowl that flops while it's level has no count left, and can't be fired" 
   show.advance(20)
   show.fire()
   expect show.bowl.tilt_in_degrees() < 3.0 and show.job.tenths() == 0
-  expect show.phase == :flopping and show.pot is none
+  expect show.phase == :flopping and show.phase.pot() is none
 }
 
 test "a jug that's fired twice over, with the mayor in the hand, makes one pot and one paper" {
@@ -269,11 +269,11 @@ test "a jug that's fired twice over, with the mayor in the hand, makes one pot a
   var phases = List<Phase>()
   while not show.is_spinning() {
     if phases.last() != show.phase { phases.push(show.phase) }
-    if show.phase is :front_page(charge) {
+    if show.phase is :front_page(charge, _) {
       expect charge.accused == before.bowl.town.last_to_step()
       expect charge.accused.record.times(charge.deed) > 0
       expect show.bowl.speed == 7 and show.bowl.turns == before.bowl.turns
-      pot = show.pot else panic("it was fired")
+      pot = show.phase.pot() else panic("it was fired")
       expect (pot.order, pot.tenths, pot.clay) == (Order.jug, 34, before.bowl.clay)
       show.put_down_paper()
       continue
@@ -286,8 +286,9 @@ test "a jug that's fired twice over, with the mayor in the hand, makes one pot a
     show.advance(100)
   }
 
-  expect phases is [:climbing_off, :entering_kiln, :front_page(_), :cooling, :climbing_on]
-  expect show.job == Job(:basin) and show.pot is none and show.held_count() == 0
+  expect phases
+    is [:climbing_off(_), :entering_kiln(_), :front_page(_, _), :cooling(_), :climbing_on]
+  expect show.job == Job(:basin) and show.phase.pot() is none and show.held_count() == 0
   expect show.bowl.town.citizens.map(citizen => citizen.person) == people
   expect not show.bowl.town.citizens.any(citizen => citizen.was_set_down)
 }
@@ -302,7 +303,7 @@ test "each order leads to the next, and the fourth to the first" {
 
   var show = at_count(order, 30)
   show.fire()
-  show.run_until(phase => phase is :front_page(_))
+  show.run_until(phase => phase is :front_page(_, _))
   show.put_down_paper()
   show.run_until(phase => phase is :spinning)
   expect show.job == Job(next)
@@ -321,14 +322,14 @@ test "what's done to a still bowl doesn't lose the turns it earned, but it can't
   turned.advance(1)
   expect not turned.can_fire()
   show.fire()
-  expect show.is_spinning() and show.pot is none and show.job.tenths() == 30
+  expect show.is_spinning() and show.phase.pot() is none and show.job.tenths() == 30
 
   // That's all that these two orders lack.
   show.set_speed(12)
   show.fire()
   if show.job.order is :porridge_bowl | :rush_job {
-    expect show.pot is some(pot) and pot.tenths == 30 and pot.clay == show.bowl.clay
+    expect show.phase.pot() is some(pot) and pot.tenths == 30 and pot.clay == show.bowl.clay
   } else {
-    expect show.pot is none
+    expect show.phase.pot() is none
   }
 }

@@ -4,63 +4,76 @@ import ./deeds { Deed, all_deeds }
 import ./editor { Charge }
 import ./orders { Pot, in_turns }
 import ./prejudices
-import ./show { Show }
+import ./show { Ending }
 
 pub data Story {
   kicker: Text,
   headline: Text,
   deck: Text,
+  subject: Text,  // What the photograph shows.
   caption: Text,
   paragraphs: List<Text>,
   other_charges: List<Text>,
   editorial: Text,
 }
 
-pub fn of(show: Show, charge: Charge) -> Story {
-  if show.pot is some(pot) {
-    write_firing(show.bowl, charge, pot)
-  } else {
-    write(show.bowl, charge)
+// The words that depend on how the bowl ended.
+data Angle {
+  kicker: Text,
+  headline: Text,
+  subject: Text,
+  quote: Text,
+  opening: Text,
+  idle_rumor: Text,  // What's said of a hand that has neither lifted nor dented.
+  editorial: Text,
+}
+
+pub fn of(bowl: Bowl, charge: Charge, ending: Ending) -> Story {
+  (name, trade) = (charge.accused.person.name, charge.accused.person.trade)
+  angle = match ending {
+    :flop => on_a_flop(bowl, charge)
+    :firing(pot) => on_a_firing(bowl, charge, pot)
+  }
+
+  Story {
+    kicker: angle.kicker,
+    headline: angle.headline,
+    deck: "{name}, {prejudices.epithet(trade)} {trade.title}, took the last step",
+    subject: angle.subject,
+    caption: "{name} (circled) told this paper: “{angle.quote}”",
+    paragraphs: [angle.opening, what_science_says(bowl), what_we_deny(bowl, angle.idle_rumor)],
+    other_charges: other_charges(charge),
+    editorial: angle.editorial,
   }
 }
 
-pub fn write(bowl: Bowl, charge: Charge) -> Story {
-  (name, trade) = (charge.accused.person.name, charge.accused.person.trade)
-  Story {
+fn on_a_flop(bowl: Bowl, charge: Charge) -> Angle {
+  trade = charge.accused.person.trade
+  Angle {
     kicker: "Bowl flops after {bowl.turns.to_fixed(1)} turns",
-    headline: headline(charge),
-    deck: deck(charge),
-    caption: "{name} (circled) told this paper: “{prejudices.excuse(trade)}”",
-    paragraphs: [what_happened(bowl), what_science_says(bowl), what_we_deny(bowl)],
-    other_charges: other_charges(charge),
+    headline: flop_headline(charge),
+    subject: "The collapse",
+    quote: prejudices.excuse(trade),
+    opening: how_it_flopped(bowl),
+    idle_rumor: "could have done more to help",
     editorial: prejudices.editorial(trade),
   }
 }
 
-fn write_firing(bowl: Bowl, charge: Charge, pot: Pot) -> Story {
-  (name, trade) = (charge.accused.person.name, charge.accused.person.trade)
-  deed = report(charge.deed, charge.times())
-  Story {
+fn on_a_firing(bowl: Bowl, charge: Charge, pot: Pot) -> Angle {
+  (trade, deed) = (charge.accused.person.trade, report(charge.deed, charge.times()))
+  Angle {
     kicker: "Fired after {in_turns(pot.tenths)} steady turns",
     headline: "{pot.order.title} survives despite {trade.title} who {deed}",
-    deck: deck(charge),
-    caption: "{name} (circled) told this paper: “{prejudices.boast(trade)}”",
-    paragraphs: [
-      how_it_was_fired(bowl),
-      what_science_says(bowl),
-      what_we_deny(bowl, is_fired: true),
-    ],
-    other_charges: other_charges(charge),
+    subject: "The finished pot",
+    quote: prejudices.boast(trade),
+    opening: how_it_was_fired(bowl),
+    idle_rumor: "deserves some thanks",
     editorial: prejudices.review(pot.order),
   }
 }
 
-fn deck(charge: Charge) -> Text {
-  (name, trade) = (charge.accused.person.name, charge.accused.person.trade)
-  "{name}, {prejudices.epithet(trade)} {trade.title}, took the last step"
-}
-
-pub fn headline(charge: Charge) -> Text {
+pub fn flop_headline(charge: Charge) -> Text {
   capitalized("{charge.accused.person.trade.title} {report(charge.deed, charge.times())}")
 }
 
@@ -100,7 +113,7 @@ fn how_often(times: Int) -> Text {
 
 fn capitalized(words: Str) -> Text { "{words[..1].upper_ascii()}{words[1..]}" }
 
-fn what_happened(bowl: Bowl) -> Text {
+fn how_it_flopped(bowl: Bowl) -> Text {
   seconds = (bowl.town.now / 1000).with_noun("second", "seconds")
   "The bowl gave way today after {seconds}, with the wheel at {bowl.speed} turns a minute. "
     + "All {bowl.town.citizens.size} citizens are unhurt, and none has learned anything."
@@ -117,15 +130,14 @@ fn what_science_says(bowl: Bowl) -> Text {
     + "{clay.to_fixed(0)}. He is not from round here."
 }
 
-fn what_we_deny(bowl: Bowl, is_fired: Bool = false) -> Text {
+fn what_we_deny(bowl: Bowl, idle_rumor: Str) -> Text {
   has_lifted = bowl.town.citizens.any(citizen => citizen.was_lifted)
   has_dented = bowl.clay.panels.any(panel => panel.is_dented())
   rumor = match (has_lifted, has_dented) {
     (true, true) => "dented the clay and carried people about"
     (true, false) => "carried people about"
     (false, true) => "dented the clay"
-    (false, false) if is_fired => "deserves some thanks"
-    (false, false) => "could have done more to help"
+    (false, false) => idle_rumor
   }
 
   "Talk of an enormous hand that {rumor} is in poor taste. The hand is a valued reader."

@@ -18,7 +18,7 @@ fn band_practice() -> Bowl {
 
 test "the story gives the accused's own figures" {
   bowl = band_practice()
-  story = write(bowl, editor.accuse(bowl.town, []))
+  story = of(bowl, editor.accuse(bowl.town, []), :flop)
   expect story.kicker == "Bowl flops after 3.0 turns"
   expect story.headline == "Drummer marched 428 steps regardless"
   expect story.deck == "Horace Frit, habitual drummer, took the last step"
@@ -48,7 +48,7 @@ test "each trade makes the headline for its own errand" {
     town.advance(20, Ground { high_side: 0, tilt: 10 * rim.degree })
   }
 
-  expect headline(editor.accuse(town, [])) == words
+  expect flop_headline(editor.accuse(town, [])) == words
 }
 
 test "all through a panic, the story names the last to step, and gives each deed its own count" {
@@ -57,7 +57,7 @@ test "all through a panic, the story names the last to step, and gives each deed
   while not bowl.has_flopped() {
     bowl.run(997)
     charge = editor.accuse(bowl.town, [])
-    story = write(bowl, charge)
+    story = of(bowl, charge, :flop)
     name = story.deck.cut(',').0
     named = bowl.town.citizens.first_where(citizen => citizen.person.name == name)
       else panic("the deck names a stranger")
@@ -72,13 +72,15 @@ test "all through a panic, the story names the last to step, and gives each deed
   }
 }
 
+fn denial(bowl: Bowl) -> Text { of(bowl, editor.accuse(bowl.town, []), :flop).paragraphs[2] }
+
 test "the hand is rumored to have done only what it did" {
   var bowl = Bowl(1)
-  expect what_we_deny(bowl).contains("hand that could have done more")
+  expect denial(bowl).contains("hand that could have done more")
   bowl.clay.dent(0, 0.1)
-  expect what_we_deny(bowl).contains("hand that dented the clay is")
+  expect denial(bowl).contains("hand that dented the clay is")
   bowl.town.lift(first_of(:cow))
-  expect what_we_deny(bowl).contains("hand that dented the clay and carried people about is")
+  expect denial(bowl).contains("hand that dented the clay and carried people about is")
 }
 
 test "when everyone has been lifted, nobody is charged with it, and the paper denies it" {
@@ -89,9 +91,9 @@ test "when everyone has been lifted, nobody is charged with it, and the paper de
     show.set_down(show.bowl.bearing_of(show.bowl.town.middle_of_party(person.id)))
   }
 
-  while show.phase is not :front_page(_) { show.advance(100) }
-  :front_page(charge) = show.phase else panic("the paper is out")
-  story = write(show.bowl, charge)
+  while show.phase is not :front_page(_, _) { show.advance(100) }
+  :front_page(charge, ending) = show.phase else panic("the paper is out")
+  story = of(show.bowl, charge, ending)
   for line in story.other_charges + [story.headline] { expect not line.contains("by air") }
   expect story.paragraphs[2].contains("an enormous hand that carried people about")
 }
@@ -123,9 +125,9 @@ test "the paper says that a fired bowl survived despite the last to step, and gi
   var show = orders.at_count(:jug, 34)
   last = show.bowl.town.last_to_step()
   show.fire()
-  while show.phase is not :front_page(_) { show.advance(100) }
-  :front_page(charge) = show.phase else panic("the paper is out")
-  story = of(show, charge)
+  while show.phase is not :front_page(_, _) { show.advance(100) }
+  :front_page(charge, ending) = show.phase else panic("the paper is out")
+  story = of(show.bowl, charge, ending)
   expect story.kicker == "Fired after 3.4 steady turns"
   expect story.deck.starts_with("{last.person.name}, ")
   main_charge = story.headline.strip_prefix("Jug survives despite {last.person.trade.title} who ")
@@ -138,6 +140,7 @@ test "the paper says that a fired bowl survived despite the last to step, and gi
 test "whoever is blamed for a firing, nothing that's printed suggests a flop" {
   var show = orders.at_count(each(orders.Order.all), 30)
   show.fire()
+  pot = show.phase.pot() else panic("it was fired")
   for trade in Trade.all {
     var town = Town(1)
     for person in people {
@@ -148,7 +151,7 @@ test "whoever is blamed for a firing, nothing that's printed suggests a flop" {
       town.advance(20, Ground { high_side: 0, tilt: 10 * rim.degree })
     }
 
-    story = of(show, editor.accuse(town, []))
+    story = of(show.bowl, editor.accuse(town, []), :firing(pot))
     lines =
       story.paragraphs + [story.kicker, story.headline, story.deck, story.caption, story.editorial]
     for word in ["flop", "collapse", "gave way", "fell", "unhurt", "more to help"] {

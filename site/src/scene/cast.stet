@@ -56,28 +56,23 @@ pub const hoist = Vector { y: 34.0 }
 const flash_point = 0.6
 
 pub fn pose_of(show: Show) -> Pose {
-  if show.pot is not none {
-    // The bowl stands up straight as they leave it.
-    var pose = Pose(show.bowl)
-    pose.lean = pose.lean * (1.0 - ladders.share_off(show))
-    return kiln.of(show)?.carry(pose) else pose
+  (bowl, progress) = (show.bowl, show.progress())
+  match show.phase {
+    :spinning => Pose(bowl)
+    :flopping => Pose(bowl, collapse: flash_point * progress)
+    :front_page(_, :flop) => Pose(bowl, collapse: flash_point)
+    :landing => Pose(bowl, collapse: flash_point + (1.0 - flash_point) * progress)
+    :climbing_out => Pose(bowl, collapse: 1.0)
+    :rising => Pose(bowl, collapse: 1.0 - progress)
+    :climbing_off(_) | :entering_kiln(_) | :front_page(_, :firing(_)) | :cooling(_) => {
+      // The bowl stands up straight as they leave it.
+      var pose = Pose(bowl)
+      pose.lean = pose.lean * (1.0 - ladders.share_off(show))
+      kiln.of(show)?.carry(pose) else pose
+    }
+    // After a firing there's no puddle to rise out of, so the next bowl grows on the bare wheel.
+    :climbing_on => Pose { ..Pose(bowl), scale: 0.05 + 0.95 * ease(progress, 0.0, 0.15) }
   }
-
-  // After a firing there's no puddle to rise out of, so the next bowl grows on the bare wheel.
-  if show.phase is :climbing_on {
-    return Pose { ..Pose(show.bowl), scale: 0.05 + 0.95 * ease(show.progress(), 0.0, 0.15) }
-  }
-
-  collapse = match show.phase {
-    :spinning | :climbing_off | :entering_kiln | :cooling | :climbing_on => 0.0
-    :flopping => flash_point * show.progress()
-    :front_page(_) => flash_point
-    :landing => flash_point + (1.0 - flash_point) * show.progress()
-    :climbing_out => 1.0
-    :rising => 1.0 - show.progress()
-  }
-
-  Pose(show.bowl, collapse: collapse)
 }
 
 // Every citizen and the piano, from back to front.
@@ -92,11 +87,13 @@ pub fn figures(show: Show, aim: Vector) -> List<Figure> {
 
     match show.phase {
       :spinning | :rising => start
-      :climbing_off | :entering_kiln | :cooling | :climbing_on =>
-        by_ladder(citizen, start, show, pose)
-      :front_page(_) if show.pot is not none => by_ladder(citizen, start, show, pose)
-      :flopping | :front_page(_) | :landing => flung(citizen, start, pose)
+      :flopping | :front_page(_, :flop) | :landing => flung(citizen, start, pose)
       :climbing_out => wading(citizen, pose, show.progress())
+      :climbing_off(_)
+        | :entering_kiln(_)
+        | :front_page(_, :firing(_))
+        | :cooling(_)
+        | :climbing_on => by_ladder(citizen, start, show, pose)
     }
   })
 

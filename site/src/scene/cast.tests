@@ -112,7 +112,7 @@ test "all two hundred wait on the bench from before the kiln until the next bowl
     expect citizens.all(
       figure => 0.0 < figure.middle().x < 960.0 and 0.0 < figure.middle().y < 720.0
     )
-    if show.phase is :entering_kiln | :front_page(_) | :cooling {
+    if show.phase is :entering_kiln(_) | :front_page(_, _) | :cooling(_) {
       waits += 1
       expect citizens.all(figure => figure.stance == :standing and figure.feet.y >= 560.0)
     }

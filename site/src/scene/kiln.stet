@@ -21,12 +21,12 @@ const offstage = 740.0
 pub fn of(show: Show) -> Kiln? {
   progress = show.progress()
   match show.phase {
-    :entering_kiln => Kiln {
+    :entering_kiln(_) => Kiln {
       x: hub.x + offstage * ease(progress, 0.25, 0.0),
       loaded: ease(progress, 0.25, 0.7),
       shut: ease(progress, 0.75, 0.95),
     }
-    :front_page(_) | :cooling if show.pot is not none => {
+    :front_page(_, :firing(_)) | :cooling(_) => {
       Kiln { x: hub.x - offstage * ease(progress, 0.0, 1.0), loaded: 1.0, shut: 1.0 }
     }
     else => none

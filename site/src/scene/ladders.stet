@@ -9,9 +9,10 @@ import ./pose { Pose }
 // How far the town has got from the rim to the bench, from 0 to 1.
 pub fn share_off(show: Show) -> F64 {
   match show.phase {
-    :climbing_off => show.progress()
+    :climbing_off(_) => show.progress()
+    :entering_kiln(_) | :front_page(_, :firing(_)) | :cooling(_) => 1.0
     :climbing_on => 1.0 - ease(show.progress(), 0.15, 1.0)
-    else => if show.pot is none { 0.0 } else { 1.0 }
+    else => 0.0
   }
 }
 

@@ -4,7 +4,7 @@ import ../rules/rim { degree }
 test "a pot is drawn in its own shape, with its spout turned to the right and in red" {
   var show = at_count(:jug, 30, seed: each(1..=2))
   show.fire()
-  pose = pose_of(show.pot else panic("it was fired"), 1.0)
+  pose = pose_of(show.phase.pot() else panic("it was fired"), 1.0)
   expect pose.panels.map(it => it.radius()) == show.bowl.clay.panels.map(it => it.radius())
 
   // The spout was made at 90 degrees.

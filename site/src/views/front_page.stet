@@ -4,6 +4,7 @@ import widgets/dialog
 import ../hand
 import ../press/clipping
 import ../rules/editor { Charge }
+import ../rules/show { Ending }
 import ../rules/story { Story }
 import ../scene/wardrobe
 import ../saves
@@ -14,11 +15,10 @@ import ./stage
 // How long style.css takes to bring the paper in, unless the device asks for less motion.
 const entrance = 1450ms
 
-pub view FrontPage(charge: Charge) {
+pub view FrontPage(charge: Charge, ending: Ending) {
   var has_landed = Window.matches_media("(prefers-reduced-motion: reduce)")
   var flashes = 0
-  live news = story.of(session.current, charge)
-  live subject = if session.current.pot is none { "The collapse" } else { "The finished pot" }
+  live news = story.of(session.current.bowl, charge, ending)
 
   // A dialog that the browser closes is opened again, which replays the flash. `closedby` forbids
   // that until the paper has landed, and this keeps Escape from a browser that doesn't know it.
@@ -67,8 +67,8 @@ pub view FrontPage(charge: Charge) {
             width="1920"
             height="1440"
             role="img"
-            aria-label="{@subject}, with {charge.accused.person.name} circled"
-            on.mount={develop(element, charge)}
+            aria-label="{@news.subject}, with {charge.accused.person.name} circled"
+            on.mount={develop(element, charge, ending)}
           ></canvas>
           <figcaption>{@news.caption}</figcaption>
         </figure>
@@ -103,8 +103,8 @@ fn save_clipping(news: Story) {
   Files.download(File([picture], "daily-revolution-{saves.issue_number}.png"))
 }
 
-fn develop(canvas: HTMLCanvasElement, charge: Charge) {
+fn develop(canvas: HTMLCanvasElement, charge: Charge, ending: Ending) {
   pen = canvas.get_context("2d") else return
   pen.scale(2, 2)
-  stage.printer.print_evidence(pen, session.current, hand.aim, charge.accused.person.id)
+  stage.printer.print_evidence(pen, session.current, hand.aim, charge.accused.person.id, ending)
 }

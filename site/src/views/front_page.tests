@@ -58,7 +58,7 @@ test "the paper names and circles whoever stepped last in a replay of the same b
   set_time_limit(120s)
   var replay = Show(7)
   replay.set_speed(16)
-  while replay.phase is not :front_page(_) { replay.advance(250) }
+  while replay.phase is not :front_page(_, _) { replay.advance(250) }
   last = replay.bowl.town.last_to_step()
   expect replay.bowl.town.citizens.all(other => other.stepped_at <= last.stepped_at)
 

@@ -25,8 +25,8 @@ fn fire_at(tab: BrowserTab, edit replay: Show, tenths: Int) -> Pot {
   expect replay.bowl.turns < 11.0
   tab.click("Fire it")
   replay.fire()
-  while replay.phase is not :front_page(_) { play_along(edit replay, 1) }
-  replay.pot else panic("it was fired")
+  while replay.phase is not :front_page(_, _) { play_along(edit replay, 1) }
+  replay.phase.pot() else panic("it was fired")
 }
 
 test "the best of three pots survives a reload, and a spoiled shelf takes nothing with it" {
@@ -109,7 +109,7 @@ test "a jug's spout stands out on the shelf, where a round pot leaves bare paper
 
   var show = orders.at_count(:jug, 34)
   show.fire()
-  tab.store(:local, "shelf", shelf_of([show.pot else panic("it was fired")]))
+  tab.store(:local, "shelf", shelf_of([show.phase.pot() else panic("it was fired")]))
   wait(250ms)
   expect labels(tab) == [empty, "3.4 steady turns", empty, empty]
   expect tab.name_of(css(".shelf canvas")) == "A pot with a spout" and ink_at_spout(tab) >= 4
