@@ -6,7 +6,7 @@ pub var suggestion: Advice? = none
 
 // It would flicker if it were worked out for every frame.
 task advise {
-  restart on session.current.hand, session.current.job.order, session.current.is_spinning()
+  restart on session.current.hand, session.current.job.order, session.current.is_standing()
 
   loop {
     @suggestion = advice.on(session.current)

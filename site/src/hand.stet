@@ -32,7 +32,7 @@ pub fn tagged() -> Pointing {
 }
 
 // The aim stays as it was during a collapse, since anyone who was held falls from there.
-fn is_heard(pointer: Int) -> Bool { session.current.is_spinning() and @gesture.hears(pointer) }
+fn is_heard(pointer: Int) -> Bool { session.current.is_standing() and @gesture.hears(pointer) }
 
 pub fn pointer_down(pointer: Int, at: Vector) {
   if not is_heard(pointer) { return }
@@ -73,7 +73,7 @@ task let_go_on_leaving {
 pub fn stop_pointing() { @pointing = :nowhere }
 
 pub fn point_along(places: Int) {
-  if session.current.is_spinning() and session.current.hand is :empty {
+  if session.current.is_standing() and session.current.hand is :empty {
     @pointing.move_along(session.current.bowl, places)
   }
 }
@@ -91,7 +91,7 @@ pub fn lift_pointed_out() {
 }
 
 fn lift(id: Id) {
-  if not session.current.is_spinning() { return }
+  if not session.current.is_standing() { return }
   session.perform(:lift(id))
   aim_at(session.current.bowl.town.middle_of_party(id))
 }

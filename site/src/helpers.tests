@@ -86,7 +86,7 @@ pub fn tend(tab: BrowserTab, edit replay: Show, tenths: Int) {
 }
 
 pub fn tend_for_a_frame(tab: BrowserTab, edit replay: Show) {
-  expect replay.is_spinning()
+  expect replay.is_standing()
   if replay.bowl.town.now % 2000 == 0 and notables.most_in_the_way(replay.bowl) is some(notable) {
     tab.press("{Int(notable) + 1}")
     replay.lift(notable.id())

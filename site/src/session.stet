@@ -26,7 +26,7 @@ pub fn put_down_paper() { @current.put_down_paper() }
 pub fn toggle_pause() { @is_paused = not @is_paused }
 
 pub fn pick(order: Order) {
-  if not @current.is_spinning() { return }
+  if not @current.is_standing() { return }
   @current.pick(order)
   saves.keep_order(order)
 }

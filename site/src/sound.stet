@@ -29,7 +29,7 @@ live beat = session.current.bowl.town.now / beat_length % tune.size
 live has_flopped = session.current.phase is :flopping
 
 task play_march {
-  run while @is_on and session.current.is_spinning()
+  run while @is_on and session.current.is_standing()
   restart on @beat
 
   flatness = session.current.bowl.tilt_in_degrees() / 9.0

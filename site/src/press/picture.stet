@@ -36,7 +36,7 @@ pub fn Printer.print_live(
 ) {
   figures = cast.figures(show, aim)
   @print_scene(pen, show, figures)
-  if not show.is_spinning() { return }
+  if not show.is_standing() { return }
   ground = show.bowl.ground()
   if ground.tilt > 2 * degree {
     marks.flag_high_side(pen, Pose(show.bowl).rim_at(ground.high_side))

@@ -17,7 +17,7 @@ pub fn on(show: Show) -> Advice? {
   // Any other order always has a place for whoever is held.
   claim if show.job.order != :basin and show.hand is :holding(_) { result == :set_down }
 
-  if not show.is_spinning() { return none }
+  if not show.is_standing() { return none }
   if show.hand is :holding(_) {
     return if show.job.order == :basin { none } else { :set_down }
   }

@@ -13,13 +13,13 @@ pub Issue is fields.Fields
 pub data Archive { issues: List<Issue> = [], record_turns: F64 = 0.0 }
 pub Archive is Json
 
-const shelf_space = 50
+const issues_kept = 50
 
 pub fn Archive.latest_number(self) -> Int { @issues.first()?.number else 0 }
 
 pub fn Archive.file(edit self, headline: Str, accused: Str, turns: F64, is_fired: Bool = false) {
   number = @latest_number().checked_add(1) else 1
   @issues.insert(0, Issue { number, headline, accused, turns, is_fired })
-  @issues.truncate(shelf_space)
+  @issues.truncate(issues_kept)
   @record_turns = max(@record_turns, turns)
 }

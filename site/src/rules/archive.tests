@@ -1,4 +1,4 @@
-test "the numbering and the record outlast the shelf" {
+test "the numbering and the record outlast the fifty issues that are kept" {
   var archive = Archive {}
   archive.file("Cow did it", "Agnes", 9.0)
   for _ in 0..60 { archive.file("Nun did it", "Maud", 2.0) }

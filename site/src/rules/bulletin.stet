@@ -5,7 +5,7 @@ import ./show { Show }
 
 pub fn latest(show: Show) -> Text {
   match show.phase {
-    :spinning => from_the_rim(show)
+    :standing => from_the_rim(show)
     :flopping | :front_page(_, :flop) => "It has flopped"
     :landing | :climbing_out => "All 200 climb out unhurt"
     :rising => "New bowl declared unfloppable"
@@ -40,7 +40,7 @@ fn from_the_rim(show: Show) -> Text {
 // Whether the steady turns are being counted, and if not, why.
 pub fn on_the_count(show: Show, is_paused: Bool) -> Text {
   match show.phase {
-    :spinning => {
+    :standing => {
       if show.job.order.hitch(show.bowl) is some(hitch) { return complaint(hitch) }
       if show.job.was_just_lowered(show.bowl) { return "The earlier turns didn't meet this order." }
       if is_paused { return "Paused, so the count is held." }

@@ -20,7 +20,7 @@ test "no report of a firing speaks of a flop" {
   var show = orders.at_count(:porridge_bowl, 30), lines = List<(Text, Text)>()
   expect on_the_count(show, false) == "Fire it, or risk it for a better pot."
   show.fire()
-  while not show.is_spinning() {
+  while not show.is_standing() {
     line = (latest(show), on_the_count(show, false))
     if not lines.has(line) { lines.push(line) }
     show.put_down_paper()
@@ -69,7 +69,7 @@ test "whatever is done, the page explains a lowered count for just three seconds
       owed = if show.job.tenths() < before.tenths() { 3000 } else { 0 }
     }
 
-    is_due = owed > 0 and show.is_spinning() and show.job.order.hitch(show.bowl) is none
+    is_due = owed > 0 and show.is_standing() and show.job.order.hitch(show.bowl) is none
     for is_paused in [true, false] { expect (on_the_count(show, is_paused) == not_met) == is_due }
   }
 }
@@ -93,11 +93,11 @@ test "the explanation comes before the offer to fire, and ends with a firing or 
   if each(true, false) {
     show.fire()
   } else {
-    while show.is_spinning() { show.advance(250) }
+    while show.is_standing() { show.advance(250) }
   }
 
   // The next bowl's clock starts again, so an old explanation could come back on it.
-  while not show.is_spinning() {
+  while not show.is_standing() {
     expect on_the_count(show, true) != not_met
     show.put_down_paper()
     show.advance(250)

@@ -43,7 +43,7 @@ pub fn Visitor.watch(edit self, duration: Int) {
 // Takes the advice after each `rest`, until the bowl is this old, and lands the party `miss`
 // degrees from the mark. Like anyone, the visitor goes by what the page showed a moment ago.
 pub fn Visitor.tend(edit self, until: Int, rest: Int = 4000, miss: Int = 0) {
-  while @show.is_spinning() and @show.bowl.town.now < until {
+  while @show.is_standing() and @show.bowl.town.now < until {
     @watch(rest - 1000)
     advice = most_in_the_way(@show.bowl)
     @watch(1000)
@@ -63,7 +63,7 @@ test "by hand, on any screen, the advice keeps a doomed bowl up for a minute and
   var idler = copy helper
   helper.tend(90_000)
   idler.watch(90_000)
-  expect helper.show.is_spinning()
+  expect helper.show.is_standing()
   expect idler.show.phase is :front_page(_, _)
 }
 
@@ -112,7 +112,7 @@ test "by hand, on any screen, even a visitor who is both late and slow saves mos
     var visitor = Visitor { show: Show(seed), frames_a_second }
     visitor.watch(8000)
     visitor.tend(96_000)
-    if visitor.show.is_spinning() { saved += 1 }
+    if visitor.show.is_standing() { saved += 1 }
   }
 
   expect saved >= 9

@@ -36,7 +36,7 @@ pub fn at_count(order: Order, tenths: Int, seed: Int = 1) -> Show {
   if order == :jug { make_spout(edit show) }
   show.set_speed(max(bowl.usual_speed, order.least_speed))
   while show.job.tenths() < tenths {
-    expect show.is_spinning()
+    expect show.is_standing()
     if order == :basin {
       thumb(edit show, show.bowl.town.now / 500)
     } else {
@@ -70,7 +70,7 @@ fn bowls_filled(order: Order, frames_a_second: Int, play: fn(edit Visitor)) -> I
 test "left alone, one bowl in twelve at the most can ever be fired" {
   set_time_limit(120s)
   filled = bowls_filled(:porridge_bowl, each(frame_rates), (edit visitor) => {
-    while visitor.show.is_spinning() { visitor.watch(1000) }
+    while visitor.show.is_standing() { visitor.watch(1000) }
   })
 
   expect filled <= 1
@@ -234,7 +234,7 @@ test "a porridge bowl with a spout carries on as a jug from 2.0, and is ready 8.
   keep_level(edit show, 17_143)
   show.pick(:jug)
   show.fire()
-  expect show.count() == "2.0" and show.is_spinning()
+  expect show.count() == "2.0" and show.is_standing()
   keep_level(edit show, 8500)
   expect not show.can_fire()
   keep_level(edit show, 100)
@@ -262,7 +262,7 @@ test "picking an order that the bowl doesn't meet loses the count for good" {
 test "a porridge bowl that only the thumb has steadied can be fired as the basin" {
   var show = Show(1)
   while show.job.tenths() < 35 {
-    expect show.is_spinning()
+    expect show.is_standing()
     thumb(edit show, show.bowl.town.now / 500)
     show.advance(490)
   }
@@ -341,7 +341,7 @@ test "a still jug that has lost its spout can't be fired until it's pushed out a
   spout = show.bowl.bearing_of(90 * rim.degree)
   jab(edit show, spout, false)
   show.fire()
-  expect show.is_spinning() and show.count() == "3.4" and show.hitch() == :no_spout
+  expect show.is_standing() and show.count() == "3.4" and show.hitch() == :no_spout
   jab(edit show, spout, true)
   show.fire()
   expect show.phase.pot() is some(pot)
@@ -354,7 +354,7 @@ test "a still basin on which the cow is set down can't be fired, and loses its c
   show.lift(first_of(:cow))
   show.set_down(0.0)
   show.fire()
-  expect show.is_spinning() and show.count() == "3.5" and show.hitch() == :someone_set_down
+  expect show.is_standing() and show.count() == "3.5" and show.hitch() == :someone_set_down
   show.advance(1)
   expect show.count() == "0.0"
 }
@@ -378,8 +378,8 @@ test "bowl 7 flops just as it always did, whichever orders are picked" {
   var plain = Show(7), picky = Show(7), last_picked = Order.porridge_bowl
   while plain.phase is not :front_page(_, _) {
     order = Order.all[plain.bowl.town.now / 3000 % 4]
-    if picky.is_spinning() { last_picked = order }
-    picky.pick(if picky.is_spinning() { order } else { order.next() })
+    if picky.is_standing() { last_picked = order }
+    picky.pick(if picky.is_standing() { order } else { order.next() })
     plain.advance(frame)
     picky.advance(frame)
   }
@@ -391,7 +391,7 @@ test "bowl 7 flops just as it always did, whichever orders are picked" {
   expect picky.phase is :front_page(charge, _) and story.flop_headline(charge) == headline
 
   picky.put_down_paper()
-  while not picky.is_spinning() { picky.advance(frame) }
+  while not picky.is_standing() { picky.advance(frame) }
   expect picky.job == Job(last_picked)
 }
 

@@ -10,10 +10,11 @@ import ./turning
 
 pub type Ending = flop | firing(Pot)
 
-// A flop goes from `flopping` to `rising`, and a firing from `climbing_off` to `climbing_on`. Each
-// has its front page along the way.
+// A bowl is `standing` while it's in play, even if the page is paused. A flop goes from `flopping`
+// to `rising`, and a firing from `climbing_off` to `climbing_on`. Each has its front page on the
+// way.
 pub type Phase =
-  | spinning
+  | standing
   | front_page(Charge, Ending)
   | flopping
   | landing
@@ -55,7 +56,7 @@ const memory = 4
 pub type Show {
   pub readonly bowl: Bowl,
   pub readonly job: Job,
-  pub readonly phase: Phase = :spinning,
+  pub readonly phase: Phase = :standing,
   pub readonly hand: Hand = :empty,
   pub readonly elapsed: Int = 0,  // The milliseconds since this phase began.
   seed: Int,
@@ -82,20 +83,20 @@ pub type Show {
   claim every pub method except [fire] { @phase.pot() is none or (old @phase).pot() is not none }
   // The hand and the speed affect the count only through the turning that follows.
   claim every pub method except [advance, pick] { @job == old @job }
-  claim @phase.pot() is not none or @phase is :spinning or @job.turning == 0
+  claim @phase.pot() is not none or @phase is :standing or @job.turning == 0
   // Only turning earns anything for any order, and none of it is carried to the next bowl.
   claim every pub method except [advance] {
     every wanted: Order { @job.streak(wanted) == (old @job).streak(wanted) }
   }
   claim @phase.pot() is not none
-    or @phase is :spinning
+    or @phase is :standing
     or every order: Order { @job.streak(order) == 0 }
   // A leaning bowl has no count, so it's only ever an order's needs that stop a pick or a firing.
   claim @job.turning == 0 or @bowl.tilt_in_degrees() < 3.0
   // On a standing bowl, those in the air are exactly the party in the hand. So nobody is left
   // hanging, or lifted when they're already up.
-  claim @phase is :spinning or @hand is :empty
-  claim if @phase is :rising | :climbing_on | :spinning or @phase.pot() is not none {
+  claim @phase is :standing or @hand is :empty
+  claim if @phase is :rising | :climbing_on | :standing or @phase.pot() is not none {
     every citizen in @bowl.town.citizens {
       citizen.is_held == (@hand is :holding(id) and are_one_party(people[id], citizen.person))
     }
@@ -151,7 +152,7 @@ pub fn Show.progress(self) -> F64 {
   F64(@elapsed) / F64(length)
 }
 
-pub fn Show.is_spinning(self) -> Bool { @phase is :spinning }
+pub fn Show.is_standing(self) -> Bool { @phase is :standing }
 
 pub fn Show.advance(edit self, duration: Int) {
   // A lift is remembered until the next bowl, and none is ever made up.
@@ -172,21 +173,21 @@ pub fn Show.advance(edit self, duration: Int) {
   // What becomes of a standing bowl doesn't depend on the order, and the count goes by that bowl.
   spec start = after_thumb(old @bowl, old @hand, duration)
   spec time = bowl_time(old @hand, old @elapsed, duration)
-  claim if old @phase is :spinning { identical(@bowl, turning.bowl_after(start, time)) }
-  claim if old @phase is :spinning and @phase is :spinning {
+  claim if old @phase is :standing { identical(@bowl, turning.bowl_after(start, time)) }
+  claim if old @phase is :standing and @phase is :standing {
     @job.turning == turning.count_after(start, @job.order, old @job.turning, time)
   }
 
   // Every order's streak goes by that same rule, whichever is in hand.
-  claim if old @phase is :spinning and @phase is :spinning {
+  claim if old @phase is :standing and @phase is :standing {
     every order: Order {
       @job.streak(order) == turning.count_after(start, order, (old @job).streak(order), time)
     }
   }
 
   // Once the bowl has stopped, time can only clear the count.
-  claim old @phase is :spinning or @job == old @job or @job.turning == 0
-  claim old @phase is :spinning
+  claim old @phase is :standing or @job == old @job or @job.turning == 0
+  claim old @phase is :standing
     or @job == old @job
     or every order: Order { @job.streak(order) == 0 }
 
@@ -198,7 +199,7 @@ pub fn Show.advance(edit self, duration: Int) {
   }
 
   @elapsed += duration
-  if @is_spinning() {
+  if @is_standing() {
     @spin(duration)
   } else if length_of(@phase) is some(length) and @elapsed >= length {
     @move_on()
@@ -206,8 +207,8 @@ pub fn Show.advance(edit self, duration: Int) {
 }
 
 fn Show.spin(edit self, duration: Int) {
-  require @is_spinning()
-  claim @phase == (if @bowl.has_flopped() { :flopping } else { :spinning })
+  require @is_standing()
+  claim @phase == (if @bowl.has_flopped() { :flopping } else { :standing })
 
   if @hand is :pressing(press) {
     dent(edit @bowl, press, dent_per_second * F64(duration) / 1000.0)
@@ -273,12 +274,12 @@ fn turn(edit bowl: Bowl, edit job: Job, duration: Int) {
 }
 
 fn Show.move_on(edit self) {
-  proved require not @is_spinning() or @bowl.has_flopped()
+  proved require not @is_standing() or @bowl.has_flopped()
 
   @elapsed = 0
   @hand = :empty
   match @phase {
-    :spinning => {
+    :standing => {
       @phase = :flopping
       @job = Job(@job.order)
     }
@@ -290,7 +291,7 @@ fn Show.move_on(edit self) {
     :entering_kiln(pot) => @go_to_press(:firing(pot))
     :front_page(_, :firing(pot)) => @phase = :cooling(pot)
     :cooling(pot) => @throw_next_bowl(pot.order.next(), :climbing_on)
-    :rising | :climbing_on => @phase = :spinning
+    :rising | :climbing_on => @phase = :standing
   }
 }
 
@@ -329,12 +330,12 @@ fn Show.throw_next_bowl(edit self, order: Order, entrance: Phase) {
   @bowl = Bowl(@seed, speed: @bowl.speed)
 }
 
-pub fn Show.can_fire(self) -> Bool { @is_spinning() and @job.is_filled_by(@bowl) }
+pub fn Show.can_fire(self) -> Bool { @is_standing() and @job.is_filled_by(@bowl) }
 
 pub fn Show.fire(edit self) {
   // A standing bowl fires just when its count is three or more, and it still meets its order.
   // Otherwise nothing changes.
-  claim if old @phase is :spinning
+  claim if old @phase is :standing
       and old @job.turning >= 3 * 60_000
       and is_steady(@job.order, old @bowl) {
     @phase is :climbing_off(_) and identical(@bowl.clay, (old @bowl).clay)
@@ -342,7 +343,7 @@ pub fn Show.fire(edit self) {
     identical(self, old self)
   }
 
-  if not @is_spinning() { return }
+  if not @is_standing() { return }
   pot = @job.pot_from(@bowl) else return
   @let_go()
   @phase = :climbing_off(pot)
@@ -359,14 +360,14 @@ pub fn Show.pick(edit self, order: Order) {
   claim @job.turning <= old @job.turning
 
   // A bowl that meets a different order keeps as much of its count as was turned for that one too.
-  claim if @is_spinning() and order != old @job.order {
+  claim if @is_standing() and order != old @job.order {
     kept = min(old @job.turning, (old @job).streak(order))
     @job.order == order and @job.turning == (if is_steady(order, @bowl) { kept } else { 0 })
   } else {
     @job == old @job
   }
 
-  if @is_spinning() and order != @job.order { @job.switch_to(order, @bowl) }
+  if @is_standing() and order != @job.order { @job.switch_to(order, @bowl) }
 }
 
 pub fn Show.set_speed(edit self, speed: Speed) {
@@ -376,14 +377,14 @@ pub fn Show.set_speed(edit self, speed: Speed) {
 }
 
 pub fn Show.lift(edit self, id: Id) {
-  claim if @is_spinning() { @hand == :holding(id) }
+  claim if @is_standing() { @hand == :holding(id) }
   claim every other, citizen in @bowl.town.citizens {
     before = (old @bowl).town.citizens[other]
-    is_lifted = @is_spinning() and are_one_party(people[id], citizen.person)
+    is_lifted = @is_standing() and are_one_party(people[id], citizen.person)
     citizen.was_lifted == (before.was_lifted or is_lifted)
   }
 
-  if not @is_spinning() { return }
+  if not @is_standing() { return }
   @let_go()
   @bowl.town.lift(id)
   @hand = :holding(id)
@@ -400,7 +401,7 @@ pub fn Show.set_down(edit self, bearing: F64) {
     citizen.was_set_down or not (old @bowl).town.citizens[id].was_set_down
   }
 
-  if not @is_spinning() { return }
+  if not @is_standing() { return }
   :holding(id) = @hand else return
   @bowl.town.set_down(id, @bowl.spot_at(bearing))
   @hand = :empty
@@ -408,7 +409,7 @@ pub fn Show.set_down(edit self, bearing: F64) {
 
 // Puts a thumb to the clay, or moves the one that's there.
 pub fn Show.press(edit self, press: Press) {
-  if not @is_spinning() or @hand is :holding(_) { return }
+  if not @is_standing() or @hand is :holding(_) { return }
   if @hand is :empty { dent(edit @bowl, press, first_dent) }
   @hand = :pressing(press)
 }

@@ -36,7 +36,7 @@ test "everyone is on the next bowl, even a cow who was in the air when the last 
   show.put_down_paper()
   show.put_down_paper()
   expect show.phase == :landing
-  show.run_until(phase => phase is :spinning)
+  show.run_until(phase => phase is :standing)
   expect show.bowl.town.citizens.map(citizen => citizen.person) == people
   expect show.held_count() == 0 and show.hand == :empty and show.bowl.clay.worst_sag() == 0.0
 }
@@ -50,7 +50,7 @@ test "each bowl has a shape of its own, and the wheel keeps its speed" {
     shapes.push(shape)
     show.run_until(phase => phase is :front_page(_, _))
     show.put_down_paper()
-    show.run_until(phase => phase is :spinning)
+    show.run_until(phase => phase is :standing)
   }
 }
 
@@ -243,10 +243,10 @@ test "short of three steady turns, firing does nothing, and nothing ever fires b
   show.lift(first_of(:mayor))
   before = show
   show.fire()
-  expect show.phase == :spinning and show.hand == before.hand and show.job == before.job
+  expect show.phase == :standing and show.hand == before.hand and show.job == before.job
   show.let_go()
   orders.keep_level(edit show, 20_000)
-  expect show.job.tenths() > 50 and show.phase == :spinning and show.phase.pot() is none
+  expect show.job.tenths() > 50 and show.phase == :standing and show.phase.pot() is none
 }
 
 test "a bowl that flops while it's level has no count left, and can't be fired" {
@@ -267,7 +267,7 @@ test "a jug that's fired twice over, with the mayor in the hand, makes one pot a
   expect show.hand == :empty and show.held_count() == 0 and show.spots() == before.spots()
 
   var phases = List<Phase>()
-  while not show.is_spinning() {
+  while not show.is_standing() {
     if phases.last() != show.phase { phases.push(show.phase) }
     if show.phase is :front_page(charge, _) {
       expect charge.accused == before.bowl.town.last_to_step()
@@ -305,7 +305,7 @@ test "each order leads to the next, and the fourth to the first" {
   show.fire()
   show.run_until(phase => phase is :front_page(_, _))
   show.put_down_paper()
-  show.run_until(phase => phase is :spinning)
+  show.run_until(phase => phase is :standing)
   expect show.job == Job(next)
 }
 
@@ -322,7 +322,7 @@ test "what's done to a still bowl doesn't lose the turns it earned, but it can't
   turned.advance(1)
   expect not turned.can_fire()
   show.fire()
-  expect show.is_spinning() and show.phase.pot() is none and show.job.tenths() == 30
+  expect show.is_standing() and show.phase.pot() is none and show.job.tenths() == 30
 
   // That's all that these two orders lack.
   show.set_speed(12)

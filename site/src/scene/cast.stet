@@ -58,7 +58,7 @@ const flash_point = 0.6
 pub fn pose_of(show: Show) -> Pose {
   (bowl, progress) = (show.bowl, show.progress())
   match show.phase {
-    :spinning => Pose(bowl)
+    :standing => Pose(bowl)
     :flopping => Pose(bowl, collapse: flash_point * progress)
     :front_page(_, :flop) => Pose(bowl, collapse: flash_point)
     :landing => Pose(bowl, collapse: flash_point + (1.0 - flash_point) * progress)
@@ -86,7 +86,7 @@ pub fn figures(show: Show, aim: Vector) -> List<Figure> {
     }
 
     match show.phase {
-      :spinning | :rising => start
+      :standing | :rising => start
       :flopping | :front_page(_, :flop) | :landing => flung(citizen, start, pose)
       :climbing_out => wading(citizen, pose, show.progress())
       :climbing_off(_)

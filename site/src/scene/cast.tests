@@ -106,7 +106,7 @@ test "all two hundred wait on the bench from before the kiln until the next bowl
   show.lift(first_of(:mayor))
   show.fire()
   var waits = 0
-  while not show.is_spinning() {
+  while not show.is_standing() {
     citizens = figures(show, Vector {}).filter(figure => figure.trade is not none)
     expect Set.of(citizens.map(figure => figure.id)).size == 200
     expect citizens.all(

@@ -123,7 +123,7 @@ pub fn Gesture.cancel(edit self) { @touch = none }
 // A repeat's time runs from when the thumb comes off, and nothing outlasts a flop or a firing.
 pub fn Gesture.keep_time(edit self, show: Show) {
   now = show.bowl.town.now
-  if not show.is_spinning() {
+  if not show.is_standing() {
     @touch = none
     @repeat = none
   } else if show.hand is :pressing(_) {

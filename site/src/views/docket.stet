@@ -26,7 +26,7 @@ pub view Orders() {
       for order in Order.all {
         <button
           aria-pressed={session.current.job.order == order}
-          aria-disabled={not session.current.is_spinning()}
+          aria-disabled={not session.current.is_standing()}
           on.click={session.pick(order)}
         >
           {order.title}

@@ -100,14 +100,14 @@ test "nothing on a front page changes, whatever becomes of the back issues" {
   tab = open_front_page()
   printed = tab.texts(css(".front-page article"))
   later = `{"issues":[{"number":9,"headline":"Moo","accused":"Ida","turns":30}],"record_turns":30}`
-  shelves: List<Text?> = [later, "not JSON", none]
-  for saves, shelf in shelves {
-    tab.store(:local, "back-issues", shelf)
+  archives: List<Text?> = [later, "not JSON", none]
+  for clippings, archive in archives {
+    tab.store(:local, "back-issues", archive)
     wait(1s)
     expect tab.texts(css(".front-page article")) == printed
     tab.click("Save the clipping")
-    expect becomes_true(5s, () => tab.downloads().size > saves)
-    expect tab.downloads()[saves].name == "daily-revolution-1.png"
+    expect becomes_true(5s, () => tab.downloads().size > clippings)
+    expect tab.downloads()[clippings].name == "daily-revolution-1.png"
   }
 }
 

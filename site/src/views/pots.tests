@@ -42,7 +42,7 @@ test "the best of three pots survives a reload, and a spoiled shelf takes nothin
     if not pots.is_empty() {
       tab.click("Throw the next bowl")
       replay.put_down_paper()
-      while not replay.is_spinning() { play_along(edit replay, 1) }
+      while not replay.is_standing() { play_along(edit replay, 1) }
     }
 
     pots.push(fire_at(tab, edit replay, tenths))

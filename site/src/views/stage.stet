@@ -61,7 +61,7 @@ pub view Stage() {
         } else {
           "The blue pencil shows where weight is wanted. Whoever you set down stays put for a while."
         }
-      } else if session.current.is_spinning() and hand.pointing is :at_citizen(id) {
+      } else if session.current.is_standing() and hand.pointing is :at_citizen(id) {
         <b>"{people[id].name_tag()}. "</b>
         "Press the up arrow to lift them by the collar, or Escape to stop pointing."
       } else if @is_basin {

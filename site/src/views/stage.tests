@@ -236,7 +236,7 @@ fn crowded_advice(tab: BrowserTab, replay: Show) -> List<Vector> {
 fn open_at_advice(seed: Int) -> (BrowserTab, Show) {
   var scout = Show(seed, order: :basin), frames = 0
   while frames < seed or words_of(scout) is none {
-    expect scout.is_spinning()
+    expect scout.is_standing()
     scout.advance(250)
     frames += 1
   }
