@@ -3,6 +3,7 @@ import math { tau }
 import ./census { Id }
 import ./clay { Burden, Clay }
 import ./ground { Ground }
+import ./handling
 import ./rim { Spot, degree }
 import ./town { Tick, Town }
 import ./vector { Vector }
@@ -77,18 +78,7 @@ pub fn Bowl.run(edit self, duration: Int) {
     wobble.is_obeyed(old self, self, tick)
   }
 
-  // Time alone lifts nobody, and sets nobody down.
-  claim every id, citizen in @town.citizens {
-    before = (old @town).citizens[id]
-    citizen.is_held == before.is_held
-      and citizen.was_lifted == before.was_lifted
-      and citizen.was_set_down == before.was_set_down
-  }
-
-  // Nor does it change anyone who's in the air.
-  claim every id, citizen in @town.citizens {
-    if citizen.is_held { identical(citizen, (old @town).citizens[id]) }
-  }
+  claim handling.is_untouched(old @town, @town)
 
   var left = duration
   while left > 0 and not @has_flopped() {

@@ -4,6 +4,7 @@ import ./census { Id, are_one_party, people }
 import ./citizen { is_undisturbed }
 import ./deeds { Deed }
 import ./editor { Charge }
+import ./handling
 import ./orders { Job, Order, Pot, is_steady }
 import ./town
 import ./turning
@@ -114,17 +115,15 @@ pub type Show {
       is_undisturbed((old @bowl).town.citizens[id], citizen)
     }
   }
-  // Putting back isn't setting down.
-  claim every pub method except [advance, set_down] {
-    every id, citizen in @bowl.town.citizens {
-      citizen.was_set_down == (old @bowl).town.citizens[id].was_set_down
-    }
+  // Until the next bowl, which only time can bring, no lift or setting down is forgotten or made
+  // up. So however a lift ends, the paper has it to deny, and putting back isn't setting down.
+  claim every pub method except [advance] { not is_next_bowl(old @phase, @phase) }
+  claim every pub method except [lift] {
+    is_next_bowl(old @phase, @phase) or handling.has_same_lifts((old @bowl).town, @bowl.town)
   }
-  // However a lift ends, the paper still has it to deny.
-  claim every pub method except [advance, lift] {
-    every id, citizen in @bowl.town.citizens {
-      citizen.was_lifted == (old @bowl).town.citizens[id].was_lifted
-    }
+  claim every pub method except [set_down] {
+    is_next_bowl(old @phase, @phase)
+      or handling.has_same_settings_down((old @bowl).town, @bowl.town)
   }
 
 pub fn Show.new(seed: Int, order: Order = :porridge_bowl) -> Show {
@@ -155,19 +154,9 @@ pub fn Show.progress(self) -> F64 {
 pub fn Show.is_standing(self) -> Bool { @phase is :standing }
 
 pub fn Show.advance(edit self, duration: Int) {
-  // A lift is remembered until the next bowl, and none is ever made up.
-  claim @phase is :rising | :climbing_on or every id, citizen in @bowl.town.citizens {
-    citizen.was_lifted == (old @bowl).town.citizens[id].was_lifted
-  }
-
   // However long someone dangles, they can still be put back as they were.
   claim @phase is :rising | :climbing_on or every id, citizen in @bowl.town.citizens {
     if citizen.is_held { is_undisturbed((old @bowl).town.citizens[id], citizen) }
-  }
-
-  // Nobody forgets having been set down either.
-  claim @phase is :rising | :climbing_on or every id, citizen in @bowl.town.citizens {
-    citizen.was_set_down == (old @bowl).town.citizens[id].was_set_down
   }
 
   // What becomes of a standing bowl doesn't depend on the order, and the count goes by that bowl.
@@ -220,7 +209,11 @@ fn Show.spin(edit self, duration: Int) {
   if @bowl.has_flopped() { @move_on() }
 }
 
-// These two are only for claims.
+// These three are only for claims.
+spec fn is_next_bowl(before: Phase, after: Phase) -> Bool {
+  before is :climbing_out | :cooling(_) and after is :rising | :climbing_on
+}
+
 spec fn bowl_time(hand: Hand, elapsed: Int, duration: Int) -> Int {
   if hand is not :holding(_) { return duration }
   (elapsed + duration) / slow_motion - elapsed / slow_motion
@@ -247,13 +240,7 @@ fn turn(edit bowl: Bowl, edit job: Job, duration: Int) {
     job.turning == 0 or bowl.tilt_in_degrees() < 3.0
   }
 
-  claim every id, citizen in bowl.town.citizens {
-    before = (old bowl).town.citizens[id]
-    citizen.is_held == before.is_held
-      and citizen.was_lifted == before.was_lifted
-      and citizen.was_set_down == before.was_set_down
-      and (not citizen.is_held or identical(citizen, before))
-  }
+  claim handling.is_untouched((old bowl).town, bowl.town)
 
   var left = duration
   while left > 0 and not bowl.has_flopped() {
