@@ -50,10 +50,14 @@ pub spec fn is_steady(order: Order, bowl: Bowl) -> Bool {
 const one_turn = 60_000
 const tenths_to_fire = 30
 
-// The order in hand, and the steady turning that has been done for it in a row.
+// The order in hand, and two measures of steady turning in a row.
+//
+// Each order has a *streak*, which goes by the bowl alone, whichever order is in hand. The *count*
+// is what the page shows. Turning does the same to both, and they differ only in that a pick can
+// cut the count, and never touches a streak. The streaks are kept to say how far it's cut.
 pub type Job {
   pub readonly order: Order,
-  pub readonly turning: Int = 0,
+  pub readonly turning: Int = 0,  // The count.
   streaks: [Int; 4] = [0; 4],
   // The bowl's time, if picking this order lowered the count that's shown.
   lowered_at: Int? = none,
@@ -64,7 +68,6 @@ pub type Job {
 
 pub fn Job.new(order: Order) -> Job { Job { order } }
 
-// The steady turning that this bowl has done in a row for an order, whichever was in hand.
 pub fn Job.streak(self, order: Order) -> Int { @streaks[Int(order)] }
 
 // Only the turning that met the new order too is kept, or a pot could show turns it never earned.
@@ -90,20 +93,24 @@ pub fn Job.is_filled_by(self, bowl: Bowl) -> Bool {
 
 pub fn in_turns(tenths: Int) -> Text { "{tenths / 10}.{tenths % 10}" }
 
-// A tick counts only if the bowl is steady at both ends of it.
-pub fn Job.begin_tick(edit self, bowl: Bowl, tick: Tick) {
-  @turning += bowl.speed * tick
-  for edit streak in @streaks { streak += bowl.speed * tick }
-  @judge(bowl)
+// For each order, whether a bowl is steady at one moment.
+pub type Steadiness { by_order: [Bool; 4] }
+
+pub fn Steadiness.new(bowl: Bowl) -> Steadiness {
+  var by_order = [false; 4]
+  for order in Order.all { by_order[Int(order)] = order.hitch(bowl) is none }
+  Steadiness { by_order }
 }
 
-pub fn Job.end_tick(edit self, bowl: Bowl) { @judge(bowl) }
-
-fn Job.judge(edit self, bowl: Bowl) {
+// Counts a tick that the bowl has just turned through, if it was steady at both ends of it.
+pub fn Job.count_tick(edit self, start: Steadiness, bowl: Bowl, tick: Tick) {
+  turned = bowl.speed * tick
   for order in Order.all {
-    if order.hitch(bowl) is none { continue }
-    @streaks[Int(order)] = 0
-    if order == @order { @turning = 0 }
+    has_counted = start.by_order[Int(order)] and order.hitch(bowl) is none
+    @streaks[Int(order)] = if has_counted { @streaks[Int(order)] + turned } else { 0 }
+    if order == @order {
+      @turning = if has_counted { @turning + turned } else { 0 }
+    }
   }
 }
 

@@ -5,9 +5,9 @@ import ./citizen { is_undisturbed }
 import ./deeds { Deed }
 import ./editor { Charge }
 import ./handling
-import ./orders { Job, Order, Pot, is_steady }
+import ./orders { Job, Order, Pot, Steadiness, is_steady }
 import ./town
-import ./turning
+import ./turning { bowl_after, is_cleared, tally_after, tally_of }
 
 pub type Ending = flop | firing(Pot)
 
@@ -82,16 +82,10 @@ pub type Show {
   }
   // Nothing fires by itself.
   claim every pub method except [fire] { @phase.pot() is none or (old @phase).pot() is not none }
-  // The hand and the speed affect the count only through the turning that follows.
+  // The hand and the speed affect the count and the streaks only through the turning that follows.
   claim every pub method except [advance, pick] { @job == old @job }
-  claim @phase.pot() is not none or @phase is :standing or @job.turning == 0
-  // Only turning earns anything for any order, and none of it is carried to the next bowl.
-  claim every pub method except [advance] {
-    every wanted: Order { @job.streak(wanted) == (old @job).streak(wanted) }
-  }
-  claim @phase.pot() is not none
-    or @phase is :standing
-    or every order: Order { @job.streak(order) == 0 }
+  // A flop clears them, and none of either is carried to the next bowl.
+  claim @phase is :standing or @phase.pot() is not none or is_cleared(@job)
   // A leaning bowl has no count, so it's only ever an order's needs that stop a pick or a firing.
   claim @job.turning == 0 or @bowl.tilt_in_degrees() < 3.0
   // On a standing bowl, those in the air are exactly the party in the hand. So nobody is left
@@ -127,7 +121,7 @@ pub type Show {
   }
 
 pub fn Show.new(seed: Int, order: Order = :porridge_bowl) -> Show {
-  claim every wanted: Order { result.job.streak(wanted) == 0 }
+  claim is_cleared(result.job)
 
   Show { bowl: Bowl(seed), job: Job(order), seed }
 }
@@ -162,23 +156,13 @@ pub fn Show.advance(edit self, duration: Int) {
   // What becomes of a standing bowl doesn't depend on the order, and the count goes by that bowl.
   spec start = after_thumb(old @bowl, old @hand, duration)
   spec time = bowl_time(old @hand, old @elapsed, duration)
-  claim if old @phase is :standing { identical(@bowl, turning.bowl_after(start, time)) }
+  claim if old @phase is :standing { identical(@bowl, bowl_after(start, time)) }
   claim if old @phase is :standing and @phase is :standing {
-    @job.turning == turning.count_after(start, @job.order, old @job.turning, time)
+    tally_of(@job) == tally_after(start, old @job, time)
   }
 
-  // Every order's streak goes by that same rule, whichever is in hand.
-  claim if old @phase is :standing and @phase is :standing {
-    every order: Order {
-      @job.streak(order) == turning.count_after(start, order, (old @job).streak(order), time)
-    }
-  }
-
-  // Once the bowl has stopped, time can only clear the count.
-  claim old @phase is :standing or @job == old @job or @job.turning == 0
-  claim old @phase is :standing
-    or @job == old @job
-    or every order: Order { @job.streak(order) == 0 }
+  // Once the bowl has stopped, time can only clear the count and the streaks.
+  claim old @phase is :standing or @job == old @job or is_cleared(@job)
 
   // The order changes only for the bowl after a firing.
   claim if old @phase is :cooling(_) and @phase is :climbing_on {
@@ -229,12 +213,8 @@ fn after_thumb(take bowl: Bowl, hand: Hand, duration: Int) -> Bowl {
 
 // The count is kept tick by tick, so that no lurch can hide inside a long frame.
 fn turn(edit bowl: Bowl, edit job: Job, duration: Int) {
-  claim identical(bowl, turning.bowl_after(old bowl, duration))
-  claim job.turning == turning.count_after(old bowl, job.order, old job.turning, duration)
-  claim every order: Order {
-    job.streak(order) == turning.count_after(old bowl, order, (old job).streak(order), duration)
-  }
-
+  claim identical(bowl, bowl_after(old bowl, duration))
+  claim tally_of(job) == tally_after(old bowl, old job, duration)
   claim job.order == old job.order
   claim if old job.turning == 0 or (old bowl).tilt_in_degrees() < 3.0 {
     job.turning == 0 or bowl.tilt_in_degrees() < 3.0
@@ -244,18 +224,12 @@ fn turn(edit bowl: Bowl, edit job: Job, duration: Int) {
 
   var left = duration
   while left > 0 and not bowl.has_flopped() {
-    invariant identical(turning.bowl_after(bowl, left), turning.bowl_after(old bowl, duration))
-    invariant turning.count_after(bowl, job.order, job.turning, left)
-      == turning.count_after(old bowl, job.order, old job.turning, duration)
-    invariant every order: Order {
-      turning.count_after(bowl, order, job.streak(order), left)
-        == turning.count_after(old bowl, order, (old job).streak(order), duration)
-    }
+    invariant identical(bowl_after(bowl, left), bowl_after(old bowl, duration))
+    invariant tally_after(bowl, job, left) == tally_after(old bowl, old job, duration)
 
-    tick = min(left, town.longest_tick)
-    job.begin_tick(bowl, tick)
+    (tick, start) = (min(left, town.longest_tick), Steadiness(bowl))
     bowl.run(tick)
-    job.end_tick(bowl)
+    job.count_tick(start, bowl, tick)
     left -= tick
   }
 }
@@ -342,8 +316,9 @@ pub fn Show.put_down_paper(edit self) {
 }
 
 pub fn Show.pick(edit self, order: Order) {
-  // Picking never touches the clay, the wobble or the crowd, and never raises the count.
+  // Picking never touches the clay, the wobble, the crowd or a streak, and never raises the count.
   claim identical(self, Show { ..old self, job: @job })
+  claim tally_of(@job).streaks == tally_of(old @job).streaks
   claim @job.turning <= old @job.turning
 
   // A bowl that meets a different order keeps as much of its count as was turned for that one too.
