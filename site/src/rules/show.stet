@@ -26,20 +26,6 @@ pub type Phase =
   | cooling(Pot)
   | climbing_on
 
-// What this bowl became, if it has been fired. It's for claims and tests, and code matches the
-// phase.
-pub fn Phase.pot(self) -> Pot? {
-  match self {
-    :climbing_off(pot) | :entering_kiln(pot) | :front_page(_, :firing(pot)) | :cooling(pot) => pot
-    else => none
-  }
-}
-
-// Whether the bowl has ended, and the paper that reports it has yet to be put down.
-fn Phase.is_frozen(self) -> Bool {
-  self is :flopping | :climbing_off(_) | :entering_kiln(_) | :front_page(_, _)
-}
-
 // A thumb stays at its bearing while the clay goes by. It pushes outward from inside the bowl.
 pub data Press { bearing: F64, is_inside: Bool }
 
@@ -54,6 +40,7 @@ const dent_per_second = 0.12
 // The editor won't repeat a charge from this many editions, if he can help it.
 const memory = 4
 
+// Its claims are grouped under the rules of README.md that they serve.
 pub type Show {
   pub readonly bowl: Bowl,
   pub readonly job: Job,
@@ -63,6 +50,7 @@ pub type Show {
   seed: Int,
   old_news: List<Deed> = [],
 }
+  // RULE: The paper blames whoever took the last step.
   // The front page blames the last to step on this very bowl, whatever the visitor does meanwhile.
   claim if @phase is :front_page(charge, _) {
     @bowl.town.citizens.has(charge.accused)
@@ -72,8 +60,21 @@ pub type Show {
   // then.
   claim if @phase is :flopping | :front_page(_, :flop) { @bowl.has_flopped() }
   claim every pub method {
-    if (old @phase).is_frozen() { identical(@bowl, old @bowl) }
+    if old @phase is :flopping | :climbing_off(_) | :entering_kiln(_) | :front_page(_, _) {
+      identical(@bowl, old @bowl)
+    }
   }
+  // Nothing that the visitor does counts as a step, or goes on a record.
+  claim every pub method except [advance] {
+    every id, citizen in @bowl.town.citizens {
+      before = (old @bowl).town.citizens[id]
+      citizen.stepped_at == before.stepped_at and identical(citizen.record, before.record)
+    }
+  }
+
+  // RULE: A pot reaches the shelf only if its bowl met the order for the turns shown.
+  // The rest is on `advance` and `fire`.
+
   // The pot has this bowl's order, count and shape.
   claim if @phase.pot() is some(pot) {
     pot.order == @job.order
@@ -88,6 +89,10 @@ pub type Show {
   claim @phase is :standing or @phase.pot() is not none or is_cleared(@job)
   // A leaning bowl has no count, so it's only ever an order's needs that stop a pick or a firing.
   claim @job.turning == 0 or @bowl.tilt_in_degrees() < 3.0
+
+  // RULE: Lifting someone and putting them straight back changes nothing about where anyone goes.
+  // The rest is on `advance`.
+
   // On a standing bowl, those in the air are exactly the party in the hand. So nobody is left
   // hanging, or lifted when they're already up.
   claim @phase is :standing or @hand is :empty
@@ -96,25 +101,23 @@ pub type Show {
       citizen.is_held == (@hand is :holding(id) and are_one_party(people[id], citizen.person))
     }
   }
-  // Nothing that the visitor does counts as a step, or goes on a record.
-  claim every pub method except [advance] {
-    every id, citizen in @bowl.town.citizens {
-      before = (old @bowl).town.citizens[id]
-      citizen.stepped_at == before.stepped_at and identical(citizen.record, before.record)
-    }
-  }
   // Setting down is the visitor's only way to move someone, or to change where they're going.
   claim every pub method except [advance, set_down] {
     every id, citizen in @bowl.town.citizens {
       is_undisturbed((old @bowl).town.citizens[id], citizen)
     }
   }
-  // Until the next bowl, which only time can bring, no lift or setting down is forgotten or made
-  // up. So however a lift ends, the paper has it to deny, and putting back isn't setting down.
+
+  // RULE: Lifts and settings down are remembered until the next bowl.
+  // The rest is on `lift` and `set_down`.
+
+  // Only time brings the next bowl.
   claim every pub method except [advance] { not is_next_bowl(old @phase, @phase) }
+  // However a lift ends, the paper still has it to deny, and none is ever made up.
   claim every pub method except [lift] {
     is_next_bowl(old @phase, @phase) or handling.has_same_lifts((old @bowl).town, @bowl.town)
   }
+  // Putting back isn't setting down.
   claim every pub method except [set_down] {
     is_next_bowl(old @phase, @phase)
       or handling.has_same_settings_down((old @bowl).town, @bowl.town)
@@ -153,10 +156,12 @@ pub fn Show.advance(edit self, duration: Int) {
     if citizen.is_held { is_undisturbed((old @bowl).town.citizens[id], citizen) }
   }
 
-  // What becomes of a standing bowl doesn't depend on the order, and the count goes by that bowl.
+  // Orders never touch the clay, the wobble or the crowd.
   spec start = after_thumb(old @bowl, old @hand, duration)
   spec time = bowl_time(old @hand, old @elapsed, duration)
   claim if old @phase is :standing { identical(@bowl, bowl_after(start, time)) }
+
+  // The count and the streaks go by that bowl.
   claim if old @phase is :standing and @phase is :standing {
     tally_of(@job) == tally_after(start, old @job, time)
   }
@@ -193,34 +198,16 @@ fn Show.spin(edit self, duration: Int) {
   if @bowl.has_flopped() { @move_on() }
 }
 
-// These three are only for claims.
-spec fn is_next_bowl(before: Phase, after: Phase) -> Bool {
-  before is :climbing_out | :cooling(_) and after is :rising | :climbing_on
-}
-
-spec fn bowl_time(hand: Hand, elapsed: Int, duration: Int) -> Int {
-  if hand is not :holding(_) { return duration }
-  (elapsed + duration) / slow_motion - elapsed / slow_motion
-}
-
-fn after_thumb(take bowl: Bowl, hand: Hand, duration: Int) -> Bowl {
-  if hand is :pressing(press) {
-    dent(edit bowl, press, dent_per_second * F64(duration) / 1000.0)
-  }
-
-  bowl
-}
-
 // The count is kept tick by tick, so that no lurch can hide inside a long frame.
 fn turn(edit bowl: Bowl, edit job: Job, duration: Int) {
+  // These carry the claims of Show and `advance` through the loop, and add no rule.
   claim identical(bowl, bowl_after(old bowl, duration))
   claim tally_of(job) == tally_after(old bowl, old job, duration)
   claim job.order == old job.order
+  claim handling.is_untouched((old bowl).town, bowl.town)
   claim if old job.turning == 0 or (old bowl).tilt_in_degrees() < 3.0 {
     job.turning == 0 or bowl.tilt_in_degrees() < 3.0
   }
-
-  claim handling.is_untouched((old bowl).town, bowl.town)
 
   var left = duration
   while left > 0 and not bowl.has_flopped() {
@@ -334,11 +321,12 @@ pub fn Show.pick(edit self, order: Order) {
 
 pub fn Show.set_speed(edit self, speed: Speed) {
   // The paper reports the speed that the bowl fell at, or was fired at.
-  if @phase.is_frozen() { return }
+  if @phase is :flopping | :climbing_off(_) | :entering_kiln(_) | :front_page(_, _) { return }
   @bowl.speed = speed
 }
 
 pub fn Show.lift(edit self, id: Id) {
+  // The party goes into the hand and is remembered as lifted, and nobody else is.
   claim if @is_standing() { @hand == :holding(id) }
   claim every other, citizen in @bowl.town.citizens {
     before = (old @bowl).town.citizens[other]
@@ -358,6 +346,7 @@ pub fn Show.set_down(edit self, bearing: F64) {
     @hand is :empty and @bowl.town.middle_of_party(id) == (old @bowl).spot_at(bearing)
   }
 
+  // That's remembered, and so is every earlier setting down.
   claim if old @hand is :holding(id) { @bowl.town.citizens[id].was_set_down }
   claim every id, citizen in @bowl.town.citizens {
     citizen.was_set_down or not (old @bowl).town.citizens[id].was_set_down
@@ -386,4 +375,31 @@ pub fn Show.let_go(edit self) {
 
 fn dent(edit bowl: Bowl, press: Press, depth: F64) {
   bowl.clay.dent(bowl.spot_at(press.bearing), if press.is_inside { depth } else { -depth })
+}
+
+// The rest of this file is only for claims and tests, and stays apart from the code that it judges.
+
+// What this bowl became, if it has been fired.
+pub fn Phase.pot(self) -> Pot? {
+  match self {
+    :climbing_off(pot) | :entering_kiln(pot) | :front_page(_, :firing(pot)) | :cooling(pot) => pot
+    else => none
+  }
+}
+
+spec fn is_next_bowl(before: Phase, after: Phase) -> Bool {
+  before is :climbing_out | :cooling(_) and after is :rising | :climbing_on
+}
+
+spec fn bowl_time(hand: Hand, elapsed: Int, duration: Int) -> Int {
+  if hand is not :holding(_) { return duration }
+  (elapsed + duration) / slow_motion - elapsed / slow_motion
+}
+
+fn after_thumb(take bowl: Bowl, hand: Hand, duration: Int) -> Bowl {
+  if hand is :pressing(press) {
+    dent(edit bowl, press, dent_per_second * F64(duration) / 1000.0)
+  }
+
+  bowl
 }
