@@ -6,13 +6,17 @@ import ../scene/sheet
 import ./inks
 
 // The pixels are kept from frame to frame, since they're three megabytes.
-pub type Plate { pixels: ImageData, pub readonly canvas: OffscreenCanvas }
+pub type Plate { pixels: ImageData, canvas: OffscreenCanvas }
 
 pub fn Plate.new() -> Plate {
   Plate {
     pixels: ImageData(sheet.width, sheet.height),
     canvas: OffscreenCanvas(sheet.width, sheet.height),
   }
+}
+
+pub fn Plate.on_restored(self, tell: later nonblocking fn()) {
+  @canvas.on_contextrestored(_ => tell())
 }
 
 pub fn Plate.print(self, pen: CanvasRenderingContext2D, screen: Screen) {

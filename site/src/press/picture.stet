@@ -21,9 +21,15 @@ import ./inks
 import ./marks
 import ./sprites { Sprites }
 
-pub type Printer { pub readonly plate: Plate, pub readonly sprites: Sprites }
+pub type Printer { plate: Plate, sprites: Sprites }
 
 pub fn Printer.new() -> Printer { Printer { plate: Plate(), sprites: Sprites() } }
+
+// Calls back whenever the browser has restored one of the printer's own canvases.
+pub fn Printer.on_restored(self, tell: later nonblocking fn()) {
+  @plate.on_restored(tell)
+  @sprites.on_restored(tell)
+}
 
 pub fn Printer.print_live(
   self,

@@ -11,7 +11,7 @@ const foot_line = 48.0
 const sharpness = 2.5
 
 // A sheet with a column for each trade, one more for the piano, and a row for each stance.
-pub type Sprites { pub readonly canvas: HTMLCanvasElement }
+pub type Sprites { canvas: HTMLCanvasElement }
 
 const piano_column = Trade.all.size
 
@@ -23,8 +23,16 @@ pub fn Sprites.new() -> Sprites {
   sprites
 }
 
+// The sheet comes back blank, so it's drawn again before anyone is told.
+pub fn Sprites.on_restored(self, tell: later nonblocking fn()) {
+  @canvas.on_contextrestored(_ => {
+    @draw_sheet()
+    tell()
+  })
+}
+
 // The sheet has to be blank, as it is when it's new or has just been restored.
-pub fn Sprites.draw_sheet(self) {
+fn Sprites.draw_sheet(self) {
   pen = @canvas.get_context("2d") else panic("the sheet has a 2D context")
   for stance in Stance.all {
     draw_cell(pen, piano_column, stance, wardrobe.piano)

@@ -3,6 +3,7 @@ import browser
 import widgets/dialog
 import ../hand
 import ../press/clipping
+import ../press/shop
 import ../rules/editor { Charge }
 import ../rules/show { Ending }
 import ../rules/story { Story }
@@ -10,7 +11,6 @@ import ../scene/wardrobe
 import ../saves
 import ../session
 import ./portrait { Portrait }
-import ./stage
 
 // How long style.css takes to bring the paper in, unless the device asks for less motion.
 const entrance = 1450ms
@@ -63,7 +63,7 @@ pub view FrontPage(charge: Charge, ending: Ending) {
         <figure>
           <canvas
             id="evidence"
-            key={stage.restorations}
+            key={shop.restorations}
             width="1920"
             height="1440"
             role="img"
@@ -106,5 +106,5 @@ fn save_clipping(news: Story) {
 fn develop(canvas: HTMLCanvasElement, charge: Charge, ending: Ending) {
   pen = canvas.get_context("2d") else return
   pen.scale(2, 2)
-  stage.printer.print_evidence(pen, session.current, hand.aim, charge.accused.person.id, ending)
+  shop.printer.print_evidence(pen, session.current, hand.aim, charge.accused.person.id, ending)
 }

@@ -1,9 +1,9 @@
 // The shelf, with a place for each order.
 import browser
+import ../press/shop
 import ../rules/orders { Order, Pot, in_turns }
 import ../scene/camera
 import ../saves
-import ./stage
 
 // A pot is printed small and cut from the middle of the picture, so that its dots stay coarse.
 const pot_scale = 0.46
@@ -18,7 +18,7 @@ pub view Pots() {
         <li>
           if saves.best_pots.get(order) is some(pot) {
             <canvas
-              key={(pot.tenths, stage.restorations)}
+              key={(pot.tenths, shop.restorations)}
               width={2.0 * width}
               height={2.0 * height}
               role="img"
@@ -41,5 +41,5 @@ pub view Pots() {
 fn develop(canvas: HTMLCanvasElement, pot: Pot) {
   pen = canvas.get_context("2d") else return
   pen.set_transform(2, 0, 0, 2, width - camera.width, height - camera.height)
-  stage.printer.print_pot(pen, pot, pot_scale)
+  shop.printer.print_pot(pen, pot, pot_scale)
 }

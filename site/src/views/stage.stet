@@ -4,7 +4,7 @@ import ../adviser
 import ../clock
 import ../hand
 import ../press/marks
-import ../press/picture { Printer }
+import ../press/shop
 import ../rules/advice { Advice }
 import ../rules/bulletin
 import ../rules/census { people }
@@ -15,28 +15,11 @@ import ../scene/reach { Pointing }
 import ../session
 import ./docket { Docket }
 
-pub var printer = Printer()
-
-// When a browser's graphics restart, it gives each canvas back blank, one at a time. Every picture
-// is printed again whenever this changes, since it may have been printed from one that was still
-// lost.
-pub var restorations = 0
-
-fn count_restorations() {
-  // The event doesn't bubble, and the printer's own canvases aren't on the page.
-  document.on_contextrestored(_ => @restorations += 1, capture: true)
-  @printer.plate.canvas.on_contextrestored(_ => @restorations += 1)
-  @printer.sprites.canvas.on_contextrestored(_ => {
-    @printer.sprites.draw_sheet()
-    @restorations += 1
-  })
-}
-
 pub view Stage() {
   live news = bulletin.latest(session.current)
   live is_basin = session.current.job.order == :basin
 
-  <figure class="stage" on.mount={count_restorations()}>
+  <figure class="stage">
     <h2 class="bulletin"><span>"Latest"</span><b>{@news}</b></h2>
     <div class="frame">
       <canvas
@@ -104,7 +87,7 @@ fn fingerprint(canvas: HTMLCanvasElement) -> Fingerprint {
     pointing: hand.tagged(),
     advice: adviser.suggestion,
     width: canvas.width,
-    restorations: @restorations,
+    restorations: shop.restorations,
   }
 }
 
@@ -123,7 +106,7 @@ fn animate(canvas: HTMLCanvasElement) {
     // The cue comes first, since nobody who's under it gets a name tag.
     cue = marks.push_cue(pen, session.current.bowl, adviser.suggestion)
     hand.see_cue(cue)
-    @printer.print_live(pen, session.current, hand.aim, hand.tagged(), adviser.suggestion, cue)
+    shop.printer.print_live(pen, session.current, hand.aim, hand.tagged(), adviser.suggestion, cue)
   }
 }
 
