@@ -1,11 +1,12 @@
-// The press has two inks, and the editor has a blue pencil. style.css uses the same colors.
+// The palette's colors and the paper's typefaces, as a canvas takes them.
 import browser
+import ../scene/palette
 import ../scene/wardrobe { Fill }
 
-pub const paper = "#f1e8d2"
-pub const black = "#1f1b18"
-pub const red = "#d63d1f"
-pub const pencil = "#1456c4"
+pub const paper = palette.paper.css()
+pub const black = palette.black_ink.css()
+pub const red = palette.red_ink.css()
+pub const pencil = palette.pencil.css()
 
 pub const text_face = "Georgia, 'Times New Roman', 'Liberation Serif', serif"
 

@@ -6,6 +6,7 @@ import ../rules/vector { Vector }
 import ./camera
 import ./cast { Figure }
 import ./pose { Pose, lip }
+import ./surface
 
 // The pointer aims at a place in the picture. The keys pick a citizen, and follow them about.
 pub type Pointing = nowhere | at_aim | at_citizen(Id)
@@ -44,7 +45,8 @@ pub fn figure_at(figures: [Figure], aim: Vector) -> Figure? {
 // Where a label for the inside of the wall at this spot goes, if the camera sees all of it over the
 // near rim and under the far one. Anywhere else, a press on it could dent the clay inward.
 pub fn place_inside(pose: Pose, spot: Spot, half_size: Vector) -> Vector? {
-  middle = pose.point(spot, 0.81, 0.62).in_picture()
+  (radius, level) = surface.label_ring
+  middle = pose.point(spot, radius, level).in_picture()
   for degrees in 0..360 by 3 {
     edge = pose.point(degrees * degree, 1.0 - lip, 1.0)
     away = edge.in_picture() - middle

@@ -1,18 +1,14 @@
 // Stamps a screen's dots into pixels. That's several times quicker than having a canvas fill ten
 // thousand circles.
 import math { pi }
+import ./camera
 import ./halftone { Screen, columns, pitch, row_gap, rows }
+import ./palette { Color, black_ink, paper, red_ink }
 
 // The sheet is larger than the picture, so that no dot runs off its edge.
 pub const margin = 20
-pub const width = 960 + 2 * margin
-pub const height = 720 + 2 * margin
-
-data Color { red: i32, green: i32, blue: i32 }
-
-const paper = Color { red: 0xf1, green: 0xe8, blue: 0xd2 }
-const black_ink = Color { red: 0x1f, green: 0x1b, blue: 0x18 }
-const red_ink = Color { red: 0xd6, green: 0x3d, blue: 0x1f }
+pub const width = camera.width.to_int_clamped() + 2 * margin
+pub const height = camera.height.to_int_clamped() + 2 * margin
 
 // The red dots fall between the black ones, and a little out of register.
 const red_shift = 5

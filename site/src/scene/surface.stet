@@ -9,10 +9,13 @@ import ./pose { Pose, lip }
 
 const staves = 72
 
+// The ring of the profile that's well up the inside of the wall, and so is where a label goes.
+pub const label_ring = (0.81, 0.62)
+
 // The bowl's cross-section, as (reach, level). It runs from the middle of the floor up the inside,
 // over the rim, and down the outside to the foot.
 const profile: List<(F64, F64)> = [
-  (0.01, 0.08), (0.25, 0.1), (0.45, 0.19), (0.6, 0.31), (0.72, 0.46), (0.81, 0.62), (0.87, 0.78),
+  (0.01, 0.08), (0.25, 0.1), (0.45, 0.19), (0.6, 0.31), (0.72, 0.46), label_ring, (0.87, 0.78),
   (0.9, 0.9), (0.915, 0.98), (1.0 - lip, 1.0), (1.0, 1.0), (1.0 + lip, 1.0), (1.085, 0.95),
   (1.03, 0.9), (0.98, 0.76), (0.92, 0.6), (0.83, 0.44), (0.71, 0.28), (0.56, 0.15), (0.44, 0.07),
   (0.47, 0.0),
