@@ -1,6 +1,6 @@
 import test_tabs { BrowserTab, TestColor, becomes_true, css, open_blank_tab, wait }
+import ./rules/fixtures { make_spout }
 import ./rules/notables
-import ./rules/orders
 import ./rules/show { Show }
 import ./rules/vector { Vector }
 import ./scene/pose { Pose }
@@ -105,7 +105,7 @@ pub fn make_jug(tab: BrowserTab) -> Show {
   var replay = Show(1, order: :jug)
   tab.click("Jug")
   for _ in 0..3 { tab.press("o") }
-  orders.make_spout(edit replay)
+  make_spout(edit replay)
   tab.press("p")
   tend(tab, edit replay, 34)
   replay

@@ -1,21 +1,8 @@
-import ./census { Trade, first_of, people }
+import ./census { first_of, people }
 import ./deeds
+import ./visitors { move_heaviest }
 
 const minute = 60_000
-const heavies = [Trade.cow, Trade.tuba_player, Trade.piano_mover, Trade.strongwoman]
-
-// Every four seconds, lifts the heavy party that's doing the most harm, and sets it down this many
-// degrees from the light side.
-fn Bowl.tend(edit self, seconds: Int, miss: Int = 0) {
-  for _ in 0..seconds / 4 {
-    id = heavies.map(first_of).max_by(id => @gain_from_moving(id).to_int_clamped())
-      else panic("there are four")
-    @town.lift(id)
-    @run(400)
-    @town.set_down(id, rim.wrap(@light_side() + miss * degree))
-    @run(3600)
-  }
-}
 
 fn deserted(take clay: Clay) -> Bowl {
   var bowl = Bowl { clay, town: Town(1) }
@@ -179,7 +166,7 @@ test "the piano lags as far on other bowls too, at every speed from the usual on
 test "moving the right people to the right place calms a panic" {
   var bowl = Bowl(each(1..=4))
   while bowl.town.panic_count() < 60 { bowl.run(100) }
-  bowl.tend(80)
+  move_heaviest(edit bowl, 80)
   expect not bowl.has_flopped() and bowl.town.panic_count() == 0 and bowl.tilt_in_degrees() < 2.0
 }
 
@@ -187,13 +174,13 @@ test "even when nearly everyone is running, it can be done on the slowest wheel"
   var bowl = Bowl(each(1..=4))
   while bowl.town.panic_count() < 150 { bowl.run(100) }
   bowl.speed = slowest
-  bowl.tend(40)
+  move_heaviest(edit bowl, 40)
   expect not bowl.has_flopped() and bowl.town.panic_count() == 0
 }
 
 test "moving them to the wrong place doesn't" {
   var bowl = Bowl(each(1..=4))
-  bowl.tend(80, miss: 180)
+  move_heaviest(edit bowl, 80, miss: 180)
   expect bowl.has_flopped()
 }
 

@@ -1,3 +1,6 @@
+import ./fixtures { at_count, make_spout }
+import ./visitors { keep_level }
+
 test "the bulletin follows a panic as it grows" {
   var show = Show(1), lines = List<Text>()
   show.set_speed(9)  // At the usual speed, a panic may have a lull in it.
@@ -17,7 +20,7 @@ test "the bulletin follows a panic as it grows" {
 }
 
 test "no report of a firing speaks of a flop" {
-  var show = orders.at_count(:porridge_bowl, 30), lines = List<(Text, Text)>()
+  var show = at_count(:porridge_bowl, 30), lines = List<(Text, Text)>()
   expect on_the_count(show, false) == "Fire it, or risk it for a better pot."
   show.fire()
   while not show.is_standing() {
@@ -49,18 +52,18 @@ test "whatever is done, the page explains a lowered count for just three seconds
 ) {
   set_time_limit(120s)
   var show = Show(1), owed = 0
-  orders.keep_level(edit show, 2000)
+  keep_level(edit show, 2000)
   for move in moves {
     (before, began) = (show.job, show.bowl.town.now)
     match move {
-      :turn(length) => orders.keep_level(edit show, 250 * (1 + length % 8))
+      :turn(length) => keep_level(edit show, 250 * (1 + length % 8))
       :dangle(length) => {
         show.lift(50)
         show.advance(250 * (1 + length % 16))
         show.let_go()
       }
       :speed(is_fast) => show.set_speed(if is_fast { 12 } else { 7 })
-      :spout => orders.make_spout(edit show)
+      :spout => make_spout(edit show)
       :pick(order) => show.pick(order)
     }
 
@@ -85,9 +88,9 @@ test "a pick that takes less than the count shows needs no explanation" {
 }
 
 test "the explanation comes before the offer to fire, and ends with a firing or a flop" {
-  var show = orders.at_count(:porridge_bowl, 10)
+  var show = at_count(:porridge_bowl, 10)
   show.set_speed(12)
-  orders.keep_level(edit show, 15_000)
+  keep_level(edit show, 15_000)
   show.pick(:rush_job)
   expect show.can_fire() and on_the_count(show, false) == not_met
   if each(true, false) {

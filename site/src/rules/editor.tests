@@ -1,27 +1,17 @@
 import ./bowl { Bowl, Speed }
-import ./census { Id, Trade, first_of, people }
+import ./census { Id, Trade, people }
+import ./fixtures { town_of_one }
 import ./ground { Ground }
 import ./rim { Spot, degree }
 
-// A town in which just one person has their feet on the rim for two seconds.
-fn town_of_one(trade: Trade) -> Town {
-  var town = Town(1)
-  for person in people {
-    if not person.goes_with(people[first_of(trade)]) { town.lift(person.id) }
-  }
-
-  for _ in 0..100 { town.advance(20, Ground { high_side: 0, tilt: 10 * degree }) }
-  town
-}
-
 test "the only people who moved get the blame, for the worst that they did" {
-  charge = accuse(town_of_one(:piano_mover), [])
+  charge = accuse(town_of_one(:piano_mover, 2000), [])
   expect charge.accused.person.trade == :piano_mover
   expect charge.deed == :stepped(:hauling_piano) and charge.times() == 2000 / 140
 }
 
 test "old news gives way to a fresh charge, but is better than none" {
-  town = town_of_one(:piano_mover)
+  town = town_of_one(:piano_mover, 2000)
   hauled = Deed.stepped(:hauling_piano)
   expect accuse(town, [hauled]).deed == :went_downhill
   expect accuse(town, all_deeds).deed != :climbed_on

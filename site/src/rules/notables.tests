@@ -1,15 +1,5 @@
-import ./rim { degree }
 import ./show { Show }
-
-fn take_advice(edit bowl: Bowl, times: Int) {
-  for _ in 0..times {
-    bowl.run(4000)
-    notable = most_in_the_way(bowl) else continue
-    bowl.town.lift(notable.id())
-    bowl.run(400)
-    bowl.town.set_down(notable.id(), bowl.light_side())
-  }
-}
+import ./visitors { Visitor, frame_rates, take_advice }
 
 test "a visitor who takes the page's advice every four seconds keeps the bowl up" {
   var bowl = Bowl(each(1..=4))
@@ -23,37 +13,6 @@ test "so does one who only begins after watching for twelve seconds" {
   bowl.run(8000)
   take_advice(edit bowl, 20)
   expect not bowl.has_flopped()
-}
-
-// Someone at a screen, who has only the hand to work with.
-pub data Visitor { show: Show, frames_a_second: Int, frames_seen: Int = 0, best_count: Int = 0 }
-
-pub const frame_rates = [10, 30, 60, 144, 240]
-
-// As on the page, frames are timed in whole milliseconds, so at 60 a second they last 16 or 17.
-pub fn Visitor.watch(edit self, duration: Int) {
-  for _ in 0..duration * @frames_a_second / 1000 {
-    before = @frames_seen * 1000 / @frames_a_second
-    @frames_seen += 1
-    @show.advance(@frames_seen * 1000 / @frames_a_second - before)
-    @best_count = max(@best_count, @show.job.tenths())
-  }
-}
-
-// Takes the advice after each `rest`, until the bowl is this old, and lands the party `miss`
-// degrees from the mark. Like anyone, the visitor goes by what the page showed a moment ago.
-pub fn Visitor.tend(edit self, until: Int, rest: Int = 4000, miss: Int = 0) {
-  while @show.is_standing() and @show.bowl.town.now < until {
-    @watch(rest - 1000)
-    advice = most_in_the_way(@show.bowl)
-    @watch(1000)
-    notable = advice else continue
-    @show.lift(notable.id())
-    @watch(1300)
-    bearing = @show.bowl.bearing_of(rim.wrap(@show.bowl.light_side() + miss * degree))
-    @watch(300)
-    @show.set_down(bearing)
-  }
 }
 
 // The clay keeps softening, so no bowl lasts for ever.

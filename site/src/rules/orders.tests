@@ -1,59 +1,19 @@
 import math { pi }
 import ./advice
 import ./census { first_of }
-import ./notables { Notable, Visitor, frame_rates }
+import ./fixtures { at_count, make_spout, run_to_next_bowl }
 import ./rim
-import ./show { Press, Show }
+import ./show { Show }
 import ./story
+import ./visitors { Visitor, frame_rates, jab, keep_level, thumb }
+
+// A pot that no bowl earned. It isn't in fixtures.tests, since only this module may make a Pot.
+pub fn forged_pot(order: Order, tenths: Int, seed: Int) -> Pot {
+  Pot { order, tenths, clay: Clay.thrown(seed) }
+}
 
 fn Show.count(self) -> Text { in_turns(@job.tenths()) }
 fn Show.hitch(self) -> Hitch? { @job.order.hitch(@bowl) }
-
-fn jab(edit show: Show, bearing: F64, is_inside: Bool) {
-  show.press(Press { bearing, is_inside })
-  show.let_go()
-}
-
-pub fn make_spout(edit show: Show) {
-  for _ in 0..3 { jab(edit show, pi / 2.0, true) }
-}
-
-// Takes the advice every second, with no time lost in the air, for this many milliseconds.
-pub fn keep_level(edit show: Show, duration: Int) {
-  for start in 0..duration by 1000 {
-    if notables.most_in_the_way(show.bowl) is some(notable) {
-      show.lift(notable.id())
-      show.set_down(show.bowl.bearing_of(show.bowl.light_side()))
-    }
-
-    show.advance(min(1000, duration - start))
-  }
-}
-
-// A show whose count has just reached this many tenths.
-pub fn at_count(order: Order, tenths: Int, seed: Int = 1) -> Show {
-  var show = Show(seed, order: order)
-  if order == :jug { make_spout(edit show) }
-  show.set_speed(max(bowl.usual_speed, order.least_speed))
-  while show.job.tenths() < tenths {
-    expect show.is_standing()
-    if order == :basin {
-      thumb(edit show, show.bowl.town.now / 500)
-    } else {
-      keep_level(edit show, 1)
-    }
-
-    show.advance(490)
-  }
-
-  show
-}
-
-// Presses outward at the mark and inward across from it by turns, while the bowl is out of balance.
-fn thumb(edit show: Show, presses: Int) {
-  mark = show.bowl.bearing_of(advice.on(show)?.mark(show.bowl) else return)
-  if presses % 2 == 0 { jab(edit show, mark, true) } else { jab(edit show, mark + pi, false) }
-}
 
 // On how many of bowls 0 to 11 the count reaches three.
 fn bowls_filled(order: Order, frames_a_second: Int, play: fn(edit Visitor)) -> Int {
@@ -390,12 +350,6 @@ test "bowl 7 flops just as it always did, whichever orders are picked" {
   expect picky.bowl.town.citizens.sum(it => (it.person.id + 1) * it.spot) == sum_of_places
   expect picky.phase is :front_page(charge, _) and story.flop_headline(charge) == headline
 
-  picky.put_down_paper()
-  while not picky.is_standing() { picky.advance(frame) }
+  run_to_next_bowl(edit picky, frame: frame)
   expect picky.job == Job(last_picked)
-}
-
-// Only a test can make a pot that no bowl earned.
-pub fn forged_pot(order: Order, tenths: Int, seed: Int) -> Pot {
-  Pot { order, tenths, clay: Clay.thrown(seed) }
 }

@@ -1,4 +1,5 @@
-import ./orders { at_count, forged_pot }
+import ./fixtures { at_count }
+import ./orders { forged_pot }
 
 test "each place holds the first of the best pots for its order" (firings: List<(Order, u8)>) {
   var shelf = Shelf(), pots = List<Pot>()

@@ -1,16 +1,13 @@
 import ./census { first_of, people }
-import ./orders { at_count }
+import ./fixtures { at_count, in_a_panic, run_to_front_page, run_to_next_bowl }
 import ./rim
 import ./story
-
-fn Show.run_until(edit self, is_done: fn(Phase) -> Bool) {
-  while not is_done(@phase) { @advance(100) }
-}
+import ./visitors { keep_level }
 
 fn at_front_page(seed: Int) -> Show {
   var show = Show(seed)
   show.set_speed(bowl.fastest)
-  show.run_until(phase => phase is :front_page(_, _))
+  run_to_front_page(edit show)
   show
 }
 
@@ -32,11 +29,11 @@ test "everyone is on the next bowl, even a cow who was in the air when the last 
   var show = Show(1)
   show.set_speed(bowl.fastest)
   show.lift(first_of(:cow))
-  show.run_until(phase => phase is :front_page(_, _))
+  run_to_front_page(edit show)
   show.put_down_paper()
   show.put_down_paper()
   expect show.phase == :landing
-  show.run_until(phase => phase is :standing)
+  run_to_next_bowl(edit show)
   expect show.bowl.town.citizens.map(citizen => citizen.person) == people
   expect show.held_count() == 0 and show.hand == :empty and show.bowl.clay.worst_sag() == 0.0
 }
@@ -48,9 +45,8 @@ test "each bowl has a shape of its own, and the wheel keeps its speed" {
     shape = show.bowl.clay.panels.map(panel => panel.radius())
     expect not shapes.has(shape) and show.bowl.speed == bowl.fastest
     shapes.push(shape)
-    show.run_until(phase => phase is :front_page(_, _))
-    show.put_down_paper()
-    show.run_until(phase => phase is :standing)
+    run_to_front_page(edit show)
+    run_to_next_bowl(edit show)
   }
 }
 
@@ -77,12 +73,6 @@ test "on a wheel that has turned, a party lands under the hand, or goes back whe
   expect show.bowl.town.citizens[id].was_lifted
 }
 
-fn in_a_panic(seed: Int) -> Show {
-  var show = Show(seed)
-  while show.bowl.town.panic_count() < 50 { show.advance(100) }
-  show
-}
-
 fn Show.carry(edit self, id: Id, bearing: F64) {
   @lift(id)
   @set_down(bearing)
@@ -94,12 +84,12 @@ fn Show.a_runner(self) -> Id {
 }
 
 test "lifting a runner, the band and the piano, and putting them back, changes nothing" {
-  var untouched = in_a_panic(7)
+  var untouched = in_a_panic(7, 50)
   var show = copy untouched
   for id in [show.a_runner(), first_of(:drummer), first_of(:piano_mover)] { show.lift(id) }
   show.let_go()
-  show.run_until(phase => phase is :front_page(_, _))
-  untouched.run_until(phase => phase is :front_page(_, _))
+  run_to_front_page(edit show)
+  run_to_front_page(edit untouched)
   expect show.bowl.town.now == untouched.bowl.town.now and show.spots() == untouched.spots()
 
   (:front_page(charge, _), :front_page(usual, _)) =
@@ -132,7 +122,7 @@ test "whoever is put straight back, and whenever, everyone goes where they would
 }
 
 test "however long a runner dangles, she's put back with her spot, her home and her errand" {
-  var show = in_a_panic(7)
+  var show = in_a_panic(7, 50)
   id = show.a_runner()
   before = show.bowl.town.citizens[id]
   show.lift(id)
@@ -219,7 +209,7 @@ test "the editor varies his charges" {
   for _ in 0..5 {
     if show.phase is :front_page(charge, _) { _ = deeds.add(charge.deed) }
     show.put_down_paper()
-    show.run_until(phase => phase is :front_page(_, _))
+    run_to_front_page(edit show)
   }
 
   expect deeds.size >= 4
@@ -233,7 +223,7 @@ test "the cow and the strongwoman never step, and aren't blamed, wherever they'r
     for id in ballast { show.carry(id, bearing) }
   }
 
-  show.run_until(phase => phase is :front_page(_, _))
+  run_to_front_page(edit show)
   for id in ballast { expect show.bowl.town.citizens[id].stepped_at == 0 }
   expect show.phase is :front_page(charge, _) and not ballast.has(charge.accused.person.id)
 }
@@ -245,7 +235,7 @@ test "short of three steady turns, firing does nothing, and nothing ever fires b
   show.fire()
   expect show.phase == :standing and show.hand == before.hand and show.job == before.job
   show.let_go()
-  orders.keep_level(edit show, 20_000)
+  keep_level(edit show, 20_000)
   expect show.job.tenths() > 50 and show.phase == :standing and show.phase.pot() is none
 }
 
@@ -303,9 +293,8 @@ test "each order leads to the next, and the fourth to the first" {
 
   var show = at_count(order, 30)
   show.fire()
-  show.run_until(phase => phase is :front_page(_, _))
-  show.put_down_paper()
-  show.run_until(phase => phase is :standing)
+  run_to_front_page(edit show)
+  run_to_next_bowl(edit show)
   expect show.job == Job(next)
 }
 

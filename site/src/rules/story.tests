@@ -1,9 +1,7 @@
 import ./census { Trade, first_of, people }
-import ./ground { Ground }
+import ./fixtures { at_count, run_to_front_page, town_of_one }
 import ./orders
-import ./rim
 import ./show { Show }
-import ./town { Town }
 
 // Only the band is left on the rim, where it takes a step every 140 ms for a minute.
 fn band_practice() -> Bowl {
@@ -39,16 +37,7 @@ test "each trade makes the headline for its own errand" {
   )
 
   // They're alone on the rim for ten seconds. The band's beat is 140 ms, and the sleepwalker's 106.
-  var town = Town(1)
-  for person in people {
-    if not person.goes_with(people[first_of(trade)]) { town.lift(person.id) }
-  }
-
-  for _ in 0..500 {
-    town.advance(20, Ground { high_side: 0, tilt: 10 * rim.degree })
-  }
-
-  expect flop_headline(editor.accuse(town, [])) == words
+  expect flop_headline(editor.accuse(town_of_one(trade, 10_000), [])) == words
 }
 
 test "all through a panic, the story names the last to step, and gives each deed its own count" {
@@ -91,7 +80,7 @@ test "when everyone has been lifted, nobody is charged with it, and the paper de
     show.set_down(show.bowl.bearing_of(show.bowl.town.middle_of_party(person.id)))
   }
 
-  while show.phase is not :front_page(_, _) { show.advance(100) }
+  run_to_front_page(edit show)
   :front_page(charge, ending) = show.phase else panic("the paper is out")
   story = of(show.bowl, charge, ending)
   for line in story.other_charges + [story.headline] { expect not line.contains("by air") }
@@ -122,10 +111,10 @@ expect report(:turned_round, 2) == "changed direction twice"
 expect report(:went_downhill, 1) == "took 1 step downhill"
 
 test "the paper says that a fired bowl survived despite the last to step, and gives their deeds" {
-  var show = orders.at_count(:jug, 34)
+  var show = at_count(:jug, 34)
   last = show.bowl.town.last_to_step()
   show.fire()
-  while show.phase is not :front_page(_, _) { show.advance(100) }
+  run_to_front_page(edit show)
   :front_page(charge, ending) = show.phase else panic("the paper is out")
   story = of(show.bowl, charge, ending)
   expect story.kicker == "Fired after 3.4 steady turns"
@@ -138,20 +127,11 @@ test "the paper says that a fired bowl survived despite the last to step, and gi
 }
 
 test "whoever is blamed for a firing, nothing that's printed suggests a flop" {
-  var show = orders.at_count(each(orders.Order.all), 30)
+  var show = at_count(each(orders.Order.all), 30)
   show.fire()
   pot = show.phase.pot() else panic("it was fired")
   for trade in Trade.all {
-    var town = Town(1)
-    for person in people {
-      if not person.goes_with(people[first_of(trade)]) { town.lift(person.id) }
-    }
-
-    for _ in 0..10 {
-      town.advance(20, Ground { high_side: 0, tilt: 10 * rim.degree })
-    }
-
-    story = of(show.bowl, editor.accuse(town, []), :firing(pot))
+    story = of(show.bowl, editor.accuse(town_of_one(trade, 200), []), :firing(pot))
     lines =
       story.paragraphs + [story.kicker, story.headline, story.deck, story.caption, story.editorial]
     for word in ["flop", "collapse", "gave way", "fell", "unhurt", "more to help"] {

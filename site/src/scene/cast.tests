@@ -1,6 +1,6 @@
 import ../rules/bowl
 import ../rules/census { first_of }
-import ../rules/orders { at_count }
+import ../rules/fixtures { at_count, in_a_panic }
 
 fn figure_of(show: Show, trade: Trade, aim: Vector = Vector {}) -> Figure {
   figures(show, aim).first_where(figure => figure.trade == trade) else panic("they're missing")
@@ -65,8 +65,7 @@ test "a nun who was caught in mid-stride is drawn where she's put" {
 }
 
 test "whoever is set down stands just there, wherever in a step they were caught" {
-  var show = Show(1)
-  while show.bowl.town.panic_count() < 150 { show.advance(100) }
+  var show = in_a_panic(1, 150)
   show.advance(each(0, 35, 70, 105))
   for id in 0..200 {
     show.lift(id)

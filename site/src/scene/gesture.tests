@@ -1,4 +1,4 @@
-import ../rules/orders
+import ../rules/fixtures { at_count }
 import ../rules/rim { degree }
 import ./camera
 import ./cue { at_spot }
@@ -29,7 +29,7 @@ test "a cue takes a press anywhere on its mark's stroke or its words, and none t
 type Ending = pointer_leaves | press_elsewhere | two_seconds_pass | another_order | firing
 
 test "a push can be repeated after its cue has gone, until the visitor or the wheel moves on" {
-  var show = orders.at_count(:basin, 30)
+  var show = at_count(:basin, 30)
   (cue, elsewhere) = (cue_of(show), Vector { x: 480.0, y: 520.0 })
   var gesture = Gesture { printed_cue: cue }
   expect gesture.press(show, 1, cue.words) == :press(cue.press)

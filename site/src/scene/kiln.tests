@@ -1,4 +1,5 @@
-import ../rules/orders { at_count }
+import ../rules/fixtures { at_count }
+import ../rules/orders
 import ../rules/rim { degree }
 import ./cast
 

@@ -1,5 +1,6 @@
 import ../rules/bowl { Bowl, posed }
 import ../rules/census { first_of }
+import ../rules/fixtures { in_a_panic }
 import ../rules/show { Show }
 import ./surface { Surface }
 
@@ -11,9 +12,8 @@ test "pointing near the cow catches the cow and not her neighbors, and the sky c
 }
 
 test "going either way round, the keys point at every citizen, even in a crush" {
-  var show = Show(1), pointing = Pointing.nowhere, seen = Set<Int>()
-  runners = each(0, 160)
-  while show.bowl.town.panic_count() < runners { show.advance(100) }
+  show = in_a_panic(1, each(0, 160))
+  var pointing = Pointing.nowhere, seen = Set<Int>()
   (figures, places) = (cast.figures(show, Vector {}), each(1, -1))
   for _ in 0..200 {
     pointing.move_along(show.bowl, places)

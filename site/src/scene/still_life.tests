@@ -1,4 +1,4 @@
-import ../rules/orders { at_count }
+import ../rules/fixtures { at_count }
 import ../rules/rim { degree }
 
 test "a pot is drawn in its own shape, with its spout turned to the right and in red" {

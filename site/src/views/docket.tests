@@ -1,6 +1,6 @@
 import test_tabs { BrowserTab, css, wait }
 import ../helpers { count, open_still_page, order, remark }
-import ../rules/orders
+import ../rules/fixtures { make_spout }
 import ../rules/show { Show }
 
 with test_tabs
@@ -101,7 +101,7 @@ test "a paused jug says that it has lost its spout, and nothing fires or resumes
   var replay = Show(1, order: :jug)
   tab.click("Jug")
   for _ in 0..3 { tab.press("o") }
-  orders.make_spout(edit replay)
+  make_spout(edit replay)
 
   // Six slow seconds don't count, and so the spout is back within the keys' reach at 3.4.
   tab.type("Speed", "6")

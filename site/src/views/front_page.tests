@@ -1,6 +1,7 @@
 import test_tabs { BrowserTab, TestColor, becomes_true, css, wait }
 import ../helpers { open_front_page, readings }
 import ../keys
+import ../rules/fixtures { run_to_front_page }
 import ../rules/show { Show }
 import ../rules/vector { Vector }
 import ../scene/cast
@@ -58,7 +59,7 @@ test "the paper names and circles whoever stepped last in a replay of the same b
   set_time_limit(120s)
   var replay = Show(7)
   replay.set_speed(16)
-  while replay.phase is not :front_page(_, _) { replay.advance(250) }
+  run_to_front_page(edit replay, frame: 250)
   last = replay.bowl.town.last_to_step()
   expect replay.bowl.town.citizens.all(other => other.stepped_at <= last.stepped_at)
 

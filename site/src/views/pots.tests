@@ -1,6 +1,7 @@
 import json
 import test_tabs { BrowserTab, css, wait }
 import ../helpers { open_still_page, play_along }
+import ../rules/fixtures { at_count }
 import ../rules/orders { forged_pot }
 import ../rules/shelf { Shelf }
 import ../rules/show { Show }
@@ -107,7 +108,7 @@ test "a jug's spout stands out on the shelf, where a round pot leaves bare paper
   wait(250ms)
   expect tab.name_of(css(".shelf canvas")) == "A pot" and ink_at_spout(tab) == 0
 
-  var show = orders.at_count(:jug, 34)
+  var show = at_count(:jug, 34)
   show.fire()
   tab.store(:local, "shelf", shelf_of([show.phase.pot() else panic("it was fired")]))
   wait(250ms)
