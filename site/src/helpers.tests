@@ -40,6 +40,15 @@ pub fn point(tab: BrowserTab, x: F64, y: F64) {
   tab.point_at(stage(), on_screen(tab, x), on_screen(tab, y))
 }
 
+// Gives the bulletin for the moment that the button was down.
+pub fn click_at(tab: BrowserTab, at: Vector) -> Text {
+  point(tab, at.x, at.y)
+  tab.pointer_down()
+  news = bulletin(tab)
+  tab.pointer_up()
+  news
+}
+
 pub const pencil = TestColor { r: 20, g: 86, b: 196, a: 255 }
 
 pub fn color_at(tab: BrowserTab, at: Vector) -> TestColor {
@@ -51,11 +60,15 @@ pub fn has_label(tab: BrowserTab, at: Vector) -> Bool {
   [-50.0, 0.0, 50.0].all(x => color_at(tab, at + Vector { x, y: -12.0 }) == pencil)
 }
 
+pub fn wait_for_paper(tab: BrowserTab, within: Duration = 8s) {
+  expect becomes_true(within, () => tab.count(css(".front-page")) == 1)
+}
+
 // Sets a still page going at full speed, until the front page comes.
-pub fn wreck_bowl(tab: BrowserTab) {
+pub fn wreck_bowl(tab: BrowserTab, within: Duration = 40s) {
   tab.type("Speed", "16")
   tab.click("Resume")
-  expect becomes_true(40s, () => tab.count(css(".front-page")) == 1)
+  wait_for_paper(tab, within: within)
 }
 
 // With less motion, the front page comes without spinning, and can be read at once.
@@ -74,13 +87,22 @@ pub fn remark(tab: BrowserTab) -> Text { tab.texts(css(".remark")).join("") }
 pub fn order(tab: BrowserTab) -> Text { tab.texts(css(".orders [aria-pressed=true]")).join("") }
 
 // Lets the page run, and keeps a replay in step with its four frames a second.
-pub fn play_along(edit replay: Show, frames: Int) {
+pub fn play_frames(edit replay: Show, frames: Int) {
   wait(250ms * frames)
   for _ in 0..frames { replay.advance(250) }
 }
 
+// Clicks the blue mark, to set down whoever is held. The replay says where that is, since the page
+// only draws it.
+pub fn set_down_at_mark(tab: BrowserTab, edit replay: Show) {
+  mark = Pose(replay.bowl).rim_at(replay.bowl.light_side())
+  _ = click_at(tab, mark)
+  replay.set_down(replay.bowl.bearing_of(reach.nearest_spot(Pose(replay.bowl), mark)))
+}
+
 // Takes the advice every two seconds, on a running page and in its replay, until the count has
-// reached this many tenths.
+// reached this many tenths. Unlike the visitors of rules/visitors.tests, it works the page's own
+// keys and pointer. It loses no time in the air, so that a test gets its count soon.
 pub fn tend(tab: BrowserTab, edit replay: Show, tenths: Int) {
   while replay.job.tenths() < tenths { tend_for_a_frame(tab, edit replay) }
 }
@@ -90,14 +112,10 @@ pub fn tend_for_a_frame(tab: BrowserTab, edit replay: Show) {
   if replay.bowl.town.now % 2000 == 0 and notables.most_in_the_way(replay.bowl) is some(notable) {
     tab.press("{Int(notable) + 1}")
     replay.lift(notable.id())
-    mark = Pose(replay.bowl).rim_at(replay.bowl.light_side())
-    point(tab, mark.x, mark.y)
-    tab.pointer_down()
-    tab.pointer_up()
-    replay.set_down(replay.bowl.bearing_of(reach.nearest_spot(Pose(replay.bowl), mark)))
+    set_down_at_mark(tab, edit replay)
   }
 
-  play_along(edit replay, 1)
+  play_frames(edit replay, 1)
 }
 
 // Sets a still page for bowl 1 going as a jug, and tends it until its count is 3.4.
@@ -109,8 +127,4 @@ pub fn make_jug(tab: BrowserTab) -> Show {
   tab.press("p")
   tend(tab, edit replay, 34)
   replay
-}
-
-pub fn wait_for_paper(tab: BrowserTab) {
-  expect becomes_true(8s, () => tab.count(css(".front-page")) == 1)
 }

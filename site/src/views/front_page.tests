@@ -1,4 +1,4 @@
-import test_tabs { BrowserTab, TestColor, becomes_true, css, wait }
+import test_tabs { BrowserTab, becomes_true, css, wait }
 import ../helpers { open_front_page, readings }
 import ../keys
 import ../rules/fixtures { run_to_front_page }
@@ -76,7 +76,7 @@ test "the paper names and circles whoever stepped last in a replay of the same b
   on_ring = cast.find(cast.figures(replay, Vector {}), last.person.id).middle()
     + Vector { x: 51.5, y: -37.5 }
   at = on_ring * (tab.bounding_box(css("#evidence")).width / 960.0)
-  expect tab.color_at(css("#evidence"), at.x, at.y) == TestColor { r: 20, g: 86, b: 196, a: 255 }
+  expect tab.color_at(css("#evidence"), at.x, at.y) == helpers.pencil
 }
 
 test "left alone, bowl 7 flops after 8.6 turns, and the baker took the last step" {
@@ -268,9 +268,7 @@ test "a bowl that flops with the cow in the hand lets go of her, and the paper d
   set_time_limit(240s)
   tab = helpers.open_still_page(address: "/?bowl=7")
   tab.click("Lift the cow")
-  tab.type("Speed", "16")
-  tab.click("Resume")
-  expect becomes_true(60s, () => tab.count(css(".front-page")) == 1)
+  helpers.wreck_bowl(tab, within: 60s)
   expect tab.texts(css(".kicker")) == ["Bowl flops after 2.8 turns"]
   expect tab.texts(css(".headline")) == ["Inspector made for where trouble used to be"]
   expect tab.texts(css(".deck"))[0].starts_with("Mortimer Hobnail, ")

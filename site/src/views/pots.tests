@@ -1,6 +1,6 @@
 import json
 import test_tabs { BrowserTab, css, wait }
-import ../helpers { open_still_page, play_along }
+import ../helpers { open_still_page, play_frames }
 import ../rules/fixtures { at_count }
 import ../rules/orders { forged_pot }
 import ../rules/shelf { Shelf }
@@ -26,7 +26,7 @@ fn fire_at(tab: BrowserTab, edit replay: Show, tenths: Int) -> Pot {
   expect replay.bowl.turns < 11.0
   tab.click("Fire it")
   replay.fire()
-  while replay.phase is not :front_page(_, _) { play_along(edit replay, 1) }
+  while replay.phase is not :front_page(_, _) { play_frames(edit replay, 1) }
   replay.phase.pot() else panic("it was fired")
 }
 
@@ -43,7 +43,7 @@ test "the best of three pots survives a reload, and a spoiled shelf takes nothin
     if not pots.is_empty() {
       tab.click("Throw the next bowl")
       replay.put_down_paper()
-      while not replay.is_standing() { play_along(edit replay, 1) }
+      while not replay.is_standing() { play_frames(edit replay, 1) }
     }
 
     pots.push(fire_at(tab, edit replay, tenths))

@@ -1,6 +1,6 @@
 import random
 import test_tabs { BrowserTab, css, wait }
-import ../helpers { color_at, has_label, on_screen, open_still_page, pencil, point }
+import ../helpers { click_at, color_at, has_label, on_screen, open_still_page, pencil, point }
 import ../rules/census { first_of }
 import ../rules/rim { Spot }
 import ../rules/show { Press, Show }
@@ -103,7 +103,7 @@ fn open_basin(seed: Int, frames: Int, width: Int = 1280) -> (BrowserTab, Show) {
   tab.resize(width, 900)
   tab.click("Bishop's basin")
   tab.click("Resume")
-  helpers.play_along(edit replay, frames)
+  helpers.play_frames(edit replay, frames)
   tab.click("Pause")
   wait(1s)
   (tab, replay)
@@ -124,15 +124,6 @@ fn shows_name_tag(tab: BrowserTab, replay: Show, at: Vector) -> Bool {
   wait(250ms)
   margin = figure.middle() - Vector { y: 24.0 * figure.scale + 34.0 }
   [-110.0, 0.0, 110.0].all(x => color_at(tab, margin + Vector { x }) == pencil)
-}
-
-// Gives the bulletin for the moment that the button was down.
-fn click_at(tab: BrowserTab, at: Vector) -> Text {
-  point(tab, at.x, at.y)
-  tab.pointer_down()
-  news = helpers.bulletin(tab)
-  tab.pointer_up()
-  news
 }
 
 const words_on_bowl_3 = Vector { x: 264.0, y: 338.0 }
@@ -307,7 +298,7 @@ test "clicking Push out here every half second fills the basin, with nobody carr
   tab.click("Resume")
   while helpers.count(tab) != "3.0" {
     expect replay.bowl.town.now < 45_000
-    helpers.play_along(edit replay, 2)
+    helpers.play_frames(edit replay, 2)
     spot = replay.bowl.light_side()
     words = Pose(replay.bowl).point(spot, 0.81, 0.62).in_picture()
     if not has_label(tab, words) { continue }

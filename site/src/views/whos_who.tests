@@ -1,12 +1,11 @@
 import test_tabs { BrowserTab, TestColor, css, role, wait }
-import ../helpers { color_at, has_label, open_still_page, pencil, point }
+import ../helpers { color_at, has_label, open_still_page, pencil, play_frames, point }
 import ../rules/bowl { Bowl }
 import ../rules/rim { Spot }
 import ../rules/show { Show }
 import ../rules/vector { Vector }
 import ../scene/camera
 import ../scene/pose { Pose, lip }
-import ../scene/reach
 
 with test_tabs
 
@@ -83,7 +82,7 @@ test "for the basin, the advice is the thumb at the light side, and nobody says 
 fn await_mark(tab: BrowserTab, edit replay: Show, bearing: F64) -> Spot {
   tab.click("Resume")
   while rim.distance(replay.bowl.light_side(), replay.bowl.spot_at(bearing)) > 10 * rim.degree {
-    helpers.play_along(edit replay, 1)
+    play_frames(edit replay, 1)
   }
 
   tab.click("Pause")
@@ -159,7 +158,7 @@ test "the clay that's giving way is labeled once it has sagged past 40%, and not
   replay.set_speed(16)
   tab.click("Resume")
   for least_sag in [0.2, 0.4] {
-    while replay.bowl.clay.worst_sag() <= least_sag { helpers.play_along(edit replay, 1) }
+    while replay.bowl.clay.worst_sag() <= least_sag { play_frames(edit replay, 1) }
 
     // These are in the label's top margin, and are too many to be all on red dots.
     label = Pose(replay.bowl).rim_at(replay.bowl.clay.weakest_spot()) - Vector { y: 84.0 }
@@ -171,30 +170,24 @@ test "the clay that's giving way is labeled once it has sagged past 40%, and not
   }
 }
 
-fn play_along(edit replay: Show, seconds: Int) { helpers.play_along(edit replay, 4 * seconds) }
-
 test "carrying whoever is marked to the blue mark calms a panic on the page itself" {
   set_time_limit(240s)
   tab = open_still_page(address: "/?bowl=11")
   tab.click("Resume")
   var replay = Show(11)
-  while replay.bowl.town.panic_count() < 60 { play_along(edit replay, 1) }
+  while replay.bowl.town.panic_count() < 60 { play_frames(edit replay, 4) }
   expect helpers.bulletin(tab) == "High side not where it was left"
 
-  // The replay says where the mark is, since the page only draws it.
+  // This visitor uses the buttons, and takes a second over each carry and two between them.
   for _ in 0..12 {
     if notables.most_in_the_way(replay.bowl) is some(notable) {
       tab.click("Lift {notable.title}")
       replay.lift(notable.id())
-      play_along(edit replay, 1)
-      mark = Pose(replay.bowl).rim_at(replay.bowl.light_side())
-      point(tab, mark.x, mark.y)
-      tab.pointer_down()
-      tab.pointer_up()
-      replay.set_down(replay.bowl.bearing_of(reach.nearest_spot(Pose(replay.bowl), mark)))
+      play_frames(edit replay, 4)
+      helpers.set_down_at_mark(tab, edit replay)
     }
 
-    play_along(edit replay, 2)
+    play_frames(edit replay, 8)
   }
 
   expect helpers.bulletin(tab) == "Calm on the rim; editor inconsolable"
