@@ -93,6 +93,15 @@ test "a second finger can't make the first drop anyone, and an interrupted touch
   expect helpers.bulletin(tab) == calm
 }
 
+test "a finger can put back someone who would spoil the basin" {
+  tab = open_still_page()
+  tab.tap("Bishop's basin")
+  tab.tap("Lift the cow")
+  tab.tap("Put back")
+  expect tab.count(css(".notables [aria-pressed=true]")) == 0
+  expect helpers.remark(tab) == "Paused, so the count is held."
+}
+
 const thumb_sighted = "Enormous thumb sighted"
 const spoiled = "Someone has been set down on this bowl."
 
