@@ -120,13 +120,9 @@ fn open_at_flash() -> BrowserTab {
   tab
 }
 
-test "Escape, meant to put someone back, doesn't throw away a paper that's yet to be seen" {
-  set_time_limit(120s)
-  tab = open_at_flash()
-  tab.press("escape")
-  expect tab.count(css(".front-page")) == 1
-}
+fn flashes(tab: BrowserTab) -> Text? { tab.attribute(css(".front-page"), "data-flashes") }
 
+// Escape may have been meant to put someone back.
 test "no key puts the paper down while it's spinning in, and then the usual ones do" {
   set_time_limit(120s)
   tab = open_at_flash()
@@ -140,39 +136,9 @@ test "no key puts the paper down while it's spinning in, and then the usual ones
     wait(500ms)
   }
 
+  expect flashes(tab) == "1"
   tab.press(each("escape", "enter", "space"))
   expect helpers.bulletin(tab) == "All 200 climb out unhurt"
-}
-
-fn flashes(tab: BrowserTab) -> Text? { tab.attribute(css(".front-page"), "data-flashes") }
-
-test "five Escapes in the paper's first second make one flash, and the paper lands and stays" {
-  set_time_limit(120s)
-  tab = open_at_flash()
-  for _ in 0..5 {
-    tab.press("escape")
-    wait(150ms)
-  }
-
-  wait(3s)
-  expect tab.bounding_box(css(".front-page[open]")).width == 992.0  // That's its full 62rem.
-  expect flashes(tab) == "1"
-}
-
-test "with Shift held, five Escapes make one flash too" {
-  set_time_limit(120s)
-  tab = open_at_flash()
-  tab.key_down("shift")
-  for _ in 0..5 {
-    tab.press("escape")
-    wait(150ms)
-  }
-
-  tab.key_up("shift")
-  wait(3s)
-  expect tab.count(css(".front-page[open]")) == 1 and flashes(tab) == "1"
-  tab.press("escape")
-  expect tab.count(css(".front-page")) == 0
 }
 
 // Each mix of the modifiers, from "" to "shift+ctrl+alt+meta+".
@@ -190,6 +156,9 @@ test "wherever the focus is, no key or chord, pressed or held, replays the flash
   tab_key = each("tab", "shift+tab")
   for _ in 0..4 {
     for chord in chords() { tab.press("{chord}escape") }
+    tab.key_down("shift")
+    for _ in 0..5 { tab.press("escape") }
+    tab.key_up("shift")
     tab.key_down("escape")
     for _ in 0..3 { tab.key_repeat("escape") }
     tab.key_up("escape")
@@ -204,6 +173,7 @@ test "wherever the focus is, no key or chord, pressed or held, replays the flash
 
   wait(3s)
   expect tab.count(css(".front-page[open]")) == 1 and flashes(tab) == "1"
+  expect tab.bounding_box(css(".front-page[open]")).width == 992.0  // That's its full 62rem.
   tab.press("shift+escape")
   expect tab.count(css(".front-page")) == 0
 }
