@@ -181,6 +181,15 @@ test "for the porridge bowl, that same place names the nurse and lifts her" {
   expect tab.has_text(css("figcaption"), "You have Nellie Fettle by the collar.")
 }
 
+test "a name tag goes in the very frame that brings the basin's advice under the pointer" {
+  set_time_limit(120s)
+  (tab, replay) = open_basin(7, 20)
+  tab.click("Porridge bowl")
+  expect shows_name_tag(tab, replay, mark_on_bowl_7)
+  tab.press_in("Bishop's basin", "enter")
+  expect not shows_name_tag(tab, replay, mark_on_bowl_7)
+}
+
 test "a thumb that's held on the blue mark goes on pushing, until it slides off into the sky" {
   set_time_limit(120s)
   (tab, _) = open_basin(7, 20)
