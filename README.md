@@ -5,15 +5,35 @@ high side, which the wheel has carried off by the time they get there. When it f
 Revolution* circles whoever took the last step, and blames them for something that they really did.
 Keep it steady for long enough, and you can fire it to fill an order.
 
-It's a web page, written in Stet. Stet's pages are experimental, and this one has been tried only in
-Chromium.
+It's a game to play in a browser, written in Stet. Stet's pages are experimental, and this one has
+been tried only in Chromium.
 
-    stet run --watch    # serves it at http://127.0.0.1:8080, and needs Node 22.15 or later
-    stet test           # the page's own tests need Chromium, and --scripts restarts its graphics
-    stet prove
-    stet release        # writes the site to site/dist
+## Starting it
 
-## How to use it
+Run this in the project's top folder, and then open http://127.0.0.1:8080. It needs Node 22.15 or later.
+
+    stet run --watch
+
+## A first game
+
+This game fires a porridge bowl in under a minute. Use a private window, so that no earlier order is
+remembered, and keep the pointer off the picture, since it would move the hand.
+
+1. Open http://127.0.0.1:8080/?bowl=21, and press **P** within three seconds to pause the wheel. If the
+   button already says "Resume", the page started paused, so leave it.
+2. Press **4** to lift the strongwoman, **←** eight times to carry her round, and **↓** to set her down.
+   Her weight now helps to balance the bowl.
+3. Press **2** to lift the band, and **↓** to set it down where it was. That stops it marching for a while.
+4. Press **P** to resume, and watch the count of steady turns under the picture. It reaches 3.0 in about
+   25 seconds, and the page says "Fire it, or risk it for a better pot."
+5. Press **F** before the count passes 3.5. Everyone climbs off, the bowl goes into the kiln, and a
+   front page comes out whose headline begins "Porridge bowl survives despite".
+6. Click "Throw the next bowl". Your pot is on the shelf, and the next order is the jug.
+
+The crowd is chaotic, so who gets the blame depends on your screen and your timing. The rest is tested
+at 4 to 240 frames a second. On other bowls, follow the page's advice as you go.
+
+## How to play
 
 - **Lift anyone** by dragging them, or by one click to lift and another to set down. The five persons
   of weight have buttons too. Time slows while someone dangles. They stay where they're put for
@@ -26,7 +46,7 @@ Chromium.
 - **To calm the bowl,** carry whoever is marked "Move me" to the blue mark. The clay keeps getting
   softer, so no bowl lasts for ever. The most turns that one has lasted, whether it flopped or was
   fired, is the record in the banner, on any screen.
-- **To win,** fill an order and fire it, as below.
+- **To win,** keep the bowl steady for three turns while it has what its order needs, and fire it.
 
 The cow and the strongwoman are the visitor's ballast, so they never step and are never blamed.
 
@@ -38,7 +58,7 @@ that ends in `?bowl=7` always starts with the same bowl. If the device asks for 
 page starts paused and there's no flash. Otherwise the paper takes a second and a half to land, and
 can't be put down sooner.
 
-## Orders, the kiln and the shelf
+### Orders
 
 | Order | What it needs |
 |-|-|
@@ -47,31 +67,13 @@ can't be put down sooner.
 | Bishop's basin | 7 or faster, and nobody ever set down on this bowl. Putting back is forgiven |
 | Rush job | 12 or faster |
 
-- **Steady turns** are those made in a row with the lean under 3° and the order's needs met. Any
-  turning without them sends the count to zero, and so do a flop and a new bowl. The count and the
-  lean are both shown in tenths, rounded down.
-- **Picking a different order keeps the count** if the bowl meets that order's needs, paused or not.
-  Otherwise the count goes to zero, and picking the old order again doesn't bring it back.
-- **Turns that didn't meet the new order aren't kept,** since a pot must have met its order for all the
-  turns that it shows. So three turns at 7 can't be made a rush job by moving the slider to 12 and
-  picking it. If the last two were made at 12, those two are kept. The same goes for a late spout.
-- **A pick that lowers the count that's shown is explained:** "The earlier turns didn't meet this order."
-  That stays until the wheel has turned for three seconds, a different order is picked, or the bowl
-  flops or is fired. They're the bowl's seconds, which a pause stops and a lift slows. If the bowl lacks
-  something that the order needs, the page says that first.
-- **A pause holds the count,** whatever is done to the bowl meanwhile. But the bowl can't be fired while
-  it lacks what its order needs, and the page says what that is. If it's put right before the wheel
-  turns again, it can be fired with the count that it had.
-- **"Fire it"** works while the count is three or more and the bowl has what its order needs, and
-  otherwise does nothing at all. It puts back whoever is held, and resumes a paused page. Everyone
-  climbs off, and the empty bowl goes into the kiln. The paper says that it survived despite whoever
-  took the last step before the firing. The paper, the shelf and the next bowl go by the order that it
-  was fired for.
-- **The next bowl** takes the next order, and the fourth leads to the first. After a flop, the order
-  stands. Each tab has its own order, and a reload takes the one that was saved last.
-- **The shelf** keeps the pot with the most steady turns for each order. Pots are compared by the tenths
-  that they show, and on a tie the older stays. The pot, its back issue and the next order are saved
-  when the paper comes out.
+You can pick any order while the bowl is in play. After a firing, the next bowl takes the next order,
+and the fourth leads to the first. After a flop, the order stands. Each tab has its own order, and a
+reload takes the one that was saved last. The rules of
+[the count, the kiln and the shelf](#the-count-the-kiln-and-the-shelf) are below.
+
+### The advice
+
 - **The blue mark** shows whenever there's advice. Before a lift, it's where the one marked "Move me"
   will be wanted. For the Bishop's basin the advice is the thumb, and there's no mark while someone is
   held. That order has a "Put back" button then, since a phone has no Escape. Clay that has sagged past
@@ -96,7 +98,7 @@ can't be put down sooner.
 - The bulletin can be clipped in a short window.
 - On a phone, the orders can shift when one is picked.
 
-## The rules that it keeps
+## The rules, and what is proved or only tested
 
 The proofs are about the game's rules, and not the page around them. Whether a click or a key becomes
 a lift, a press, a pick or a firing is only tested, and so is how things are drawn, worded and saved.
@@ -105,6 +107,8 @@ the proofs below rules out a crash.
 
 A *tick* is one step of the bowl's time, of up to 20 ms. A bowl is *standing* while it's in play, even
 if it's paused. A *party* is whoever is lifted together: the band, the piano movers, or one person.
+
+### The bowl
 
 **The wobble comes from the clay's shape and the crowd's weight.**
 - Proved: a bowl starts level and still. In each tick it rocks like a damped spring, and only two things
@@ -128,41 +132,62 @@ usual seven turns a minute. From about ten, the advice alone loses most bowls.
 - The advice is no guarantee, since the crowd is chaotic. A visitor who first watches for twelve
   seconds, and then takes it every four, loses about one bowl in ten. The test allows three in twelve.
 
+### The count, the kiln and the shelf
+
+**The count is of steady turns in a row.** A bowl is *steady* while it leans by under 3° and has what
+its order needs. The count and the lean are both shown in tenths, rounded down.
+- Proved: a tick adds its turning to the count if the bowl is steady at both ends of it, and otherwise
+  sends the count to zero. Nothing else adds to it. A flop and a new bowl each clear it.
+  rules/turning.stet states this.
+- Proved: lifts, dents and the speed reach the count only through the turning that follows. It's only
+  tested that a pause stops the turning, and so holds the count, whatever they do to the bowl meanwhile.
+- Proved: whoever is set down is remembered until the next bowl, and putting back marks nobody.
+
+**Picking an order never raises the count.**
+- Proved: picking a different order, paused or not, keeps just the latest run of counted turns that met
+  that order too, which may be none. If the bowl lacks what that order needs, the count goes to zero.
+  Picking the old order again doesn't bring back what was lost.
+- So three turns at 7 can't be made a rush job by moving the slider to 12 and picking it. If the last
+  two were made at 12, those two are kept. The same goes for a late spout.
+- Proved: picking the current order changes nothing, and nor does any pick on a bowl that isn't standing.
+- Proved: just after a pick that lowers the count that's shown, the remark beside it says what the bowl
+  lacks, or else "The earlier turns didn't meet this order."
+- Only tested: that the page prints those words, that no other pick brings them, and how long they stay.
+  That's until the wheel has turned for three seconds, a different order is picked, or the bowl flops
+  or is fired. They're the bowl's seconds, which a pause stops and a lift slows.
+
 **A pot reaches the shelf only if its bowl met the order for the turns shown, and it has that shape.**
-- Proved: in each tick, the count gains that tick's turning if the bowl meets the order and leans by
-  under 3° at both ends of it, and otherwise goes to zero. Nothing else adds to it. A flop and a
-  new bowl each clear it. rules/turning.stet states this.
 - Proved: the count is never more than the steady turns that this bowl has made in a row for the order
   in hand, whatever was picked along the way.
-- Proved: whoever is set down is remembered until the next bowl, and putting back marks nobody.
-- Proved: a standing bowl can be fired if it has what its order needs and a count of three or more. Any
-  other try changes nothing, and nothing but firing makes a pot. The pot has that bowl's order, its
-  count in tenths, rounded down, and its clay as it was when fired, with any last-moment dents.
-- Only tested: that a refused firing leaves the page paused, and that the page says what's lacking.
-- Proved: a pot that's offered to the shelf takes its order's place if that's empty or has a pot with a
-  lower count. Otherwise the older pot stays. No other place changes.
-- Only tested: that the page offers the fired pot to the newest saved shelf, once; which order comes
-  next; what survives a reload or a spoiled shelf; and how a pot is drawn.
+- Proved: a standing bowl can be fired if it has what its order needs and a count of three or more.
+  Any other try changes nothing, and nothing but firing makes a pot. So a paused bowl that has lost a
+  need can't be fired, but if that's put right before the wheel turns, it can be, with the count it had.
+- Only tested: that the page says what's lacking, and that a refused firing leaves the page paused. A
+  firing resumes it, and puts back whoever is held.
+- Proved: the pot has that bowl's order, its count in tenths, rounded down, and its clay as it was when
+  fired, with any last-moment dents.
+- Proved: the shelf has a place for each order, and a pot that's offered takes it if it's empty or has a
+  pot that shows fewer tenths. Otherwise the older pot stays, even on a tie. No other place changes.
+- Only tested: that the paper, the shelf and the next bowl go by the order that the pot was fired for;
+  that the pot, its back issue and the next order are saved when the paper comes out; that the pot is
+  offered once, to the newest saved shelf; what survives a reload or a spoiled shelf; and how a pot is
+  drawn.
 
 **Each order can be filled.** Only tested, on bowls 0 to 11, at 10 to 240 frames a second.
 - Left alone, at most one of the twelve can be fired. With the advice every four seconds, each can be
   fired as a porridge bowl within a minute, and ten or more as a jug.
-- A press a second fills the basin on nine or more, and so do the keys alone, at 60 frames a second.
+- A press a second fills the basin on nine or more. That visitor pushes out at the mark and presses in
+  across from it by turns, though the caption advises only the push. The keys alone fill as many, at 60
+  frames a second. Clicking only "Push out here" is tested on one bowl, at four frames a second.
 - Settling on a slow wheel, with the advice every two seconds, fills eight or more rush jobs.
-
-**Picking an order never raises the count.**
-- Proved: no pick raises it. Picking a different order keeps the latest run of counted turns that met
-  that order too, which may be none. If the bowl lacks what that order needs, the count goes to zero.
-  Picking the current order changes nothing, and nor does any pick on a bowl that isn't standing.
-- Proved: just after a pick that lowers the count that's shown, the remark beside it is what the bowl
-  lacks, or else that the earlier turns didn't meet this order.
-- Only tested: how long that remark stays, that no other pick brings it, and that the page prints it.
 
 **Orders never touch the clay, the wobble or the crowd.**
 - Proved: picking an order changes nothing but the order, the count and the remark on it. What a frame
   does to a standing bowl depends only on that bowl, the hand and the time.
-- Only tested: that bowl 7 flops at the same moment as it did before there were orders, with everyone
-  in the same places and the same headline.
+- Only tested: that bowl 7 flops at the same moment whichever orders are picked, with everyone in the
+  same places and the same headline.
+
+### The paper
 
 **The paper blames whoever took the last step.**
 - Proved: a front page is up only for a bowl that has flopped or been fired, and nothing on that bowl
@@ -172,7 +197,8 @@ usual seven turns a minute. From about ten, the advice alone loses most bowls.
 - Only tested: that those whose feet fall in the same millisecond draw fair lots, and that the name
   and the circle on the page are the accused's.
 - Only tested: that the cow and the strongwoman never step, and so aren't blamed.
-- Only tested: that a firing's paper, bulletins and sound don't suggest a flop.
+- Only tested: that a firing's paper says that the bowl survived despite the accused, and that its
+  words, bulletins and sound don't suggest a flop.
 
 **Every charge is something that the accused did on their own feet.** Being lifted or carried is
 never one. After any lift, the paper denies that a hand carried people about.
@@ -191,6 +217,8 @@ never one. After any lift, the paper denies that a hand carried people about.
   as turning round, defying the wheel or treading on bad clay; that "The accused also" lists the rest
   of the record; and the words and figures that are printed. The editor's epithets and the quotes
   are made up.
+
+### The townsfolk
 
 **Lifting someone and putting them straight back changes nothing about where anyone goes.**
 - Proved: neither a lift nor putting back changes anyone's spot, home or plan, which includes when
@@ -218,6 +246,8 @@ never one. After any lift, the paper denies that a hand carried people about.
   averages at least 130° from their mean direction, at each speed from 7 up. A slower wheel is left
   out: at 4 and 5 it averages under 60°. On most bowls, a late visitor is advised to carry it.
 
+### The page
+
 **Doing what the page advises for the basin never lifts anyone or sets anyone down.**
 - Proved: the only advice that's worked out for the basin is the thumb, and there's none while someone
   is held. That the picture and the captions follow it is only tested.
@@ -238,16 +268,37 @@ so it counts the times that Chromium starts its animation.
 **Sound that's off is silent.** Only tested. A test can't hear, so it takes the loudspeaker's place,
 and counts the notes that start. One that has already started plays to its end.
 
-## The code, in site/src
+## Working on it
 
-- rules/ has the town, the clay and the editor, with no vars or views. Begin at bowl.stet.
-  orders.stet has the count. wobble.stet, formation.stet and turning.stet are only for proofs.
-- scene/ works out the picture, down to each dot, without a browser. reach.stet and cue.stet say what a
-  press lands on.
-- press/ puts that on a canvas.
-- views/ has the page, session.stet has its state, and keys.stet and sound.stet are what they say.
+    stet prove              # proves the claims
+    stet test               # runs the tests, of which the page's own need Chromium
+    stet test --scripts     # also runs the script that restarts Chromium's graphics
+    stet release            # writes the site to site/dist
 
-Of Stet's parts it uses the look, icons, dialog, shortcuts and data_table. It leaves tooltips, which
+To run the graphics script alone, build the site first:
+
+    stet build
+    SITE=site/tmp/site test/graphics-restart.mjs
+
+The code is in site/src.
+
+- rules/ has the town, the clay and the editor, with no vars or views. Begin at bowl.stet, and then
+  show.stet, which takes a bowl to a flop or a firing. orders.stet has the count. wobble.stet,
+  formation.stet, turning.stet and handling.stet are only for proofs.
+- scene/ works out the picture, down to each dot, without a browser. gesture.stet says what a press, a
+  slide and a release do.
+- press/ puts the picture on a canvas. shop.stet has the printer that the views share.
+- views/ has the page's markup.
+- Beside those folders, the page's state is in session.stet for the show, hand.stet for the visitor's
+  hand, adviser.stet for the advice and saves.stet for what the browser keeps. clock.stet runs each
+  frame, keys.stet has the keys, and sound.stet has the band's music.
+- The tests share rules/fixtures.tests for where they begin, rules/visitors.tests for the simulated
+  visitors, and helpers.tests for working the page.
+
+Spec functions, and the tests' models and figures, look like copies of the code. Keep them apart from
+it, or one slip would change both.
+
+Of Stet's parts the page uses the look, icons, dialog, shortcuts and data_table. It leaves tooltips, which
 attach to elements, since the name tags follow figures on a canvas. It leaves toasts, since the
 bulletin is a standing headline and not a passing notice. The orders are plain buttons, since
 stray arrow keys would change a row of radios and could lose the count.
