@@ -278,7 +278,13 @@ fn Show.throw_next_bowl(edit self, order: Order, entrance: Phase) {
   @bowl = Bowl(@seed, speed: @bowl.speed)
 }
 
-pub fn Show.can_fire(self) -> Bool { @is_standing() and @job.is_filled_by(@bowl) }
+pub fn Show.can_fire(self) -> Bool {
+  // The page offers to fire just the bowls that `fire` would.
+  claim result
+    == (@phase is :standing and @job.turning >= 3 * 60_000 and is_steady(@job.order, @bowl))
+
+  @is_standing() and @job.is_filled_by(@bowl)
+}
 
 pub fn Show.fire(edit self) {
   // A standing bowl fires just when its count is three or more, and it still meets its order.
